@@ -1,0 +1,53 @@
+// How long some plows take to go once round a route, with their trips to the salt shed. Times are
+// rounded up to whole minutes, so they add up by hand and are never too hopeful.
+import ./model { LoadMinutes, Mph, Route, Truck }
+
+pub data Circuit {
+  mph: Mph,
+  plow_minutes: Int,
+  salt_pounds: Int,    // Each plow spreads this much in a circuit.
+  hopper_pounds: Int,  // This is the smallest hopper, since the plows refill together.
+  trips: Int,
+  trip_minutes: Int,
+}
+
+pub fn Circuit.refill_minutes(self) -> Int { @trips * @trip_minutes }
+
+pub fn Circuit.minutes(self) -> Int { @plow_minutes + @refill_minutes() }
+
+pub fn Circuit.new(route: Route, plows: [Truck], load_minutes: LoadMinutes) -> Circuit {
+  require not plows.is_empty()
+
+  // The plows move at the slowest one's speed.
+  claim every plow in plows { result.mph <= plow.mph }
+  claim any plow in plows { result.mph == plow.mph }
+
+  // No plow has to spread more salt than it has fetched, and with one trip fewer, one would.
+  claim every plow in plows {
+    result.trips * plow.hopper_pounds() * 10 >= 2 * route.miles.units * route.salt_rate
+  }
+
+  claim any plow in plows {
+    (result.trips - 1) * plow.hopper_pounds() * 10 < 2 * route.miles.units * route.salt_rate
+  }
+
+  // There's time to drive every mile at that speed, and to load.
+  claim result.plow_minutes * result.mph * 10 >= 2 * route.miles.units * 60
+  claim (result.trip_minutes - load_minutes) * result.mph * 10 >= 2 * route.shed_miles.units * 60
+
+  slowest = plows.min_by(plow => plow.mph) else panic("there are no plows")
+  smallest = plows.min_by(plow => plow.hopper_pounds()) else panic("there are no plows")
+  salt_pounds = (2 * route.miles.units * route.salt_rate).ceil_div(10)
+  Circuit {
+    mph: slowest.mph,
+    plow_minutes: round_trip_minutes(route.miles.units, slowest.mph),
+    salt_pounds,
+    hopper_pounds: smallest.hopper_pounds(),
+    trips: salt_pounds.ceil_div(smallest.hopper_pounds()),
+    trip_minutes: round_trip_minutes(route.shed_miles.units, slowest.mph) + load_minutes,
+  }
+}
+
+fn round_trip_minutes(tenths_of_a_mile: Int, mph: Mph) -> Int {
+  (2 * tenths_of_a_mile * 60).ceil_div(10 * mph)
+}
