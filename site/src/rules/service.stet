@@ -1,0 +1,90 @@
+// What a route gets from the trucks that are on it. They form teams with a plow for each lane. The
+// teams keep one pace, so they stay evenly spaced and share the circuit's time between them.
+import ./circuit { Circuit }
+import ./model { Route, Storm, Truck }
+
+pub data Cover {
+  plows: List<Truck>,  // These are in order, a team at a time. Any other trucks stand by.
+  teams: Int,
+  circuit: Circuit,
+  gap_minutes: Int,  // This is how long a lane waits between passes.
+}
+
+pub type Service = uncovered(missing_plows: Int) | covered(Cover)
+
+// The cases go from best to worst.
+pub table Status | label: Str {
+  on_target      | "On target"
+  late           | "Late"
+  uncovered      | "Uncovered"
+}
+
+pub fn Service.status(self, route: Route) -> Status {
+  claim (result == :on_target)
+    == (self is :covered(cover) and cover.gap_minutes <= route.target_minutes)
+  claim (result == :uncovered) == (self is :uncovered(_))
+
+  :covered(cover) = self else return :uncovered
+  if cover.gap_minutes > route.target_minutes { :late } else { :on_target }
+}
+
+pub fn ready_on(route: Route, fleet: [Truck]) -> List<Truck> {
+  claim result == fleet.filter(
+    truck => truck.route == route.id and not truck.is_broken and truck.driver is not none
+  )
+
+  fleet.filter(truck => truck.route == route.id and truck.is_ready())
+}
+
+pub fn Service.new(route: Route, fleet: [Truck], storm: Storm) -> Service {
+  // A route is uncovered just when it has fewer plows than lanes.
+  claim match result {
+    :uncovered(missing) => missing > 0 and ready_on(route, fleet).size + missing == route.lanes
+    :covered(cover) => ready_on(route, fleet).size >= route.lanes
+      and is_honest(cover, route, ready_on(route, fleet), storm)
+  }
+
+  ready = ready_on(route, fleet)
+  if ready.size < route.lanes { return :uncovered(route.lanes - ready.size) }
+  :covered(best_cover(route, ready, storm))
+}
+
+// Only full teams of the route's own trucks count, and the gap is never rounded down.
+spec fn is_honest(cover: Cover, route: Route, ready: [Truck], storm: Storm) -> Bool {
+  0 < cover.plows.size <= ready.size
+    and cover.plows.size == cover.teams * route.lanes
+    and cover.plows.all(plow => ready.has(plow))
+    and cover.circuit == Circuit(route, cover.plows, storm.load_minutes)
+    and cover.gap_minutes * cover.teams >= cover.circuit.minutes()
+    and (cover.gap_minutes - 1) * cover.teams < cover.circuit.minutes()
+}
+
+// A slow truck or a small hopper can cost the others more than it adds. So this tries each speed
+// and each hopper as the least that a plow may have, and keeps whichever gives the shortest gap.
+fn best_cover(route: Route, ready: [Truck], storm: Storm) -> Cover {
+  require ready.size >= route.lanes
+  claim is_honest(result, route, ready, storm)
+
+  var best = cover_with(route, ready, storm)
+  for least_mph in Set.of(ready.map(truck => truck.mph)) {
+    for least_pounds in Set.of(ready.map(truck => truck.hopper_pounds())) {
+      able = ready.filter(truck => truck.mph >= least_mph and truck.hopper_pounds() >= least_pounds)
+      if able.size < route.lanes { continue }
+      cover = cover_with(route, able, storm)
+      if cover.gap_minutes < best.gap_minutes { best = cover }
+    }
+  }
+
+  best
+}
+
+// Makes as many full teams as it can, and leaves out the last few trucks.
+fn cover_with(route: Route, trucks: [Truck], storm: Storm) -> Cover {
+  require trucks.size >= route.lanes
+  claim is_honest(result, route, trucks, storm)
+
+  teams = trucks.size / route.lanes
+  plows = trucks[..teams * route.lanes]
+  circuit = Circuit(route, plows, storm.load_minutes)
+  Cover { plows, teams, circuit, gap_minutes: circuit.minutes().ceil_div(teams) }
+}
