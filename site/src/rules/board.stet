@@ -1,0 +1,142 @@
+// The whole plan for a storm. Only the functions here can change one, and each has to keep its
+// claims true. A change that names something which has gone, as it may have in another tab, does
+// nothing.
+import json { Json }
+import ./model { Driver, DriverId, Name, Route, RouteId, Storm, Truck, TruckId }
+
+pub type Board {
+  pub storm: Storm,
+  pub readonly routes: List<Route> = [],
+  pub readonly trucks: List<Truck> = [],
+  pub readonly drivers: List<Driver> = [],
+  next_id: Int = 1,
+}
+  // No driver is in two trucks, and no two trucks share an id.
+  // allow(slow-guard): A shed has dozens of trucks, and not thousands.
+  claim every i, a in @trucks {
+    every j, b in @trucks {
+      i == j or (a.id != b.id and (a.driver is none or a.driver != b.driver))
+    }
+  }
+  // A truck's route and its driver are on the board.
+  // allow(slow-guard): These lists are as short.
+  claim every truck in @trucks {
+    (truck.route is none or @routes.any(route => truck.route == route.id))
+      and (truck.driver is none or @drivers.any(driver => truck.driver == driver.id))
+  }
+  // Routes and drivers are in the order of their ids, and the next id is new.
+  claim every i in 1..@routes.size { Int(@routes[i - 1].id) < Int(@routes[i].id) }
+  claim every i in 1..@drivers.size { Int(@drivers[i - 1].id) < Int(@drivers[i].id) }
+  claim every route in @routes { Int(route.id) < @next_id }
+  claim every truck in @trucks { Int(truck.id) < @next_id }
+  claim every driver in @drivers { Int(driver.id) < @next_id }
+
+pub Board is Json
+
+pub fn Board.new(storm: Storm) -> Board { Board { storm } }
+
+pub fn Board.route(self, id: RouteId?) -> Route? { @routes.first_where(route => id == route.id) }
+
+pub fn Board.truck(self, id: TruckId?) -> Truck? { @trucks.first_where(truck => id == truck.id) }
+
+pub fn Board.driver(self, id: DriverId?) -> Driver? {
+  @drivers.first_where(driver => id == driver.id)
+}
+
+pub fn Board.truck_of(self, driver: DriverId) -> Truck? {
+  @trucks.first_where(truck => truck.driver == driver)
+}
+
+// The route gets a new id, whatever it came with.
+pub fn Board.add_route(edit self, route: Route) -> ignorable RouteId {
+  id = RouteId(@next_id)
+  @next_id += 1
+  @routes.push(Route { ..route, id })
+  id
+}
+
+pub fn Board.update_route(edit self, changed: Route) {
+  at = @routes.find_where(route => route.id == changed.id) else return
+  @routes[at] = changed
+}
+
+// The route's trucks go back to the yard.
+pub fn Board.remove_route(edit self, id: RouteId) {
+  @trucks =
+    @trucks.map(truck => if truck.route == id { Truck { ..truck, route: none } } else { truck })
+  @routes.retain(route => route.id != id)
+}
+
+// The truck gets a new id, and starts in the yard with no driver.
+pub fn Board.add_truck(edit self, truck: Truck) -> ignorable TruckId {
+  id = TruckId(@next_id)
+  @next_id += 1
+  @trucks.push(Truck { ..truck, id, route: none, driver: none })
+  id
+}
+
+// Takes only the name, the speed and the hopper from `changed`.
+pub fn Board.update_truck(edit self, changed: Truck) {
+  at = @trucks.find_where(truck => truck.id == changed.id) else return
+  @trucks[at] = Truck {
+    ..@trucks[at],
+    name: changed.name,
+    mph: changed.mph,
+    hopper_tons: changed.hopper_tons,
+  }
+}
+
+pub fn Board.remove_truck(edit self, id: TruckId) { @trucks.retain(truck => truck.id != id) }
+
+// A broken truck keeps its route and its driver, so it goes back to work when it's repaired.
+pub fn Board.set_broken(edit self, id: TruckId, is_broken: Bool) {
+  at = @trucks.find_where(truck => truck.id == id) else return
+  @trucks[at].is_broken = is_broken
+}
+
+// Returns the fleet as it would be with one truck on another route, or in the yard.
+pub fn after_move(fleet: [Truck], id: TruckId, route: RouteId?) -> List<Truck> {
+  fleet.map(truck => if truck.id == id { Truck { ..truck, route } } else { truck })
+}
+
+pub fn Board.assign(edit self, id: TruckId, to: RouteId?) {
+  claim if to is none or old @routes.any(route => to == route.id) {
+    @trucks == after_move(old @trucks, id, to)
+  }
+
+  claim @routes == old @routes and @storm == old @storm
+
+  if to is none or @routes.any(route => to == route.id) { @trucks = after_move(@trucks, id, to) }
+}
+
+// Lists a truck just before another, or last. The order decides who takes which lane.
+pub fn Board.list_before(edit self, id: TruckId, next: TruckId?) {
+  from = @trucks.find_where(truck => truck.id == id) else return
+  moved = @trucks.remove(from)
+  to = @trucks.find_where(truck => next == truck.id) else @trucks.size
+  @trucks.insert(to, moved)
+}
+
+pub fn Board.add_driver(edit self, name: Name) -> ignorable DriverId {
+  id = DriverId(@next_id)
+  @next_id += 1
+  @drivers.push(Driver { id, name })
+  id
+}
+
+pub fn Board.remove_driver(edit self, id: DriverId) {
+  @trucks = without_driver(@trucks, id)
+  @drivers.retain(driver => driver.id != id)
+}
+
+// The driver leaves any truck that they were in, and whoever was in this one is left free.
+pub fn Board.seat(edit self, id: TruckId, driver: DriverId?) {
+  at = @trucks.find_where(truck => truck.id == id) else return
+  if driver is not none and not @drivers.any(other => driver == other.id) { return }
+  @trucks = without_driver(@trucks, driver)
+  @trucks[at].driver = driver
+}
+
+fn without_driver(fleet: [Truck], driver: DriverId?) -> List<Truck> {
+  fleet.map(truck => if truck.driver == driver { Truck { ..truck, driver: none } } else { truck })
+}
