@@ -24,9 +24,15 @@ pub type Board {
     (truck.route is none or @routes.any(route => truck.route == route.id))
       and (truck.driver is none or @drivers.any(driver => truck.driver == driver.id))
   }
-  // Routes and drivers are in the order of their ids, and the next id is new.
-  claim every i in 1..@routes.size { Int(@routes[i - 1].id) < Int(@routes[i].id) }
-  claim every i in 1..@drivers.size { Int(@drivers[i - 1].id) < Int(@drivers[i].id) }
+  // No two routes share an id, and nor do two drivers.
+  // allow(slow-guard): These lists are as short.
+  claim (every i, a in @routes {
+    every j, b in @routes { i == j or a.id != b.id }
+  })
+    and (every i, a in @drivers {
+      every j, b in @drivers { i == j or a.id != b.id }
+    })
+  // The next id is new.
   claim every route in @routes { Int(route.id) < @next_id }
   claim every truck in @trucks { Int(truck.id) < @next_id }
   claim every driver in @drivers { Int(driver.id) < @next_id }

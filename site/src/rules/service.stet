@@ -12,6 +12,11 @@ pub data Cover {
 
 pub type Service = uncovered(missing_plows: Int) | covered(Cover)
 
+pub fn Service.gap_minutes(self) -> Int? {
+  :covered(cover) = self else return none
+  cover.gap_minutes
+}
+
 // The cases go from best to worst.
 pub table Status | label: Str {
   on_target      | "On target"

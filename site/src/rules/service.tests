@@ -1,10 +1,7 @@
 import ./model { Mph, Tons }
 import ./samples { route, storm, truck }
 
-fn gap(road: Route, fleet: [Truck]) -> Int? {
-  :covered(cover) = Service(road, fleet, storm) else return none
-  cover.gap_minutes
-}
+fn gap(road: Route, fleet: [Truck]) -> Int? { Service(road, fleet, storm).gap_minutes() }
 
 test "a wide road is uncovered until it has a plow for every lane" {
   wide = route(1, lanes: 3)
