@@ -27,7 +27,7 @@ pub table Priority | rank: Int | label: Str {
 }
 
 pub data Route {
-  key id: RouteId,
+  key id: RouteId = RouteId(0),  // A board gives it a real one.
   name: Name,
   priority: Priority,
   miles: RouteMiles,  // This is one way. A circuit goes out and comes back.
@@ -41,7 +41,7 @@ pub fn Route.outranks(self, other: Route) -> Bool { @priority.rank < other.prior
 
 // A truck names its own route, so it can't be on two. One that has none is in the yard.
 pub data Truck {
-  key id: TruckId,
+  key id: TruckId = TruckId(0),
   name: Name,
   mph: Mph,
   hopper_tons: Tons,

@@ -1,0 +1,9 @@
+// The board that's on the screen, which is saved in the browser.
+import storage
+import ./rules/example
+import ./rules/report
+
+live store = storage.slot("storm-board", example.district())
+
+pub live board = @store.value
+pub live reports = report.route_reports(@board)

@@ -1,0 +1,59 @@
+// One route, with its figures.
+import icons { Icon }
+import ../rules/report { RouteReport }
+import ./words { amount }
+
+pub view RouteCard(report: RouteReport) {
+  live route = report.route
+
+  <section
+    class="route panel"
+    id="route-{Int(@route.id)}"
+    aria-label={@route.name}
+    data-status={report.status}
+  >
+    <header>
+      <div class="shield" data-priority={@route.priority} aria-hidden="true">
+        "P{@route.priority.rank}"
+      </div>
+      <div class="title">
+        <div class="row"><h2>{@route.name}</h2><Verdict report={report}/></div>
+        <p class="facts muted">
+          "{@route.priority.label} · {amount(@route.miles)} mi · "
+          "{@route.lanes.with_noun("lane", "lanes")} each way · target {@route.target_minutes} min"
+        </p>
+      </div>
+      <Figures report={report}/>
+    </header>
+  </section>
+}
+
+view Verdict(report: RouteReport) {
+  <span class="verdict">
+    match report.status {
+      :on_target => <Icon name={icons.check}/>
+      :late => <Icon name={icons.clock}/>
+      :uncovered => <Icon name={icons.triangle_alert}/>
+    }
+    {words.verdict(report.service, report.route)}
+  </span>
+}
+
+view Figures(report: RouteReport) {
+  <dl class="figures">
+    if report.service is :covered(cover) {
+      <div>
+        <dt>"Refills"</dt>
+        <dd class="refills">"{cover.circuit.trips} " <small>"a circuit"</small></dd>
+      </div>
+      <div>
+        <dt>"Cleared every"</dt><dd class="gap">"{cover.gap_minutes} " <small>"min"</small></dd>
+      </div>
+    } else {
+      <div><dt>"Cleared"</dt><dd class="gap">"Never"</dd></div>
+    }
+    <div>
+      <dt>"Deepest snow"</dt><dd class="depth">"{report.deepest_snow} " <small>"in"</small></dd>
+    </div>
+  </dl>
+}
