@@ -27,3 +27,6 @@ body { background: var(--page) }
   border-radius: 14px;
   background: var(--card);
 }
+
+aside .panel > header { display: flex; align-items: center; justify-content: space-between }
+aside .panel h2 { margin: 0; font-size: 1rem }

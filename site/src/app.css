@@ -3,10 +3,7 @@
   gap: 1rem;
   padding: 0.875rem var(--gutter) 1.25rem;
   border-bottom: 4px solid var(--plow-orange);
-  background:
-    radial-gradient(circle at 20% 30%, #fff3 1.5px, transparent 2.5px) 0 0 / 131px 83px,
-    radial-gradient(circle at 70% 60%, #fff2 1px, transparent 2px) 0 0 / 73px 59px,
-    linear-gradient(110deg, var(--night), #1d3c68);
+  background: linear-gradient(110deg, var(--night), #1d3c68);
   color: white;
 }
 

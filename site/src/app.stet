@@ -1,7 +1,7 @@
 // A storm board, on which a highway supervisor assigns plows to routes.
 import icons { Icon }
-import ./plan
-import ./views/route_card { RouteCard }
+import widgets/tooltips
+import ./views/board_view { BoardView }
 import ./views/summary { Summary }
 
 view Page() {
@@ -10,8 +10,7 @@ view Page() {
       <div class="bar"><h1><Icon name={icons.snowflake}/>"Storm Board"</h1></div>
       <Summary/>
     </header>
-    <main class="stack">
-      for report in plan.reports key report.route.id { <RouteCard report={report}/> }
-    </main>
+    <main><BoardView/></main>
+    <tooltips.Tooltips/>
   </div>
 }

@@ -3,7 +3,7 @@ import icons { Icon }
 import ../rules/report { RouteReport }
 import ./words { amount }
 
-pub view RouteCard(report: RouteReport) {
+pub view RouteCard(report: RouteReport, children: view()) {
   live route = report.route
 
   <section
@@ -25,6 +25,7 @@ pub view RouteCard(report: RouteReport) {
       </div>
       <Figures report={report}/>
     </header>
+    children()
   </section>
 }
 

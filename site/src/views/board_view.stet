@@ -1,0 +1,49 @@
+// The routes and the yard, between which trucks are dragged.
+import icons { Icon }
+import extra/sortable
+import ../plan
+import ../rules/model { RouteId, TruckId }
+import ./route_card { RouteCard }
+import ./truck_card { TruckList }
+
+pub view BoardView() {
+  // The yard's list comes first, and then each route's.
+  live places: List<RouteId?> = [none] + plan.reports.map(report => some(report.route.id))
+  live trucks = @places.map(place => plan.board.trucks.filter(truck => truck.route == place))
+  live lists = sortable.board(
+    @trucks,
+    truck => Int(truck.id),
+    truck => "truck {truck.name}",
+    flow: :across,
+    on.move: drop(value),
+  )
+
+  fn drop(move: sortable.Move<Int>) {
+    place = @places[move.to.list]
+    plan.change(board => {
+      board.assign(TruckId(move.id), place)
+      board.list_before(TruckId(move.id), move.before.map(id => TruckId(id)))
+    })
+  }
+
+  <div class="board">
+    <div class="stack">
+      <p class="hint muted">
+        "Drag trucks between routes. Press a truck's "
+        <Icon name={icons.wrench}/>
+        " wrench to mark it broken, and see who can spare another."
+      </p>
+      for index, report in plan.reports key report.route.id {
+        <RouteCard report={report}>
+          <TruckList lists={@lists} index={index + 1} label="Trucks on {report.route.name}"/>
+        </RouteCard>
+      }
+    </div>
+    <aside class="stack">
+      <section class="panel stack" id="yard">
+        <header><h2>"Yard"</h2></header>
+        <TruckList lists={@lists} index={0} label="Trucks in the yard"/>
+      </section>
+    </aside>
+  </div>
+}

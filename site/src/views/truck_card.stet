@@ -1,0 +1,81 @@
+// The trucks on a route or in the yard, each as a card that can be dragged to another.
+import icons { Icon }
+import extra/sortable
+import widgets/menus
+import ../plan
+import ../rules/duty { Duty }
+import ../rules/model { DriverId, RouteId, Truck }
+import ./words { amount }
+
+pub view TruckList(lists: sortable.board<Truck, Int>, index: Size, label: Str) {
+  <sortable.Column board={lists} index={index} label={label} class="trucks">
+    view row(truck) { <TruckCard truck={truck}/> }
+  </sortable.Column>
+}
+
+view TruckCard(truck: Truck) {
+  live job = Duty(truck, plan.board)
+
+  <div class="truck" id="truck-{Int(truck.id)}" data-duty={@job.name}>
+    <div class="about">
+      <div class="crew">
+        <b class="number">{truck.name}</b>" {plan.board.driver(truck.driver)?.name else ""}"
+      </div>
+      <small class="muted">"{truck.mph} mph · {amount(truck.hopper_tons)}-ton hopper"</small>
+      <small class="duty">
+        {@job.label()}
+        if @job is :plowing(place) and place.holds_others_up { <em>" · slowest"</em> }
+      </small>
+    </div>
+    <div class="buttons">
+      <TruckMenu truck={truck}/>
+      <button
+        class="ghost icon small"
+        aria-label="Mark {truck.name} {if truck.is_broken { "repaired" } else { "broken" }}"
+        data-tip={if truck.is_broken { "Mark repaired" } else { "Mark broken" }}
+        on.click={set_broken(truck, not truck.is_broken)}
+      >
+        <Icon name={icons.wrench}/>
+      </button>
+    </div>
+  </div>
+}
+
+view TruckMenu(truck: Truck) {
+  <menus.Menu class="ghost icon small" aria-label="Options for {truck.name}">
+    view label() { <Icon name={icons.ellipsis}/> }
+    <menus.Submenu>
+      view label() { "Send to" }
+      for route in plan.reports.map(report => report.route) {
+        <menus.RadioItem checked={truck.route == route.id} on.click={assign(truck, route.id)}>
+          {route.name}
+        </menus.RadioItem>
+      }
+      <menus.RadioItem checked={truck.route is none} on.click={assign(truck, none)}>
+        "The yard"
+      </menus.RadioItem>
+    </menus.Submenu>
+    <menus.Submenu>
+      view label() { "Driver" }
+      for driver in plan.board.drivers {
+        <menus.RadioItem checked={truck.driver == driver.id} on.click={seat(truck, driver.id)}>
+          {driver.name}
+          if plan.board.truck_of(driver.id) is some(other) and other.id != truck.id {
+            <span class="muted">" (leaves {other.name})"</span>
+          }
+        </menus.RadioItem>
+      }
+      <menus.RadioItem checked={truck.driver is none} on.click={seat(truck, none)}>
+        "Nobody"
+      </menus.RadioItem>
+    </menus.Submenu>
+  </menus.Menu>
+}
+
+fn set_broken(truck: Truck, is_broken: Bool) {
+  plan.change(board => board.set_broken(truck.id, is_broken))
+}
+
+fn assign(truck: Truck, route: RouteId?) { plan.change(board => board.assign(truck.id, route)) }
+
+fn seat(truck: Truck, driver: DriverId?) { plan.change(board => board.seat(truck.id, driver)) }

@@ -1,0 +1,68 @@
+import test_tabs { css, open_tab, wait }
+
+with test_tabs
+
+test "a breakdown uncovers a wide road until the truck is repaired, even after a reload" {
+  tab = open_tab("/")
+  tab.click("Mark 103 broken")
+  tab.reload()
+  expect tab.texts(css(".verdict"))[0] == "Uncovered: 1 plow short"
+  expect tab.texts(css(".gap"))[0] == "Never" and tab.texts(css(".depth"))[0] == "15.0 in"
+  expect tab.texts(css(".duty"))[..3] == ["Waiting for a team", "Waiting for a team", "Broken"]
+  expect tab.texts(css(".summary dd"))
+    == ["4 of 5", "8 of 12", "180 tons", "15.0 in, on Interstate 41"]
+  tab.click("Mark 103 repaired")
+  expect tab.texts(css(".verdict"))[0] == "On target"
+  expect tab.texts(css(".duty"))[..5] == [
+    "Team 1, lane 1",
+    "Team 1, lane 2",
+    "Team 1, lane 3 · slowest",
+    "Team 1, lane 1",
+    "Team 2, lane 1",
+  ]
+}
+
+test "a truck that's sent to a full team stands by, and its old route runs late" {
+  tab = open_tab("/")
+  tab.click("Options for 111")
+  tab.click("Send to")
+  tab.click(css("[role=menuitemradio]", text: "Interstate 41"))
+  expect tab.texts(css("#route-1 .duty"))[3] == "Standing by"
+  expect tab.texts(css(".gap")) == ["64 min", "52 min", "83 min", "63 min", "140 min"]
+  expect tab.texts(css(".verdict"))[4] == "20 min late"
+}
+
+test "a driver who's put in another truck leaves their own" {
+  tab = open_tab("/")
+  tab.click("Options for 112")
+  tab.click("Driver")
+  tab.click("Alma Reyes (leaves 101)")
+  expect tab.texts(css("#yard .crew")) == ["112 Alma Reyes"]
+  expect tab.texts(css("#yard .duty")) == ["Spare"]
+  expect tab.texts(css(".duty"))[0] == "No driver"
+  expect tab.texts(css(".verdict"))[0] == "Uncovered: 1 plow short"
+}
+
+test "a truck can be dragged to the yard, and to a route" {
+  tab = open_tab("/")
+  tab.drag(css(".crew", text: "105 Eli Strand"), css("#yard .crew"))
+  expect tab.texts(css("#yard .number")).sorted() == ["105", "112"]
+  expect tab.texts(css(".gap"))[1] == "74 min"
+  tab.drag(css(".crew", text: "105 Eli Strand"), css(".number", text: "102"))
+  expect tab.texts(css("#route-1 .number")) == ["101", "105", "102", "103"]
+  expect tab.texts(css("#route-1 .duty"))[1] == "Standing by"
+}
+
+test "a drag that's given up changes nothing" {
+  tab = open_tab("/")
+  tab.point_at(css(".number", text: "101"), 2.0, 2.0)
+  tab.pointer_down()
+  tab.point_at(css("#yard ul"), 20.0, 20.0)
+  tab.point_at(css("#yard ul"), 25.0, 25.0)
+  wait(100ms)                             // The card follows the pointer at the next frame.
+  expect tab.count(css("#yard li")) == 2  // A gap has opened for it.
+  tab.press("escape")
+  tab.pointer_up()
+  expect tab.texts(css("#route-1 .number")) == ["101", "102", "103"]
+  expect tab.texts(css(".gap"))[0] == "64 min"
+}
