@@ -1,5 +1,6 @@
 // A storm board, on which a highway supervisor assigns plows to routes.
 import icons { Icon }
+import widgets/toasts
 import widgets/tooltips
 import ./views/board_view { BoardView }
 import ./views/summary { Summary }
@@ -11,6 +12,7 @@ view Page() {
       <Summary/>
     </header>
     <main><BoardView/></main>
+    <toasts.ToastList/>
     <tooltips.Tooltips/>
   </div>
 }

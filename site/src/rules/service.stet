@@ -17,6 +17,14 @@ pub fn Service.gap_minutes(self) -> Int? {
   cover.gap_minutes
 }
 
+pub fn Service.is_better_than(self, other: Service) -> Bool {
+  match (self, other) {
+    (:covered(a), :covered(b)) => a.gap_minutes < b.gap_minutes
+    (:uncovered(a), :uncovered(b)) => a < b
+    else => self is :covered(_)
+  }
+}
+
 // The cases go from best to worst.
 pub table Status | label: Str {
   on_target      | "On target"

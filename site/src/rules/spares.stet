@@ -1,6 +1,6 @@
 // Which trucks could be sent to a route that's late or uncovered, and which is best spared.
 import ./board { Board, after_move }
-import ./model { Driver, Priority, Route, Truck }
+import ./model { Priority, Route, RouteId, Truck }
 import ./service { Service, ready_on }
 
 pub data Offer {
@@ -74,6 +74,12 @@ pub fn suggestions(needy: Route, board: Board) -> List<Offer> {
   first_from_each_place(offers.sorted_by(offer => offer.cost(needy)))
 }
 
+// Makes the move only if it's still suggested, since another tab may have changed the board.
+pub fn accept(edit board: Board, offer: Offer, needy_id: RouteId) {
+  needy = board.route(needy_id) else return
+  if suggestions(needy, board).has(offer) { board.assign(offer.truck.id, needy_id) }
+}
+
 fn first_from_each_place(offers: [Offer]) -> List<Offer> {
   claim result.is_empty() == offers.is_empty()
   claim every offer in result { offers.has(offer) }
@@ -109,7 +115,7 @@ fn offer_of(truck: Truck, needy: Route, board: Board) -> Offer? {
   if not truck.is_ready() or truck.route == needy.id { return none }
   fleet = after_move(board.trucks, truck.id, needy.id)
   outcome = Service(needy, fleet, board.storm)
-  if not is_better(outcome, Service(needy, board.trucks, board.storm)) { return none }
+  if not outcome.is_better_than(Service(needy, board.trucks, board.storm)) { return none }
 
   route = board.route(truck.route) else return Offer { truck, donor: none, outcome }
   donor = Donor {
@@ -128,14 +134,6 @@ fn offer_of(truck: Truck, needy: Route, board: Board) -> Offer? {
   Offer { truck, donor, outcome }
 }
 
-fn is_better(service: Service, other: Service) -> Bool {
-  match (service, other) {
-    (:covered(a), :covered(b)) => a.gap_minutes < b.gap_minutes
-    (:uncovered(a), :uncovered(b)) => a < b
-    else => service is :covered(_)
-  }
-}
-
 // Counts the route's own trucks, and those in the yard or on lesser routes.
 fn could_be_covered(needy: Route, board: Board) -> Bool {
   within_reach = board.trucks.filter(truck => truck.is_ready()).count(truck => {
@@ -147,7 +145,7 @@ fn could_be_covered(needy: Route, board: Board) -> Bool {
 }
 
 fn Donor.is_hurt(self) -> Bool {
-  @after.status(@route) != :on_target and is_better(@before, @after)
+  @after.status(@route) != :on_target and @before.is_better_than(@after)
 }
 
 // Offers are compared by these fields in turn, and the least is the best.
@@ -188,20 +186,4 @@ pub fn held_back(needy: Route, board: Board) -> List<Route> {
         truck => not meets_target(route, after_move(board.trucks, truck.id, needy.id), board)
       )
   })
-}
-
-// Returns a sound truck that has no driver, on this route or else in the yard, if it would help,
-// and a driver who has nothing to drive. One whose truck broke down on this route comes first.
-pub fn relief(needy: Route, board: Board) -> (Truck, Driver)? {
-  if meets_target(needy, board.trucks, board) { return none }
-  free = board.drivers.filter(driver => board.truck_of(driver.id)?.is_broken else true)
-  driver = try free.min_by(driver => board.truck_of(driver.id)?.route != needy.id)
-  useful = board.trucks.filter(truck => {
-    is_near = truck.route is none or truck.route == needy.id
-    if not is_near or truck.driver is not none { return false }
-    fleet = ready_on(needy, board.trucks) + [Truck { ..truck, route: needy.id, driver: driver.id }]
-    is_better(Service(needy, fleet, board.storm), Service(needy, board.trucks, board.storm))
-  })
-
-  (try useful.min_by(truck => (truck.route is none, -truck.mph)), driver)
 }

@@ -1,4 +1,5 @@
 import ./model { Lanes, Mph, TargetMinutes, Tons }
+import ./relief
 import ./samples { route, storm, truck }
 
 // Routes have to be numbered from 1, in order.
@@ -69,6 +70,16 @@ test "a lesser road isn't stripped for a route that can't be covered anyway" {
   expect suggested(routes, [truck(1, on: 2), truck(2, on: 3)]) == ["1", "2"]
 }
 
+test "an offer isn't accepted once its donor can no longer spare the truck" {
+  var board =
+    board_of([route(1), route(2, priority: :critical)], [truck(1, on: 2), truck(2, on: 2)])
+  offer = suggestions(route(1), board)[0]
+  board.set_broken(board.trucks[1].id, true)
+  before = copy board
+  accept(edit board, offer, RouteId(1))
+  expect board == before
+}
+
 test "the driver of a broken truck is offered an empty one that works" {
   fleet = [
     Truck { ..truck(1, on: 2), is_broken: true },
@@ -78,9 +89,9 @@ test "the driver of a broken truck is offered an empty one that works" {
     Truck { ..truck(5, on: none), driver: none },
   ]
   routes = [route(1), route(2)]
-  (spare, driver) = relief(routes[0], board_of(routes, fleet)) else panic("there's no relief")
-  expect spare.name == "5" and driver.name == "Driver 2"
-  expect relief(routes[0], board_of(routes, fleet[..4])) is none
+  found = relief.find(routes[0], board_of(routes, fleet)) else panic("there's no relief")
+  expect found.truck.name == "5" and found.driver.name == "Driver 2"
+  expect relief.find(routes[0], board_of(routes, fleet[..4])) is none
 }
 
 const hoppers: List<Tons> = [10.0, 4.5, 2.0]

@@ -35,6 +35,7 @@ pub view BoardView() {
       </p>
       for index, report in plan.reports key report.route.id {
         <RouteCard report={report}>
+          // allow(old-index): A drop is worked out from the lists as they are at that moment.
           <TruckList lists={@lists} index={index + 1} label="Trucks on {report.route.name}"/>
         </RouteCard>
       }

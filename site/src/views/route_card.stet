@@ -1,6 +1,7 @@
 // One route, with its figures.
 import icons { Icon }
 import ../rules/report { RouteReport }
+import ./advice { Advice }
 import ./words { amount }
 
 pub view RouteCard(report: RouteReport, children: view()) {
@@ -11,6 +12,7 @@ pub view RouteCard(report: RouteReport, children: view()) {
     id="route-{Int(@route.id)}"
     aria-label={@route.name}
     data-status={report.status}
+    tabindex="-1"
   >
     <header>
       <div class="shield" data-priority={@route.priority} aria-hidden="true">
@@ -26,6 +28,7 @@ pub view RouteCard(report: RouteReport, children: view()) {
       <Figures report={report}/>
     </header>
     children()
+    if report.status != :on_target { <Advice route={@route}/> }
   </section>
 }
 

@@ -5,6 +5,7 @@ import widgets/menus
 import ../plan
 import ../rules/duty { Duty }
 import ../rules/model { DriverId, RouteId, Truck }
+import ./clicks { is_first_click }
 import ./words { amount }
 
 pub view TruckList(lists: sortable.board<Truck, Int>, index: Size, label: Str) {
@@ -33,7 +34,7 @@ view TruckCard(truck: Truck) {
         class="ghost icon small"
         aria-label="Mark {truck.name} {if truck.is_broken { "repaired" } else { "broken" }}"
         data-tip={if truck.is_broken { "Mark repaired" } else { "Mark broken" }}
-        on.click={set_broken(truck, not truck.is_broken)}
+        on.click={if is_first_click(event) { set_broken(truck, not truck.is_broken) }}
       >
         <Icon name={icons.wrench}/>
       </button>

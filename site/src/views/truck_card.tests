@@ -22,6 +22,12 @@ test "a breakdown uncovers a wide road until the truck is repaired, even after a
   ]
 }
 
+test "a double click on the wrench leaves the truck broken" {
+  tab = open_tab("/")
+  tab.double_click("Mark 103 broken")
+  expect tab.texts(css(".duty"))[2] == "Broken"
+}
+
 test "a truck that's sent to a full team stands by, and its old route runs late" {
   tab = open_tab("/")
   tab.click("Options for 111")

@@ -1,0 +1,38 @@
+// A truck that has no driver, with a driver who has nothing to drive, can help a route at no cost
+// to any other.
+import ./board { Board }
+import ./model { Driver, Route, Truck }
+import ./service { Service, ready_on }
+
+pub data Relief { truck: Truck, driver: Driver, outcome: Service }
+
+// Looks on the route itself and in the yard, for the truck that would help most.
+pub fn find(needy: Route, board: Board) -> Relief? {
+  // Neither the truck nor the driver is taken from any work.
+  claim if result is some(found) {
+    found.truck.driver is none
+      and every truck in board.trucks { truck.driver != found.driver.id or truck.is_broken }
+  }
+
+  driver = try free_driver(needy, board)
+  var best: Relief? = none
+  var to_beat = Service(needy, board.trucks, board.storm)
+  for truck in board.trucks {
+    is_near = truck.route is none or truck.route == needy.id
+    if not is_near or truck.driver is not none { continue }
+    crewed = Truck { ..truck, route: needy.id, driver: driver.id }
+    outcome = Service(needy, ready_on(needy, board.trucks) + [crewed], board.storm)
+    if outcome.is_better_than(to_beat) {
+      best = Relief { truck, driver, outcome }
+      to_beat = outcome
+    }
+  }
+
+  best
+}
+
+// A driver whose truck broke down on this route comes first.
+fn free_driver(needy: Route, board: Board) -> Driver? {
+  free = board.drivers.filter(driver => board.truck_of(driver.id)?.is_broken else true)
+  free.min_by(driver => board.truck_of(driver.id)?.route != needy.id)
+}

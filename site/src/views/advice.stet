@@ -1,0 +1,103 @@
+// What could be done for a route that's late or uncovered.
+import widgets/toasts
+import ../plan
+import ../rules/forecast { deepest_snow }
+import ../rules/model { Route }
+import ../rules/relief { Relief }
+import ../rules/service { Service }
+import ../rules/spares { Offer }
+import ./clicks { is_first_click }
+import ./words
+
+pub view Advice(route: Route) {
+  live offers = spares.suggestions(route, plan.board)
+  live idle = relief.find(route, plan.board)
+  live protected = spares.held_back(route, plan.board)
+
+  <div class="advice">
+    <h3>"Who can spare a truck?"</h3>
+    if @offers.is_empty() and @idle is none {
+      <p class="nothing">
+        "No single truck that can be spared would help. Add trucks, or move them by hand."
+      </p>
+    } else {
+      <ul>
+        for rank, offer in @offers key offer.truck.id {
+          <OfferRow offer={offer} route={route} is_best={rank == 0}/>
+        }
+        if @idle is some(idle) {
+          <ReliefRow idle={idle} route={route} key={idle.truck.id}/>
+        }
+      </ul>
+    }
+    if not @protected.is_empty() {
+      <p class="protected muted">
+        "Not asked, since they matter as much or more and would miss their targets: "
+        "{@protected.map(other => "{other.name}").join(", ")}."
+      </p>
+    }
+  </div>
+}
+
+view OfferRow(offer: Offer, route: Route, is_best: Bool) {
+  <li>
+    <div>
+      <div class="row">
+        <strong class="offer">
+          "{offer.truck.name} from {offer.donor?.route.name else "the yard"}"
+        </strong>
+        if is_best { <span class="badge primary">"Best to spare"</span> }
+      </div>
+      <Effect route={route} service={offer.outcome}/>
+      if offer.donor is some(donor) { <Effect route={donor.route} service={donor.after}/> }
+    </div>
+    <button
+      class.primary={is_best}
+      aria-label="Send {offer.truck.name} to {route.name}"
+      on.click={if is_first_click(event) { send(offer, route) }}
+    >
+      "Send {offer.truck.name}"
+    </button>
+  </li>
+}
+
+view ReliefRow(idle: Relief, route: Route) {
+  <li>
+    <div>
+      <strong class="relief">
+        "{idle.truck.name} has no driver, and {idle.driver.name} is free"
+      </strong>
+      <Effect route={route} service={idle.outcome}/>
+    </div>
+    <button
+      aria-label="Crew {idle.truck.name} for {route.name}"
+      on.click={if is_first_click(event) { crew(idle, route) }}
+    >
+      "Crew {idle.truck.name}"
+    </button>
+  </li>
+}
+
+view Effect(route: Route, service: Service) {
+  <p class="effect" data-status={service.status(route)}>
+    "{route.name} → " <b>{words.verdict(service, route)}</b>
+    if service.gap_minutes() is some(gap) { ", every {gap} min" }
+    ", {deepest_snow(service, plan.board.storm)} in deep"
+  </p>
+}
+
+fn send(offer: Offer, route: Route) {
+  plan.change(board => spares.accept(edit board, offer, route.id))
+  if plan.board.truck(offer.truck.id)?.route == route.id {
+    toasts.show("Sent {offer.truck.name} to {route.name}.")
+  }
+}
+
+fn crew(idle: Relief, route: Route) {
+  plan.change(board => {
+    board.seat(idle.truck.id, idle.driver.id)
+    board.assign(idle.truck.id, route.id)
+  })
+
+  toasts.show("{idle.driver.name} is driving {idle.truck.name} on {route.name}.")
+}

@@ -1,0 +1,57 @@
+import test_tabs { css, open_tab }
+
+with test_tabs
+
+test "a breakdown shows who can best spare a truck, and sending it does what was promised" {
+  tab = open_tab("/")
+  expect tab.count(css(".advice")) == 0
+  tab.click("Mark 103 broken")
+  expect tab.texts(css(".offer"))
+    == ["109 from Mill Creek Road", "110 from Orchard Road", "106 from Lakeshore Expressway"]
+  expect tab.texts(css(".effect"))[..6] == [
+    "Interstate 41 → On target, every 78 min, 2.0 in deep",
+    "Mill Creek Road → On target, every 121 min, 3.1 in deep",
+    "Interstate 41 → On target, every 73 min, 1.9 in deep",
+    "Orchard Road → 43 min late, every 163 min, 4.1 in deep",
+    "Interstate 41 → On target, every 64 min, 1.6 in deep",
+    "Lakeshore Expressway → Uncovered: 1 plow short, 15.0 in deep",
+  ]
+  expect tab.texts(css(".offer:has(+ .badge)")) == ["109 from Mill Creek Road"]
+  tab.click("Send 109 to Interstate 41")
+  expect tab.is_visible("Sent 109 to Interstate 41.")
+  expect tab.texts(css(".gap")) == ["78 min", "52 min", "83 min", "121 min", "82 min"]
+  expect tab.count(css(".advice")) == 0
+}
+
+test "higher routes aren't asked for a truck that they need, and the page says so" {
+  tab = open_tab("/")
+  tab.click("Mark 107 broken")
+  expect tab.texts(css(".offer")) == ["109 from Mill Creek Road", "110 from Orchard Road"]
+  expect tab.texts(css(".protected"))[0].ends_with("targets: Interstate 41, Summit Pass.")
+}
+
+test "the driver of a broken truck can take the empty one from the yard" {
+  tab = open_tab("/")
+  tab.click("Mark 107 broken")
+  expect tab.texts(css(".relief")) == ["112 has no driver, and Gus Tran is free"]
+  expect tab.texts(css(".effect")).last()
+    == "Lakeshore Expressway → 12 min late, every 112 min, 2.8 in deep"
+  tab.click("Crew 112 for Lakeshore Expressway")
+  expect tab.is_visible(css(".route .crew", text: "112 Gus Tran"))
+  expect tab.texts(css(".gap"))[2] == "112 min"
+}
+
+test "when nobody can spare a truck, nothing is suggested" {
+  tab = open_tab("/")
+  for number in ["112", "109", "111"] { tab.click("Mark {number} broken") }
+  expect tab.texts(css(".verdict"))[4] == "20 min late"
+  expect tab.count(css(".advice li")) == 0 and tab.is_visible(css(".nothing"))
+}
+
+test "a double click sends one truck, though the route needs two" {
+  tab = open_tab("/")
+  for number in ["102", "103"] { tab.click("Mark {number} broken") }
+  tab.double_click("Send 109 to Interstate 41")
+  expect tab.texts(css("#route-1 .number")) == ["101", "102", "103", "109"]
+  expect tab.texts(css(".verdict"))[0] == "Uncovered: 1 plow short"
+}
