@@ -15,3 +15,57 @@ test "the example district shows each route's figures, and their totals" {
   expect tab.texts(css(".summary dd"))
     == ["5 of 5", "11 of 12", "282 tons", "2.1 in, on Lakeshore Expressway"]
 }
+
+test "the sliders change the depths and the circuits" {
+  tab = open_tab("/")
+  tab.type("Snowfall", "3")
+  expect tab.texts(css(".depth")) == ["3.2 in", "2.6 in", "4.2 in", "3.2 in", "4.1 in"]
+  tab.type("Loading salt", "20")
+  expect tab.texts(css(".gap")) == ["74 min", "62 min", "93 min", "68 min", "87 min"]
+  expect tab.texts(css(".verdict"))[1] == "2 min late"
+  tab.type("Storm length", "1")
+  expect tab.texts(css(".depth")).all(depth => depth == "3.0 in")
+  expect tab.texts(css(".sliders b")) == ["3.0 in/h", "1 h, 3.0 in total", "20 min a trip"]
+}
+
+test "changes are undone and redone one at a time, by button or by key" {
+  tab = open_tab("/")
+  expect tab.is_disabled("Undo")
+  tab.type("Snowfall", "3")
+  tab.click("Mark 103 broken")
+  tab.click("Undo")
+  expect tab.texts(css(".depth"))[0] == "3.2 in"
+  tab.press("ctrl+z")
+  expect tab.texts(css(".depth"))[0] == "1.6 in" and tab.value("Snowfall") == "1.5"
+  expect tab.is_disabled("Undo")
+  tab.press("ctrl+shift+z")
+  tab.click("Redo")
+  expect tab.texts(css(".depth"))[0] == "30.0 in" and tab.is_disabled("Redo")
+}
+
+test "one drag of a slider is one step to undo" {
+  tab = open_tab("/")
+  tab.point_at("Snowfall", 60.0, 8.0)
+  tab.pointer_down()
+  for x in [80.0, 100.0, 400.0] { tab.point_at("Snowfall", x, 8.0) }
+  tab.pointer_up()
+  expect tab.texts(css(".sliders b"))[0] == "5.0 in/h"
+  tab.click("Undo")
+  expect tab.value("Snowfall") == "1.5" and tab.is_disabled("Undo")
+}
+
+test "two tabs share a board, and neither can undo the other's work" {
+  (first, second) = (open_tab("/"), open_tab("/"))
+  first.click("Mark 103 broken")
+  second.click("Mark 104 broken")
+  expect first.count(css("[data-duty=broken]")) == 2 and first.is_disabled("Undo")
+  second.click("Undo")
+  expect first.texts(css("[data-duty=broken] .number")) == ["103"]
+}
+
+test "a saved board that can't be read is reported" {
+  tab = open_tab("/")
+  tab.store(:local, "storm-board", "nonsense")
+  tab.reload()
+  expect tab.is_visible("The saved board couldn't be read, so this is the example.")
+}
