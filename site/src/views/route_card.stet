@@ -2,6 +2,7 @@
 import icons { Icon }
 import ../rules/report { RouteReport }
 import ./advice { Advice }
+import ./road { Road }
 import ./words { amount }
 
 pub view RouteCard(report: RouteReport, children: view()) {
@@ -27,6 +28,7 @@ pub view RouteCard(report: RouteReport, children: view()) {
       </div>
       <Figures report={report}/>
     </header>
+    <Road route={@route} service={report.service}/>
     children()
     if report.status != :on_target { <Advice route={@route}/> }
   </section>

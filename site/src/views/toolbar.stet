@@ -1,9 +1,20 @@
 // The buttons that act on the whole board.
 import icons { Icon }
 import ../plan
+import ../playback
 
 pub view Toolbar() {
+  live play_label = if playback.is_playing { "Pause the plows" } else { "Run the plows" }
+
   <div class="row screen-only">
+    <button
+      class="ghost icon"
+      aria-label={@play_label}
+      data-tip={@play_label}
+      on.click={playback.toggle()}
+    >
+      <Icon name={if playback.is_playing { icons.pause } else { icons.play }}/>
+    </button>
     <button
       class="ghost icon"
       aria-label="Undo"
