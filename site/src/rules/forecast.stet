@@ -34,3 +34,16 @@ pub fn salt_pounds(service: Service, storm: Storm) -> Int {
   each_circuit = cover.plows.size * cover.circuit.salt_pounds
   (each_circuit * storm.hours * 60).ceil_div(cover.circuit.minutes())
 }
+
+// The snow builds from nothing to `depth` between these two minutes of the storm.
+pub data Buildup { from: Int, to: Int, depth: Tenths }
+
+// Follows a spot that's plowed just as the snow begins.
+pub fn buildups(service: Service, storm: Storm) -> List<Buildup> {
+  end = storm.hours * 60
+  gap = service.gap_minutes() else end
+  List.filled_by(end.ceil_div(gap), pass => {
+    (from, to) = (pass * gap, min((pass + 1) * gap, end))
+    Buildup { from, to, depth: snow_after(to - from, storm) }
+  })
+}

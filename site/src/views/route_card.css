@@ -3,6 +3,7 @@
 
 header { display: flex; flex-wrap: wrap; align-items: center; gap: 0.5rem 0.75rem }
 .title { flex: 1 1 10rem; min-width: 0; --gap: 0.125rem 0.625rem }
+.buttons { display: flex }
 h2 { margin: 0; font-size: 1.15rem; overflow-wrap: anywhere }
 .facts { margin: 0; font-size: 0.85rem }
 

@@ -4,8 +4,10 @@ import ../rules/report { RouteReport }
 import ./advice { Advice }
 import ./road { Road }
 import ./words { amount }
+import ./working { Working }
 
 pub view RouteCard(report: RouteReport, children: view()) {
+  var shows_working = false
   live route = report.route
 
   <section
@@ -27,11 +29,15 @@ pub view RouteCard(report: RouteReport, children: view()) {
         </p>
       </div>
       <Figures report={report}/>
+      <div class="buttons screen-only">
+        <button class="ghost icon" aria-label="Show the math for {@route.name}" data-tip="Show the math" on.click={@shows_working = true}><Icon name={icons.calculator}/></button>
+      </div>
     </header>
     <Road route={@route} service={report.service}/>
     children()
     if report.status != :on_target { <Advice route={@route}/> }
   </section>
+  if @shows_working { <Working report={report} on.close={@shows_working = false}/> }
 }
 
 view Verdict(report: RouteReport) {
