@@ -4,6 +4,7 @@ import extra/sortable
 import ../plan
 import ../rules/model { RouteId, TruckId }
 import ./route_card { RouteCard }
+import ./route_form { RouteForm }
 import ./truck_card { TruckList }
 
 pub view BoardView() {
@@ -28,11 +29,19 @@ pub view BoardView() {
 
   <div class="board">
     <div class="stack">
-      <p class="hint muted">
-        "Drag trucks between routes. Press a truck's "
-        <Icon name={icons.wrench}/>
-        " wrench to mark it broken, and see who can spare another."
-      </p>
+      <div class="row">
+        <p class="hint muted">
+          "Drag trucks between routes. Press a truck's "
+          <Icon name={icons.wrench}/>
+          " wrench to mark it broken, and see who can spare another."
+        </p>
+        <AddRoute/>
+      </div>
+      if plan.reports.is_empty() {
+        <p class="panel empty">
+          "There are no routes yet. Add one, and then give it trucks and drivers."
+        </p>
+      }
       for index, report in plan.reports key report.route.id {
         <RouteCard report={report}>
           // allow(old-index): A drop is worked out from the lists as they are at that moment.
@@ -47,4 +56,11 @@ pub view BoardView() {
       </section>
     </aside>
   </div>
+}
+
+view AddRoute() {
+  var is_open = false
+
+  <button class="add" on.click={@is_open = true}><Icon name={icons.plus}/>"Add route"</button>
+  if @is_open { <RouteForm route={none} on.close={@is_open = false}/> }
 }

@@ -3,11 +3,13 @@ import icons { Icon }
 import ../rules/report { RouteReport }
 import ./advice { Advice }
 import ./road { Road }
+import ./route_form { RouteForm }
 import ./words { amount }
 import ./working { Working }
 
 pub view RouteCard(report: RouteReport, children: view()) {
   var shows_working = false
+  var is_editing = false
   live route = report.route
 
   <section
@@ -30,14 +32,34 @@ pub view RouteCard(report: RouteReport, children: view()) {
       </div>
       <Figures report={report}/>
       <div class="buttons screen-only">
-        <button class="ghost icon" aria-label="Show the math for {@route.name}" data-tip="Show the math" on.click={@shows_working = true}><Icon name={icons.calculator}/></button>
+        <button
+          class="ghost icon"
+          aria-label="Show the math for {@route.name}"
+          data-tip="Show the math"
+          on.click={@shows_working = true}
+        >
+          <Icon name={icons.calculator}/>
+        </button>
+        <button
+          class="ghost icon"
+          aria-label="Edit {@route.name}"
+          data-tip="Edit route"
+          on.click={@is_editing = true}
+        >
+          <Icon name={icons.pencil}/>
+        </button>
       </div>
     </header>
     <Road route={@route} service={report.service}/>
     children()
     if report.status != :on_target { <Advice route={@route}/> }
   </section>
-  if @shows_working { <Working report={report} on.close={@shows_working = false}/> }
+  if @is_editing {
+    <RouteForm route={@route} on.close={@is_editing = false}/>
+  }
+  if @shows_working {
+    <Working report={report} on.close={@shows_working = false}/>
+  }
 }
 
 view Verdict(report: RouteReport) {

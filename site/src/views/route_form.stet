@@ -1,0 +1,83 @@
+// The form that adds, changes or removes a route.
+import widgets/toasts
+import ../plan
+import ../rules/model { Priority, Route }
+import ./form_parts { Fields, FormButtons, FormDialog, NumberField, unused_name }
+import ./words { amount }
+
+// With no route, it adds one.
+pub view RouteForm(route: Route?, on.close) {
+  <FormDialog title={if route is none { "New route" } else { "Edit route" }} on.close={on.close()}>
+    // allow(unchecked-edit): A field that's left alone follows another tab's change to it.
+    <form
+      on.submit={
+        save(form)
+        on.close()
+      }
+    >
+      <input type="hidden" name="id" value="{route.map(it => Int(it.id)) else 0}"/>
+      <label>"Name" <input name="name" autocomplete="off" value={route?.name}/></label>
+      <Fields>
+        <label>
+          "Priority"
+          <select name="priority" value={route?.priority.name else "major"}>
+            for priority in Priority.all {
+              <option value={priority.name}>"P{priority.rank} {priority.label}"</option>
+            }
+          </select>
+        </label>
+        <NumberField
+          label="Target between passes"
+          unit="minutes"
+          name="target_minutes"
+          value="{route?.target_minutes else 90}"
+        />
+        <NumberField
+          label="Length one way"
+          unit="miles"
+          name="miles"
+          value={amount(route?.miles else 10.0)}
+        />
+        <NumberField
+          label="Width each way"
+          unit="lanes"
+          name="lanes"
+          value="{route?.lanes else 1}"
+        />
+        <NumberField
+          label="Salt per lane-mile"
+          unit="pounds"
+          name="salt_rate"
+          value="{route?.salt_rate else 250}"
+        />
+        <NumberField
+          label="Distance to the shed"
+          unit="miles"
+          name="shed_miles"
+          value={amount(route?.shed_miles else 3.0)}
+        />
+      </Fields>
+      <FormButtons
+        can_remove={route is not none}
+        on.remove={if route is some(existing) { remove(existing) }}
+        on.cancel={on.close()}
+      />
+    </form>
+  </FormDialog>
+}
+
+fn save(entered: Route) {
+  others = plan.board.routes.filter(other => other.id != entered.id).map(other => other.name)
+  name = unused_name(entered.name, others)
+  if plan.board.route(entered.id) is not none {
+    plan.change(board => board.update_route(Route { ..entered, name }))
+  } else {
+    plan.change(board => { board.add_route(Route { ..entered, name }) })
+    toasts.show("Added {name}. It needs trucks.")
+  }
+}
+
+fn remove(route: Route) {
+  plan.change(board => board.remove_route(route.id))
+  toasts.show("Removed {route.name}. Any trucks that it had are in the yard.")
+}
