@@ -1,4 +1,4 @@
-.board { display: grid; grid-template-columns: minmax(0, 1fr) 17rem; align-items: start; gap: 1rem }
+.board { display: grid; grid-template-columns: minmax(0, 1fr) 15.875rem; align-items: start; gap: 1rem }
 .stack { --gap: 0.75rem }
 .add { background: var(--card); box-shadow: 0 0 0 1px var(--border) }
 .hint { flex: 1 1 12rem; margin: 0; font-size: 0.875rem }
@@ -6,4 +6,9 @@
 
 @media (width < 62rem) {
   .board { grid-template-columns: minmax(0, 1fr) }
+}
+
+/* The yard stays in reach of whichever route is in view. */
+@media screen and (width >= 62rem) {
+  aside { position: sticky; top: 0.75rem; max-height: calc(100dvh - 1.5rem); overflow-y: auto }
 }

@@ -3,9 +3,11 @@ import icons { Icon }
 import extra/sortable
 import ../plan
 import ../rules/model { RouteId, TruckId }
+import ./drivers { Drivers }
 import ./route_card { RouteCard }
 import ./route_form { RouteForm }
 import ./truck_card { TruckList }
+import ./truck_form { TruckForm }
 
 pub view BoardView() {
   // The yard's list comes first, and then each route's.
@@ -51,9 +53,10 @@ pub view BoardView() {
     </div>
     <aside class="stack">
       <section class="panel stack" id="yard">
-        <header><h2>"Yard"</h2></header>
+        <header><h2>"Yard"</h2><AddTruck/></header>
         <TruckList lists={@lists} index={0} label="Trucks in the yard"/>
       </section>
+      <Drivers/>
     </aside>
   </div>
 }
@@ -63,4 +66,11 @@ view AddRoute() {
 
   <button class="add" on.click={@is_open = true}><Icon name={icons.plus}/>"Add route"</button>
   if @is_open { <RouteForm route={none} on.close={@is_open = false}/> }
+}
+
+view AddTruck() {
+  var is_open = false
+
+  <button class="small" on.click={@is_open = true}><Icon name={icons.plus}/>"Add truck"</button>
+  if @is_open { <TruckForm truck={none} on.close={@is_open = false}/> }
 }

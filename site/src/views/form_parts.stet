@@ -14,14 +14,17 @@ pub view FormDialog(title: Str, on.close, children: view()) {
 
 pub view Fields(children: view()) { <div class="fields">children()</div> }
 
+// The div keeps a field's message under it, and not in the grid's next cell.
 pub view NumberField(label: Str, unit: Str, ...input) {
-  <label>
-    {label}
-    <span class="input">
-      <input inputmode="decimal" autocomplete="off" aria-label="{label} in {unit}" .../>
-      <span>{unit}</span>
-    </span>
-  </label>
+  <div>
+    <label>
+      {label}
+      <span class="input">
+        <input inputmode="decimal" autocomplete="off" aria-label="{label} in {unit}" .../>
+        <span>{unit}</span>
+      </span>
+    </label>
+  </div>
 }
 
 pub view FormButtons(can_remove: Bool, on.remove, on.cancel) {

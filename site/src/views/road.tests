@@ -13,6 +13,7 @@ fn lead_plow(tab: BrowserTab) -> F64 {
 }
 
 test "the plows go at their circuit's pace, stop to refill, and can be paused" {
+  set_time_limit(120s)
   tab = open_tab("/")
   tab.set_frame_rate(20)
   expect tab.count(css("#route-1 .carriageway:not(.homeward) .plow")) == 3

@@ -1,6 +1,6 @@
 .trucks {
   display: grid;
-  grid-template-columns: repeat(auto-fill, min(14.875rem, 100%));
+  grid-template-columns: repeat(auto-fill, min(13.75rem, 100%));
   gap: 0.5rem;
   min-height: 3.5rem;
 }

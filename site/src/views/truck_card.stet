@@ -4,17 +4,23 @@ import extra/sortable
 import widgets/menus
 import ../plan
 import ../rules/duty { Duty }
-import ../rules/model { DriverId, RouteId, Truck }
+import ../rules/model { DriverId, RouteId, Truck, TruckId }
 import ./clicks { is_first_click }
+import ./truck_form { TruckForm }
 import ./words { amount }
 
 pub view TruckList(lists: sortable.board<Truck, Int>, index: Size, label: Str) {
+  var edited: TruckId? = none
+
   <sortable.Column board={lists} index={index} label={label} class="trucks">
-    view row(truck) { <TruckCard truck={truck}/> }
+    view row(truck) { <TruckCard truck={truck} on.open={@edited = truck.id}/> }
   </sortable.Column>
+  if plan.board.truck(@edited) is some(truck) {
+    <TruckForm truck={truck} on.close={@edited = none}/>
+  }
 }
 
-view TruckCard(truck: Truck) {
+view TruckCard(truck: Truck, on.open) {
   live job = Duty(truck, plan.board)
 
   <div class="truck" id="truck-{Int(truck.id)}" data-duty={@job.name}>
@@ -29,7 +35,7 @@ view TruckCard(truck: Truck) {
       </small>
     </div>
     <div class="buttons">
-      <TruckMenu truck={truck}/>
+      <TruckMenu truck={truck} on.open={on.open()}/>
       <button
         class="ghost icon small"
         aria-label="Mark {truck.name} {if truck.is_broken { "repaired" } else { "broken" }}"
@@ -42,7 +48,7 @@ view TruckCard(truck: Truck) {
   </div>
 }
 
-view TruckMenu(truck: Truck) {
+view TruckMenu(truck: Truck, on.open) {
   <menus.Menu class="ghost icon small" aria-label="Options for {truck.name}">
     view label() { <Icon name={icons.ellipsis}/> }
     <menus.Submenu>
@@ -70,6 +76,7 @@ view TruckMenu(truck: Truck) {
         "Nobody"
       </menus.RadioItem>
     </menus.Submenu>
+    <menus.MenuItem on.click={on.open()}>"Edit truck"</menus.MenuItem>
   </menus.Menu>
 }
 
