@@ -22,6 +22,7 @@ body { background: var(--page) }
 [data-status="uncovered"] { --status: var(--bad) }
 
 .panel {
+  --background: var(--card);
   padding: 1rem;
   border: 1px solid var(--border);
   border-radius: 14px;
@@ -30,3 +31,8 @@ body { background: var(--page) }
 
 aside .panel > header { display: flex; align-items: center; justify-content: space-between }
 aside .panel h2 { margin: 0; font-size: 1rem }
+
+@media print {
+  body { background: none }
+  .screen-only, input[type="range"] { display: none !important }
+}

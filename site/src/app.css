@@ -11,3 +11,14 @@
 h1 { display: flex; align-items: center; gap: 0.5rem; margin: 0; font-size: 1.3rem }
 h1 :global(svg) { color: var(--plow-orange) }
 main { padding: 1rem var(--gutter) 3rem }
+.screens { margin-inline: 1.5rem auto; border: 0; box-shadow: none }
+.screen { padding: 0 }
+
+@media (width < 34rem) {
+  .screens { order: 1; width: 100%; margin: 0 }
+}
+
+@media print {
+  .masthead { background: none }
+  .masthead :global(*) { color: black !important }
+}

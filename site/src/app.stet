@@ -1,13 +1,20 @@
 // A storm board, on which a highway supervisor assigns plows to routes.
 import icons { Icon }
 import widgets/shortcuts { Command }
+import widgets/tabs
 import widgets/toasts
 import widgets/tooltips
 import ./plan
 import ./views/board_view { BoardView }
+import ./views/crew_sheet { CrewSheet }
 import ./views/storm_sliders { StormSliders }
 import ./views/summary { Summary }
 import ./views/toolbar { Toolbar }
+
+table Screen | label: Str {
+  routes     | "Routes"
+  crews      | "Crew sheet"
+}
 
 type Shortcut = undo | redo
 
@@ -17,6 +24,7 @@ const commands = [
 ]
 
 view Page() {
+  var screen = Screen.routes
   var listener = shortcuts.Listener()
 
   fn press(key: KeyEvent) {
@@ -28,7 +36,20 @@ view Page() {
 
   <div on.keydown={press(event)}>
     <header class="masthead dark">
-      <div class="bar"><h1><Icon name={icons.snowflake}/>"Storm Board"</h1><Toolbar/></div>
+      <div class="bar">
+        <h1><Icon name={icons.snowflake}/>"Storm Board"</h1>
+        <tabs.Tabs
+          id="screens"
+          class="screens screen-only"
+          aria-label="Views"
+          items={Screen.all}
+          selected={@screen}
+          on.select={@screen = value}
+        >
+          view label(choice) { {choice.label} }
+        </tabs.Tabs>
+        <Toolbar/>
+      </div>
       <div class="bar"><Summary/><StormSliders/></div>
     </header>
     <main class="stack">
@@ -37,7 +58,12 @@ view Page() {
           "The saved board couldn't be read, so this is the example."
         </p>
       }
-      <BoardView/>
+      <tabs.Panel id="screens" class="screen">
+        match @screen {
+          :routes => <BoardView/>
+          :crews => <CrewSheet/>
+        }
+      </tabs.Panel>
     </main>
     <toasts.ToastList/>
     <tooltips.Tooltips/>

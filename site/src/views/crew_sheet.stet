@@ -1,0 +1,28 @@
+// Who drives what and where, to print and pin up in the shed.
+import icons { Icon }
+import extra/data_table { column }
+import ../plan
+import ../rules/roster
+
+pub view CrewSheet() {
+  live columns = [
+    column("truck", "Truck"),
+    column("driver", "Driver"),
+    column("route", "Route"),
+    column("duty", "Duty"),
+    column("mph", "Pace (mph)"),
+    column("refills", "Refills a circuit"),
+    column("circuit_minutes", "Circuit (min)"),
+    column("start_minute", "Sets off after (min)"),
+  ]
+  live sheet =
+    data_table.table(roster.lines(plan.board), line => "{line.id}", @columns, is_paged: false)
+
+  <section class="panel stack">
+    <div class="row screen-only">
+      <data_table.Search table={@sheet} label="Search the crew sheet"/>
+      <button class="end" on.click={Window.print()}><Icon name={icons.printer}/>"Print"</button>
+    </div>
+    <data_table.Table table={@sheet} label="Crews" empty="There are no trucks yet."/>
+  </section>
+}
