@@ -32,10 +32,11 @@ pub type Board {
     and (every i, a in @drivers {
       every j, b in @drivers { i == j or a.id != b.id }
     })
-  // The next id is new.
-  claim every route in @routes { Int(route.id) < @next_id }
-  claim every truck in @trucks { Int(truck.id) < @next_id }
-  claim every driver in @drivers { Int(driver.id) < @next_id }
+  // The next id is new, and 0 is left for things that aren't on a board yet.
+  claim @next_id > 0
+  claim every route in @routes { 0 < Int(route.id) < @next_id }
+  claim every truck in @trucks { 0 < Int(truck.id) < @next_id }
+  claim every driver in @drivers { 0 < Int(driver.id) < @next_id }
 
 pub Board is Json
 

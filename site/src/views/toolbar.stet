@@ -2,11 +2,12 @@
 import icons { Icon }
 import ../plan
 import ../playback
+import ./board_menu { BoardMenu }
 
 pub view Toolbar() {
   live play_label = if playback.is_playing { "Pause the plows" } else { "Run the plows" }
 
-  <div class="row screen-only">
+  <div class="tools screen-only">
     <button
       class="ghost icon"
       aria-label={@play_label}
@@ -33,5 +34,6 @@ pub view Toolbar() {
     >
       <Icon name={icons.redo_2}/>
     </button>
+    <BoardMenu/>
   </div>
 }

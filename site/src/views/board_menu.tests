@@ -1,0 +1,39 @@
+import test_tabs { BrowserTab, css, open_tab }
+
+with test_tabs
+
+fn start_over(tab: BrowserTab, choice: Str, answer: Str) {
+  tab.click("Start over")
+  tab.click(choice)
+  tab.click(answer)
+}
+
+test "the board is emptied only after a yes, and then says what to do" {
+  tab = open_tab("/")
+  start_over(tab, "Start an empty board", "Cancel")
+  expect tab.count(css(".route")) == 5
+  start_over(tab, "Start an empty board", "Replace")
+  expect tab.texts(css(".summary dd")) == ["0 of 0", "0 of 0", "0 tons"]
+  expect tab.is_visible("There are no routes yet. Add one, and then give it trucks and drivers.")
+  tab.click("Crew sheet")
+  expect tab.is_visible("There are no trucks yet.")
+  start_over(tab, "Load the example", "Replace")
+  expect tab.texts(css(".summary dd"))[0] == "5 of 5"
+}
+
+test "a board that's saved to a file opens in another browser" {
+  (day, night) = (open_tab("/"), open_tab("/", browser: "night shift"))
+  day.click("Mark 103 broken")
+  day.click("Save to a file")
+  night.add_file("board.json", "application/json", day.downloads()[0].body)
+  night.type(css("input[type=file]"), "board.json")
+  night.click("Replace")
+  expect night.texts(css("[data-duty=broken] .number")) == ["103"]
+}
+
+test "a file that isn't a board changes nothing" {
+  tab = open_tab("/")
+  tab.add_file("other.json", "application/json", `{"routes": []}`.bytes)
+  tab.type(css("input[type=file]"), "other.json")
+  expect tab.is_visible("That file isn't a storm board.") and tab.count(css(".route")) == 5
+}

@@ -1,0 +1,2 @@
+.tools { display: flex }
+.tools > :global(button) { color: white }
