@@ -1,62 +1,9 @@
 // Which trucks could be sent to a route that's late or uncovered, and which is best spared.
 import ./board { Board, after_move }
-import ./model { Priority, Route, RouteId, Truck }
+import ./model { Route, RouteId, Truck }
+import ./offer { Donor, Offer }
+import ./promises { can_go, is_truthful, respects_priority, would_help }
 import ./service { Service, ready_on }
-
-pub data Offer {
-  truck: Truck,
-  donor: Donor?,     // This is none for a truck in the yard.
-  outcome: Service,  // This is what the needy route would get.
-}
-
-// A route that would give up a truck, and what that would do to it.
-pub data Donor { route: Route, before: Service, after: Service }
-
-fn meets_target(route: Route, fleet: [Truck], board: Board) -> Bool {
-  Service(route, fleet, board.storm).status(route) == :on_target
-}
-
-// This is the brief's rule, and it protects routes of the same priority too.
-spec fn respects_priority(truck: Truck, needy: Route, board: Board) -> Bool {
-  every route in board.routes {
-    if truck.route == route.id and route.priority.rank <= needy.priority.rank {
-      meets_target(route, after_move(board.trucks, truck.id, needy.id), board)
-    }
-  }
-}
-
-// Nobody is told to send a truck that can't go, or one that's there already.
-spec fn can_go(truck: Truck, needy: Route, board: Board) -> Bool {
-  board.trucks.has(truck)
-    and not truck.is_broken
-    and truck.driver is not none
-    and truck.route != needy.id
-}
-
-// What an offer promises, for both routes, is what the board would show after the move.
-spec fn is_truthful(offer: Offer, needy: Route, board: Board) -> Bool {
-  fleet = after_move(board.trucks, offer.truck.id, needy.id)
-  offer.outcome == Service(needy, fleet, board.storm) and match offer.donor {
-    none => offer.truck.route is none
-    some(donor) => offer.truck.route == donor.route.id
-      and donor.after == Service(donor.route, fleet, board.storm)
-  }
-}
-
-spec fn would_help(truck: Truck, needy: Route, board: Board) -> Bool {
-  before = Service(needy, board.trucks, board.storm)
-  :covered(after) =
-    Service(needy, after_move(board.trucks, truck.id, needy.id), board.storm) else return false
-  can_go(truck, needy, board)
-    and board.routes.all(
-      route => truck.route != route.id or route.priority.rank > needy.priority.rank
-    )
-    and if before is :covered(now) {
-      now.gap_minutes > max(needy.target_minutes, after.gap_minutes)
-    } else {
-      true
-    }
-}
 
 // Returns the best offer from each route and from the yard, with the best of all first.
 pub fn suggestions(needy: Route, board: Board) -> List<Offer> {
@@ -144,38 +91,6 @@ fn could_be_covered(needy: Route, board: Board) -> Bool {
   within_reach >= needy.lanes
 }
 
-fn Donor.is_hurt(self) -> Bool {
-  @after.status(@route) != :on_target and @before.is_better_than(@after)
-}
-
-// Offers are compared by these fields in turn, and the least is the best.
-type Cost {
-  uncovers_donor: Bool = false,
-  leaves_needy_short: Bool,
-  hurts_donor: Bool = false,
-  donor_importance: Int = 0,
-  donor_percent_of_target: Int = 0,
-  needy_gap_minutes: Int,
-}
-
-Cost is Ordered
-
-fn Offer.cost(self, needy: Route) -> Cost {
-  from_yard = Cost {
-    leaves_needy_short: @outcome.status(needy) != :on_target,
-    needy_gap_minutes: @outcome.gap_minutes() else 0,
-  }
-
-  donor = @donor else return from_yard
-  Cost {
-    ..from_yard,
-    uncovers_donor: donor.before is :covered(_) and donor.after is :uncovered(_),
-    hurts_donor: donor.is_hurt(),
-    donor_importance: Priority.all.size + 1 - donor.route.priority.rank,
-    donor_percent_of_target: (donor.after.gap_minutes() else 0) * 100 / donor.route.target_minutes,
-  }
-}
-
 // Returns the routes that keep all their trucks because of their priority, so the page can say why.
 pub fn held_back(needy: Route, board: Board) -> List<Route> {
   board.routes.filter(route => {
@@ -186,4 +101,8 @@ pub fn held_back(needy: Route, board: Board) -> List<Route> {
         truck => not meets_target(route, after_move(board.trucks, truck.id, needy.id), board)
       )
   })
+}
+
+fn meets_target(route: Route, fleet: [Truck], board: Board) -> Bool {
+  Service(route, fleet, board.storm).status(route) == :on_target
 }

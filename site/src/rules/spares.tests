@@ -1,4 +1,4 @@
-import ./model { Lanes, Mph, TargetMinutes, Tons }
+import ./model { Lanes, Mph, Priority, TargetMinutes, Tons }
 import ./relief
 import ./samples { route, storm, truck }
 

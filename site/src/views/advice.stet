@@ -3,9 +3,10 @@ import widgets/toasts
 import ../plan
 import ../rules/forecast { deepest_snow }
 import ../rules/model { Route }
+import ../rules/offer { Offer }
 import ../rules/relief { Relief }
 import ../rules/service { Service }
-import ../rules/spares { Offer }
+import ../rules/spares
 import ./clicks { is_first_click }
 import ./words
 

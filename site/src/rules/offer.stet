@@ -1,0 +1,44 @@
+// An offer of a truck to a route that needs one, and how offers are ranked.
+import ./model { Priority, Route, Truck }
+import ./service { Service }
+
+pub data Offer {
+  truck: Truck,
+  donor: Donor?,     // This is none for a truck in the yard.
+  outcome: Service,  // This is what the needy route would get.
+}
+
+// A route that would give up a truck, and what that would do to it.
+pub data Donor { route: Route, before: Service, after: Service }
+
+pub fn Donor.is_hurt(self) -> Bool {
+  @after.status(@route) != :on_target and @before.is_better_than(@after)
+}
+
+// Offers are compared by these fields in turn, and the least is the best.
+pub type Cost {
+  uncovers_donor: Bool = false,
+  leaves_needy_short: Bool,
+  hurts_donor: Bool = false,
+  donor_importance: Int = 0,
+  donor_percent_of_target: Int = 0,
+  needy_gap_minutes: Int,
+}
+
+pub Cost is Ordered
+
+pub fn Offer.cost(self, needy: Route) -> Cost {
+  from_yard = Cost {
+    leaves_needy_short: @outcome.status(needy) != :on_target,
+    needy_gap_minutes: @outcome.gap_minutes() else 0,
+  }
+
+  donor = @donor else return from_yard
+  Cost {
+    ..from_yard,
+    uncovers_donor: donor.before is :covered(_) and donor.after is :uncovered(_),
+    hurts_donor: donor.is_hurt(),
+    donor_importance: Priority.all.size + 1 - donor.route.priority.rank,
+    donor_percent_of_target: (donor.after.gap_minutes() else 0) * 100 / donor.route.target_minutes,
+  }
+}
