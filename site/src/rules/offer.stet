@@ -4,8 +4,9 @@ import ./service { Service }
 
 pub data Offer {
   truck: Truck,
-  donor: Donor?,     // This is none for a truck in the yard.
-  outcome: Service,  // This is what the needy route would get.
+  donor: Donor?,         // This is none for a truck in the yard.
+  outcome: Service,      // This is what the needy route would get.
+  needs_partners: Bool,  // The truck would stand by until others joined it.
 }
 
 // A route that would give up a truck, and what that would do to it.
@@ -19,6 +20,7 @@ pub fn Donor.is_hurt(self) -> Bool {
 pub type Cost {
   uncovers_donor: Bool = false,
   leaves_needy_short: Bool,
+  needs_partners: Bool,
   hurts_donor: Bool = false,
   donor_importance: Int = 0,
   donor_percent_of_target: Int = 0,
@@ -30,6 +32,7 @@ pub Cost is Ordered
 pub fn Offer.cost(self, needy: Route) -> Cost {
   from_yard = Cost {
     leaves_needy_short: @outcome.status(needy) != :on_target,
+    needs_partners: @needs_partners,
     needy_gap_minutes: @outcome.gap_minutes() else 0,
   }
 

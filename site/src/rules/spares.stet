@@ -17,7 +17,8 @@ pub fn suggestions(needy: Route, board: Board) -> List<Offer> {
   }
 
   if meets_target(needy, board.trucks, board) { return [] }
-  offers = board.trucks.filter_map(truck => offer_of(truck, needy, board))
+  at_best = with_all_help(needy, board)
+  offers = board.trucks.filter_map(truck => offer_of(truck, needy, at_best, board))
   first_from_each_place(offers.sorted_by(offer => offer.cost(needy)))
 }
 
@@ -52,7 +53,7 @@ pub proof fn advice_does_no_harm(needy: Route, board: Board, offer: Offer, other
   prove if offer.truck.route != other.id { ready_on(other, fleet) == ready_on(other, board.trucks) }
 }
 
-fn offer_of(truck: Truck, needy: Route, board: Board) -> Offer? {
+fn offer_of(truck: Truck, needy: Route, at_best: Service, board: Board) -> Offer? {
   claim if result is some(offer) {
     offer.truck == truck and respects_priority(truck, needy, board)
   }
@@ -62,9 +63,11 @@ fn offer_of(truck: Truck, needy: Route, board: Board) -> Offer? {
   if not truck.is_ready() or truck.route == needy.id { return none }
   fleet = after_move(board.trucks, truck.id, needy.id)
   outcome = Service(needy, fleet, board.storm)
-  if not outcome.is_better_than(Service(needy, board.trucks, board.storm)) { return none }
+  now = Service(needy, board.trucks, board.storm)
+  needs_partners = not outcome.is_better_than(now)
+  if needs_partners and not could_begin_a_team(truck, now, at_best) { return none }
 
-  route = board.route(truck.route) else return Offer { truck, donor: none, outcome }
+  route = board.route(truck.route) else return Offer { truck, donor: none, outcome, needs_partners }
   donor = Donor {
     route,
     before: Service(route, board.trucks, board.storm),
@@ -73,22 +76,31 @@ fn offer_of(truck: Truck, needy: Route, board: Board) -> Offer? {
 
   if not needy.outranks(route) and donor.after.status(route) != :on_target { return none }
 
-  // It's no use hurting one road for another that will stay uncovered anyway.
-  if outcome is :uncovered(_) and donor.is_hurt() and not could_be_covered(needy, board) {
+  // It's no use hurting one road for another that gains nothing yet, or that can't be covered.
+  if donor.is_hurt()
+      and (needs_partners or (outcome is :uncovered(_) and at_best is :uncovered(_))) {
     return none
   }
 
-  Offer { truck, donor, outcome }
+  Offer { truck, donor, outcome, needs_partners }
 }
 
-// Counts the route's own trucks, and those in the yard or on lesser routes.
-fn could_be_covered(needy: Route, board: Board) -> Bool {
-  within_reach = board.trucks.filter(truck => truck.is_ready()).count(truck => {
+// Returns what the route would get with every truck from the yard and from lesser routes.
+fn with_all_help(needy: Route, board: Board) -> Service {
+  within_reach = board.trucks.filter(truck => {
     route = board.route(truck.route) else return true
     route.id == needy.id or needy.outranks(route)
   })
 
-  within_reach >= needy.lanes
+  Service(needy, within_reach.map(truck => Truck { ..truck, route: needy.id }), board.storm)
+}
+
+// One truck does nothing for a wide road whose teams are full, but it may begin a team that would.
+fn could_begin_a_team(truck: Truck, now: Service, at_best: Service) -> Bool {
+  :covered(best) = at_best else return false
+  at_best.is_better_than(now)
+    and truck.mph >= best.circuit.mph
+    and truck.hopper_pounds() >= best.circuit.hopper_pounds
 }
 
 // Returns the routes that keep all their trucks because of their priority, so the page can say why.

@@ -64,6 +64,12 @@ test "a truck that would only stand by isn't suggested" {
   expect suggested([route(1, lanes: 2, target: 60)], [truck(1), truck(2), truck(3, on: none)]) == []
 }
 
+test "a second team is begun with trucks that can be spared without harm" {
+  routes = [route(1, lanes: 2, target: 60), route(2, priority: :local)]
+  fleet = [truck(1), truck(2), truck(3, on: 2), truck(4, on: none, mph: 5), truck(5, on: none)]
+  expect suggested(routes, fleet) == ["5"]
+}
+
 test "a lesser road isn't stripped for a route that can't be covered anyway" {
   routes = [route(1, lanes: 2), route(2, priority: :local), route(3, priority: :local)]
   expect suggested(routes, [truck(1, on: 2)]) == []

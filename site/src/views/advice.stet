@@ -48,6 +48,9 @@ view OfferRow(offer: Offer, route: Route, is_best: Bool) {
           "{offer.truck.name} from {offer.donor?.route.name else "the yard"}"
         </strong>
         if is_best { <span class="badge primary">"Best to spare"</span> }
+        if offer.needs_partners {
+          <span class="badge warning">"Helps once more trucks join it"</span>
+        }
       </div>
       <Effect route={route} service={offer.outcome}/>
       if offer.donor is some(donor) { <Effect route={donor.route} service={donor.after}/> }

@@ -55,3 +55,16 @@ test "a double click sends one truck, though the route needs two" {
   expect tab.texts(css("#route-1 .number")) == ["101", "102", "103", "109"]
   expect tab.texts(css(".verdict"))[0] == "Uncovered: 1 plow short"
 }
+
+test "a wide road that needs a whole second team is given one, a truck at a time" {
+  tab = open_tab("/")
+  tab.click("Edit Lakeshore Expressway")
+  tab.type("Target between passes in minutes", "60")
+  tab.click("Save")
+  expect tab.texts(css(".offer")) == ["109 from Mill Creek Road"]
+  expect tab.is_visible("Helps once more trucks join it")
+  tab.click("Send 109 to Lakeshore Expressway")
+  expect not tab.is_visible("Helps once more trucks join it")
+  tab.click("Send 111 to Lakeshore Expressway")
+  expect tab.texts(css(".gap"))[2] == "52 min"
+}
