@@ -7,7 +7,6 @@ import ../rules/offer { Offer }
 import ../rules/relief { Relief }
 import ../rules/service { Service }
 import ../rules/spares
-import ./clicks { is_first_click }
 import ./words
 
 pub view Advice(route: Route) {
@@ -58,7 +57,7 @@ view OfferRow(offer: Offer, route: Route, is_best: Bool) {
     <button
       class.primary={is_best}
       aria-label="Send {offer.truck.name} to {route.name}"
-      on.click={if is_first_click(event) { send(offer, route) }}
+      on.click={send(offer, route)}
     >
       "Send {offer.truck.name}"
     </button>
@@ -73,10 +72,7 @@ view ReliefRow(idle: Relief, route: Route) {
       </strong>
       <Effect route={route} service={idle.outcome}/>
     </div>
-    <button
-      aria-label="Crew {idle.truck.name} for {route.name}"
-      on.click={if is_first_click(event) { crew(idle, route) }}
-    >
+    <button aria-label="Crew {idle.truck.name} for {route.name}" on.click={crew(idle, route)}>
       "Crew {idle.truck.name}"
     </button>
   </li>

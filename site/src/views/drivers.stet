@@ -2,7 +2,6 @@
 import icons { Icon }
 import ../plan
 import ../rules/model { DriverId, Name }
-import ./clicks { is_first_click }
 import ./form_parts { unused_name }
 
 pub view Drivers() {
@@ -43,7 +42,7 @@ pub view Drivers() {
           <button
             class="ghost icon small"
             aria-label="Remove {driver.name}"
-            on.click={if is_first_click(event) { remove(driver.id) }}
+            on.click={remove(driver.id)}
           >
             <Icon name={icons.x}/>
           </button>

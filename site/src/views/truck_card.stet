@@ -5,7 +5,6 @@ import widgets/menus
 import ../plan
 import ../rules/duty { Duty }
 import ../rules/model { DriverId, RouteId, Truck, TruckId }
-import ./clicks { is_first_click }
 import ./truck_form { TruckForm }
 import ./words { amount }
 
@@ -40,7 +39,7 @@ view TruckCard(truck: Truck, on.open) {
         class="ghost icon small"
         aria-label="Mark {truck.name} {if truck.is_broken { "repaired" } else { "broken" }}"
         data-tip={if truck.is_broken { "Mark repaired" } else { "Mark broken" }}
-        on.click={if is_first_click(event) { set_broken(truck, not truck.is_broken) }}
+        on.click={toggle_broken(truck, event)}
       >
         <Icon name={icons.wrench}/>
       </button>
@@ -80,8 +79,10 @@ view TruckMenu(truck: Truck, on.open) {
   </menus.Menu>
 }
 
-fn set_broken(truck: Truck, is_broken: Bool) {
-  plan.change(board => board.set_broken(truck.id, is_broken))
+fn toggle_broken(truck: Truck, click: PointerEvent) {
+  // The second half of a double click would put the truck back as it was.
+  if click.click_count > 1 { return }
+  plan.change(board => board.set_broken(truck.id, not truck.is_broken))
 }
 
 fn assign(truck: Truck, route: RouteId?) { plan.change(board => board.assign(truck.id, route)) }
