@@ -7,6 +7,7 @@
   --night: #0f2038;
   --plow-orange: #ff8a1f;
   --page: light-dark(#edf2f8, #0a111c);
+  --card: light-dark(white, #141e2e);
   --good: light-dark(#13703f, #63d396);
   --caution: light-dark(#9a5300, #ffbd59);
   --bad: light-dark(#bd2222, #ff8b84);

@@ -1,4 +1,8 @@
+import json
 import test_tabs { css, open_tab }
+import ./rules/board { Board }
+import ./rules/model { Mph, Name, Priority, Route, Tenths, Tons, Truck }
+import ./rules/samples
 
 with test_tabs
 
@@ -68,4 +72,39 @@ test "a saved board that can't be read is reported" {
   tab.store(:local, "storm-board", "nonsense")
   tab.reload()
   expect tab.is_visible("The saved board couldn't be read, so this is the example.")
+}
+
+// Every name is as long as it may be, and every route is late, so each has advice to work out.
+fn large_district(route_count: Int) -> Board {
+  var board = Board(samples.storm)
+  for number in 0..route_count {
+    road = samples.route(number, lanes: 2, priority: Priority.all[number % 3], target: 45)
+    route_id = board.add_route(Route { ..road, name: long_name(number) })
+    for index in number * 3..number * 3 + 3 {
+      hopper_tons = Tons(Tenths.units(40 + index % 7 * 10))
+      truck_id =
+        board.add_truck(Truck { name: long_name(index), mph: Mph(18 + index % 8), hopper_tons })
+      board.assign(truck_id, route_id)
+      board.seat(truck_id, board.add_driver(long_name(index)))
+    }
+  }
+
+  board
+}
+
+fn long_name(number: Int) -> Name { Name("{number}".pad_start(40, 'W')) }
+
+test "a large district with long names works, and fits a phone" {
+  set_time_limit(120s)
+  tab = open_tab("/")
+  tab.store(:local, "storm-board", json.encode(large_district(20)))
+  tab.resize(360, 800)
+  tab.click("Mark {long_name(0)} broken")
+  expect tab.texts(css(".summary dd"))[..2] == ["0 of 20", "40 of 60"]
+  expect not tab.overflows_horizontally(css("html"))
+}
+
+test "clicking and typing at random never breaks the page" {
+  set_time_limit(120s)
+  open_tab("/").run_random_steps(60)
 }
