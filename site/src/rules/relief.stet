@@ -1,7 +1,7 @@
 // A truck that has no driver, with a driver who has nothing to drive, can help a route at no cost
 // to any other.
 import ./board { Board }
-import ./model { Driver, Route, Truck }
+import ./model { Driver, Route, RouteId, Truck }
 import ./service { Service, ready_on }
 
 pub data Relief { truck: Truck, driver: Driver, outcome: Service }
@@ -29,6 +29,14 @@ pub fn find(needy: Route, board: Board) -> Relief? {
   }
 
   best
+}
+
+// Makes the change only if it's still suggested, since another tab may have changed the board.
+pub fn accept(edit board: Board, relief: Relief, needy_id: RouteId) {
+  needy = board.route(needy_id) else return
+  if find(needy, board) != relief { return }
+  board.seat(relief.truck.id, relief.driver.id)
+  board.assign(relief.truck.id, needy_id)
 }
 
 // A driver whose truck broke down on this route comes first.

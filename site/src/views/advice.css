@@ -25,3 +25,4 @@ li {
 button { max-width: 100%; white-space: normal }
 .effect { color: var(--muted-foreground) }
 .effect b { color: var(--status); font-weight: 600 }
+.effect span { white-space: nowrap }

@@ -12,21 +12,27 @@ import ./words
 pub view Advice(route: Route) {
   live offers = spares.suggestions(route, plan.board)
   live idle = relief.find(route, plan.board)
+
+  // An idle truck that's enough comes first, since it costs no other route anything.
+  live idle_is_enough = @idle is some(idle) and idle.outcome.status(route) == :on_target
   live protected = spares.held_back(route, plan.board)
 
   <div class="advice">
     <h3>"Who can spare a truck?"</h3>
     if @offers.is_empty() and @idle is none {
       <p class="nothing">
-        "No single truck that can be spared would help. Add trucks, or move them by hand."
+        "No one truck that can be spared would help. Add trucks, or move them by hand."
       </p>
     } else {
       <ul>
-        for rank, offer in @offers key offer.truck.id {
-          <OfferRow offer={offer} route={route} is_best={rank == 0}/>
+        if @idle is some(idle) and @idle_is_enough {
+          <ReliefRow idle={idle} route={route} is_best={true} key={idle.truck.id}/>
         }
-        if @idle is some(idle) {
-          <ReliefRow idle={idle} route={route} key={idle.truck.id}/>
+        for rank, offer in @offers key offer.truck.id {
+          <OfferRow offer={offer} route={route} is_best={rank == 0 and not @idle_is_enough}/>
+        }
+        if @idle is some(idle) and not @idle_is_enough {
+          <ReliefRow idle={idle} route={route} is_best={false} key={idle.truck.id}/>
         }
       </ul>
     }
@@ -64,7 +70,7 @@ view OfferRow(offer: Offer, route: Route, is_best: Bool) {
   </li>
 }
 
-view ReliefRow(idle: Relief, route: Route) {
+view ReliefRow(idle: Relief, route: Route, is_best: Bool) {
   <li>
     <div>
       <strong class="relief">
@@ -72,7 +78,11 @@ view ReliefRow(idle: Relief, route: Route) {
       </strong>
       <Effect route={route} service={idle.outcome}/>
     </div>
-    <button aria-label="Crew {idle.truck.name} for {route.name}" on.click={crew(idle, route)}>
+    <button
+      class.primary={is_best}
+      aria-label="Crew {idle.truck.name} for {route.name}"
+      on.click={crew(idle, route)}
+    >
       "Crew {idle.truck.name}"
     </button>
   </li>
@@ -81,8 +91,11 @@ view ReliefRow(idle: Relief, route: Route) {
 view Effect(route: Route, service: Service) {
   <p class="effect" data-status={service.status(route)}>
     "{route.name} → " <b>{words.verdict(service, route)}</b>
-    if service.gap_minutes() is some(gap) { ", every {gap} min" }
-    ", {deepest_snow(service, plan.board.storm)} in deep"
+    ", "
+    <span>
+      if service.gap_minutes() is some(gap) { "every {gap} min, " }
+      "{deepest_snow(service, plan.board.storm)} in deep"
+    </span>
   </p>
 }
 
@@ -94,10 +107,8 @@ fn send(offer: Offer, route: Route) {
 }
 
 fn crew(idle: Relief, route: Route) {
-  plan.change(board => {
-    board.seat(idle.truck.id, idle.driver.id)
-    board.assign(idle.truck.id, route.id)
-  })
-
-  toasts.show("{idle.driver.name} is driving {idle.truck.name} on {route.name}.")
+  plan.change(board => relief.accept(edit board, idle, route.id))
+  if plan.board.truck(idle.truck.id)?.driver == idle.driver.id {
+    toasts.show("{idle.driver.name} is driving {idle.truck.name} on {route.name}.")
+  }
 }

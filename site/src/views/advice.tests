@@ -68,3 +68,10 @@ test "a wide road that needs a whole second team is given one, a truck at a time
   tab.click("Send 111 to Lakeshore Expressway")
   expect tab.texts(css(".gap"))[2] == "52 min"
 }
+
+test "an idle truck that restores the target comes before taking one from another route" {
+  tab = open_tab("/")
+  tab.click("Remove Alma Reyes")
+  expect tab.texts(css(".advice button"))[..2] == ["Crew 101", "Send 109"]
+  expect tab.texts(css(".advice .primary")) == ["Crew 101"]
+}
