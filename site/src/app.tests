@@ -101,6 +101,7 @@ test "a large district with long names works, and fits a phone" {
   tab.resize(360, 800)
   tab.click("Mark {long_name(0)} broken")
   expect tab.texts(css(".summary dd"))[..2] == ["0 of 20", "40 of 60"]
+  expect tab.count(css("#route-1 .offer")) == 3
   expect not tab.overflows_horizontally(css("html"))
 }
 

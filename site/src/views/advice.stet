@@ -9,6 +9,8 @@ import ../rules/service { Service }
 import ../rules/spares
 import ./words
 
+const most_offers_shown = 3
+
 pub view Advice(route: Route) {
   live offers = spares.suggestions(route, plan.board)
   live idle = relief.find(route, plan.board)
@@ -28,7 +30,7 @@ pub view Advice(route: Route) {
         if @idle is some(idle) and @idle_is_enough {
           <ReliefRow idle={idle} route={route} is_best={true} key={idle.truck.id}/>
         }
-        for rank, offer in @offers key offer.truck.id {
+        for rank, offer in @offers[..min(@offers.size, most_offers_shown)] key offer.truck.id {
           <OfferRow offer={offer} route={route} is_best={rank == 0 and not @idle_is_enough}/>
         }
         if @idle is some(idle) and not @idle_is_enough {
