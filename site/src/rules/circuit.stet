@@ -11,9 +11,7 @@ pub data Circuit {
   trip_minutes: Int,
 }
 
-pub fn Circuit.refill_minutes(self) -> Int { @trips * @trip_minutes }
-
-pub fn Circuit.minutes(self) -> Int { @plow_minutes + @refill_minutes() }
+pub fn Circuit.minutes(self) -> Int { @plow_minutes + @trips * @trip_minutes }
 
 pub fn Circuit.new(route: Route, plows: [Truck], load_minutes: LoadMinutes) -> Circuit {
   require not plows.is_empty()
@@ -22,18 +20,16 @@ pub fn Circuit.new(route: Route, plows: [Truck], load_minutes: LoadMinutes) -> C
   claim every plow in plows { result.mph <= plow.mph }
   claim any plow in plows { result.mph == plow.mph }
 
-  // No plow has to spread more salt than it has fetched, and with one trip fewer, one would.
-  claim every plow in plows {
-    result.trips * plow.hopper_pounds() * 10 >= 2 * route.miles.units * route.salt_rate
-  }
+  // No plow has to spread more salt than it has fetched, and with one trip fewer, one would. Miles
+  // and tons are both counted in tenths here.
+  spec salt = 2 * route.miles.units * route.salt_rate
+  claim every plow in plows { result.trips * plow.hopper_tons.units * 2000 >= salt }
+  claim any plow in plows { (result.trips - 1) * plow.hopper_tons.units * 2000 < salt }
 
-  claim any plow in plows {
-    (result.trips - 1) * plow.hopper_pounds() * 10 < 2 * route.miles.units * route.salt_rate
-  }
-
-  // There's time to drive every mile at that speed, and to load.
-  claim result.plow_minutes * result.mph * 10 >= 2 * route.miles.units * 60
-  claim (result.trip_minutes - load_minutes) * result.mph * 10 >= 2 * route.shed_miles.units * 60
+  // The circuit has time for every mile at that speed, and for every trip and load.
+  claim is_time_to_drive(result.plow_minutes, 2 * route.miles.units, result.mph)
+  claim is_time_to_drive(result.trip_minutes - load_minutes, 2 * route.shed_miles.units, result.mph)
+  claim result.minutes() == result.plow_minutes + result.trips * result.trip_minutes
 
   slowest = plows.min_by(plow => plow.mph) else panic("there are no plows")
   smallest = plows.min_by(plow => plow.hopper_pounds()) else panic("there are no plows")
@@ -50,4 +46,9 @@ pub fn Circuit.new(route: Route, plows: [Truck], load_minutes: LoadMinutes) -> C
 
 fn round_trip_minutes(tenths_of_a_mile: Int, mph: Mph) -> Int {
   (2 * tenths_of_a_mile * 60).ceil_div(10 * mph)
+}
+
+// The time is enough, and a minute less wouldn't be.
+spec fn is_time_to_drive(minutes: Int, tenths_of_a_mile: Int, mph: Int) -> Bool {
+  minutes * mph * 10 >= tenths_of_a_mile * 60 > (minutes - 1) * mph * 10
 }
