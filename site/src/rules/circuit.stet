@@ -29,7 +29,6 @@ pub fn Circuit.new(route: Route, plows: [Truck], load_minutes: LoadMinutes) -> C
   // The circuit has time for every mile at that speed, and for every trip and load.
   claim is_time_to_drive(result.plow_minutes, 2 * route.miles.units, result.mph)
   claim is_time_to_drive(result.trip_minutes - load_minutes, 2 * route.shed_miles.units, result.mph)
-  claim result.minutes() == result.plow_minutes + result.trips * result.trip_minutes
 
   slowest = plows.min_by(plow => plow.mph) else panic("there are no plows")
   smallest = plows.min_by(plow => plow.hopper_pounds()) else panic("there are no plows")

@@ -64,12 +64,13 @@ pub fn Service.new(route: Route, fleet: [Truck], storm: Storm) -> Service {
 
 // Only full teams of the route's own trucks count, and the gap is never rounded down.
 spec fn is_honest(cover: Cover, route: Route, ready: [Truck], storm: Storm) -> Bool {
+  total = cover.circuit.plow_minutes + cover.circuit.trips * cover.circuit.trip_minutes
   0 < cover.plows.size <= ready.size
     and cover.plows.size == cover.teams * route.lanes
     and cover.plows.all(plow => ready.has(plow))
     and cover.circuit == Circuit(route, cover.plows, storm.load_minutes)
-    and cover.gap_minutes * cover.teams >= cover.circuit.minutes()
-    and (cover.gap_minutes - 1) * cover.teams < cover.circuit.minutes()
+    and cover.gap_minutes * cover.teams >= total
+    and (cover.gap_minutes - 1) * cover.teams < total
 }
 
 // A slow truck or a small hopper can cost the others more than it adds. So this tries each speed

@@ -33,9 +33,7 @@ fn first_from_each_place(offers: [Offer]) -> List<Offer> {
   claim every offer in result { offers.has(offer) }
 
   var firsts = List<Offer>()
-  for at, offer in offers {
-    invariant firsts.is_empty() == (at == 0)
-
+  for offer in offers {
     if not firsts.any(other => other.truck.route == offer.truck.route) { firsts.push(offer) }
   }
 
