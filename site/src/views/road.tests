@@ -53,3 +53,11 @@ test "the plows stand still for someone who asks for less motion" {
   wait(2s)
   expect lead_plow(tab) == 58.0
 }
+
+test "the plows come home on the other carriageway" {
+  tab = open_tab("/")
+
+  // Summit Pass's second team is 14 minutes into the 22 that the way back takes.
+  second_team = "[aria-label='Summit Pass'] .homeward .plow:last-of-type"
+  expect number_in(tab, second_team, "x").round() == 64.0
+}

@@ -24,6 +24,8 @@ test "the chart rises between passes, and stops with the storm" {
   tab.click("Show the math for Interstate 41")
   expect tab.attribute(css(".chart polygon"), "points") == "0,0 64,-16 64,0 64,0 120,-14 120,0"
   expect tab.texts(css(".limit")) == ["2.0 in falls in the target time"]
+  expect tab.attribute(css(".chart svg"), "viewBox") == "0 -20 120 20"
+  expect tab.texts(css(".chart text:not(.limit)")) == ["0 h", "1 h", "2 h"]
 }
 
 test "an uncovered route's math says why, and its snow passes the target's line" {
