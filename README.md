@@ -51,8 +51,8 @@ The rules are in site/src/rules, and these hold for every board.
 - **A suggestion never takes a truck from a route of higher or equal priority that would then miss its
   target,** and following one never puts such a route off its target. It names a truck that can go, and
   the times that it promises are the ones that the move gives (spares.stet, promises.stet).
-- **Something is suggested** whenever one truck from the yard or a lesser route would cover a route or
-  make it less late (spares.stet).
+- **Something is suggested** whenever one sound truck with a driver, from the yard or a lesser route,
+  would cover a route or make it less late (spares.stet).
 - A suggestion to crew an empty truck never takes a driver out of a sound one (relief.stet).
 - No driver is in two trucks, and no truck has a route or a driver that has been removed (board.stet).
 
