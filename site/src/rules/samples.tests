@@ -1,4 +1,5 @@
 // Routes and trucks for the tests of the rules.
+import ./board { Board }
 import ./model {
   DriverId, Lanes, Mph, Priority, Route, RouteId, Storm, TargetMinutes, Tons, Truck, TruckId,
 }
@@ -33,4 +34,17 @@ pub fn truck(id: Int, on: Int? = 1, mph: Mph = 30, tons: Tons = 10.0) -> Truck {
     route: on.map(number => RouteId(number)),
     driver: DriverId(id),
   }
+}
+
+// Routes have to be numbered from 1, in order.
+pub fn board_of(routes: [Route], trucks: [Truck]) -> Board {
+  var board = Board(storm)
+  for road in routes { board.add_route(road) }
+  for plow in trucks {
+    id = board.add_truck(plow)
+    board.assign(id, plow.route)
+    if plow.driver is not none { board.seat(id, board.add_driver("Driver {plow.name}")) }
+  }
+
+  board
 }

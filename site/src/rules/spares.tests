@@ -1,19 +1,6 @@
 import ./model { Lanes, Mph, Priority, TargetMinutes, Tons }
 import ./relief
-import ./samples { route, storm, truck }
-
-// Routes have to be numbered from 1, in order.
-fn board_of(routes: [Route], trucks: [Truck]) -> Board {
-  var board = Board(storm)
-  for road in routes { board.add_route(road) }
-  for plow in trucks {
-    id = board.add_truck(plow)
-    board.assign(id, plow.route)
-    if plow.driver is not none { board.seat(id, board.add_driver("Driver {plow.name}")) }
-  }
-
-  board
-}
+import ./samples { board_of, route, storm, truck }
 
 fn suggested(routes: [Route], trucks: [Truck]) -> List<Text> {
   suggestions(routes[0], board_of(routes, trucks)).map(offer => "{offer.truck.name}")

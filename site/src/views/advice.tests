@@ -1,4 +1,7 @@
-import test_tabs { css, open_tab }
+import json
+import test_tabs { BrowserTab, css, open_tab }
+import ../rules/model { Mph, Route, Truck }
+import ../rules/samples { board_of, route, truck }
 
 with test_tabs
 
@@ -74,4 +77,43 @@ test "an idle truck that restores the target comes before taking one from anothe
   tab.click("Remove Alma Reyes")
   expect tab.texts(css(".advice button"))[..2] == ["Crew 101", "Send 109"]
   expect tab.texts(css(".advice .primary")) == ["Crew 101"]
+}
+
+fn spare(id: Int, mph: Mph) -> Truck { truck(id, on: none, mph: mph, tons: 8.0) }
+
+fn empty(id: Int, mph: Mph) -> Truck { Truck { ..spare(id, mph), driver: none } }
+
+// Opens a shed that has one truck on each of two roads, and these others, and breaks Highway 9's.
+fn breakdown_with(others: [Truck]) -> BrowserTab {
+  routes = [
+    Route { ..route(1, priority: :critical, target: 85), name: "Highway 9" },
+    Route { ..route(2, priority: :local, target: 120), name: "Farm Road" },
+  ]
+  var fleet: List<Truck> = [
+    truck(1, on: 1, mph: 30, tons: 8.0),
+    truck(2, on: 2, mph: 20, tons: 8.0),
+  ]
+  fleet.extend(others)
+  tab = open_tab("/")
+  tab.store(:local, "storm-board", json.encode(board_of(routes, fleet)))
+  tab.click("Mark 1 broken")
+  tab
+}
+
+fn buttons(tab: BrowserTab) -> List<Text> { tab.texts(css("#route-1 .advice button")) }
+
+// Returns the highlighted buttons, and any "Best to spare".
+fn highlights(tab: BrowserTab) -> List<Text> { tab.texts(css("#route-1 .advice .primary")) }
+
+test "crewing an empty truck comes before leaving a road unplowed, though it misses the target" {
+  tab = breakdown_with([empty(3, 25)])
+  expect buttons(tab) == ["Crew 3", "Send 2"]
+  expect highlights(tab) == ["Crew 3"] and not tab.is_visible("Best to spare")
+  expect tab.texts(css(".effect")) == [
+    "Highway 9 → 12 min late, every 97 min, 2.5 in deep",
+    "Highway 9 → 33 min late, every 118 min, 3.0 in deep",
+    "Farm Road → Uncovered: 1 plow short, 15.0 in deep",
+  ]
+  tab.click(css(".advice button.primary"))
+  expect tab.texts(css(".gap")) == ["97 min", "118 min"]
 }
