@@ -1,8 +1,10 @@
-// What a suggestion has to be. These never run, and spares.stet is proved to meet them.
+// What a suggestion has to be. These never run, and spares.stet and shortlist.stet are proved to
+// meet them.
 import ./board { Board, after_move }
 import ./model { Route, Truck }
 import ./offer { Offer }
 import ./service { Service }
+import ./shortlist { Suggestion }
 
 // This is the brief's rule, and it protects routes of the same priority too.
 pub spec fn respects_priority(truck: Truck, needy: Route, board: Board) -> Bool {
@@ -48,4 +50,23 @@ pub spec fn would_help(truck: Truck, needy: Route, board: Board) -> Bool {
     } else {
       true
     }
+}
+
+// Following the suggestion would stop the plowing on a road that's plowed now.
+pub spec fn uncovers_a_road(suggestion: Suggestion, needy: Route, board: Board) -> Bool {
+  fleet = after_following(suggestion, needy, board.trucks)
+  any route in board.routes {
+    Service(route, board.trucks, board.storm) is :covered(_)
+      and Service(route, fleet, board.storm) is :uncovered(_)
+  }
+}
+
+pub spec fn after_following(suggestion: Suggestion, needy: Route, fleet: [Truck]) -> [Truck] {
+  match suggestion {
+    :send(offer) => after_move(fleet, offer.truck.id, needy.id)
+    :crew(idle) => fleet.map(truck => {
+      if truck.id == idle.truck.id { return Truck { ..truck, route: needy.id, driver: idle.driver.id } }
+      if truck.driver == idle.driver.id { Truck { ..truck, driver: none } } else { truck }
+    })
+  }
 }

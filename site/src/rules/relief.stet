@@ -10,7 +10,9 @@ pub data Relief { truck: Truck, driver: Driver, outcome: Service }
 pub fn find(needy: Route, board: Board) -> Relief? {
   // Neither the truck nor the driver is taken from any work.
   claim if result is some(found) {
-    found.truck.driver is none
+    board.trucks.has(found.truck)
+      and found.truck.driver is none
+      and (found.truck.route is none or found.truck.route == needy.id)
       and every truck in board.trucks { truck.driver != found.driver.id or truck.is_broken }
   }
 

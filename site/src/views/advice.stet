@@ -6,35 +6,31 @@ import ../rules/model { Route }
 import ../rules/offer { Offer }
 import ../rules/relief { Relief }
 import ../rules/service { Service }
+import ../rules/shortlist
 import ../rules/spares
 import ./words
 
-const most_offers_shown = 3
-
 pub view Advice(route: Route) {
-  live offers = spares.suggestions(route, plan.board)
-  live idle = relief.find(route, plan.board)
-
-  // An idle truck that's enough comes first, since it costs no other route anything.
-  live idle_is_enough = @idle is some(idle) and idle.outcome.status(route) == :on_target
+  live rows = shortlist.for_route(route, plan.board)
   live protected = spares.held_back(route, plan.board)
 
   <div class="advice">
     <h3>"Who can spare a truck?"</h3>
-    if @offers.is_empty() and @idle is none {
+    if @rows.is_empty() {
       <p class="nothing">
         "No one truck that can be spared would help. Add trucks, or move them by hand."
       </p>
     } else {
       <ul>
-        if @idle is some(idle) and @idle_is_enough {
-          <ReliefRow idle={idle} route={route} is_best={true} key={idle.truck.id}/>
-        }
-        for rank, offer in @offers[..min(@offers.size, most_offers_shown)] key offer.truck.id {
-          <OfferRow offer={offer} route={route} is_best={rank == 0 and not @idle_is_enough}/>
-        }
-        if @idle is some(idle) and not @idle_is_enough {
-          <ReliefRow idle={idle} route={route} is_best={false} key={idle.truck.id}/>
+        for rank, row in @rows key row.truck().id {
+          match row {
+            :send(offer) => <OfferRow offer={offer} route={route} is_best={rank == 0}/>
+            :crew(idle) => <ReliefRow
+              idle={idle}
+              route={route}
+              is_best={idle.outcome.status(route) == :on_target}
+            />
+          }
         }
       </ul>
     }

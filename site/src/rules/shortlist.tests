@@ -1,0 +1,112 @@
+import ./model { Lanes, Mph, Priority, TargetMinutes }
+import ./samples { board_of, route, storm, truck }
+import ./service { Service }
+
+// These have few values, so that routes are often short and trucks often tie.
+type Few = Int where 0 <= it <= 2
+type Place = Int where 0 <= it <= 4
+type Road { priority: Priority, width: Few, patience: Few }
+type Plow { place: Place, slowness: Few }
+
+// The broken truck's driver is free to crew an empty one.
+type Shed { roads: [Road; 4], crewed: [Plow; 7], empty: [Plow; 2], broken: Plow }
+
+fn Shed.board(self) -> Board {
+  routes = List.filled_by(@roads.size, i => {
+    road = @roads[i]
+    route(i + 1, Lanes(road.width + 1), road.priority, TargetMinutes(45 + 40 * road.patience))
+  })
+
+  var fleet = List<Truck>()
+  for plow in @crewed { fleet.push(plow.numbered(fleet.size)) }
+  for plow in @empty {
+    fleet.push(Truck { ..plow.numbered(fleet.size), driver: none })
+  }
+
+  fleet.push(Truck { ..@broken.numbered(fleet.size), is_broken: true })
+  board_of(routes, fleet)
+}
+
+fn Plow.numbered(self, id: Int) -> Truck {
+  truck(id, on: if @place == 0 { none } else { @place }, mph: Mph(30 - 5 * @slowness))
+}
+
+// This is README.md's order, with the least first.
+type Standing {
+  is_not_an_empty_truck_that_restores_target: Bool,
+  uncovers_a_road: Bool,
+  misses_target: Bool,
+  is_no_help_yet: Bool,
+  hurts_donor: Bool,
+  donor_weight: Int,
+  donor_percent_of_target: Int,
+  gap_minutes: Int,
+  lacks_driver: Bool,
+}
+
+Standing is Ordered
+
+table weight(priority: Priority) -> Int {
+  :local    => 1
+  :major    => 2
+  :critical => 3
+}
+
+fn service_of(road: Route, board: Board) -> Service { Service(road, board.trucks, storm) }
+
+// Judges a row by following it and looking at the board, and not by what the row says of itself.
+fn standing(row: Suggestion, needy: Route, before: Board) -> Standing {
+  var after = copy before
+  match row {
+    :send(offer) => spares.accept(edit after, offer, needy.id)
+    :crew(idle) => relief.accept(edit after, idle, needy.id)
+  }
+
+  outcome = service_of(needy, after)
+  misses_target = outcome.status(needy) != :on_target
+  lacks_driver = row.truck().driver is none
+  donors = before.routes.filter(road => road != needy and row.truck().route == road.id)
+  Standing {
+    is_not_an_empty_truck_that_restores_target: misses_target or not lacks_driver,
+    uncovers_a_road: before.routes.any(
+      road => service_of(road, before) is :covered(_) and service_of(road, after) is :uncovered(_)
+    ),
+    misses_target,
+    is_no_help_yet: not outcome.is_better_than(service_of(needy, before)),
+    hurts_donor: donors.any(road => {
+      left = service_of(road, after)
+      left.status(road) != :on_target and service_of(road, before).is_better_than(left)
+    }),
+    donor_weight: donors.sum(road => weight(road.priority)),
+    donor_percent_of_target: donors.sum(
+      road => (service_of(road, after).gap_minutes() else 0) * 100 / road.target_minutes
+    ),
+    gap_minutes: outcome.gap_minutes() else 0,
+    lacks_driver,
+  }
+}
+
+test "every row is ranked by what following it does to the roads" (shed: Shed) {
+  board = shed.board()
+  for needy in board.routes {
+    standings = for_route(needy, board).map(row => standing(row, needy, board))
+    expect standings == standings.sorted()
+  }
+}
+
+test "the rows are the three best offers, in their order, and the empty truck" (shed: Shed) {
+  board = shed.board()
+  for needy in board.routes {
+    var sends = List<Offer>(), crews = List<Relief>()
+    for row in for_route(needy, board) {
+      match row {
+        :send(offer) => sends.push(offer)
+        :crew(idle) => crews.push(idle)
+      }
+    }
+
+    offers = spares.suggestions(needy, board)
+    expect sends == offers[..min(offers.size, 3)]
+    expect crews.size <= 1 and crews.first() == relief.find(needy, board)
+  }
+}
