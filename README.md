@@ -15,7 +15,9 @@ It opens on a made-up district. **Start over** gives you an empty one.
 
 - **Drag trucks** between the routes and the yard. A truck's ⋯ menu moves it too, and sets its driver.
 - **Press a truck's wrench** to mark it broken. A route that's late or uncovered lists the three best
-  places to get a truck, and what each move would do to both roads.
+  places to get a truck, and what each move would do to both roads. It also lists an empty truck that
+  a free driver could take. The first row's button is highlighted, and that row says "Best to spare"
+  if it sends a truck.
 - **Set the storm** with the sliders, and press a route's calculator to check its math.
 - **Print the crew sheet,** or save the board as a file for the next shift. Ctrl+Z undoes a change.
 
@@ -35,6 +37,10 @@ The brief leaves these open, so they're this page's choices.
 - The best offer is one that uncovers no road, then one that restores the target, then one that helps
   at once, then one that doesn't hurt its donor. After that come the yard, the lowest priority, and
   the donor that's left with the most slack.
+- Crewing an empty truck comes before everything if it restores the target. Otherwise it ranks among
+  the offers in that same order, as a truck from the yard, even if it's parked on the route that needs
+  it. Where it ties with a yard truck that has a driver, the shorter time between passes goes first,
+  and then the truck with the driver.
 - Each route's suggestions stand alone, so two routes may be offered the same truck.
 
 ## What's proved

@@ -65,7 +65,10 @@ pub spec fn after_following(suggestion: Suggestion, needy: Route, fleet: [Truck]
   match suggestion {
     :send(offer) => after_move(fleet, offer.truck.id, needy.id)
     :crew(idle) => fleet.map(truck => {
-      if truck.id == idle.truck.id { return Truck { ..truck, route: needy.id, driver: idle.driver.id } }
+      if truck.id == idle.truck.id {
+        return Truck { ..truck, route: needy.id, driver: idle.driver.id }
+      }
+
       if truck.driver == idle.driver.id { Truck { ..truck, driver: none } } else { truck }
     })
   }

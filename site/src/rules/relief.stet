@@ -2,9 +2,15 @@
 // to any other.
 import ./board { Board }
 import ./model { Driver, Route, RouteId, Truck }
+import ./offer { Cost, Offer }
 import ./service { Service, ready_on }
 
 pub data Relief { truck: Truck, driver: Driver, outcome: Service }
+
+// It counts as a truck from the yard, even if it's parked on the needy route.
+pub fn Relief.cost(self, needy: Route) -> Cost {
+  Offer { truck: @truck, donor: none, outcome: @outcome, needs_partners: false }.cost(needy)
+}
 
 // Looks on the route itself and in the yard, for the truck that would help most.
 pub fn find(needy: Route, board: Board) -> Relief? {

@@ -35,7 +35,13 @@ pub fn for_route(needy: Route, board: Board) -> List<Suggestion> {
   offers.truncate(most_offers)
   var rows = offers.map(offer => Suggestion.send(offer))
   idle = relief.find(needy, board) else return rows
-  place = if idle.outcome.status(needy) == :on_target { 0 } else { rows.size }
-  rows.insert(place, :crew(idle))
+  rows.insert(place_among(offers, idle, needy), :crew(idle))
   rows
+}
+
+// An empty truck that restores the target comes before everything. Any other goes before the first
+// offer that costs more, so a truck that has a driver wins a tie.
+fn place_among(offers: [Offer], idle: Relief, needy: Route) -> Int {
+  if idle.outcome.status(needy) == :on_target { return 0 }
+  offers.find_where(offer => idle.cost(needy) < offer.cost(needy)) else offers.size
 }

@@ -25,11 +25,7 @@ pub view Advice(route: Route) {
         for rank, row in @rows key row.truck().id {
           match row {
             :send(offer) => <OfferRow offer={offer} route={route} is_best={rank == 0}/>
-            :crew(idle) => <ReliefRow
-              idle={idle}
-              route={route}
-              is_best={idle.outcome.status(route) == :on_target}
-            />
+            :crew(idle) => <ReliefRow idle={idle} route={route} is_best={rank == 0}/>
           }
         }
       </ul>

@@ -11,11 +11,12 @@ test "a breakdown shows who can best spare a truck, and sending it does what was
   tab.click("Mark 103 broken")
   expect tab.texts(css(".offer"))
     == ["109 from Mill Creek Road", "110 from Orchard Road", "106 from Lakeshore Expressway"]
-  expect tab.texts(css(".effect"))[..6] == [
+  expect tab.texts(css(".effect")) == [
     "Interstate 41 → On target, every 78 min, 2.0 in deep",
     "Mill Creek Road → On target, every 121 min, 3.1 in deep",
     "Interstate 41 → On target, every 73 min, 1.9 in deep",
     "Orchard Road → 43 min late, every 163 min, 4.1 in deep",
+    "Interstate 41 → 11 min late, every 91 min, 2.3 in deep",
     "Interstate 41 → On target, every 64 min, 1.6 in deep",
     "Lakeshore Expressway → Uncovered: 1 plow short, 15.0 in deep",
   ]
@@ -116,4 +117,62 @@ test "crewing an empty truck comes before leaving a road unplowed, though it mis
   ]
   tab.click(css(".advice button.primary"))
   expect tab.texts(css(".gap")) == ["97 min", "118 min"]
+}
+
+test "an empty truck comes before a slower one in the yard that has a driver" {
+  tab = breakdown_with([empty(3, 25), spare(4, 22)])
+  expect buttons(tab) == ["Crew 3", "Send 4", "Send 2"]
+  expect highlights(tab) == ["Crew 3"]
+  expect tab.texts(css(".effect"))[..2] == [
+    "Highway 9 → 12 min late, every 97 min, 2.5 in deep",
+    "Highway 9 → 24 min late, every 109 min, 2.8 in deep",
+  ]
+}
+
+test "a truck in the yard that has a driver wins a tie with an empty one" {
+  tab = breakdown_with([empty(3, 25), spare(4, 25)])
+  expect buttons(tab) == ["Send 4", "Crew 3", "Send 2"]
+  expect highlights(tab) == ["Best to spare", "Send 4"]
+  expect tab.texts(css(".effect"))[..2] == [
+    "Highway 9 → 12 min late, every 97 min, 2.5 in deep",
+    "Highway 9 → 12 min late, every 97 min, 2.5 in deep",
+  ]
+}
+
+test "an empty truck that restores the target comes before even a faster one in the yard" {
+  tab = breakdown_with([empty(3, 30), spare(4, 35)])
+  expect buttons(tab) == ["Crew 3", "Send 4", "Send 2"]
+  expect highlights(tab) == ["Crew 3"]
+  expect tab.texts(css(".effect"))[..2] == [
+    "Highway 9 → On target, every 82 min, 2.1 in deep",
+    "Highway 9 → On target, every 73 min, 1.9 in deep",
+  ]
+}
+
+test "an empty truck that's parked on the needy route ranks as one from the yard" {
+  tab = breakdown_with([Truck { ..empty(3, 25), route: route(1).id }, spare(4, 22)])
+  expect buttons(tab) == ["Crew 3", "Send 4", "Send 2"]
+}
+
+test "an empty truck that misses the target is highlighted when it's the only row" {
+  tab = breakdown_with([empty(3, 25)])
+  tab.click("Mark 2 broken")
+  expect buttons(tab) == ["Crew 3"]
+  expect highlights(tab) == ["Crew 3"]
+}
+
+test "an empty truck comes before three offers that each uncover a road, and all four are listed" {
+  tab = open_tab("/")
+  for number in ["103", "108", "110"] { tab.click("Mark {number} broken") }
+  expect buttons(tab) == ["Crew 112", "Send 109", "Send 106", "Send 111"]
+  expect highlights(tab) == ["Crew 112"]
+  expect tab.texts(css(".effect"))[0] == "Interstate 41 → 11 min late, every 91 min, 2.3 in deep"
+  expect tab.count(css("#route-1 .effect[data-status=uncovered]")) == 3
+}
+
+test "an empty truck that misses the target follows offers that restore it and uncover nothing" {
+  tab = open_tab("/")
+  tab.click("Mark 103 broken")
+  expect buttons(tab) == ["Send 109", "Send 110", "Crew 112", "Send 106"]
+  expect highlights(tab) == ["Best to spare", "Send 109"]
 }
