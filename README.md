@@ -59,14 +59,19 @@ The rules are in site/src/rules, and these hold for every board.
   the times that it promises are the ones that the move gives (spares.stet, promises.stet).
 - **Something is suggested** whenever one sound truck with a driver, from the yard or a lesser route,
   would cover a route or make it less late (spares.stet).
-- A suggestion to crew an empty truck never takes a driver out of a sound one (relief.stet).
+- **The first suggestion never uncovers a road when another listed one uncovers none.** To uncover a
+  road is to leave it too few plows, when it had enough (shortlist.stet).
+- A suggestion to crew an empty truck never takes it from another route, or a driver out of a sound
+  truck (relief.stet).
 - No driver is in two trucks, and no truck has a route or a driver that has been removed (board.stet).
 
 ## What's only tested
 
 - That the trucks which stand by are the best ones to leave out. It's compared with trying every
   choice, for up to six trucks.
-- The order of the suggestions, those that need more than one move, and finding an empty truck to crew.
+- The rest of the suggestions' order, which is compared on random boards with what following each one
+  does, and that the first is the one highlighted.
+- Suggestions that need more than one move, and finding an empty truck to crew.
 - The salt total, which is an estimate, and the district's other totals.
 - All that's on the screen: the figures as they're drawn, the moving plows, the chart, the crew sheet,
   dragging, forms, undo, saving and files.

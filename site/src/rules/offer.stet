@@ -16,6 +16,10 @@ pub fn Donor.is_hurt(self) -> Bool {
   @after.status(@route) != :on_target and @before.is_better_than(@after)
 }
 
+pub fn Offer.uncovers_donor(self) -> Bool {
+  @donor is some(donor) and donor.before is :covered(_) and donor.after is :uncovered(_)
+}
+
 // Offers are compared by these fields in turn, and the least is the best.
 pub type Cost {
   uncovers_donor: Bool = false,
@@ -39,7 +43,7 @@ pub fn Offer.cost(self, needy: Route) -> Cost {
   donor = @donor else return from_yard
   Cost {
     ..from_yard,
-    uncovers_donor: donor.before is :covered(_) and donor.after is :uncovered(_),
+    uncovers_donor: @uncovers_donor(),
     hurts_donor: donor.is_hurt(),
     donor_importance: Priority.all.size + 1 - donor.route.priority.rank,
     donor_percent_of_target: (donor.after.gap_minutes() else 0) * 100 / donor.route.target_minutes,

@@ -31,6 +31,10 @@ pub spec fn is_truthful(offer: Offer, needy: Route, board: Board) -> Bool {
   offer.outcome == Service(needy, fleet, board.storm) and match offer.donor {
     none => offer.truck.route is none
     some(donor) => offer.truck.route == donor.route.id
+      and board.routes.has(donor.route)
+      and Service(donor.route, board.trucks, board.storm) returns _
+      and Service(donor.route, fleet, board.storm) returns _
+      and donor.before == Service(donor.route, board.trucks, board.storm)
       and donor.after == Service(donor.route, fleet, board.storm)
   }
 }
@@ -52,13 +56,16 @@ pub spec fn would_help(truck: Truck, needy: Route, board: Board) -> Bool {
     }
 }
 
-// Following the suggestion would stop the plowing on a road that's plowed now.
+// Following the suggestion would leave too few plows on a road that has enough now.
 pub spec fn uncovers_a_road(suggestion: Suggestion, needy: Route, board: Board) -> Bool {
   fleet = after_following(suggestion, needy, board.trucks)
   any route in board.routes {
-    Service(route, board.trucks, board.storm) is :covered(_)
-      and Service(route, fleet, board.storm) is :uncovered(_)
+    plows_on(route, fleet) < route.lanes <= plows_on(route, board.trucks)
   }
+}
+
+pub spec fn plows_on(route: Route, fleet: [Truck]) -> Int {
+  fleet.count(truck => truck.route == route.id and not truck.is_broken and truck.driver is not none)
 }
 
 pub spec fn after_following(suggestion: Suggestion, needy: Route, fleet: [Truck]) -> [Truck] {

@@ -1,9 +1,12 @@
 // The suggestions that a late or uncovered route lists, in order. The page highlights the first.
-import ./board { Board }
+import ./board { Board, after_move }
 import ./model { Route, Truck }
 import ./offer { Offer }
-import ./promises { respects_priority, uncovers_a_road }
+import ./promises {
+  after_following, can_go, is_truthful, plows_on, respects_priority, uncovers_a_road,
+}
 import ./relief { Relief }
+import ./service { ready_on }
 import ./spares
 
 const most_offers = 3
@@ -31,10 +34,28 @@ pub fn for_route(needy: Route, board: Board) -> List<Suggestion> {
     }
   }
 
+  // What's proved of the offers and the empty truck holds for the rows too.
+  claim every row in result {
+    match row {
+      :send(offer) => spares.suggestions(needy, board).has(offer)
+      :crew(idle) => relief.find(needy, board) == idle
+    }
+  }
+
+  claim result.is_empty()
+    == (spares.suggestions(needy, board).is_empty() and relief.find(needy, board) is none)
+
   var offers = spares.suggestions(needy, board)
   offers.truncate(most_offers)
+  prove every offer in offers {
+    uncovers_a_road(:send(offer), needy, board) == offer.uncovers_donor()
+  } by {
+    only_a_donor_is_uncovered(offer, needy, board)
+  }
+
   var rows = offers.map(offer => Suggestion.send(offer))
   idle = relief.find(needy, board) else return rows
+  proof crewing_uncovers_no_road(idle, needy, board)
   rows.insert(place_among(offers, idle, needy), :crew(idle))
   rows
 }
@@ -42,6 +63,38 @@ pub fn for_route(needy: Route, board: Board) -> List<Suggestion> {
 // An empty truck that restores the target comes before everything. Any other goes before the first
 // offer that costs more, so a truck that has a driver wins a tie.
 fn place_among(offers: [Offer], idle: Relief, needy: Route) -> Int {
+  claim if not offers.is_empty() and offers[0].uncovers_donor() { result == 0 }
+
   if idle.outcome.status(needy) == :on_target { return 0 }
   offers.find_where(offer => idle.cost(needy) < offer.cost(needy)) else offers.size
+}
+
+proof fn only_a_donor_is_uncovered(offer: Offer, needy: Route, board: Board) {
+  require can_go(offer.truck, needy, board) and is_truthful(offer, needy, board)
+  claim uncovers_a_road(:send(offer), needy, board) == offer.uncovers_donor()
+
+  spec fleet = after_move(board.trucks, offer.truck.id, needy.id)
+  prove every route in board.routes {
+    offer.truck.route == route.id or plows_on(route, fleet) >= plows_on(route, board.trucks)
+  }
+
+  if offer.donor is some(donor) {
+    prove every route in board.routes {
+      if offer.truck.route == route.id { route == donor.route }
+    }
+
+    prove ready_on(donor.route, board.trucks).size == plows_on(donor.route, board.trucks)
+    prove ready_on(donor.route, fleet).size == plows_on(donor.route, fleet)
+    prove (donor.before is :covered(_))
+      == (plows_on(donor.route, board.trucks) >= donor.route.lanes)
+    prove (donor.after is :covered(_)) == (plows_on(donor.route, fleet) >= donor.route.lanes)
+  }
+}
+
+proof fn crewing_uncovers_no_road(idle: Relief, needy: Route, board: Board) {
+  require relief.find(needy, board) == idle
+  claim not uncovers_a_road(:crew(idle), needy, board)
+
+  spec fleet = after_following(:crew(idle), needy, board.trucks)
+  prove every route in board.routes { plows_on(route, fleet) >= plows_on(route, board.trucks) }
 }

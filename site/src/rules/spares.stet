@@ -11,6 +11,11 @@ pub fn suggestions(needy: Route, board: Board) -> List<Offer> {
   claim every offer in result { can_go(offer.truck, needy, board) }
   claim every offer in result { is_truthful(offer, needy, board) }
 
+  // If the first offer uncovers its donor, they all do.
+  claim every offer in result {
+    if result[0].uncovers_donor() { offer.uncovers_donor() }
+  }
+
   // If the yard or a lesser route has a truck that would help, something is suggested.
   claim every truck in board.trucks {
     if would_help(truck, needy, board) { not result.is_empty() }
@@ -19,7 +24,13 @@ pub fn suggestions(needy: Route, board: Board) -> List<Offer> {
   if meets_target(needy, board.trucks, board) { return [] }
   at_best = with_all_help(needy, board)
   offers = board.trucks.filter_map(truck => offer_of(truck, needy, at_best, board))
-  first_from_each_place(offers.sorted_by(offer => offer.cost(needy)))
+  ranked = offers.sorted_by(offer => offer.cost(needy))
+  prove every offer in ranked { ranked[0].cost(needy) <= offer.cost(needy) }
+  prove every offer in ranked {
+    if ranked[0].uncovers_donor() { offer.uncovers_donor() }
+  }
+
+  first_from_each_place(ranked)
 }
 
 // Makes the move only if it's still suggested, since another tab may have changed the board.
@@ -30,6 +41,7 @@ pub fn accept(edit board: Board, offer: Offer, needy_id: RouteId) {
 
 fn first_from_each_place(offers: [Offer]) -> List<Offer> {
   claim result.is_empty() == offers.is_empty()
+  claim result.first() == offers.first()
   claim every offer in result { offers.has(offer) }
 
   var firsts = List<Offer>()
