@@ -16,8 +16,8 @@ It opens on a made-up district. **Start over** gives you an empty one.
 - **Drag trucks** between the routes and the yard. A truck's ⋯ menu moves it too, and sets its driver.
 - **Press a truck's wrench** to mark it broken. A route that's late or uncovered lists the three best
   places to get a truck, and what each move would do to both roads. It also lists an empty truck that
-  a free driver could take. The first row's button is highlighted, and that row says "Best to spare"
-  if it sends a truck.
+  a free driver could take, if one would help. The first row's button is highlighted, and that row
+  says "Best to spare" if it sends a truck.
 - **Set the storm** with the sliders, and press a route's calculator to check its math.
 - **Print the crew sheet,** or save the board as a file for the next shift. Ctrl+Z undoes a change.
 

@@ -68,7 +68,7 @@ pub spec fn plows_on(route: Route, fleet: [Truck]) -> Int {
   fleet.count(truck => truck.route == route.id and not truck.is_broken and truck.driver is not none)
 }
 
-pub spec fn after_following(suggestion: Suggestion, needy: Route, fleet: [Truck]) -> [Truck] {
+spec fn after_following(suggestion: Suggestion, needy: Route, fleet: [Truck]) -> [Truck] {
   match suggestion {
     :send(offer) => after_move(fleet, offer.truck.id, needy.id)
     :crew(idle) => fleet.map(truck => {

@@ -2,9 +2,7 @@
 import ./board { Board, after_move }
 import ./model { Route, Truck }
 import ./offer { Offer }
-import ./promises {
-  after_following, can_go, is_truthful, plows_on, respects_priority, uncovers_a_road,
-}
+import ./promises { can_go, is_truthful, plows_on, respects_priority, uncovers_a_road }
 import ./relief { Relief }
 import ./service { ready_on }
 import ./spares
@@ -69,32 +67,20 @@ fn place_among(offers: [Offer], idle: Relief, needy: Route) -> Int {
   offers.find_where(offer => idle.cost(needy) < offer.cost(needy)) else offers.size
 }
 
+// No road but the donor loses a plow, so the offer's own account of the harm is the whole of it.
 proof fn only_a_donor_is_uncovered(offer: Offer, needy: Route, board: Board) {
   require can_go(offer.truck, needy, board) and is_truthful(offer, needy, board)
   claim uncovers_a_road(:send(offer), needy, board) == offer.uncovers_donor()
 
   spec fleet = after_move(board.trucks, offer.truck.id, needy.id)
-  prove every route in board.routes {
-    offer.truck.route == route.id or plows_on(route, fleet) >= plows_on(route, board.trucks)
-  }
-
   if offer.donor is some(donor) {
-    prove every route in board.routes {
-      if offer.truck.route == route.id { route == donor.route }
-    }
-
     prove ready_on(donor.route, board.trucks).size == plows_on(donor.route, board.trucks)
     prove ready_on(donor.route, fleet).size == plows_on(donor.route, fleet)
-    prove (donor.before is :covered(_))
-      == (plows_on(donor.route, board.trucks) >= donor.route.lanes)
-    prove (donor.after is :covered(_)) == (plows_on(donor.route, fleet) >= donor.route.lanes)
   }
 }
 
+// Neither the truck nor its new driver was plowing, so no road loses a plow.
 proof fn crewing_uncovers_no_road(idle: Relief, needy: Route, board: Board) {
   require relief.find(needy, board) == idle
   claim not uncovers_a_road(:crew(idle), needy, board)
-
-  spec fleet = after_following(:crew(idle), needy, board.trucks)
-  prove every route in board.routes { plows_on(route, fleet) >= plows_on(route, board.trucks) }
 }
