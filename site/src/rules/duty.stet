@@ -1,6 +1,6 @@
 // What each truck is doing.
 import ./board { Board }
-import ./model { Truck }
+import ./model { Route, Truck }
 import ./service { Service }
 
 pub type Duty =
@@ -26,6 +26,30 @@ pub fn Duty.new(truck: Truck, board: Board) -> Duty {
     holds_others_up: truck.mph == cover.circuit.mph
       and cover.plows.any(plow => plow.mph > truck.mph),
   })
+}
+
+// The plow that's counted in a team's lane is told to drive there, so no lane is left to a truck
+// that has been sent to another.
+pub proof fn every_lane_has_its_plow(route: Route, board: Board, team: Int, lane: Int) {
+  require board.routes.has(route)
+  claim if Service(route, board.trucks, board.storm) returns :covered(cover)
+      and 1 <= team <= cover.teams
+      and 1 <= lane <= route.lanes {
+    plow = cover.plows[(team - 1) * route.lanes + lane - 1]
+    board.trucks.has(plow)
+      and plow.route == route.id
+      and Duty(plow, board) is :plowing(place)
+      and place.team == team
+      and place.lane == lane
+  }
+}
+
+// Two trucks are never told to drive in the same lane of the same team.
+pub proof fn no_lane_is_shared(a: Truck, b: Truck, board: Board) {
+  require a.id != b.id and a.route == b.route
+  claim if Duty(a, board) is :plowing(first) and Duty(b, board) is :plowing(second) {
+    first.team != second.team or first.lane != second.lane
+  }
 }
 
 pub fn Duty.label(self) -> Text {

@@ -57,17 +57,24 @@ pub fn Service.new(route: Route, fleet: [Truck], storm: Storm) -> Service {
       and is_honest(cover, route, ready_on(route, fleet), storm)
   }
 
+  // No truck is counted in two lanes or two teams. A board's trucks all have different ids.
+  claim if has_no_repeats(fleet) and result is :covered(cover) { has_no_repeats(cover.plows) }
+
   ready = ready_on(route, fleet)
   if ready.size < route.lanes { return :uncovered(route.lanes - ready.size) }
   :covered(best_cover(route, ready, storm))
 }
 
-// Only full teams of the route's own trucks count, and the gap is never rounded down.
+pub spec fn has_no_repeats(trucks: [Truck]) -> Bool { trucks.all_distinct(truck => truck.id) }
+
+// Only full teams of the route's own trucks count, each truck once, and the gap is never rounded
+// down.
 spec fn is_honest(cover: Cover, route: Route, ready: [Truck], storm: Storm) -> Bool {
   total = cover.circuit.plow_minutes + cover.circuit.trips * cover.circuit.trip_minutes
   0 < cover.plows.size <= ready.size
     and cover.plows.size == cover.teams * route.lanes
     and cover.plows.all(plow => ready.has(plow))
+    and (not has_no_repeats(ready) or has_no_repeats(cover.plows))
     and cover.circuit == Circuit(route, cover.plows, storm.load_minutes)
     and cover.gap_minutes * cover.teams >= total
     and (cover.gap_minutes - 1) * cover.teams < total
@@ -81,9 +88,14 @@ fn best_cover(route: Route, ready: [Truck], storm: Storm) -> Cover {
 
   var best = cover_with(route, ready, storm)
   for least_mph in Set.of(ready.map(truck => truck.mph)) {
+    invariant is_honest(best, route, ready, storm)
+
     for least_pounds in Set.of(ready.map(truck => truck.hopper_pounds())) {
+      invariant is_honest(best, route, ready, storm)
+
       able = ready.filter(truck => truck.mph >= least_mph and truck.hopper_pounds() >= least_pounds)
       if able.size < route.lanes { continue }
+      prove if has_no_repeats(ready) { has_no_repeats(able) }
       cover = cover_with(route, able, storm)
       if cover.gap_minutes < best.gap_minutes { best = cover }
     }
