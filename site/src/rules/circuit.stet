@@ -30,6 +30,11 @@ pub fn Circuit.new(route: Route, plows: [Truck], load_minutes: LoadMinutes) -> C
   claim is_time_to_drive(result.plow_minutes, 2 * route.miles.units, result.mph)
   claim is_time_to_drive(result.trip_minutes - load_minutes, 2 * route.shed_miles.units, result.mph)
 
+  // The rest of the plows make no difference to the time.
+  claim every plow in plows { result.hopper_pounds <= plow.hopper_tons.units * 200 }
+  claim any plow in plows { result.hopper_pounds == plow.hopper_tons.units * 200 }
+  claim result.minutes() == minutes_at(result.mph, result.hopper_pounds, route, load_minutes)
+
   slowest = plows.min_by(plow => plow.mph) else panic("there are no plows")
   smallest = plows.min_by(plow => plow.hopper_pounds()) else panic("there are no plows")
   salt_pounds = (2 * route.miles.units * route.salt_rate).ceil_div(10)
@@ -50,4 +55,13 @@ fn round_trip_minutes(tenths_of_a_mile: Int, mph: Mph) -> Int {
 // The time is enough, and a minute less wouldn't be.
 spec fn is_time_to_drive(minutes: Int, tenths_of_a_mile: Int, mph: Int) -> Bool {
   minutes * mph * 10 >= tenths_of_a_mile * 60 > (minutes - 1) * mph * 10
+}
+
+// This is a circuit's time at one speed, with one size of hopper.
+pub spec fn minutes_at(mph: Int, pounds: Int, route: Route, load_minutes: Int) -> Int {
+  opaque
+  if mph <= 0 or pounds <= 0 { return 0 }
+  trips = (2 * route.miles.units * route.salt_rate).ceil_div(10).ceil_div(pounds)
+  trip_minutes = (120 * route.shed_miles.units).ceil_div(10 * mph) + load_minutes
+  (120 * route.miles.units).ceil_div(10 * mph) + trips * trip_minutes
 }

@@ -2,6 +2,7 @@
 // teams keep one pace, so they stay evenly spaced and share the circuit's time between them.
 import ./circuit { Circuit }
 import ./model { Route, Storm, Truck }
+import ./shortest_gap { group_keeps_its_pace, is_unbeaten, is_unbeaten_at }
 
 pub data Cover {
   plows: List<Truck>,  // These are in order, a team at a time. Any other trucks stand by.
@@ -60,6 +61,11 @@ pub fn Service.new(route: Route, fleet: [Truck], storm: Storm) -> Service {
   // No truck is counted in two lanes or two teams. A board's trucks all have different ids.
   claim if has_no_repeats(fleet) and result is :covered(cover) { has_no_repeats(cover.plows) }
 
+  // No other choice of its trucks would give a shorter gap, as `no_choice_is_better` spells out.
+  claim if result is :covered(cover) {
+    is_unbeaten(cover.gap_minutes, route, ready_on(route, fleet), storm)
+  }
+
   ready = ready_on(route, fleet)
   if ready.size < route.lanes { return :uncovered(route.lanes - ready.size) }
   :covered(best_cover(route, ready, storm))
@@ -67,9 +73,13 @@ pub fn Service.new(route: Route, fleet: [Truck], storm: Storm) -> Service {
 
 pub spec fn has_no_repeats(trucks: [Truck]) -> Bool { trucks.all_distinct(truck => truck.id) }
 
+proof fn fewer_have_no_repeats(trucks: [Truck], is_kept: fn(Truck) -> Bool) {
+  claim if has_no_repeats(trucks) { has_no_repeats(trucks.filter(is_kept)) }
+}
+
 // Only full teams of the route's own trucks count, each truck once, and the gap is never rounded
 // down.
-spec fn is_honest(cover: Cover, route: Route, ready: [Truck], storm: Storm) -> Bool {
+pub spec fn is_honest(cover: Cover, route: Route, ready: [Truck], storm: Storm) -> Bool {
   total = cover.circuit.plow_minutes + cover.circuit.trips * cover.circuit.trip_minutes
   0 < cover.plows.size <= ready.size
     and cover.plows.size == cover.teams * route.lanes
@@ -85,18 +95,37 @@ spec fn is_honest(cover: Cover, route: Route, ready: [Truck], storm: Storm) -> B
 fn best_cover(route: Route, ready: [Truck], storm: Storm) -> Cover {
   require ready.size >= route.lanes
   claim is_honest(result, route, ready, storm)
+  claim is_unbeaten(result.gap_minutes, route, ready, storm)
 
+  speeds = Set.of(ready.map(truck => truck.mph))
+  hoppers = Set.of(ready.map(truck => truck.hopper_pounds()))
   var best = cover_with(route, ready, storm)
-  for least_mph in Set.of(ready.map(truck => truck.mph)) {
+  for least_mph in speeds {
     invariant is_honest(best, route, ready, storm)
+    invariant every mph in speeds {
+      _rest.has(mph) or every pounds in hoppers {
+        is_unbeaten_at(best.gap_minutes, mph, pounds, route, ready, storm)
+      }
+    }
 
-    for least_pounds in Set.of(ready.map(truck => truck.hopper_pounds())) {
+    spec gap_before = best.gap_minutes
+    for least_pounds in hoppers {
       invariant is_honest(best, route, ready, storm)
+      invariant best.gap_minutes <= gap_before
+      invariant every pounds in hoppers {
+        _rest.has(pounds)
+          or is_unbeaten_at(best.gap_minutes, least_mph, pounds, route, ready, storm)
+      }
 
       able = ready.filter(truck => truck.mph >= least_mph and truck.hopper_pounds() >= least_pounds)
       if able.size < route.lanes { continue }
-      prove if has_no_repeats(ready) { has_no_repeats(able) }
+      proof fewer_have_no_repeats(
+        ready,
+        truck => truck.mph >= least_mph and truck.hopper_pounds() >= least_pounds,
+      )
       cover = cover_with(route, able, storm)
+      proof group_keeps_its_pace(cover, able, least_mph, least_pounds, route, storm)
+      prove is_unbeaten_at(cover.gap_minutes, least_mph, least_pounds, route, ready, storm)
       if cover.gap_minutes < best.gap_minutes { best = cover }
     }
   }
@@ -108,6 +137,7 @@ fn best_cover(route: Route, ready: [Truck], storm: Storm) -> Cover {
 fn cover_with(route: Route, trucks: [Truck], storm: Storm) -> Cover {
   require trucks.size >= route.lanes
   claim is_honest(result, route, trucks, storm)
+  claim result.teams == trucks.size / route.lanes
 
   teams = trucks.size / route.lanes
   plows = trucks[..teams * route.lanes]

@@ -33,6 +33,17 @@ test "a slow truck sets the pace if it's needed, and stands by if it isn't" {
   expect gap(route(1), [truck(1, mph: 5), truck(2)]) == 82
 }
 
+test "in a large shed, the best teams are neither all the trucks nor just the best ones" {
+  // These give circuits of 82, 97, 250 and 258 minutes. All twelve would make six teams that take
+  // 650 minutes, and the first kind alone would come every 41.
+  kinds: List<(Mph, Tons)> = [(30, 10.0), (25, 10.0), (9, 10.0), (30, 0.5)]
+  fleet = [2, 0, 3, 1, 0, 1, 2, 0, 1, 3, 1, 0].map(kind => kinds[kind])
+  trucks = List.filled_by(fleet.size, i => truck(i, mph: fleet[i].0, tons: fleet[i].1))
+  :covered(cover) = Service(route(1, lanes: 2), trucks, storm) else panic("it's uncovered")
+  expect cover.plows.map(plow => Int(plow.id)) == [1, 3, 4, 5, 7, 8, 10, 11]
+  expect (cover.teams, cover.circuit.minutes(), cover.gap_minutes) == (4, 97, 25)
+}
+
 test "a gap that equals the target is on target" {
   for (target, expected) in [(82, Status.on_target), (81, Status.late)] {
     road = route(1, target: target)
