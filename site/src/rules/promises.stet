@@ -1,7 +1,7 @@
-// What a suggestion has to be. These never run, and spares.stet and shortlist.stet are proved to
-// meet them.
+// What a suggestion has to be. These never run, and spares.stet, relief.stet and shortlist.stet are
+// proved to meet them.
 import ./board { Board, after_move }
-import ./model { Route, Truck }
+import ./model { Driver, Route, Truck }
 import ./offer { Offer }
 import ./service { Service }
 import ./shortlist { Suggestion }
@@ -56,6 +56,52 @@ pub spec fn would_help(truck: Truck, needy: Route, board: Board) -> Bool {
     }
 }
 
+// The truck is sound and empty, and no other route has it.
+pub spec fn can_be_crewed(truck: Truck, needy: Route, board: Board) -> Bool {
+  board.trucks.has(truck)
+    and not truck.is_broken
+    and truck.driver is none
+    and (truck.route is none or truck.route == needy.id)
+}
+
+// The driver is on the shift, and isn't in a sound truck.
+pub spec fn is_free(driver: Driver, board: Board) -> Bool {
+  board.drivers.has(driver)
+    and every truck in board.trucks { truck.driver != driver.id or truck.is_broken }
+}
+
+// The route misses its target, a driver is free, and this truck would help whichever one took it.
+pub spec fn would_help_once_crewed(truck: Truck, needy: Route, board: Board) -> Bool {
+  before = Service(needy, board.trucks, board.storm)
+  can_be_crewed(truck, needy, board)
+    and not is_on_target(before, needy)
+    and board.drivers.any(driver => is_free(driver, board))
+    and every driver in board.drivers {
+      if is_free(driver, board) {
+        is_a_gain(
+          before,
+          Service(needy, once_crewed(board.trucks, truck, driver, needy), board.storm),
+        )
+      }
+    }
+}
+
+pub spec fn is_on_target(service: Service, route: Route) -> Bool {
+  service is :covered(cover) and cover.gap_minutes <= route.target_minutes
+}
+
+// The route is fewer plows short, or is covered at last, or is cleared more often.
+pub spec fn is_a_gain(before: Service, after: Service) -> Bool {
+  match before {
+    :uncovered(missing) => if after is :uncovered(still_missing) {
+      still_missing < missing
+    } else {
+      true
+    }
+    :covered(was) => after is :covered(now) and now.gap_minutes < was.gap_minutes
+  }
+}
+
 // Following the suggestion would leave too few plows on a road that has enough now.
 pub spec fn uncovers_a_road(suggestion: Suggestion, needy: Route, board: Board) -> Bool {
   fleet = after_following(suggestion, needy, board.trucks)
@@ -71,12 +117,14 @@ pub spec fn plows_on(route: Route, fleet: [Truck]) -> Int {
 spec fn after_following(suggestion: Suggestion, needy: Route, fleet: [Truck]) -> [Truck] {
   match suggestion {
     :send(offer) => after_move(fleet, offer.truck.id, needy.id)
-    :crew(idle) => fleet.map(truck => {
-      if truck.id == idle.truck.id {
-        return Truck { ..truck, route: needy.id, driver: idle.driver.id }
-      }
-
-      if truck.driver == idle.driver.id { Truck { ..truck, driver: none } } else { truck }
-    })
+    :crew(idle) => once_crewed(fleet, idle.truck, idle.driver, needy)
   }
+}
+
+// The truck gets the driver and the route, the driver leaves any other truck, and that's all.
+pub spec fn once_crewed(fleet: [Truck], empty: Truck, driver: Driver, needy: Route) -> [Truck] {
+  fleet.map(truck => {
+    if truck.id == empty.id { return Truck { ..truck, route: needy.id, driver: driver.id } }
+    if truck.driver == driver.id { Truck { ..truck, driver: none } } else { truck }
+  })
 }

@@ -3,6 +3,7 @@
 import ./board { Board }
 import ./model { Driver, Route, RouteId, Truck }
 import ./offer { Cost, Offer }
+import ./promises { can_be_crewed, is_a_gain, is_free, once_crewed, would_help_once_crewed }
 import ./service { Service, ready_on }
 
 pub data Relief { truck: Truck, driver: Driver, outcome: Service }
@@ -14,22 +15,57 @@ pub fn Relief.cost(self, needy: Route) -> Cost {
 
 // Looks on the route itself and in the yard, for the truck that would help most.
 pub fn find(needy: Route, board: Board) -> Relief? {
-  // Neither the truck nor the driver is taken from any work.
+  // The truck is sound, and neither it nor the driver is taken from any work.
   claim if result is some(found) {
-    board.trucks.has(found.truck)
-      and found.truck.driver is none
-      and (found.truck.route is none or found.truck.route == needy.id)
-      and every truck in board.trucks { truck.driver != found.driver.id or truck.is_broken }
+    can_be_crewed(found.truck, needy, board) and is_free(found.driver, board)
+  }
+
+  // What it promises is what the board would show afterward, and is better than what it shows now.
+  claim if result is some(found) {
+    found.outcome
+        == Service(needy, once_crewed(board.trucks, found.truck, found.driver, needy), board.storm)
+      and is_a_gain(Service(needy, board.trucks, board.storm), found.outcome)
+  }
+
+  // The driver would do no more good in any other empty truck.
+  claim every truck in board.trucks {
+    if result is some(found) and can_be_crewed(truck, needy, board) {
+      not is_a_gain(
+        found.outcome,
+        Service(needy, once_crewed(board.trucks, truck, found.driver, needy), board.storm),
+      )
+    }
+  }
+
+  // If an empty truck would help, one is found.
+  claim every truck in board.trucks {
+    if would_help_once_crewed(truck, needy, board) { result is not none }
   }
 
   driver = try free_driver(needy, board)
   var best: Relief? = none
   var to_beat = Service(needy, board.trucks, board.storm)
-  for truck in board.trucks {
+  spec now = to_beat
+  for at, truck in board.trucks {
+    invariant match best {
+      none => to_beat == now
+      some(found) => to_beat == found.outcome and found.driver == driver and is_a_gain(now, to_beat)
+    }
+
+    invariant every other in board.trucks[..at] {
+      if can_be_crewed(other, needy, board) {
+        not is_a_gain(
+          to_beat,
+          Service(needy, once_crewed(board.trucks, other, driver, needy), board.storm),
+        )
+      }
+    }
+
     is_near = truck.route is none or truck.route == needy.id
-    if not is_near or truck.driver is not none { continue }
-    crewed = Truck { ..truck, route: needy.id, driver: driver.id }
-    outcome = Service(needy, ready_on(needy, board.trucks) + [crewed], board.storm)
+    if not is_near or truck.is_broken or truck.driver is not none { continue }
+    plows = plows_once_crewed(board.trucks, truck, driver, needy)
+    prove ready_on(needy, plows) == plows
+    outcome = Service(needy, plows, board.storm)
     if outcome.is_better_than(to_beat) {
       best = Relief { truck, driver, outcome }
       to_beat = outcome
@@ -37,6 +73,22 @@ pub fn find(needy: Route, board: Board) -> Relief? {
   }
 
   best
+}
+
+// Returns the plows that the route would have, in the board's order, which decides their lanes.
+fn plows_once_crewed(fleet: [Truck], empty: Truck, driver: Driver, needy: Route) -> List<Truck> {
+  claim result == ready_on(needy, once_crewed(fleet, empty, driver, needy))
+
+  var plows = List<Truck>()
+  for truck in fleet {
+    if truck.id == empty.id and not truck.is_broken {
+      plows.push(Truck { ..truck, route: needy.id, driver: driver.id })
+    } else if truck.route == needy.id and truck.is_ready() and truck.driver != driver.id {
+      plows.push(truck)
+    }
+  }
+
+  plows
 }
 
 // Makes the change only if it's still suggested, since another tab may have changed the board.
@@ -49,6 +101,11 @@ pub fn accept(edit board: Board, relief: Relief, needy_id: RouteId) {
 
 // A driver whose truck broke down on this route comes first.
 fn free_driver(needy: Route, board: Board) -> Driver? {
+  claim if result is some(driver) { is_free(driver, board) }
+  claim every driver in board.drivers {
+    if is_free(driver, board) { result is not none }
+  }
+
   free = board.drivers.filter(driver => board.truck_of(driver.id)?.is_broken else true)
   free.min_by(driver => board.truck_of(driver.id)?.route != needy.id)
 }

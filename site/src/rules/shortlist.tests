@@ -1,35 +1,7 @@
-import ./model { Lanes, Mph, Priority, TargetMinutes }
-import ./samples { board_of, route, storm, truck }
+import ./model { Priority }
+import ./samples { storm }
 import ./service { Service }
-
-// These have few values, so that routes are often short and trucks often tie.
-type Few = Int where 0 <= it <= 2
-type Place = Int where 0 <= it <= 4
-type Road { priority: Priority, width: Few, patience: Few }
-type Plow { place: Place, slowness: Few }
-
-// The broken truck's driver is free to crew an empty one.
-type Shed { roads: [Road; 4], crewed: [Plow; 7], empty: [Plow; 2], broken: Plow }
-
-fn Shed.board(self) -> Board {
-  routes = List.filled_by(@roads.size, i => {
-    road = @roads[i]
-    route(i + 1, Lanes(road.width + 1), road.priority, TargetMinutes(45 + 40 * road.patience))
-  })
-
-  var fleet = List<Truck>()
-  for plow in @crewed { fleet.push(plow.numbered(fleet.size)) }
-  for plow in @empty {
-    fleet.push(Truck { ..plow.numbered(fleet.size), driver: none })
-  }
-
-  fleet.push(Truck { ..@broken.numbered(fleet.size), is_broken: true })
-  board_of(routes, fleet)
-}
-
-fn Plow.numbered(self, id: Int) -> Truck {
-  truck(id, on: if @place == 0 { none } else { @place }, mph: Mph(30 - 5 * @slowness))
-}
+import ./sheds { Shed }
 
 // This is README.md's order, with the least first.
 type Standing {

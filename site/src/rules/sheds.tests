@@ -1,0 +1,53 @@
+// Small districts for the tests to draw at random.
+import ./board { Board }
+import ./model { Lanes, Mph, Priority, TargetMinutes, Truck }
+import ./samples { board_of, route, truck }
+
+// These have few values, so that routes are often short and trucks often tie.
+type Few = Int where 0 <= it <= 2
+type Place = Int where 0 <= it <= 4
+type Road { priority: Priority, width: Few, patience: Few }
+type Plow { place: Place, slowness: Few, has_small_hopper: Bool }
+
+// The broken truck's driver is free to crew an empty one. The wreck is both broken and empty.
+pub type Shed {
+  roads: [Road; 4],
+  crewed: [Plow; 7],
+  empty: [Plow; 2],
+  broken: Plow,
+  wreck: Plow,
+  has_extra_driver: Bool,
+}
+
+pub fn Shed.board(self) -> Board {
+  routes = List.filled_by(@roads.size, i => {
+    road = @roads[i]
+    route(i + 1, Lanes(road.width + 1), road.priority, TargetMinutes(45 + 40 * road.patience))
+  })
+
+  var fleet: List<Truck> = [Truck { ..@wreck.numbered(0), driver: none, is_broken: true }]
+  for plow in @empty[..1] {
+    fleet.push(Truck { ..plow.numbered(fleet.size), driver: none })
+  }
+
+  for plow in @crewed { fleet.push(plow.numbered(fleet.size)) }
+  for plow in @empty[1..] {
+    fleet.push(Truck { ..plow.numbered(fleet.size), driver: none })
+  }
+
+  fleet.push(Truck { ..@broken.numbered(fleet.size), is_broken: true })
+
+  var drawn = board_of(routes, fleet)
+  if @has_extra_driver { drawn.add_driver("Extra") }
+  drawn
+}
+
+fn Plow.numbered(self, id: Int) -> Truck {
+  place = if @place == 0 { none } else { @place }
+  truck(
+    id,
+    on: place,
+    mph: Mph(30 - 5 * @slowness),
+    tons: if @has_small_hopper { 2.0 } else { 10.0 },
+  )
+}
