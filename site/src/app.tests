@@ -67,6 +67,27 @@ test "two tabs share a board, and neither can undo the other's work" {
   expect first.texts(css("[data-duty=broken] .number")) == ["103"]
 }
 
+test "a tab that was frozen can't undo or redo over work that it hasn't heard of" {
+  button = each("Undo", "Redo")
+  tab = open_tab("/")
+  tab.click("Mark 103 broken")
+  if button == "Redo" { tab.press("ctrl+z") }
+  theirs = json.encode(large_district(1))
+  tab.store(:local, "storm-board", theirs, is_heard: false)
+  tab.click(button)
+  expect tab.stored(:local, "storm-board") == theirs and tab.count(css(".route")) == 1
+  expect tab.is_disabled("Undo") and tab.is_disabled("Redo")
+}
+
+test "undoing a slide in a tab that was frozen keeps the work that it hadn't heard of" {
+  tab = open_tab("/")
+  theirs = json.encode(large_district(1))
+  tab.store(:local, "storm-board", theirs, is_heard: false)
+  tab.type("Snowfall", "3")
+  tab.click("Undo")
+  expect tab.stored(:local, "storm-board") == theirs and tab.is_disabled("Undo")
+}
+
 test "a saved board that can't be read is reported" {
   tab = open_tab("/")
   tab.store(:local, "storm-board", "nonsense")

@@ -18,32 +18,50 @@ pub live is_unreadable = @store.is_unreadable
 pub live can_undo = @steps.can_undo()
 pub live can_redo = @steps.can_redo()
 
-pub fn change(make_change: pure fn(edit Board)) {
-  before = copy @board
-  @store.change(saved => make_change(edit saved))
-  if @board != before { @steps.record(before) }
+// Returns whether anything changed.
+pub fn change(make_change: pure fn(edit Board)) -> ignorable Bool {
+  before = save(make_change)
   end_slide()
+  if @board == before { return false }
+  @steps.record(before)
+  true
 }
 
 // A slider changes the storm many times as it's dragged. They make one step, until `end_slide`.
 pub fn slide_storm(storm: Storm) {
-  if not @is_sliding { @steps.record(@board) }
+  before = save(saved => saved.storm = storm)
+  if not @is_sliding { @steps.record(before) }
   @is_sliding = true
-  @store.change(saved => saved.storm = storm)
 }
 
 pub fn end_slide() { @is_sliding = false }
 
 pub fn undo() {
   var restored = copy @board
-  if @steps.undo(edit restored) { @store.set(restored) }
+  if @steps.undo(edit restored) { restore(restored) }
   end_slide()
 }
 
 pub fn redo() {
   var restored = copy @board
-  if @steps.redo(edit restored) { @store.set(restored) }
+  if @steps.redo(edit restored) { restore(restored) }
   end_slide()
+}
+
+// Returns the board that the change was made to. That's newer than the one on the screen if this
+// tab was frozen while another one worked.
+fn save(make_change: pure fn(edit Board)) -> ignorable Board {
+  @store.change(saved => {
+    before = copy saved
+    make_change(edit saved)
+    before
+  })
+}
+
+// Leaves the board alone if it has work that this tab hasn't heard of.
+fn restore(restored: Board) {
+  shown = copy @board
+  save(saved => if saved == shown { saved = copy restored })
 }
 
 fn forget_history() {

@@ -3,7 +3,9 @@
 import ./board { Board }
 import ./model { Driver, Route, RouteId, Truck }
 import ./offer { Cost, Offer }
-import ./promises { can_be_crewed, is_a_gain, is_free, once_crewed, would_help_once_crewed }
+import ./promises {
+  can_be_crewed, is_a_gain, is_free, is_on_target, once_crewed, would_help_once_crewed,
+}
 import ./service { Service, ready_on }
 
 pub data Relief { truck: Truck, driver: Driver, outcome: Service }
@@ -42,9 +44,13 @@ pub fn find(needy: Route, board: Board) -> Relief? {
     if would_help_once_crewed(truck, needy, board) { result is not none }
   }
 
+  // A route that's on target is offered nothing.
+  claim if is_on_target(Service(needy, board.trucks, board.storm), needy) { result is none }
+
+  var to_beat = Service(needy, board.trucks, board.storm)
+  if to_beat.status(needy) == :on_target { return none }
   driver = try free_driver(needy, board)
   var best: Relief? = none
-  var to_beat = Service(needy, board.trucks, board.storm)
   spec now = to_beat
   for at, truck in board.trucks {
     invariant match best {

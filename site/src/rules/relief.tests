@@ -24,7 +24,10 @@ test "what's found is the best of trying each free driver in each empty truck by
   )
   for needy in board.routes {
     now = Service(needy, board.trucks, board.storm)
-    if now.status(needy) == :on_target { continue }
+    if now.status(needy) == :on_target {
+      expect find(needy, board) is none
+      continue
+    }
 
     var best = shortfall(now)
     for truck in board.trucks {

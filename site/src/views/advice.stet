@@ -94,15 +94,13 @@ view Effect(route: Route, service: Service) {
 }
 
 fn send(offer: Offer, route: Route) {
-  plan.change(board => spares.accept(edit board, offer, route.id))
-  if plan.board.truck(offer.truck.id)?.route == route.id {
+  if plan.change(board => spares.accept(edit board, offer, route.id)) {
     toasts.show("Sent {offer.truck.name} to {route.name}.")
   }
 }
 
 fn crew(idle: Relief, route: Route) {
-  plan.change(board => relief.accept(edit board, idle, route.id))
-  if plan.board.truck(idle.truck.id)?.driver == idle.driver.id {
+  if plan.change(board => relief.accept(edit board, idle, route.id)) {
     toasts.show("{idle.driver.name} is driving {idle.truck.name} on {route.name}.")
   }
 }

@@ -1,6 +1,7 @@
 import json
 import test_tabs { BrowserTab, css, open_tab }
-import ../rules/model { Mph, Route, Truck }
+import ../rules/board { Board }
+import ../rules/model { Mph, Route, Truck, TruckId }
 import ../rules/samples { board_of, route, truck }
 
 with test_tabs
@@ -175,4 +176,62 @@ test "an empty truck that misses the target follows offers that restore it and u
   tab.click("Mark 103 broken")
   expect buttons(tab) == ["Send 109", "Send 110", "Crew 112", "Send 106"]
   expect highlights(tab) == ["Best to spare", "Send 109"]
+}
+
+fn saved_board(tab: BrowserTab) -> Board {
+  text = tab.stored(:local, "storm-board") else panic("nothing is saved")
+  json.try_decode<Board>(text) else panic("the saved board can't be read")
+}
+
+// A tab that was frozen hasn't heard of another's work, so its suggestions are still on the screen.
+fn change_unheard(tab: BrowserTab, make_change: fn(edit Board)) -> Board {
+  var changed = saved_board(tab)
+  make_change(edit changed)
+  tab.store(:local, "storm-board", json.encode(changed), is_heard: false)
+  changed
+}
+
+fn named(name: Str, saved: Board) -> TruckId {
+  saved.trucks.first_where(it => it.name == name)?.id else panic("there's no such truck")
+}
+
+test "a stale Send changes nothing, and leaves nothing for Undo to erase" {
+  tab = breakdown_with([spare(4, 30)])
+  changed = change_unheard(tab, saved => saved.set_broken(named("4", saved), true))
+  tab.click("Send 4 to Highway 9")
+  expect saved_board(tab) == changed and not tab.is_visible("Sent 4 to Highway 9.")
+  expect buttons(tab) == ["Send 2"]
+  expect tab.is_disabled("Undo")
+}
+
+test "a stale Crew doesn't say that it worked when the same crew has gone to another road" {
+  tab = breakdown_with([empty(3, 30)])
+  changed = change_unheard(tab, saved => {
+    saved.seat(named("3", saved), saved.drivers[0].id)
+    saved.assign(named("3", saved), route(2).id)
+  })
+
+  tab.click("Crew 3 for Highway 9")
+  expect saved_board(tab) == changed
+  expect not tab.is_visible("Driver 1 is driving 3 on Highway 9.")
+}
+
+test "a stale Crew changes nothing once its route is on target" {
+  tab = breakdown_with([empty(3, 30), truck(4, on: 1, mph: 20)])
+  changed = change_unheard(tab, saved => saved.update_route(Route {
+    ..saved.routes[0],
+    target_minutes: 200,
+  }))
+
+  tab.click("Crew 3 for Highway 9")
+  expect saved_board(tab) == changed
+}
+
+test "undoing a Send keeps what another tab did unheard just before it" {
+  tab = breakdown_with([spare(4, 30)])
+  changed = change_unheard(tab, saved => { saved.add_driver("Night shift") })
+  tab.click("Send 4 to Highway 9")
+  expect tab.is_visible("Sent 4 to Highway 9.")
+  tab.click("Undo")
+  expect saved_board(tab) == changed and tab.is_disabled("Undo")
 }
