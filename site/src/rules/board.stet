@@ -54,6 +54,14 @@ pub fn Board.truck_of(self, driver: DriverId) -> Truck? {
   @trucks.first_where(truck => truck.driver == driver)
 }
 
+// The routes, the drivers and the storm are all as they were.
+pub spec fn Board.differs_only_in_trucks(self, other: Board) -> Bool {
+  @storm == other.storm
+    and @routes == other.routes
+    and @drivers == other.drivers
+    and @next_id == other.next_id
+}
+
 // The route gets a new id, whatever it came with.
 pub fn Board.add_route(edit self, route: Route) -> ignorable RouteId {
   id = RouteId(@next_id)
@@ -103,6 +111,12 @@ pub fn Board.set_broken(edit self, id: TruckId, is_broken: Bool) {
 
 // Returns the fleet as it would be with one truck on another route, or in the yard.
 pub fn after_move(fleet: [Truck], id: TruckId, route: RouteId?) -> List<Truck> {
+  // The promises about suggestions are worded with this function, so it has a claim of its own.
+  claim result.size == fleet.size
+  claim every at, truck in fleet {
+    result[at] == Truck { ..truck, route: if truck.id == id { route } else { truck.route } }
+  }
+
   fleet.map(truck => if truck.id == id { Truck { ..truck, route } } else { truck })
 }
 
@@ -111,7 +125,7 @@ pub fn Board.assign(edit self, id: TruckId, to: RouteId?) {
     @trucks == after_move(old @trucks, id, to)
   }
 
-  claim @routes == old @routes and @storm == old @storm
+  claim @differs_only_in_trucks(old self)
 
   if to is none or @routes.any(route => to == route.id) { @trucks = after_move(@trucks, id, to) }
 }

@@ -6,7 +6,7 @@ import ./offer { Cost, Offer }
 import ./promises {
   can_be_crewed, is_a_gain, is_free, is_on_target, once_crewed, would_help_once_crewed,
 }
-import ./service { Service, ready_on }
+import ./service { Service, ready_on, same_plows }
 
 pub data Relief { truck: Truck, driver: Driver, outcome: Service }
 
@@ -99,10 +99,54 @@ fn plows_once_crewed(fleet: [Truck], empty: Truck, driver: Driver, needy: Route)
 
 // Makes the change only if it's still suggested, since another tab may have changed the board.
 pub fn accept(edit board: Board, relief: Relief, needy_id: RouteId) {
+  // It makes that change and no other, and a suggestion that has gone stale changes nothing.
+  spec holds = any needy in old board.routes {
+    needy.id == needy_id and find(needy, old board) == relief
+  }
+
+  claim every needy in board.routes {
+    if holds and needy.id == needy_id {
+      board.trucks == once_crewed(old board.trucks, relief.truck, relief.driver, needy)
+    }
+  }
+
+  claim if not holds { identical(board, old board) }
+  claim board.differs_only_in_trucks(old board)
+
+  // However old the suggestion is, if it changes anything, the route gets just what it promised,
+  // and every other route keeps the plows that it had.
+  claim if board != old board {
+    every route in board.routes {
+      if route.id == needy_id {
+        Service(route, board.trucks, board.storm) == relief.outcome
+      } else {
+        ready_on(route, board.trucks) == ready_on(route, old board.trucks)
+      }
+    }
+  }
+
   needy = board.route(needy_id) else return
   if find(needy, board) != relief { return }
   board.seat(relief.truck.id, relief.driver.id)
   board.assign(relief.truck.id, needy_id)
+  prove board.trucks == once_crewed(old board.trucks, relief.truck, relief.driver, needy)
+  prove every route in board.routes {
+    if route.id != needy_id {
+      ready_on(route, board.trucks) == ready_on(route, old board.trucks)
+    }
+  } by {
+    others_keep_their_plows(relief, needy, route, old board)
+  }
+}
+
+// Neither the truck nor its new driver was plowing.
+proof fn others_keep_their_plows(relief: Relief, needy: Route, other: Route, board: Board) {
+  require can_be_crewed(relief.truck, needy, board) and is_free(relief.driver, board)
+  require other.id != needy.id
+  claim ready_on(other, once_crewed(board.trucks, relief.truck, relief.driver, needy))
+    == ready_on(other, board.trucks)
+
+  same_plows(other, board.trucks, once_crewed(board.trucks, relief.truck, relief.driver, needy))
 }
 
 // A driver whose truck broke down on this route comes first.

@@ -50,6 +50,25 @@ pub fn ready_on(route: Route, fleet: [Truck]) -> List<Truck> {
   fleet.filter(truck => truck.route == route.id and truck.is_ready())
 }
 
+// A change to trucks that aren't plowing a route, before or after, makes no difference to it.
+pub proof fn same_plows(route: Route, before: [Truck], after: [Truck]) {
+  require before.size == after.size
+  require every at, was in before {
+    after[at] == was or not (is_plow_of(route, was) or is_plow_of(route, after[at]))
+  }
+
+  claim after.filter(truck => is_plow_of(route, truck))
+    == before.filter(truck => is_plow_of(route, truck))
+
+  if before.size > 0 {
+    same_plows(route, before[..before.size - 1], after[..after.size - 1])
+  }
+}
+
+pub spec fn is_plow_of(route: Route, truck: Truck) -> Bool {
+  truck.route == route.id and not truck.is_broken and truck.driver is not none
+}
+
 pub fn Service.new(route: Route, fleet: [Truck], storm: Storm) -> Service {
   // A route is uncovered just when it has fewer plows than lanes.
   claim match result {

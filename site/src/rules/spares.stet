@@ -35,6 +35,27 @@ pub fn suggestions(needy: Route, board: Board) -> List<Offer> {
 
 // Makes the move only if it's still suggested, since another tab may have changed the board.
 pub fn accept(edit board: Board, offer: Offer, needy_id: RouteId) {
+  // It makes that move and no other, and an offer that has gone stale changes nothing.
+  spec holds = any needy in old board.routes {
+    needy.id == needy_id and suggestions(needy, old board).has(offer)
+  }
+
+  claim if holds {
+    board.trucks == after_move(old board.trucks, offer.truck.id, needy_id)
+  }
+
+  claim if not holds { identical(board, old board) }
+  claim board.differs_only_in_trucks(old board)
+
+  // However old the offer is, if it changes anything, both roads get just what it promised.
+  claim if board != old board {
+    every route in board.routes {
+      service = Service(route, board.trucks, board.storm)
+      (route.id != needy_id or service == offer.outcome)
+        and if offer.donor is some(donor) and route.id == donor.route.id { service == donor.after }
+    }
+  }
+
   needy = board.route(needy_id) else return
   if suggestions(needy, board).has(offer) { board.assign(offer.truck.id, needy_id) }
 }
