@@ -12,6 +12,9 @@ import ./views/storm_sliders { StormSliders }
 import ./views/summary { Summary }
 import ./views/toolbar { Toolbar }
 
+// Whatever is pressed, on any screen, the saved board changes only by way of this one function.
+claim never uses Storage.set except [plan.save]
+
 table Screen | label: Str {
   routes     | "Routes"
   crews      | "Crew sheet"

@@ -42,7 +42,14 @@ pub Board is Json
 
 pub fn Board.new(storm: Storm) -> Board { Board { storm } }
 
-pub fn Board.route(self, id: RouteId?) -> Route? { @routes.first_where(route => id == route.id) }
+pub fn Board.route(self, id: RouteId?) -> Route? {
+  claim if result is some(found) { id == found.id and @routes.has(found) }
+  claim every route in @routes {
+    if id == route.id { result == route }
+  }
+
+  @routes.first_where(route => id == route.id)
+}
 
 pub fn Board.truck(self, id: TruckId?) -> Truck? { @trucks.first_where(truck => id == truck.id) }
 

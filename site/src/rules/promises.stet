@@ -1,10 +1,12 @@
 // What a suggestion has to be. These never run, and spares.stet, relief.stet and shortlist.stet are
 // proved to meet them.
 import ./board { Board, after_move }
-import ./model { Driver, Route, Truck }
+import ./model { Driver, Route, RouteId, Truck }
 import ./offer { Offer }
+import ./relief { Relief }
 import ./service { Service }
 import ./shortlist { Suggestion }
+import ./spares
 
 // This is the brief's rule, and it protects routes of the same priority too.
 pub spec fn respects_priority(truck: Truck, needy: Route, board: Board) -> Bool {
@@ -99,6 +101,26 @@ pub spec fn is_a_gain(before: Service, after: Service) -> Bool {
       true
     }
     :covered(was) => after is :covered(now) and now.gap_minutes < was.gap_minutes
+  }
+}
+
+// If the offer still stands, its truck has moved and that's all. If not, nothing has changed.
+pub spec fn is_just_sent(offer: Offer, needy_id: RouteId, before: Board, after: Board) -> Bool {
+  if before.route(needy_id) is some(needy) and spares.suggestions(needy, before).has(offer) {
+    after.trucks == after_move(before.trucks, offer.truck.id, needy_id)
+      and after.differs_only_in_trucks(before)
+  } else {
+    identical(after, before)
+  }
+}
+
+// This says the same of a suggestion to crew an empty truck.
+pub spec fn is_just_crewed(idle: Relief, needy_id: RouteId, before: Board, after: Board) -> Bool {
+  if before.route(needy_id) is some(needy) and relief.find(needy, before) == idle {
+    after.trucks == once_crewed(before.trucks, idle.truck, idle.driver, needy)
+      and after.differs_only_in_trucks(before)
+  } else {
+    identical(after, before)
   }
 }
 

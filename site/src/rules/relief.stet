@@ -4,7 +4,8 @@ import ./board { Board }
 import ./model { Driver, Route, RouteId, Truck }
 import ./offer { Cost, Offer }
 import ./promises {
-  can_be_crewed, is_a_gain, is_free, is_on_target, once_crewed, would_help_once_crewed,
+  can_be_crewed, is_a_gain, is_free, is_just_crewed, is_on_target, once_crewed,
+  would_help_once_crewed,
 }
 import ./service { Service, ready_on, same_plows }
 
@@ -100,18 +101,7 @@ fn plows_once_crewed(fleet: [Truck], empty: Truck, driver: Driver, needy: Route)
 // Makes the change only if it's still suggested, since another tab may have changed the board.
 pub fn accept(edit board: Board, relief: Relief, needy_id: RouteId) {
   // It makes that change and no other, and a suggestion that has gone stale changes nothing.
-  spec holds = any needy in old board.routes {
-    needy.id == needy_id and find(needy, old board) == relief
-  }
-
-  claim every needy in board.routes {
-    if holds and needy.id == needy_id {
-      board.trucks == once_crewed(old board.trucks, relief.truck, relief.driver, needy)
-    }
-  }
-
-  claim if not holds { identical(board, old board) }
-  claim board.differs_only_in_trucks(old board)
+  claim is_just_crewed(relief, needy_id, old board, board)
 
   // However old the suggestion is, if it changes anything, the route gets just what it promised,
   // and every other route keeps the plows that it had.

@@ -2,7 +2,7 @@
 import ./board { Board, after_move }
 import ./model { Route, RouteId, Truck }
 import ./offer { Donor, Offer }
-import ./promises { can_go, is_truthful, respects_priority, would_help }
+import ./promises { can_go, is_just_sent, is_truthful, respects_priority, would_help }
 import ./service { Service, ready_on }
 
 // Returns the best offer from each route and from the yard, with the best of all first.
@@ -36,16 +36,7 @@ pub fn suggestions(needy: Route, board: Board) -> List<Offer> {
 // Makes the move only if it's still suggested, since another tab may have changed the board.
 pub fn accept(edit board: Board, offer: Offer, needy_id: RouteId) {
   // It makes that move and no other, and an offer that has gone stale changes nothing.
-  spec holds = any needy in old board.routes {
-    needy.id == needy_id and suggestions(needy, old board).has(offer)
-  }
-
-  claim if holds {
-    board.trucks == after_move(old board.trucks, offer.truck.id, needy_id)
-  }
-
-  claim if not holds { identical(board, old board) }
-  claim board.differs_only_in_trucks(old board)
+  claim is_just_sent(offer, needy_id, old board, board)
 
   // However old the offer is, if it changes anything, both roads get just what it promised.
   claim if board != old board {

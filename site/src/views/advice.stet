@@ -4,6 +4,7 @@ import ../plan
 import ../rules/forecast { deepest_snow }
 import ../rules/model { Route }
 import ../rules/offer { Offer }
+import ../rules/promises { is_just_crewed, is_just_sent }
 import ../rules/relief { Relief }
 import ../rules/service { Service }
 import ../rules/shortlist
@@ -40,6 +41,9 @@ pub view Advice(route: Route) {
 }
 
 view OfferRow(offer: Offer, route: Route, is_best: Bool) {
+  // The row changes the board only by way of `send`.
+  claim never uses Storage.set except [send]
+
   <li>
     <div>
       <div class="row">
@@ -65,6 +69,9 @@ view OfferRow(offer: Offer, route: Route, is_best: Bool) {
 }
 
 view ReliefRow(idle: Relief, route: Route, is_best: Bool) {
+  // The row changes the board only by way of `crew`.
+  claim never uses Storage.set except [crew]
+
   <li>
     <div>
       <strong class="relief">
@@ -94,13 +101,23 @@ view Effect(route: Route, service: Service) {
 }
 
 fn send(offer: Offer, route: Route) {
-  if plan.change(board => spares.accept(edit board, offer, route.id)) {
-    toasts.show("Sent {offer.truck.name} to {route.name}.")
-  }
+  was_sent = plan.change(board => {
+    claim is_just_sent(offer, route.id, old board, board)
+
+    spares.accept(edit board, offer, route.id)
+  })
+
+  if was_sent { toasts.show("Sent {offer.truck.name} to {route.name}.") }
 }
 
 fn crew(idle: Relief, route: Route) {
-  if plan.change(board => relief.accept(edit board, idle, route.id)) {
+  was_crewed = plan.change(board => {
+    claim is_just_crewed(idle, route.id, old board, board)
+
+    relief.accept(edit board, idle, route.id)
+  })
+
+  if was_crewed {
     toasts.show("{idle.driver.name} is driving {idle.truck.name} on {route.name}.")
   }
 }

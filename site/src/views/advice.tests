@@ -195,6 +195,34 @@ fn named(name: Str, saved: Board) -> TruckId {
   saved.trucks.first_where(it => it.name == name)?.id else panic("there's no such truck")
 }
 
+test "each row's button makes its own move and no other, as one step to undo" {
+  (button, number) = each(
+    ("Send 109 to", "109"),
+    ("Send 110 to", "110"),
+    ("Crew 112 for", "112"),
+    ("Send 106 to", "106"),
+  )
+  tab = open_tab("/")
+  tab.click("Mark 103 broken")
+  before = saved_board(tab)
+  var expected = copy before
+  expected.assign(named(number, before), before.routes[0].id)
+  if number == "112" { expected.seat(named("112", before), before.trucks[2].driver) }
+
+  tab.click("{button} Interstate 41")
+  expect saved_board(tab) == expected
+  tab.click("Undo")
+  expect saved_board(tab) == before
+}
+
+test "a suggestion for a route that has since been removed changes nothing" {
+  button = each("Send 4 to Highway 9", "Crew 3 for Highway 9")
+  tab = breakdown_with([empty(3, 30), spare(4, 30)])
+  changed = change_unheard(tab, saved => saved.remove_route(route(1).id))
+  tab.click(button)
+  expect saved_board(tab) == changed and tab.texts(css(".route h2")) == ["Farm Road"]
+}
+
 test "a stale Send changes nothing, and leaves nothing for Undo to erase" {
   tab = breakdown_with([spare(4, 30)])
   changed = change_unheard(tab, saved => saved.set_broken(named("4", saved), true))
