@@ -4,7 +4,7 @@ import ./board { Board, after_move }
 import ./model { Driver, Route, RouteId, Truck }
 import ./offer { Offer }
 import ./relief { Relief }
-import ./service { Service }
+import ./service { Service, is_plow_of }
 import ./shortlist { Suggestion }
 import ./spares
 
@@ -55,6 +55,21 @@ pub spec fn would_help(truck: Truck, needy: Route, board: Board) -> Bool {
       now.gap_minutes > max(needy.target_minutes, after.gap_minutes)
     } else {
       true
+    }
+}
+
+// The route matters as much or more, has plows, and would miss its target without any one of them.
+pub spec fn is_not_to_be_asked(route: Route, needy: Route, board: Board) -> Bool {
+  route.id != needy.id
+    and route.priority.rank <= needy.priority.rank
+    and board.trucks.any(truck => is_plow_of(route, truck))
+    and every truck in board.trucks {
+      if is_plow_of(route, truck) {
+        not is_on_target(
+          Service(route, after_move(board.trucks, truck.id, needy.id), board.storm),
+          route,
+        )
+      }
     }
 }
 
@@ -133,7 +148,7 @@ pub spec fn uncovers_a_road(suggestion: Suggestion, needy: Route, board: Board) 
 }
 
 pub spec fn plows_on(route: Route, fleet: [Truck]) -> Int {
-  fleet.count(truck => truck.route == route.id and not truck.is_broken and truck.driver is not none)
+  fleet.count(truck => is_plow_of(route, truck))
 }
 
 spec fn after_following(suggestion: Suggestion, needy: Route, fleet: [Truck]) -> [Truck] {

@@ -2,7 +2,9 @@
 import ./board { Board, after_move }
 import ./model { Route, RouteId, Truck }
 import ./offer { Donor, Offer }
-import ./promises { can_go, is_just_sent, is_truthful, respects_priority, would_help }
+import ./promises {
+  can_go, is_just_sent, is_not_to_be_asked, is_truthful, respects_priority, would_help,
+}
 import ./service { Service, ready_on }
 
 // Returns the best offer from each route and from the yard, with the best of all first.
@@ -127,6 +129,14 @@ fn could_begin_a_team(truck: Truck, now: Service, at_best: Service) -> Bool {
 
 // Returns the routes that keep all their trucks because of their priority, so the page can say why.
 pub fn held_back(needy: Route, board: Board) -> List<Route> {
+  claim every route in result {
+    board.routes.has(route) and is_not_to_be_asked(route, needy, board)
+  }
+
+  claim every route in board.routes {
+    if is_not_to_be_asked(route, needy, board) { result.has(route) }
+  }
+
   board.routes.filter(route => {
     if route.id == needy.id or needy.outranks(route) { return false }
     trucks = ready_on(route, board.trucks)
@@ -135,6 +145,12 @@ pub fn held_back(needy: Route, board: Board) -> List<Route> {
         truck => not meets_target(route, after_move(board.trucks, truck.id, needy.id), board)
       )
   })
+}
+
+// The page never says that a route wasn't asked, beside a suggestion to take one of its trucks.
+pub proof fn held_back_routes_give_nothing(needy: Route, board: Board, route: Route, offer: Offer) {
+  require held_back(needy, board).has(route) and suggestions(needy, board).has(offer)
+  claim offer.truck.route != route.id
 }
 
 fn meets_target(route: Route, fleet: [Truck], board: Board) -> Bool {

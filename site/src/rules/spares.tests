@@ -1,6 +1,7 @@
 import ./model { Lanes, Mph, Priority, TargetMinutes, Tons }
 import ./relief
 import ./samples { board_of, route, storm, truck }
+import ./sheds { Shed }
 
 fn suggested(routes: [Route], trucks: [Truck]) -> List<Text> {
   suggestions(routes[0], board_of(routes, trucks)).map(offer => "{offer.truck.name}")
@@ -22,6 +23,48 @@ test "a route that matters as much or more gives a truck only if it stays on tar
 
 test "a higher route that's already uncovered keeps what it has" {
   expect suggested([route(1), route(2, lanes: 2, priority: :critical)], [truck(1, on: 2)]) == []
+}
+
+test "a route isn't held back if it's lesser, has no plows, or could give even one" {
+  routes = [
+    route(1),
+    route(2, priority: :local),
+    route(3, priority: :critical),
+    route(4, priority: :critical),
+    route(5),
+    route(6, lanes: 3, priority: :critical),
+  ]
+  fleet = [
+    truck(1, mph: 10),
+    truck(2, on: 2),
+    Truck { ..truck(3, on: 3), is_broken: true },
+    Truck { ..truck(4, on: 3), driver: none },
+    truck(5, on: 4),
+    truck(6, on: 4, mph: 10),
+    truck(7, on: 5),
+    Truck { ..truck(8, on: 5), is_broken: true },
+    truck(9, on: 6),
+  ]
+  expect held_back(routes[0], board_of(routes, fleet)) == [routes[4], routes[5]]
+}
+
+test "the routes held back are those that any one breakdown would leave off target" (shed: Shed) {
+  board = shed.board()
+  for needy in board.routes {
+    var expected = List<Route>()
+    for road in board.routes {
+      if road == needy or Int(road.priority) > Int(needy.priority) { continue }
+      gaps = board.trucks.filter(plow => plow.route == road.id and plow.is_ready()).map(plow => {
+        var after = copy board
+        after.set_broken(plow.id, true)
+        Service(road, after.trucks, storm).gap_minutes() else Int.max_value()
+      })
+
+      if gaps.min() is some(best) and best > road.target_minutes { expected.push(road) }
+    }
+
+    expect held_back(needy, board) == expected
+  }
 }
 
 test "the yard comes first, then routes that stay on target, and last one that's left uncovered" {
