@@ -34,6 +34,7 @@ aside .panel > header { display: flex; align-items: center; justify-content: spa
 aside .panel h2 { margin: 0; font-size: 1rem }
 
 @media print {
+  :root { color-scheme: light }
   body { background: none }
   .screen-only, input[type="range"] { display: none !important }
 }

@@ -1,4 +1,7 @@
-import test_tabs { css, open_tab }
+import json
+import test_tabs { BrowserTab, css, open_tab }
+import ../rules/model { Name, Route, Truck }
+import ../rules/samples { board_of, route, truck }
 
 with test_tabs
 
@@ -16,4 +19,68 @@ test "the crew sheet gives each driver their team's pace, and not their truck's 
     tab.type("Search the crew sheet", search)
     expect tab.texts(css("tbody :is(td, th)")).filter(cell => cell != "").join("|") == expected
   }
+}
+
+// This is a sheet of A4 within half-inch margins. Letter is a little wider.
+fn put_on_paper(tab: BrowserTab) {
+  tab.resize(698, 1026)
+  tab.set_printing(true)
+}
+
+fn has_no_column_cut_off(tab: BrowserTab) -> Bool {
+  panel = tab.bounding_box(css(".panel"))
+  headings = tab.bounding_boxes(css("thead th"))
+  headings.size == 8
+    and headings.all(it => it.width > 0.0 and it.x + it.width <= panel.x + panel.width)
+    and not tab.overflows_horizontally(css("html"))
+}
+
+test "a printout has every crew and the storm, and none of the controls" {
+  tab = open_tab("/")
+  tab.click("Crew sheet")
+  controls: List<Text> = [
+    "Print",
+    "Search the crew sheet",
+    "Undo",
+    css("[role=tablist]"),
+    css("[type=range]"),
+  ]
+  expect controls.all(control => tab.is_visible(control))
+  cells = tab.texts(css("tbody :is(td, th)"))
+
+  tab.click("Print")
+  put_on_paper(tab)
+  expect not controls.any(control => tab.is_visible(control))
+  expect tab.count(css("tbody tr")) == 12 and tab.texts(css("tbody :is(td, th)")) == cells
+  expect tab.texts(css(".sliders b")) == ["1.5 in/h", "10 h, 15.0 in total", "10 min a trip"]
+  expect has_no_column_cut_off(tab)
+
+  tab.set_printing(false)
+  expect controls.all(control => tab.is_visible(control))
+}
+
+test "a printout of many trucks with the longest names loses no row or column" {
+  longest = Name("W".repeat(40))
+  fleet = List.filled_by(60, id => Truck { ..truck(id), name: Name("{id}".pad_start(33, 'W')) })
+  tab = open_tab("/")
+  tab.store(
+    :local,
+    "storm-board",
+    json.encode(board_of([Route { ..route(1), name: longest }], fleet)),
+  )
+  tab.click("Crew sheet")
+  put_on_paper(tab)
+  expect tab.count(css("tbody tr")) == 60 and has_no_column_cut_off(tab)
+  expect not tab.overflows_horizontally(css("tbody :is(td, th)", text: fleet[0].name))
+  last_row = tab.bounding_boxes(css("tbody tr"))[59]
+  panel = tab.bounding_box(css(".panel"))
+  expect last_row.y + last_row.height <= panel.y + panel.height
+}
+
+test "a search prints one route's crews" {
+  tab = open_tab("/")
+  tab.click("Crew sheet")
+  tab.type("Search the crew sheet", "Summit")
+  put_on_paper(tab)
+  expect tab.texts(css("tbody tr > :first-child")) == ["104", "105"]
 }
