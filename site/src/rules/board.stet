@@ -112,6 +112,10 @@ pub fn Board.remove_truck(edit self, id: TruckId) { @trucks.retain(truck => truc
 
 // A broken truck keeps its route and its driver, so it goes back to work when it's repaired.
 pub fn Board.set_broken(edit self, id: TruckId, is_broken: Bool) {
+  claim @trucks
+    == old @trucks.map(truck => if truck.id == id { Truck { ..truck, is_broken } } else { truck })
+  claim @differs_only_in_trucks(old self)
+
   at = @trucks.find_where(truck => truck.id == id) else return
   @trucks[at].is_broken = is_broken
 }
@@ -139,6 +143,8 @@ pub fn Board.assign(edit self, id: TruckId, to: RouteId?) {
 
 // Lists a truck just before another, or last. The order decides who takes which lane.
 pub fn Board.list_before(edit self, id: TruckId, next: TruckId?) {
+  claim is_permutation(@trucks, old @trucks) and @differs_only_in_trucks(old self)
+
   from = @trucks.find_where(truck => truck.id == id) else return
   moved = @trucks.remove(from)
   to = @trucks.find_where(truck => next == truck.id) else @trucks.size

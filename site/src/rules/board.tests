@@ -30,6 +30,21 @@ test "removing a route or a driver keeps their truck" {
   expect board == before
 }
 
+test "a change to a truck that has gone does nothing" {
+  var board = Board(storm)
+  (road, ada) = (board.add_route(route(1)), board.add_driver("Ada"))
+  (gone, kept) = (board.add_truck(truck(1)), board.add_truck(truck(2)))
+  board.seat(kept, ada)
+  board.remove_truck(gone)
+  before = copy board
+  board.assign(gone, road)
+  board.seat(gone, ada)
+  board.set_broken(gone, true)
+  board.list_before(gone, kept)
+  board.update_truck(Truck { ..truck(3), id: gone })
+  expect board == before and board.trucks.map(it => it.id) == [kept]
+}
+
 test "editing a truck leaves its route, its driver and its breakdown alone" {
   var board = Board(storm)
   (road, plow, ada) =

@@ -15,6 +15,11 @@ pub type Duty =
 pub data Place { team: Int, lane: Int, holds_others_up: Bool }
 
 pub fn Duty.new(truck: Truck, board: Board) -> Duty {
+  // Nobody is sent out in a broken truck, and no truck is sent out empty or with no route.
+  claim if result is :plowing(_) {
+    not truck.is_broken and truck.driver is not none and truck.route is not none
+  }
+
   if truck.is_broken { return :broken }
   if truck.driver is none { return :no_driver }
   route = board.route(truck.route) else return :spare

@@ -9,6 +9,10 @@ pub data RouteReport { route: Route, service: Service, status: Status, deepest_s
 // The routes that matter most come first.
 pub fn route_reports(board: Board) -> List<RouteReport> {
   claim is_permutation(result.map(report => report.route), board.routes)
+  claim every at in 1..result.size {
+    result[at - 1].route.priority.rank <= result[at].route.priority.rank
+  }
+
   claim every report in result {
     report.service == Service(report.route, board.trucks, board.storm)
       and report.status == report.service.status(report.route)
