@@ -26,8 +26,9 @@ pub proof fn no_choice_is_better(
   circuit = Circuit(route, chosen, storm.load_minutes)
   able = at_least(circuit.mph, circuit.hopper_pounds, ready)
   pigeonhole(chosen, truck => truck.id, able.map(truck => truck.id))
+
+  // The group includes every chosen truck, so it makes at least as many teams.
   prove teams <= able.size / route.lanes
-  prove able.size >= route.lanes
   larger_divisor(circuit.minutes(), teams, able.size / route.lanes)
   if Service(route, fleet, storm) is :covered(cover) {
     prove is_unbeaten_at(cover.gap_minutes, circuit.mph, circuit.hopper_pounds, route, ready, storm)
@@ -111,10 +112,10 @@ proof fn faster_is_no_longer(
   require 0 < slow <= fast and 0 < small <= large and load_minutes >= 0
   claim minutes_at(fast, large, route, load_minutes) <= minutes_at(slow, small, route, load_minutes)
 
-  larger_divisor(120 * route.miles.units, 10 * slow, 10 * fast)
-  larger_divisor(120 * route.shed_miles.units, 10 * slow, 10 * fast)
   salt = (2 * route.miles.units * route.salt_rate).ceil_div(10)
-  larger_divisor(salt, small, large)
+  larger_divisor(120 * route.miles.units, 10 * slow, 10 * fast)  // The plowing takes no longer.
+  larger_divisor(120 * route.shed_miles.units, 10 * slow, 10 * fast)  // Nor does a trip.
+  larger_divisor(salt, small, large)  // There are no more trips.
   smaller_product(
     salt.ceil_div(large),
     salt.ceil_div(small),
