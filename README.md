@@ -42,10 +42,16 @@ The brief leaves these open, so they're this page's choices.
   it. Where it ties with a yard truck that has a driver, the shorter time between passes goes first,
   and then the truck with the driver.
 - Each route's suggestions stand alone, so two routes may be offered the same truck.
+- Tabs share one board, and Undo never takes back another tab's work. A suggestion is stale if another
+  tab has changed the board so that it wouldn't be made now, with the same truck and times.
+- The crew sheet prints the rows that it shows, so a search prints only those that match.
 
 ## What's proved
 
-The rules are in site/src/rules, and these hold for every board.
+The rules are in site/src/rules, and these hold for every board. They're about the answers that the
+rules give. That the rules never panic isn't proved, and nor is anything that's drawn.
+
+**Routes**
 
 - **Plows move at the slowest one's speed,** and a circuit's time is its miles at that speed and its
   trips to the shed (circuit.stet).
@@ -53,30 +59,53 @@ The rules are in site/src/rules, and these hold for every board.
   short (circuit.stet).
 - **A route is uncovered exactly when it has fewer plows than lanes.** Only sound trucks that have
   drivers count, and only full teams shorten the time between passes (service.stet).
+- **No truck is counted in two lanes or two teams.** The plow that's counted in a lane has that lane as
+  its duty, and no other truck does (service.stet, duty.stet).
+- **The time between passes is the best that the route's trucks allow,** however many there are. No
+  other choice of full teams that keep one pace gives a shorter one, so another truck never makes it
+  longer. Which trucks stand by, when two choices tie, isn't promised (shortest_gap.stet).
 - **The deepest snow** is what falls between passes, and never more than the whole storm (forecast.stet).
+- No driver is in two trucks, and no truck has a route or a driver that has been removed. Marking a
+  truck broken changes nothing else (board.stet). A saved board or a file isn't the page's own work, so
+  it's checked as it's read, and refused if it breaks a rule or a limit.
+
+**Suggestions** (promises.stet has their wording)
+
 - **A suggestion never takes a truck from a route of higher or equal priority that would then miss its
   target,** and following one never puts such a route off its target. It names a truck that can go, and
-  the times that it promises are the ones that the move gives (spares.stet, promises.stet).
-- **Something is suggested** whenever one sound truck with a driver, from the yard or a lesser route,
-  would cover a route or make it less late (spares.stet).
+  the times that it promises are the ones that the move gives (spares.stet).
+- **Something is suggested** for a late or uncovered route whenever one sound truck with a driver, from
+  the yard or a lesser route, would cover it or make it less late (spares.stet).
+- **A suggestion to crew a truck names a sound, empty one,** from the yard or the route itself, and a
+  driver who isn't in a sound truck. Its times are the ones that following it gives. It helps, no other
+  such truck would help more with that driver, and every other route keeps its plows. One is made for a
+  late or uncovered route if a driver is free and such a truck would help whoever drove it (relief.stet).
 - **The first suggestion never uncovers a road when another listed one uncovers none.** To uncover a
   road is to leave it too few plows, when it had enough (shortlist.stet).
-- A suggestion to crew an empty truck never takes it from another route, or a driver out of a sound
-  truck (relief.stet).
-- No driver is in two trucks, and no truck has a route or a driver that has been removed (board.stet).
+- **Send and Crew make their move and no other, and a stale one changes nothing.** This is proved of the
+  change that each hands over to be saved (spares.stet, relief.stet, views/advice.stet), and the compiler
+  checks that a row has no other way to save. That a button passes its own row, and the saving itself,
+  are only tested.
+- **"Not asked" names exactly** the other routes of higher or equal priority that have plows, and would
+  miss their targets without any one of them. No suggestion sends a truck from one (spares.stet).
 
 ## What's only tested
 
-- That the trucks which stand by are the best ones to leave out. It's compared with trying every
-  choice, for up to six trucks.
 - The rest of the suggestions' order, which is compared on random boards with what following each one
   does, and that the first is the one highlighted.
-- Suggestions that need more than one move, and finding an empty truck to crew.
+- Suggestions that need more than one move, and which free driver is named. That no other driver would
+  do better is compared on random boards with trying each one in each empty truck.
+- The order of the "Not asked" list.
 - The salt total, which is an estimate, and the district's other totals.
+- The crew sheet's lines, which are compared on random boards with the routes' figures.
 - All that's on the screen: the figures as they're drawn, the moving plows, the chart, the crew sheet,
-  dragging, forms, undo, saving and files.
+  dragging, forms, undo, saving and files. That includes a tab that has missed another's changes.
+- Printing, in Chromium's print styles at the width of A4: the crew sheet keeps every row and column,
+  even with the longest names, and has no controls.
+- Touch, on Chromium's simulated phone: taps, menus, a slider, dragging a truck, and that a swipe or an
+  interrupted drag moves nothing.
 
-Printing and touch aren't tested.
+No test can see the browser's print dialog or where the sheets break, and none uses a real phone.
 
 ## Stet's parts
 
