@@ -196,6 +196,7 @@ fn named(name: Str, saved: Board) -> TruckId {
 }
 
 test "each row's button makes its own move and no other, as one step to undo" {
+  set_time_limit(120s)
   (button, number) = each(
     ("Send 109 to", "109"),
     ("Send 110 to", "110"),

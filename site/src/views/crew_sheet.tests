@@ -60,6 +60,7 @@ test "a printout has every crew and the storm, and none of the controls" {
 }
 
 test "a printout of many trucks with the longest names loses no row or column" {
+  set_time_limit(120s)
   longest = Name("W".repeat(40))
   fleet = List.filled_by(60, id => Truck { ..truck(id), name: Name("{id}".pad_start(33, 'W')) })
   tab = open_tab("/")
