@@ -1,7 +1,7 @@
 import json
 import test_tabs { BrowserTab, css, open_tab }
-import ../rules/board { Board }
-import ../rules/model { Mph, Route, Truck, TruckId }
+import ../other_tab { change_unheard, named, saved_board }
+import ../rules/model { Mph, Route, Truck }
 import ../rules/samples { board_of, route, truck }
 
 with test_tabs
@@ -176,23 +176,6 @@ test "an empty truck that misses the target follows offers that restore it and u
   tab.click("Mark 103 broken")
   expect buttons(tab) == ["Send 109", "Send 110", "Crew 112", "Send 106"]
   expect highlights(tab) == ["Best to spare", "Send 109"]
-}
-
-fn saved_board(tab: BrowserTab) -> Board {
-  text = tab.stored(:local, "storm-board") else panic("nothing is saved")
-  json.try_decode<Board>(text) else panic("the saved board can't be read")
-}
-
-// A tab that was frozen hasn't heard of another's work, so its suggestions are still on the screen.
-fn change_unheard(tab: BrowserTab, make_change: fn(edit Board)) -> Board {
-  var changed = saved_board(tab)
-  make_change(edit changed)
-  tab.store(:local, "storm-board", json.encode(changed), is_heard: false)
-  changed
-}
-
-fn named(name: Str, saved: Board) -> TruckId {
-  saved.trucks.first_where(it => it.name == name)?.id else panic("there's no such truck")
 }
 
 test "each row's button makes its own move and no other, as one step to undo" {
