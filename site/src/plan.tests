@@ -1,5 +1,6 @@
 // What a tab does when it has missed another's changes.
-import test_tabs { css, open_tab }
+import json
+import test_tabs { BrowserTab, css, open_tab }
 import ./other_tab { change_unheard, saved_board }
 import ./rules/model { Route }
 import ./rules/samples { board_of, route, truck }
@@ -36,4 +37,89 @@ test "a truck that another tab added isn't added again" {
   tab.type("Number or name", "113")
   tab.click("Save")
   expect tab.texts(css("#yard .number")) == ["112", "113"]
+}
+
+// These are all the ways to change the board but Undo, Redo and the suggestions, which have tests
+// of their own.
+type Control =
+  | snowfall
+  | storm_length
+  | loading
+  | wrench
+  | drag
+  | send_to
+  | choose_driver
+  | add_driver
+  | remove_driver
+  | add_truck
+  | edit_truck
+  | remove_truck
+  | add_route
+  | edit_route
+  | remove_route
+  | start_over
+
+fn click_each(tab: BrowserTab, targets: List<Text>) {
+  for target in targets { tab.click(target) }
+}
+
+fn fill_in(tab: BrowserTab, way_in: List<Text>, field: Str, text: Str) {
+  click_each(tab, way_in)
+  tab.type(field, text)
+  tab.press("enter")
+}
+
+fn operate(tab: BrowserTab, control: Control) {
+  match control {
+    :snowfall => tab.type("Snowfall", "3")
+    :storm_length => tab.type("Storm length", "3")
+    :loading => tab.type("Loading salt", "3")
+    :wrench => tab.click("Mark 101 broken")
+    :drag => tab.drag(css(".number", text: "101"), css(".number", text: "112"))
+    :send_to => click_each(tab, ["Options for 101", "Send to", "The yard"])
+    :choose_driver => click_each(tab, ["Options for 101", "Driver", "Nobody"])
+    :add_driver => fill_in(tab, [], "New driver's name", "Mo Diaz")
+    :remove_driver => tab.click("Remove Alma Reyes")
+    :add_truck => fill_in(tab, ["Add truck"], "Number or name", "113")
+    :edit_truck => fill_in(tab, ["Options for 101", "Edit truck"], "Plowing speed in mph", "20")
+    :remove_truck => click_each(tab, ["Options for 101", "Edit truck", "Remove"])
+    :add_route => fill_in(tab, ["Add route"], "Name", "Hospital Drive")
+    :edit_route => fill_in(tab, ["Edit Summit Pass"], "Length one way in miles", "8")
+    :remove_route => click_each(tab, ["Edit Summit Pass", "Remove"])
+    :start_over => click_each(tab, ["Start over", "Start an empty board", "Replace"])
+  }
+}
+
+// Whatever `operate` touches has other figures and another id here, and what it adds is taken.
+fn night_shift_board() -> Board {
+  var text = json.encode(example.district())
+  for (one, other) in [
+    ("101", "104"), ("Alma Reyes", "Gus Tran"), ("Summit Pass", "Orchard Road"),
+  ] {
+    text = text.replace(one, "~").replace(other, one).replace("~", other)
+  }
+
+  text = text.replace("111", "113").replace("Kit Amari", "Mo Diaz")
+  var theirs = json.decode<Board>(text.replace("Mill Creek Road", "Hospital Drive"))
+  theirs.storm = Storm { inches_an_hour: 0.5, hours: 20, load_minutes: 30 }
+  theirs
+}
+
+const notice = "Another tab has changed the board, so that wasn't done. Check it, and try again."
+
+test "a tab that's behind does just what one that's up to date would, or nothing and says so" {
+  set_time_limit(240s)
+  control = each(Control.all)
+  theirs = night_shift_board()
+  behind = open_tab("/")
+  behind.store(:local, "storm-board", json.encode(theirs), is_heard: false)
+  operate(behind, control)
+
+  up_to_date = open_tab("/", browser: "another")
+  up_to_date.store(:local, "storm-board", json.encode(theirs))
+  operate(up_to_date, control)
+  expect not up_to_date.has_text(css("body"), notice)
+
+  expected = if behind.has_text(css("body"), notice) { theirs } else { saved_board(up_to_date) }
+  expect saved_board(behind) == expected
 }
