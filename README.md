@@ -42,8 +42,11 @@ The brief leaves these open, so they're this page's choices.
   it. Where it ties with a yard truck that has a driver, the shorter time between passes goes first,
   and then the truck with the driver.
 - Each route's suggestions stand alone, so two routes may be offered the same truck.
-- Tabs share one board, and Undo never takes back another tab's work. A suggestion is stale if another
-  tab has changed the board so that it wouldn't be made now, with the same truck and times.
+- Tabs share one board, and Undo never takes back another tab's work. A tab that has missed another's
+  change refuses the next one, says so and catches up, and an open form keeps what was typed. A slider
+  goes ahead, with its own setting alone, and so does a suggestion that isn't stale.
+- A suggestion is stale if another tab has changed the board so that it wouldn't be made now, with the
+  same truck and times.
 - The crew sheet prints the rows that it shows, so a search prints only those that match.
 
 ## What's proved

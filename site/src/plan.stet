@@ -1,4 +1,5 @@
 // The board that's on the screen, which is saved in the browser, and its history.
+import calls
 import storage
 import extra/undo as history
 import ./rules/board { Board }
@@ -18,18 +19,26 @@ pub live is_unreadable = @store.is_unreadable
 pub live can_undo = @steps.can_undo()
 pub live can_redo = @steps.can_redo()
 
-// Returns whether anything changed.
-pub fn change(make_change: pure fn(edit Board)) -> ignorable Bool {
-  before = save(make_change)
-  end_slide()
-  if @board == before { return false }
-  @steps.record(before)
-  true
+// A change is chosen by looking at the screen. If this tab has missed another's work, its figures
+// may be old and its ids may now mean other things. So it fails, and the tab shows the newer board.
+pub fn change(make_change: pure fn(edit Board)) {
+  shown = copy @board
+  if not save_if_up_to_date(make_change) {
+    fail calls.invalid(
+      "Another tab has changed the board, so that wasn't done. Check it, and try again."
+    )
+  }
+
+  record(shown)
 }
 
+// This is for a change that checks for itself that it still makes sense. Returns whether anything
+// changed.
+pub fn change_newest(make_change: pure fn(edit Board)) -> Bool { record(save(make_change)) }
+
 // A slider changes the storm many times as it's dragged. They make one step, until `end_slide`.
-pub fn slide_storm(storm: Storm) {
-  before = save(saved => saved.storm = storm)
+pub fn slide_storm(slide: pure fn(edit Storm)) {
+  before = save(saved => slide(edit saved.storm))
   if not @is_sliding { @steps.record(before) }
   @is_sliding = true
 }
@@ -38,19 +47,19 @@ pub fn end_slide() { @is_sliding = false }
 
 pub fn undo() {
   var restored = copy @board
-  if @steps.undo(edit restored) { restore(restored) }
+  if @steps.undo(edit restored) { save_if_up_to_date(saved => saved = copy restored) }
   end_slide()
 }
 
 pub fn redo() {
   var restored = copy @board
-  if @steps.redo(edit restored) { restore(restored) }
+  if @steps.redo(edit restored) { save_if_up_to_date(saved => saved = copy restored) }
   end_slide()
 }
 
 // Returns the board that the change was made to. That's newer than the one on the screen if this
 // tab was frozen while another one worked.
-fn save(make_change: pure fn(edit Board)) -> ignorable Board {
+fn save(make_change: pure fn(edit Board)) -> Board {
   @store.change(saved => {
     before = copy saved
     make_change(edit saved)
@@ -58,10 +67,18 @@ fn save(make_change: pure fn(edit Board)) -> ignorable Board {
   })
 }
 
-// Leaves the board alone if it has work that this tab hasn't heard of.
-fn restore(restored: Board) {
+// Leaves the board alone, and returns false, if it has work that this tab hasn't heard of.
+fn save_if_up_to_date(make_change: pure fn(edit Board)) -> ignorable Bool {
   shown = copy @board
-  save(saved => if saved == shown { saved = copy restored })
+  save(saved => if saved == shown { make_change(edit saved) }) == shown
+}
+
+// Adds a step to undo, unless the board is as it was. Returns whether it did.
+fn record(before: Board) -> ignorable Bool {
+  end_slide()
+  if @board == before { return false }
+  @steps.record(before)
+  true
 }
 
 fn forget_history() {

@@ -7,6 +7,8 @@ import ./rules/samples { board_of, route, truck }
 
 with test_tabs
 
+const notice = "Another tab has changed the board, so that wasn't done. Check it, and try again."
+
 test "a slider keeps another tab's change to a different one" {
   tab = open_tab("/")
   _ = change_unheard(tab, saved => saved.storm.load_minutes = 30)
@@ -21,6 +23,11 @@ test "a route's form doesn't put back a field that another tab changed" {
   tab.type("Length one way in miles", "8")
   tab.click("Save")
   expect saved_board(tab).routes[1].lanes == 2
+
+  // The form keeps what was typed, and now has the other tab's figure too.
+  expect tab.is_visible(notice) and tab.value("Width each way in lanes") == "2"
+  tab.click("Save")
+  expect tab.texts(css(".facts"))[1] == "Critical · 8 mi · 2 lanes each way · target 60 min"
 }
 
 test "a wrench doesn't break a different truck on a board that another tab opened" {
@@ -28,6 +35,8 @@ test "a wrench doesn't break a different truck on a board that another tab opene
   _ = change_unheard(tab, saved => saved = board_of([route(1)], [truck(7)]))
   tab.click("Mark 101 broken")
   expect not saved_board(tab).trucks[0].is_broken
+  expect tab.has_text(css("body"), notice) and tab.texts(css(".number")) == ["7"]
+  expect tab.is_disabled("Undo")
 }
 
 test "a truck that another tab added isn't added again" {
@@ -37,6 +46,14 @@ test "a truck that another tab added isn't added again" {
   tab.type("Number or name", "113")
   tab.click("Save")
   expect tab.texts(css("#yard .number")) == ["112", "113"]
+}
+
+test "a tab whose saves fail isn't taken to be behind" {
+  tab = open_tab("/")
+  tab.click("Mark 101 broken")
+  tab.set_storage_full(true)
+  for number in ["104", "108"] { tab.click("Mark {number} broken") }
+  expect tab.texts(css("[data-duty=broken] .number")) == ["101", "104", "108"]
 }
 
 // These are all the ways to change the board but Undo, Redo and the suggestions, which have tests
@@ -105,8 +122,6 @@ fn night_shift_board() -> Board {
   theirs
 }
 
-const notice = "Another tab has changed the board, so that wasn't done. Check it, and try again."
-
 test "a tab that's behind does just what one that's up to date would, or nothing and says so" {
   set_time_limit(240s)
   control = each(Control.all)
@@ -118,7 +133,9 @@ test "a tab that's behind does just what one that's up to date would, or nothing
   up_to_date = open_tab("/", browser: "another")
   up_to_date.store(:local, "storm-board", json.encode(theirs))
   operate(up_to_date, control)
-  expect not up_to_date.has_text(css("body"), notice)
+  is_name_taken = control is :add_driver | :add_truck | :add_route
+  expect (saved_board(up_to_date) == theirs) == is_name_taken
+  expect up_to_date.has_text(css("body"), "is already on the board.") == is_name_taken
 
   expected = if behind.has_text(css("body"), notice) { theirs } else { saved_board(up_to_date) }
   expect saved_board(behind) == expected

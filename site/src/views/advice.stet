@@ -101,7 +101,7 @@ view Effect(route: Route, service: Service) {
 }
 
 fn send(offer: Offer, route: Route) {
-  was_sent = plan.change(board => {
+  was_sent = plan.change_newest(board => {
     claim is_just_sent(offer, route.id, old board, board)
 
     spares.accept(edit board, offer, route.id)
@@ -111,7 +111,7 @@ fn send(offer: Offer, route: Route) {
 }
 
 fn crew(idle: Relief, route: Route) {
-  was_crewed = plan.change(board => {
+  was_crewed = plan.change_newest(board => {
     claim is_just_crewed(idle, route.id, old board, board)
 
     relief.accept(edit board, idle, route.id)

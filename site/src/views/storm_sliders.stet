@@ -1,7 +1,6 @@
 // The forecast, and how long a load of salt takes.
 import ../plan
 import ../rules/forecast { total_snow }
-import ../rules/model { Storm }
 
 pub view StormSliders() {
   live storm = plan.board.storm
@@ -15,7 +14,7 @@ pub view StormSliders() {
         max="5"
         step="0.1"
         value={@storm.inches_an_hour}
-        on.input={plan.slide_storm(Storm { ..@storm, inches_an_hour: value })}
+        on.input={plan.slide_storm(it => it.inches_an_hour = value)}
       />
     </Slider>
     <Slider label="Storm length" reading="{@storm.hours} h, {total_snow(@storm)} in total">
@@ -25,7 +24,7 @@ pub view StormSliders() {
         min="1"
         max="48"
         value={@storm.hours}
-        on.input={plan.slide_storm(Storm { ..@storm, hours: value })}
+        on.input={plan.slide_storm(it => it.hours = value)}
       />
     </Slider>
     <Slider label="Loading salt" reading="{@storm.load_minutes} min a trip">
@@ -35,7 +34,7 @@ pub view StormSliders() {
         min="0"
         max="45"
         value={@storm.load_minutes}
-        on.input={plan.slide_storm(Storm { ..@storm, load_minutes: value })}
+        on.input={plan.slide_storm(it => it.load_minutes = value)}
       />
     </Slider>
   </div>
