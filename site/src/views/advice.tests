@@ -247,3 +247,16 @@ test "undoing a Send keeps what another tab did unheard just before it" {
   tab.click("Undo")
   expect saved_board(tab) == changed and tab.is_disabled("Undo")
 }
+
+test "a suggestion changes nothing once its route's id has gone to another road" {
+  button = each("Send 4 to Highway 9", "Crew 3 for Highway 9")
+  tab = breakdown_with([empty(3, 30), spare(4, 30)])
+  changed = change_unheard(tab, saved => saved.update_route(Route {
+    ..saved.routes[0],
+    name: "Quarry Lane",
+    target_minutes: 60,
+  }))
+
+  tab.click(button)
+  expect saved_board(tab) == changed
+}
