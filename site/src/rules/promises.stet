@@ -1,7 +1,7 @@
 // What a suggestion has to be. These never run, and spares.stet, relief.stet and shortlist.stet are
 // proved to meet them.
 import ./board { Board, after_move }
-import ./model { Driver, Route, RouteId, Truck }
+import ./model { Driver, Route, Truck }
 import ./offer { Offer }
 import ./relief { Relief }
 import ./service { Service, is_plow_of }
@@ -119,10 +119,11 @@ pub spec fn is_a_gain(before: Service, after: Service) -> Bool {
   }
 }
 
-// If the offer still stands, its truck has moved and that's all. If not, nothing has changed.
-pub spec fn is_just_sent(offer: Offer, needy_id: RouteId, before: Board, after: Board) -> Bool {
-  if before.route(needy_id) is some(needy) and spares.suggestions(needy, before).has(offer) {
-    after.trucks == after_move(before.trucks, offer.truck.id, needy_id)
+// If the offer still stands, for the route as it was shown, its truck has moved and that's all. If
+// not, nothing has changed.
+pub spec fn is_just_sent(offer: Offer, needy: Route, before: Board, after: Board) -> Bool {
+  if before.routes.has(needy) and spares.suggestions(needy, before).has(offer) {
+    after.trucks == after_move(before.trucks, offer.truck.id, needy.id)
       and after.differs_only_in_trucks(before)
   } else {
     identical(after, before)
@@ -130,8 +131,8 @@ pub spec fn is_just_sent(offer: Offer, needy_id: RouteId, before: Board, after: 
 }
 
 // This says the same of a suggestion to crew an empty truck.
-pub spec fn is_just_crewed(idle: Relief, needy_id: RouteId, before: Board, after: Board) -> Bool {
-  if before.route(needy_id) is some(needy) and relief.find(needy, before) == idle {
+pub spec fn is_just_crewed(idle: Relief, needy: Route, before: Board, after: Board) -> Bool {
+  if before.routes.has(needy) and relief.find(needy, before) == idle {
     after.trucks == once_crewed(before.trucks, idle.truck, idle.driver, needy)
       and after.differs_only_in_trucks(before)
   } else {

@@ -1,7 +1,7 @@
 // A truck that has no driver, with a driver who has nothing to drive, can help a route at no cost
 // to any other.
 import ./board { Board }
-import ./model { Driver, Route, RouteId, Truck }
+import ./model { Driver, Route, Truck }
 import ./offer { Cost, Offer }
 import ./promises {
   can_be_crewed, is_a_gain, is_free, is_just_crewed, is_on_target, once_crewed,
@@ -99,15 +99,15 @@ fn plows_once_crewed(fleet: [Truck], empty: Truck, driver: Driver, needy: Route)
 }
 
 // Makes the change only if it's still suggested, since another tab may have changed the board.
-pub fn accept(edit board: Board, relief: Relief, needy_id: RouteId) {
+pub fn accept(edit board: Board, relief: Relief, needy: Route) {
   // It makes that change and no other, and a suggestion that has gone stale changes nothing.
-  claim is_just_crewed(relief, needy_id, old board, board)
+  claim is_just_crewed(relief, needy, old board, board)
 
   // However old the suggestion is, if it changes anything, the route gets just what it promised,
   // and every other route keeps the plows that it had.
   claim if board != old board {
     every route in board.routes {
-      if route.id == needy_id {
+      if route.id == needy.id {
         Service(route, board.trucks, board.storm) == relief.outcome
       } else {
         ready_on(route, board.trucks) == ready_on(route, old board.trucks)
@@ -115,13 +115,13 @@ pub fn accept(edit board: Board, relief: Relief, needy_id: RouteId) {
     }
   }
 
-  needy = board.route(needy_id) else return
-  if find(needy, board) != relief { return }
+  current = board.route(needy.id) else return
+  if find(current, board) != relief { return }
   board.seat(relief.truck.id, relief.driver.id)
-  board.assign(relief.truck.id, needy_id)
+  board.assign(relief.truck.id, needy.id)
   prove board.trucks == once_crewed(old board.trucks, relief.truck, relief.driver, needy)
   prove every route in board.routes {
-    if route.id != needy_id {
+    if route.id != needy.id {
       ready_on(route, board.trucks) == ready_on(route, old board.trucks)
     }
   } by {

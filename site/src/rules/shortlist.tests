@@ -30,8 +30,8 @@ fn service_of(road: Route, board: Board) -> Service { Service(road, board.trucks
 fn standing(row: Suggestion, needy: Route, before: Board) -> Standing {
   var after = copy before
   match row {
-    :send(offer) => spares.accept(edit after, offer, needy.id)
-    :crew(idle) => relief.accept(edit after, idle, needy.id)
+    :send(offer) => spares.accept(edit after, offer, needy)
+    :crew(idle) => relief.accept(edit after, idle, needy)
   }
 
   outcome = service_of(needy, after)

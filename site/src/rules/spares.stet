@@ -1,6 +1,6 @@
 // Which trucks could be sent to a route that's late or uncovered, and which is best spared.
 import ./board { Board, after_move }
-import ./model { Route, RouteId, Truck }
+import ./model { Route, Truck }
 import ./offer { Donor, Offer }
 import ./promises {
   can_go, is_just_sent, is_not_to_be_asked, is_truthful, respects_priority, would_help,
@@ -36,21 +36,21 @@ pub fn suggestions(needy: Route, board: Board) -> List<Offer> {
 }
 
 // Makes the move only if it's still suggested, since another tab may have changed the board.
-pub fn accept(edit board: Board, offer: Offer, needy_id: RouteId) {
+pub fn accept(edit board: Board, offer: Offer, needy: Route) {
   // It makes that move and no other, and an offer that has gone stale changes nothing.
-  claim is_just_sent(offer, needy_id, old board, board)
+  claim is_just_sent(offer, needy, old board, board)
 
   // However old the offer is, if it changes anything, both roads get just what it promised.
   claim if board != old board {
     every route in board.routes {
       service = Service(route, board.trucks, board.storm)
-      (route.id != needy_id or service == offer.outcome)
+      (route.id != needy.id or service == offer.outcome)
         and if offer.donor is some(donor) and route.id == donor.route.id { service == donor.after }
     }
   }
 
-  needy = board.route(needy_id) else return
-  if suggestions(needy, board).has(offer) { board.assign(offer.truck.id, needy_id) }
+  current = board.route(needy.id) else return
+  if suggestions(current, board).has(offer) { board.assign(offer.truck.id, needy.id) }
 }
 
 fn first_from_each_place(offers: [Offer]) -> List<Offer> {

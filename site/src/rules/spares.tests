@@ -112,7 +112,7 @@ test "an offer isn't accepted once its donor can no longer spare the truck" {
   offer = suggestions(route(1), board)[0]
   board.set_broken(board.trucks[1].id, true)
   before = copy board
-  accept(edit board, offer, RouteId(1))
+  accept(edit board, offer, route(1))
   expect board == before
 }
 

@@ -102,9 +102,9 @@ view Effect(route: Route, service: Service) {
 
 fn send(offer: Offer, route: Route) {
   was_sent = plan.change_newest(board => {
-    claim is_just_sent(offer, route.id, old board, board)
+    claim is_just_sent(offer, route, old board, board)
 
-    spares.accept(edit board, offer, route.id)
+    spares.accept(edit board, offer, route)
   })
 
   if was_sent { toasts.show("Sent {offer.truck.name} to {route.name}.") }
@@ -112,9 +112,9 @@ fn send(offer: Offer, route: Route) {
 
 fn crew(idle: Relief, route: Route) {
   was_crewed = plan.change_newest(board => {
-    claim is_just_crewed(idle, route.id, old board, board)
+    claim is_just_crewed(idle, route, old board, board)
 
-    relief.accept(edit board, idle, route.id)
+    relief.accept(edit board, idle, route)
   })
 
   if was_crewed {
