@@ -46,7 +46,7 @@ The brief leaves these open, so they're this page's choices.
   change refuses the next one, says so and catches up, and an open form keeps what was typed. A slider
   goes ahead, with its own setting alone, and so does a suggestion that isn't stale.
 - A suggestion is stale if another tab has changed the board so that it wouldn't be made now, with the
-  same truck and times.
+  same route, truck and times.
 - The crew sheet prints the rows that it shows, so a search prints only those that match.
 
 ## What's proved

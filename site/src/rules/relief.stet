@@ -115,8 +115,7 @@ pub fn accept(edit board: Board, relief: Relief, needy: Route) {
     }
   }
 
-  current = board.route(needy.id) else return
-  if find(current, board) != relief { return }
+  if not board.routes.has(needy) or find(needy, board) != relief { return }
   board.seat(relief.truck.id, relief.driver.id)
   board.assign(relief.truck.id, needy.id)
   prove board.trucks == once_crewed(old board.trucks, relief.truck, relief.driver, needy)

@@ -49,8 +49,8 @@ pub fn accept(edit board: Board, offer: Offer, needy: Route) {
     }
   }
 
-  current = board.route(needy.id) else return
-  if suggestions(current, board).has(offer) { board.assign(offer.truck.id, needy.id) }
+  if not board.routes.has(needy) { return }
+  if suggestions(needy, board).has(offer) { board.assign(offer.truck.id, needy.id) }
 }
 
 fn first_from_each_place(offers: [Offer]) -> List<Offer> {
