@@ -81,6 +81,23 @@ test "an idle truck that restores the target comes before taking one from anothe
   expect tab.texts(css(".advice .primary")) == ["Crew 101"]
 }
 
+test "an empty truck on a lesser route comes before making another road late" {
+  tab = open_tab("/")
+  tab.click("Remove Ike Moreau")
+  tab.click("Mark 103 broken")
+  expect highlights(tab) == ["Crew 109"]
+  expect tab.texts(css(".relief"))
+    == ["109 on Mill Creek Road has no driver, and Cal Novak is free"]
+  tab.click("Crew 109 for Interstate 41")
+  expect tab.texts(css(".gap")) == ["78 min", "52 min", "83 min", "121 min", "82 min"]
+}
+
+test "the page doesn't say that no truck would help while a lesser route has an empty one" {
+  tab = breakdown_with([Truck { ..empty(3, 30), route: route(2).id }])
+  tab.click("Mark 2 broken")
+  expect not tab.is_visible(css("#route-1 .nothing")) and buttons(tab) == ["Crew 3"]
+}
+
 fn spare(id: Int, mph: Mph) -> Truck { truck(id, on: none, mph: mph, tons: 8.0) }
 
 fn empty(id: Int, mph: Mph) -> Truck { Truck { ..spare(id, mph), driver: none } }
