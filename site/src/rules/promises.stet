@@ -73,12 +73,20 @@ pub spec fn is_not_to_be_asked(route: Route, needy: Route, board: Board) -> Bool
     }
 }
 
-// The truck is sound and empty, and no other route has it.
+// The truck is sound and empty, and no other route has it that matters as much or more.
 pub spec fn can_be_crewed(truck: Truck, needy: Route, board: Board) -> Bool {
   board.trucks.has(truck)
     and not truck.is_broken
     and truck.driver is none
-    and (truck.route is none or truck.route == needy.id)
+    and (is_at_hand(truck, needy) or is_on_a_lesser_route(truck, needy, board))
+}
+
+pub spec fn is_at_hand(truck: Truck, needy: Route) -> Bool {
+  truck.route is none or truck.route == needy.id
+}
+
+pub spec fn is_on_a_lesser_route(truck: Truck, needy: Route, board: Board) -> Bool {
+  board.routes.any(route => truck.route == route.id and route.priority.rank > needy.priority.rank)
 }
 
 // The driver is on the shift, and isn't in a sound truck.

@@ -4,7 +4,7 @@ import ./board { Board }
 import ./model { Driver, Route, Truck }
 import ./offer { Cost, Offer }
 import ./promises {
-  can_be_crewed, is_a_gain, is_free, is_just_crewed, is_on_target, once_crewed,
+  can_be_crewed, is_a_gain, is_at_hand, is_free, is_just_crewed, is_on_target, once_crewed,
   would_help_once_crewed,
 }
 import ./service { Service, ready_on, same_plows }
@@ -30,13 +30,22 @@ pub fn find(needy: Route, board: Board) -> Relief? {
       and is_a_gain(Service(needy, board.trucks, board.storm), found.outcome)
   }
 
-  // The driver would do no more good in any other empty truck.
+  // The driver would do no more good in any other empty truck from the yard or the route itself.
   claim every truck in board.trucks {
-    if result is some(found) and can_be_crewed(truck, needy, board) {
+    if result is some(found) and can_be_crewed(truck, needy, board) and is_at_hand(truck, needy) {
       not is_a_gain(
         found.outcome,
         Service(needy, once_crewed(board.trucks, truck, found.driver, needy), board.storm),
       )
+    }
+  }
+
+  // If the driver could restore the target in any empty truck, this one does.
+  claim every truck in board.trucks {
+    if result is some(found) and can_be_crewed(truck, needy, board) {
+      fleet = once_crewed(board.trucks, truck, found.driver, needy)
+      is_on_target(found.outcome, needy)
+        or not is_on_target(Service(needy, fleet, board.storm), needy)
     }
   }
 
@@ -60,7 +69,7 @@ pub fn find(needy: Route, board: Board) -> Relief? {
     }
 
     invariant every other in board.trucks[..at] {
-      if can_be_crewed(other, needy, board) {
+      if can_be_crewed(other, needy, board) and is_at_hand(other, needy) {
         not is_a_gain(
           to_beat,
           Service(needy, once_crewed(board.trucks, other, driver, needy), board.storm),
