@@ -16,8 +16,8 @@ It opens on a made-up district. **Start over** gives you an empty one.
 - **Drag trucks** between the routes and the yard. A truck's ⋯ menu moves it too, and sets its driver.
 - **Press a truck's wrench** to mark it broken. A route that's late or uncovered lists the three best
   places to get a truck, and what each move would do to both roads. It also lists an empty truck that
-  a free driver could take, if one would help. The first row's button is highlighted, and that row
-  says "Best to spare" if it sends a truck.
+  a free driver could take, from the yard, the route itself or a lesser route, if one would help. The
+  first row's button is highlighted, and that row says "Best to spare" if it sends a truck.
 - **Set the storm** with the sliders, and press a route's calculator to check its math.
 - **Print the crew sheet,** or save the board as a file for the next shift. Ctrl+Z undoes a change.
 
@@ -38,9 +38,11 @@ The brief leaves these open, so they're this page's choices.
   at once, then one that doesn't hurt its donor. After that come the yard, the lowest priority, and
   the donor that's left with the most slack.
 - Crewing an empty truck comes before everything if it restores the target. Otherwise it ranks among
-  the offers in that same order, as a truck from the yard, even if it's parked on the route that needs
-  it. Where it ties with a yard truck that has a driver, the shorter time between passes goes first,
-  and then the truck with the driver.
+  the offers in that same order, as a truck from the yard, wherever it's parked. Where it ties with a
+  yard truck that has a driver, the shorter time between passes goes first, and then the truck with the
+  driver.
+- The best empty truck is one that restores the target, and then one in the yard or on the route itself.
+  After that come a route that's on target, the lowest priority, and the shortest time between passes.
 - Each route's suggestions stand alone, so two routes may be offered the same truck.
 - Tabs share one board, and Undo never takes back another tab's work. A tab that has missed another's
   change refuses the next one, says so and catches up, and an open form keeps what was typed. A slider
@@ -79,10 +81,11 @@ rules give. That the rules never panic isn't proved, and nor is anything that's 
   the times that it promises are the ones that the move gives (spares.stet).
 - **Something is suggested** for a late or uncovered route whenever one sound truck with a driver, from
   the yard or a lesser route, would cover it or make it less late (spares.stet).
-- **A suggestion to crew a truck names a sound, empty one,** from the yard or the route itself, and a
-  driver who isn't in a sound truck. Its times are the ones that following it gives. It helps, no other
-  such truck would help more with that driver, and every other route keeps its plows. One is made for a
-  late or uncovered route if a driver is free and such a truck would help whoever drove it (relief.stet).
+- **A suggestion to crew a truck names a sound, empty one,** from the yard, the route itself or a
+  lesser route, and a driver who isn't in a sound truck. Its times are the ones that following it gives,
+  and every other route keeps its plows. It helps, and restores the target if any such truck would with
+  that driver. None in the yard or on the route would help more. One is made for a late or uncovered
+  route if a driver is free and such a truck would help whoever drove it (relief.stet).
 - **The first suggestion never uncovers a road when another listed one uncovers none.** To uncover a
   road is to leave it too few plows, when it had enough (shortlist.stet).
 - **Send and Crew make their move and no other, and a stale one changes nothing.** This is proved of the

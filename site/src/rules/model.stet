@@ -39,6 +39,9 @@ pub data Route {
 
 pub fn Route.outranks(self, other: Route) -> Bool { @priority.rank < other.priority.rank }
 
+// This is 1 for the lowest priority, and goes up from there.
+pub fn Route.importance(self) -> Int { Priority.all.size + 1 - @priority.rank }
+
 // A truck names its own route, so it can't be on two. One that has none is in the yard.
 pub data Truck {
   key id: TruckId = TruckId(0),

@@ -1,5 +1,5 @@
 // An offer of a truck to a route that needs one, and how offers are ranked.
-import ./model { Priority, Route, Truck }
+import ./model { Route, Truck }
 import ./service { Service }
 
 pub data Offer {
@@ -45,7 +45,7 @@ pub fn Offer.cost(self, needy: Route) -> Cost {
     ..from_yard,
     uncovers_donor: @uncovers_donor(),
     hurts_donor: donor.is_hurt(),
-    donor_importance: Priority.all.size + 1 - donor.route.priority.rank,
+    donor_importance: donor.route.importance(),
     donor_percent_of_target: (donor.after.gap_minutes() else 0) * 100 / donor.route.target_minutes,
   }
 }

@@ -11,12 +11,12 @@ import ./service { Service, ready_on, same_plows }
 
 pub data Relief { truck: Truck, driver: Driver, outcome: Service }
 
-// It counts as a truck from the yard, even if it's parked on the needy route.
+// It counts as a truck from the yard, wherever it's parked.
 pub fn Relief.cost(self, needy: Route) -> Cost {
   Offer { truck: @truck, donor: none, outcome: @outcome, needs_partners: false }.cost(needy)
 }
 
-// Looks on the route itself and in the yard, for the truck that would help most.
+// Looks on the route itself, in the yard and on lesser routes, for the best truck to crew.
 pub fn find(needy: Route, board: Board) -> Relief? {
   // The truck is sound, and neither it nor the driver is taken from any work.
   claim if result is some(found) {
@@ -57,38 +57,59 @@ pub fn find(needy: Route, board: Board) -> Relief? {
   // A route that's on target is offered nothing.
   claim if is_on_target(Service(needy, board.trucks, board.storm), needy) { result is none }
 
-  var to_beat = Service(needy, board.trucks, board.storm)
-  if to_beat.status(needy) == :on_target { return none }
+  now = Service(needy, board.trucks, board.storm)
+  if now.status(needy) == :on_target { return none }
   driver = try free_driver(needy, board)
-  var best: Relief? = none
-  spec now = to_beat
-  for at, truck in board.trucks {
-    invariant match best {
-      none => to_beat == now
-      some(found) => to_beat == found.outcome and found.driver == driver and is_a_gain(now, to_beat)
-    }
+  helpful = board.trucks.filter_map(truck => relief_by(truck, driver, needy, now, board))
+  helpful.min_by(relief => Rank(relief, needy, board))
+}
 
-    invariant every other in board.trucks[..at] {
-      if can_be_crewed(other, needy, board) and is_at_hand(other, needy) {
-        not is_a_gain(
-          to_beat,
-          Service(needy, once_crewed(board.trucks, other, driver, needy), board.storm),
-        )
-      }
-    }
-
-    is_near = truck.route is none or truck.route == needy.id
-    if not is_near or truck.is_broken or truck.driver is not none { continue }
-    plows = plows_once_crewed(board.trucks, truck, driver, needy)
-    prove ready_on(needy, plows) == plows
-    outcome = Service(needy, plows, board.storm)
-    if outcome.is_better_than(to_beat) {
-      best = Relief { truck, driver, outcome }
-      to_beat = outcome
-    }
+fn relief_by(truck: Truck, driver: Driver, needy: Route, now: Service, board: Board) -> Relief? {
+  require board.trucks.has(truck)
+  spec crewed = Service(needy, once_crewed(board.trucks, truck, driver, needy), board.storm)
+  claim (result is not none) == (can_be_crewed(truck, needy, board) and is_a_gain(now, crewed))
+  claim if result is some(found) {
+    found.truck == truck and found.driver == driver and found.outcome == crewed
   }
 
-  best
+  if truck.is_broken or truck.driver is not none { return none }
+  if donor_of(truck, needy, board) is some(donor) and not needy.outranks(donor) { return none }
+  plows = plows_once_crewed(board.trucks, truck, driver, needy)
+  prove ready_on(needy, plows) == plows
+  outcome = Service(needy, plows, board.storm)
+  if not outcome.is_better_than(now) { return none }
+  Relief { truck, driver, outcome }
+}
+
+// Returns the route that would give up the truck, or none if it's in the yard or there already.
+pub fn donor_of(truck: Truck, needy: Route, board: Board) -> Route? {
+  if truck.route == needy.id { none } else { board.route(truck.route) }
+}
+
+// Empty trucks are compared by these fields in turn, and the least is the best.
+type Rank {
+  leaves_needy_short: Bool,
+  leaves_donor_short: Bool = false,  // That route may yet want the truck for itself.
+  donor_importance: Int = 0,
+  missing_plows: Int,
+  gap_minutes: Int,
+}
+
+Rank is Ordered
+
+fn Rank.new(relief: Relief, needy: Route, board: Board) -> Rank {
+  at_hand = Rank {
+    leaves_needy_short: relief.outcome.status(needy) != :on_target,
+    missing_plows: if relief.outcome is :uncovered(missing) { missing } else { 0 },
+    gap_minutes: relief.outcome.gap_minutes() else 0,
+  }
+
+  donor = donor_of(relief.truck, needy, board) else return at_hand
+  Rank {
+    ..at_hand,
+    leaves_donor_short: Service(donor, board.trucks, board.storm).status(donor) != :on_target,
+    donor_importance: donor.importance(),
+  }
 }
 
 // Returns the plows that the route would have, in the board's order, which decides their lanes.

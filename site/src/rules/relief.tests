@@ -1,3 +1,5 @@
+import ./model { Mph }
+import ./samples { board_of, route, truck }
 import ./sheds { Shed }
 
 fn service_if_crewed(truck: Truck, driver: Driver, needy: Route, board: Board) -> Service {
@@ -15,6 +17,19 @@ fn shortfall(service: Service) -> (Int, Int) {
   }
 }
 
+// This is README.md's order for empty trucks, with the least first.
+fn standing(truck: Truck, outcome: Service, needy: Route, board: Board) -> List<Int> {
+  donors = board.routes.filter(road => road != needy and truck.route == road.id)
+  (missing, gap) = shortfall(outcome)
+  [
+    if outcome.status(needy) == :on_target { 0 } else { 1 },
+    donors.count(road => Service(road, board.trucks, board.storm).status(road) != :on_target),
+    donors.sum(road => if road.priority == :local { 1 } else { 2 }),
+    missing,
+    gap,
+  ]
+}
+
 test "what's found is the best of trying each free driver in each empty truck by hand" (
   shed: Shed,
 ) {
@@ -29,19 +44,61 @@ test "what's found is the best of trying each free driver in each empty truck by
       continue
     }
 
-    var best = shortfall(now)
+    var standings = List<List<Int>>()
     for truck in board.trucks {
-      if truck.driver is not none or (truck.route else needy.id) != needy.id { continue }
+      is_kept = board.routes.any(
+        road => truck.route == road.id
+          and road != needy
+          and Int(road.priority) <= Int(needy.priority)
+      )
+      if truck.driver is not none or is_kept { continue }
       for driver in free {
-        best = min(best, shortfall(service_if_crewed(truck, driver, needy, board)))
+        outcome = service_if_crewed(truck, driver, needy, board)
+        if shortfall(outcome) < shortfall(now) {
+          standings.push(standing(truck, outcome, needy, board))
+        }
       }
     }
 
     if find(needy, board) is some(found) {
-      expect shortfall(found.outcome) == best and best < shortfall(now)
+      expect standing(found.truck, found.outcome, needy, board) == standings.min()
       expect found.outcome == service_if_crewed(found.truck, found.driver, needy, board)
     } else {
-      expect best == shortfall(now)
+      expect standings.is_empty()
     }
   }
+}
+
+fn empty(id: Int, on: Int?, mph: Mph = 30) -> Truck {
+  Truck { ..truck(id, on: on, mph: mph), driver: none }
+}
+
+test "empty trucks go from the yard, then routes that are on target, and the lowest priority first" {
+  routes = [
+    route(1, priority: :critical),
+    route(2, priority: :critical),
+    route(3, priority: :local),
+    route(4),
+    route(5, priority: :local),
+  ]
+  var board = board_of(routes, [
+    truck(20, on: 2),
+    truck(40, on: 4),
+    truck(50, on: 5),
+    empty(2, 2, mph: 60),
+    empty(3, 3, mph: 50),
+    empty(4, 4, mph: 40),
+    empty(5, 5, mph: 35),
+    empty(6, none, mph: 20),
+    empty(7, none),
+  ])
+  board.add_driver("Lou")
+  var names = List<Text>()
+  while find(routes[0], board) is some(found) {
+    names.push(found.truck.name)
+    board.remove_truck(found.truck.id)
+  }
+
+  // 6 is too slow to restore the target, and 2's route matters as much.
+  expect names == ["7", "5", "4", "3", "6"]
 }

@@ -2,7 +2,10 @@
 import ./board { Board, after_move }
 import ./model { Route, Truck }
 import ./offer { Offer }
-import ./promises { can_go, is_truthful, plows_on, respects_priority, uncovers_a_road }
+import ./promises {
+  can_go, is_at_hand, is_on_a_lesser_route, is_truthful, plows_on, respects_priority,
+  uncovers_a_road,
+}
 import ./relief { Relief }
 import ./service { ready_on }
 import ./spares
@@ -28,7 +31,7 @@ pub fn for_route(needy: Route, board: Board) -> List<Suggestion> {
   claim every row in result {
     match row {
       :send(offer) => respects_priority(offer.truck, needy, board)
-      :crew(idle) => idle.truck.route is none or idle.truck.route == needy.id
+      :crew(idle) => is_at_hand(idle.truck, needy) or is_on_a_lesser_route(idle.truck, needy, board)
     }
   }
 

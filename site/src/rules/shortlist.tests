@@ -37,7 +37,7 @@ fn standing(row: Suggestion, needy: Route, before: Board) -> Standing {
   outcome = service_of(needy, after)
   misses_target = outcome.status(needy) != :on_target
   lacks_driver = row.truck().driver is none
-  donors = before.routes.filter(road => road != needy and row.truck().route == road.id)
+  donors = before.routes.filter(road => not lacks_driver and row.truck().route == road.id)
   Standing {
     is_not_an_empty_truck_that_restores_target: misses_target or not lacks_driver,
     uncovers_a_road: before.routes.any(

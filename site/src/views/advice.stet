@@ -75,7 +75,9 @@ view ReliefRow(idle: Relief, route: Route, is_best: Bool) {
   <li>
     <div>
       <strong class="relief">
-        "{idle.truck.name} has no driver, and {idle.driver.name} is free"
+        {idle.truck.name}
+        if relief.donor_of(idle.truck, route, plan.board) is some(donor) { " on {donor.name}" }
+        " has no driver, and {idle.driver.name} is free"
       </strong>
       <Effect route={route} service={idle.outcome}/>
     </div>
