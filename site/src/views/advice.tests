@@ -119,6 +119,16 @@ fn breakdown_with(others: [Truck]) -> BrowserTab {
   tab
 }
 
+test "a road that's two plows short isn't given the slowest empty truck" {
+  fleet = [truck(1), truck(2), empty(3, 15), empty(4, 30), empty(5, 30)]
+  tab = open_tab("/")
+  tab.store(:local, "storm-board", json.encode(board_of([route(1, lanes: 2)], fleet)))
+  for number in ["1", "2"] { tab.click("Mark {number} broken") }
+  for _ in 0..2 { tab.press_in(css(".advice button.primary"), "enter") }
+
+  expect tab.texts(css(".verdict")) == ["On target"]
+}
+
 fn buttons(tab: BrowserTab) -> List<Text> { tab.texts(css("#route-1 .advice button")) }
 
 // Returns the highlighted buttons, and any "Best to spare".
