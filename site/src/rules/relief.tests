@@ -1,4 +1,5 @@
-import ./model { Mph }
+import ./circuit { Circuit }
+import ./model { Mph, Tenths, Tons }
 import ./samples { board_of, route, truck }
 import ./sheds { Shed }
 
@@ -101,4 +102,30 @@ test "empty trucks go from the yard, then routes that are on target, and the low
 
   // 6 is too slow to restore the target, and 2's route matters as much.
   expect names == ["7", "5", "4", "3", "6"]
+}
+
+type Width = Int where 1 <= it <= 4
+type Grade = Int where 0 <= it <= 5
+
+// A higher grade is faster and carries more, so the best team is plain to see.
+fn graded(id: Int, grade: Grade) -> Truck {
+  Truck {
+    ..empty(id, none, mph: Mph(15 + 4 * grade)),
+    hopper_tons: Tons(Tenths.units(10 + 8 * grade)),
+  }
+}
+
+test "following Crew until a road is covered gives it the best team that the yard has" (
+  lanes: Width,
+  grades: [Grade; 6],
+) {
+  road = route(1, lanes: lanes, target: 1)
+  yard = List.filled_by(grades.size, id => graded(id, grades[id]))
+  var board = board_of([road], yard)
+  for _ in 0..lanes { board.add_driver("Driver") }
+  while find(road, board) is some(found) { accept(edit board, found, road) }
+
+  best = yard.sorted_by(plow => -plow.mph)[..lanes]
+  expect Service(road, board.trucks, board.storm).gap_minutes()
+    == Circuit(road, best, board.storm.load_minutes).minutes()
 }
