@@ -43,6 +43,7 @@ The brief leaves these open, so they're this page's choices.
   driver.
 - The best empty truck is one that restores the target, and then one in the yard or on the route itself.
   After that come a route that's on target, the lowest priority, and the shortest time between passes.
+  If the road would still be uncovered, it's the truck that would slow the rest of its team least.
 - Each route's suggestions stand alone, so two routes may be offered the same truck.
 - Tabs share one board, and Undo never takes back another tab's work. A tab that has missed another's
   change refuses the next one, says so and catches up, and an open form keeps what was typed. A slider

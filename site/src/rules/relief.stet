@@ -1,6 +1,7 @@
 // A truck that has no driver, with a driver who has nothing to drive, can help a route at no cost
 // to any other.
 import ./board { Board }
+import ./circuit { Circuit }
 import ./model { Driver, Route, Truck }
 import ./offer { Cost, Offer }
 import ./promises {
@@ -92,16 +93,18 @@ type Rank {
   leaves_donor_short: Bool = false,  // That route may yet want the truck for itself.
   donor_importance: Int = 0,
   missing_plows: Int,
-  gap_minutes: Int,
+  minutes: Int,  // This is the gap, or if the team is still short, a circuit by those that it has.
 }
 
 Rank is Ordered
 
 fn Rank.new(relief: Relief, needy: Route, board: Board) -> Rank {
+  plows = plows_once_crewed(board.trucks, relief.truck, relief.driver, needy)
   at_hand = Rank {
     leaves_needy_short: relief.outcome.status(needy) != :on_target,
     missing_plows: if relief.outcome is :uncovered(missing) { missing } else { 0 },
-    gap_minutes: relief.outcome.gap_minutes() else 0,
+    minutes: relief.outcome.gap_minutes()
+      else Circuit(needy, plows, board.storm.load_minutes).minutes(),
   }
 
   donor = donor_of(relief.truck, needy, board) else return at_hand
