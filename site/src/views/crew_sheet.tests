@@ -78,10 +78,11 @@ test "a printout of many trucks with the longest names loses no row or column" {
   expect last_row.y + last_row.height <= panel.y + panel.height
 }
 
-test "a search prints one route's crews" {
+test "a search prints one route's crews, and the paper says that others are left out" {
   tab = open_tab("/")
   tab.click("Crew sheet")
   tab.type("Search the crew sheet", "Summit")
   put_on_paper(tab)
   expect tab.texts(css("tbody tr > :first-child")) == ["104", "105"]
+  expect tab.is_visible("Showing only the 2 of 12 trucks that match “Summit”.")
 }
