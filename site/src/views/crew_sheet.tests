@@ -86,3 +86,16 @@ test "a search prints one route's crews, and the paper says that others are left
   expect tab.texts(css("tbody tr > :first-child")) == ["104", "105"]
   expect tab.is_visible("Showing only the 2 of 12 trucks that match “Summit”.")
 }
+
+test "whatever is searched for, the paper has every truck or says how many it has" {
+  set_time_limit(120s)
+  tab = open_tab("/")
+  tab.click("Crew sheet")
+  for search in ["", " ", "1", "104", "road team 2", "yard", "nowhere"] {
+    tab.set_printing(false)
+    tab.type("Search the crew sheet", search)
+    put_on_paper(tab)
+    printed = tab.texts(css("tbody tr > :first-child")).count(cell => cell.to_int() is not none)
+    expect tab.has_text(css("main"), "{printed} of 12 trucks") == (printed < 12)
+  }
+}
