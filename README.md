@@ -50,7 +50,7 @@ The brief leaves these open, so they're this page's choices.
   goes ahead, with its own setting alone, and so does a suggestion that isn't stale.
 - A suggestion is stale if another tab has changed the board so that it wouldn't be made now, with the
   same route, truck and times.
-- The crew sheet prints the rows that it shows, so a search prints only those that match.
+- The crew sheet prints the rows that it shows, so a search prints only those that match, and says so.
 
 ## What's proved
 

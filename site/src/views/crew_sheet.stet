@@ -23,6 +23,13 @@ pub view CrewSheet() {
       <data_table.Search table={@sheet} label="Search the crew sheet"/>
       <button class="end" on.click={Window.print()}><Icon name={icons.printer}/>"Print"</button>
     </div>
+    // The search box isn't printed, so without this, part of the sheet would pass for all of it.
+    if @sheet.total is some(shown) and shown < plan.board.trucks.size {
+      <p class="alert warning">
+        "Showing only {shown} of {plan.board.trucks.size.with_noun("truck", "trucks")}, "
+        "from a search for “{@sheet.shown_query.search}”."
+      </p>
+    }
     <data_table.Table table={@sheet} label="Crews" empty="There are no trucks yet."/>
   </section>
 }

@@ -84,7 +84,7 @@ test "a search prints one route's crews, and the paper says that others are left
   tab.type("Search the crew sheet", "Summit")
   put_on_paper(tab)
   expect tab.texts(css("tbody tr > :first-child")) == ["104", "105"]
-  expect tab.is_visible("Showing only the 2 of 12 trucks that match “Summit”.")
+  expect tab.is_visible("Showing only 2 of 12 trucks, from a search for “Summit”.")
 }
 
 test "whatever is searched for, the paper has every truck or says how many it has" {
