@@ -37,3 +37,14 @@ test "a file that isn't a board changes nothing" {
   tab.type(css("input[type=file]"), "other.json")
   expect tab.is_visible("That file isn't a storm board.") and tab.count(css(".route")) == 5
 }
+
+test "the question before replacing a board warns that another tab can end Undo" {
+  (first, second) = (open_tab("/"), open_tab("/"))
+  first.click("Start over")
+  first.click("Start an empty board")
+  expect first.has_text(css("dialog"), "change the board in another tab")
+  first.click("Replace")
+  expect first.is_enabled("Undo")
+  second.type("Snowfall", "2")
+  expect first.is_disabled("Undo") and first.count(css(".route")) == 0
+}
