@@ -59,7 +59,9 @@ action open(file: File) {
 action offer_to_replace(replacement: Board, description: Text) {
   skip if running
 
-  detail = "Undo can bring this one back, until you leave the page."
+  detail =
+    "Undo can bring this one back, until you leave the page, change the board in another tab "
+      + "or make {plan.most_undo_steps} more changes. To keep it, save it to a file first."
   if await dialog.confirm("Replace this board with {description}?", detail, accept: "Replace") {
     plan.change(current => current = copy replacement)
   }
