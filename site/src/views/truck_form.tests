@@ -36,3 +36,16 @@ test "removing a truck frees its driver, and Undo doesn't reopen the form" {
   tab.click("Undo")
   expect tab.count(css("dialog")) == 0 and tab.count(css(".truck")) == 12
 }
+
+test "a form that closed when another tab removed its truck doesn't open by itself later" {
+  (first, second) = (open_tab("/"), open_tab("/"))
+  for tab in [first, second] {
+    tab.click("Options for 101")
+    tab.click("Edit truck")
+  }
+
+  second.click("Remove")
+  expect first.count(css("dialog")) == 0
+  second.click("Undo")
+  expect first.count(css(".truck")) == 12 and first.count(css("dialog")) == 0
+}
