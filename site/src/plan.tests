@@ -140,3 +140,15 @@ test "a tab that's behind does just what one that's up to date would, or nothing
   expected = if behind.has_text(css("body"), notice) { theirs } else { saved_board(up_to_date) }
   expect saved_board(behind) == expected
 }
+
+test "every dialog about a route or a truck closes for good when that has gone" {
+  way_in = each("Edit Summit Pass", "Show the math for Summit Pass", "Options for 112")
+  tab = open_tab("/")
+  tab.click(way_in)
+  if way_in == "Options for 112" { tab.click("Edit truck") }
+  expect tab.count(css("dialog")) == 1
+  for theirs in [board_of([], []), example.district()] {
+    tab.store(:local, "storm-board", json.encode(theirs))
+    expect tab.count(css(".route")) == theirs.routes.size and tab.count(css("dialog")) == 0
+  }
+}
