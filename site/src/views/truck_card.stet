@@ -11,6 +11,13 @@ import ./words { amount }
 pub view TruckList(lists: sortable.board<Truck, Int>, index: Size, label: Str) {
   var edited: TruckId? = none
 
+  // Another tab may remove the truck, and its form mustn't reopen if the id comes back.
+  task forget_a_removed_truck {
+    run while plan.board.truck(@edited) is none
+
+    @edited = none
+  }
+
   <sortable.Column board={lists} index={index} label={label} class="trucks">
     view row(truck) { <TruckCard truck={truck} on.open={@edited = truck.id}/> }
   </sortable.Column>
