@@ -34,10 +34,14 @@ fn standing(row: Suggestion, needy: Route, before: Board) -> Standing {
     :crew(idle) => relief.accept(edit after, idle, needy)
   }
 
+  standing_of_move(row.truck(), needy, before, after)
+}
+
+fn standing_of_move(truck: Truck, needy: Route, before: Board, after: Board) -> Standing {
   outcome = service_of(needy, after)
   misses_target = outcome.status(needy) != :on_target
-  lacks_driver = row.truck().driver is none
-  donors = before.routes.filter(road => not lacks_driver and row.truck().route == road.id)
+  lacks_driver = truck.driver is none
+  donors = before.routes.filter(road => not lacks_driver and truck.route == road.id)
   Standing {
     is_not_an_empty_truck_that_restores_target: misses_target or not lacks_driver,
     uncovers_a_road: before.routes.any(
@@ -63,6 +67,29 @@ test "every row is ranked by what following it does to the roads" (shed: Shed) {
   for needy in board.routes {
     standings = for_route(needy, board).map(row => standing(row, needy, board))
     expect standings == standings.sorted()
+  }
+}
+
+test "no move that the priorities allow, and that gets a road plowed sooner, beats the first row" (
+  shed: Shed,
+) {
+  board = shed.board()
+  for needy in board.routes {
+    now = service_of(needy, board)
+    if now.status(needy) == :on_target { continue }
+    first = for_route(needy, board).first().map(row => standing(row, needy, board))
+    for truck in board.trucks {
+      var after = copy board
+      after.assign(truck.id, needy.id)
+      outcome = service_of(needy, after)
+      is_barred = board.routes.any(
+        road => truck.route == road.id
+          and weight(road.priority) >= weight(needy.priority)
+          and service_of(road, after).status(road) != :on_target
+      )
+      if is_barred or outcome is :uncovered(_) or not outcome.is_better_than(now) { continue }
+      expect first is some(best) and best <= standing_of_move(truck, needy, board, after)
+    }
   }
 }
 

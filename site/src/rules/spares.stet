@@ -3,8 +3,9 @@ import ./board { Board, after_move }
 import ./model { Route, Truck }
 import ./offer { Donor, Offer }
 import ./promises {
-  can_go, is_just_sent, is_not_to_be_asked, is_truthful, respects_priority, would_help,
+  can_go, is_a_gain, is_just_sent, is_not_to_be_asked, is_truthful, respects_priority, would_help,
 }
+import ./relief
 import ./service { Service, ready_on }
 
 // Returns the best offer from each route and from the yard, with the best of all first.
@@ -12,6 +13,11 @@ pub fn suggestions(needy: Route, board: Board) -> List<Offer> {
   claim every offer in result { respects_priority(offer.truck, needy, board) }
   claim every offer in result { can_go(offer.truck, needy, board) }
   claim every offer in result { is_truthful(offer, needy, board) }
+
+  // An offer helps at once, unless it says that it doesn't.
+  claim every offer in result {
+    offer.needs_partners != is_a_gain(Service(needy, board.trucks, board.storm), offer.outcome)
+  }
 
   // If the first offer uncovers its donor, they all do.
   claim every offer in result {
@@ -151,6 +157,12 @@ pub fn held_back(needy: Route, board: Board) -> List<Route> {
 pub proof fn held_back_routes_give_nothing(needy: Route, board: Board, route: Route, offer: Offer) {
   require held_back(needy, board).has(route) and suggestions(needy, board).has(offer)
   claim offer.truck.route != route.id
+}
+
+// Nor does it say so beside a suggestion to crew one of its empty trucks.
+pub proof fn held_back_routes_keep_empty_trucks(needy: Route, board: Board, route: Route) {
+  require held_back(needy, board).has(route)
+  claim if relief.find(needy, board) is some(idle) { idle.truck.route != route.id }
 }
 
 fn meets_target(route: Route, fleet: [Truck], board: Board) -> Bool {

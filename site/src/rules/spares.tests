@@ -1,5 +1,4 @@
 import ./model { Lanes, Mph, Priority, TargetMinutes, Tons }
-import ./relief
 import ./samples { board_of, route, storm, truck }
 import ./sheds { Shed }
 
