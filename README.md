@@ -9,6 +9,25 @@ It's written in Stet, whose pages are experimental and have been tried mostly in
     stet test           # runs the tests, many of them in Chromium
     stet prove          # proves the claims
 
+## Questions for the owner
+
+The brief doesn't settle these. Each says what the page does today.
+
+1. **Should the deepest snow count the wait for the first pass?** It assumes that the teams are already
+   spread out, but the crew sheet sets them off from one place. So Summit Pass shows 52 minutes and
+   1.3 inches, though its last stretch first waits 74 minutes, under 1.9.
+2. **Should a suggestion move a driver to a better truck, or take an empty truck from a route that
+   matters as much or more?** It does neither, so the page can say that no truck would help while a
+   fast one stands empty.
+3. **How much must a road gain before another is uncovered for it?** Any gain will do. If it's the only
+   offer, "Best to spare" can leave a lesser road unplowed to save four minutes. Its row shows both.
+4. **When a road is two or more plows short, should tied offers go by speed?** They go by the board's
+   order, so a slow truck may be sent first, and it takes a further move to replace it.
+5. **Should a driver who has no truck be named before one whose truck broke down on another route?**
+   They go by the list's order, so that truck may have no driver once it's repaired.
+6. **Should an open form close when another tab replaces the board?** If the new board has a route or a
+   truck with the same id, the form shows that one, with what was typed, and Save changes it.
+
 ## Using it
 
 It opens on a made-up district. **Start over** gives you an empty one.
@@ -73,13 +92,15 @@ rules give. That the rules never panic isn't proved, and nor is anything that's 
 - **The deepest snow** is what falls between passes, and never more than the whole storm (forecast.stet).
 - No driver is in two trucks, and no truck has a route or a driver that has been removed. Marking a
   truck broken changes nothing else (board.stet). A saved board or a file isn't the page's own work, so
-  it's checked as it's read, and refused if it breaks a rule or a limit.
+  it's checked as it's read, and refused if it breaks one of those rules or a limit. Only the forms
+  check that names differ, so a file that was edited by hand can have two trucks with one number.
 
 **Suggestions** (promises.stet has their wording)
 
 - **A suggestion never takes a truck from a route of higher or equal priority that would then miss its
   target,** and following one never puts such a route off its target. It names a truck that can go, and
-  the times that it promises are the ones that the move gives (spares.stet).
+  the times that it promises are the ones that the move gives. It helps at once, unless it says that it
+  needs more trucks (spares.stet).
 - **Something is suggested** for a late or uncovered route whenever one sound truck with a driver, from
   the yard or a lesser route, would cover it or make it less late (spares.stet).
 - **A suggestion to crew a truck names a sound, empty one,** from the yard, the route itself or a
@@ -94,21 +115,23 @@ rules give. That the rules never panic isn't proved, and nor is anything that's 
   checks that a row has no other way to save. That a button passes its own row, and the saving itself,
   are only tested.
 - **"Not asked" names exactly** the other routes of higher or equal priority that have plows, and would
-  miss their targets without any one of them. No suggestion sends a truck from one (spares.stet).
+  miss their targets without any one of them. No suggestion takes a truck from one (spares.stet).
 
 ## What's only tested
 
 - The rest of the suggestions' order, which is compared on random boards with what following each one
-  does, and that the first is the one highlighted.
-- Suggestions that need more than one move, and which free driver is named. That no other driver would
-  do better is compared on random boards with trying each one in each empty truck.
+  does, and that the first is the one highlighted. The first is also compared with sending each truck
+  that the priorities allow, including those that a route of higher or equal priority can spare.
+- Suggestions that need more than one move, and which free driver is named. The choice of an empty truck
+  is compared on random boards with trying each free driver in each one.
 - The order of the "Not asked" list.
 - The salt total, which is an estimate, and the district's other totals.
 - The crew sheet's lines, which are compared on random boards with the routes' figures.
 - All that's on the screen: the figures as they're drawn, the moving plows, the chart, the crew sheet,
-  dragging, forms, undo, saving and files. That includes a tab that has missed another's changes.
+  dragging, forms, undo, saving and files. That includes each control in a tab that has missed another's
+  changes.
 - Printing, in Chromium's print styles at the width of A4: the crew sheet keeps every row and column,
-  even with the longest names, and has no controls.
+  even with the longest names, and has no controls. If a search has left trucks out, it says so.
 - Touch, on Chromium's simulated phone: taps, menus, a slider, dragging a truck, and that a swipe or an
   interrupted drag moves nothing.
 
