@@ -1,7 +1,7 @@
 import json
 import test_tabs { BrowserTab, css, open_tab }
 import ../other_tab { change_unheard, named, saved_board }
-import ../rules/model { Mph, Route, Truck }
+import ../rules/model { Mph, Route, TargetMinutes, Truck }
 import ../rules/samples { board_of, route, truck }
 
 with test_tabs
@@ -286,4 +286,66 @@ test "a suggestion changes nothing once its route's id has gone to another road"
 
   tab.click(button)
   expect saved_board(tab) == changed
+}
+
+fn open_with(routes: [Route], fleet: [Truck]) -> BrowserTab {
+  tab = open_tab("/")
+  tab.store(:local, "storm-board", json.encode(board_of(routes, fleet)))
+  tab
+}
+
+// Farm Lane has the only truck that could help Main Street.
+fn main_street(target: TargetMinutes = 45, mph: Mph = 30) -> BrowserTab {
+  routes = [
+    Route { ..route(1, target: target), name: "Main Street", salt_rate: 0 },
+    Route {
+      ..route(2, priority: :local, target: 120),
+      name: "Farm Lane",
+      miles: 10.0,
+      salt_rate: 0,
+    },
+  ]
+  open_with(routes, [truck(1, on: 1, mph: mph, tons: 8.0), truck(2, on: 2, mph: 16, tons: 8.0)])
+}
+
+test "a row that uncovers a road for one that's only late warns, isn't highlighted, and works" {
+  (target, now, then) = each((45, "15 min late", "12 min late"), (58, "2 min late", "On target"))
+  tab = main_street(target: TargetMinutes(target))
+  expect tab.texts(css(".verdict"))[0] == now and tab.texts(css(".offer")) == ["2 from Farm Lane"]
+  expect tab.texts(css(".effect")) == [
+    "Main Street → {then}, every 57 min, 1.5 in deep",
+    "Farm Lane → Uncovered: 1 plow short, 15.0 in deep",
+  ]
+  expect highlights(tab) == []
+  expect tab.texts(css(".advice .badge")) == ["Leaves Farm Lane unplowed"]
+  tab.click("Send 2 to Main Street")
+  expect tab.texts(css(".gap")) == ["57 min", "Never"]
+}
+
+test "a row that uncovers a road for one that's uncovered is highlighted, and warns" {
+  tab = main_street()
+  tab.click("Mark 1 broken")
+  expect tab.texts(css(".effect"))[0] == "Main Street → 68 min late, every 113 min, 2.9 in deep"
+  expect highlights(tab) == ["Best to spare", "Send 2"]
+  expect tab.texts(css(".advice .badge")) == ["Best to spare", "Leaves Farm Lane unplowed"]
+}
+
+// Truck 1 is so slow that it would stand by, so the row's times are the same once it's repaired.
+test "a highlighted row doesn't uncover a road once another tab has got its own plowed" {
+  tab = main_street(mph: 5)
+  tab.click("Mark 1 broken")
+  expect highlights(tab) == ["Best to spare", "Send 2"]
+  changed = change_unheard(tab, saved => saved.set_broken(named("1", saved), false))
+  tab.click("Send 2 to Main Street")
+  expect saved_board(tab) == changed
+  expect buttons(tab) == ["Send 2"] and highlights(tab) == []
+}
+
+test "a truck from a road that's already uncovered is highlighted, with no warning" {
+  tab = open_with(
+    [route(1, target: 45), route(2, lanes: 2, priority: :local)],
+    [truck(1, on: 1), truck(2, on: 2)],
+  )
+  expect highlights(tab) == ["Best to spare", "Send 2"]
+  expect tab.texts(css("#route-1 .advice .badge")) == ["Best to spare"]
 }
