@@ -156,6 +156,10 @@ pub spec fn uncovers_a_road(suggestion: Suggestion, needy: Route, board: Board) 
   }
 }
 
+pub spec fn is_covered(route: Route, board: Board) -> Bool {
+  plows_on(route, board.trucks) >= route.lanes
+}
+
 pub spec fn plows_on(route: Route, fleet: [Truck]) -> Int {
   fleet.count(truck => is_plow_of(route, truck))
 }

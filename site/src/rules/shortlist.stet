@@ -1,10 +1,10 @@
-// The suggestions that a late or uncovered route lists, in order. The page highlights the first.
+// The suggestions that a late or uncovered route lists, in order, and which is highlighted.
 import ./board { Board, after_move }
 import ./model { Route, Truck }
 import ./offer { Offer }
 import ./promises {
-  can_go, is_at_hand, is_on_a_lesser_route, is_truthful, plows_on, respects_priority,
-  uncovers_a_road,
+  can_go, is_at_hand, is_covered, is_just_sent, is_on_a_lesser_route, is_truthful, plows_on,
+  respects_priority, uncovers_a_road,
 }
 import ./relief { Relief }
 import ./service { ready_on }
@@ -20,6 +20,8 @@ pub fn Suggestion.truck(self) -> Truck {
     :crew(idle) => idle.truck
   }
 }
+
+pub fn Suggestion.is_highlighted(self, rank: Int) -> Bool { rank == 0 }
 
 pub fn for_route(needy: Route, board: Board) -> List<Suggestion> {
   // The first row never uncovers a road when another row uncovers none.
@@ -68,6 +70,47 @@ fn place_among(offers: [Offer], idle: Relief, needy: Route) -> Int {
 
   if idle.outcome.status(needy) == :on_target { return 0 }
   offers.find_where(offer => idle.cost(needy) < offer.cost(needy)) else offers.size
+}
+
+pub proof fn rows_are_marked_by_what_they_do(
+  needy: Route,
+  board: Board,
+  row: Suggestion,
+  rank: Int,
+) {
+  require for_route(needy, board).has(row)
+
+  // The page warns of an offer that says it uncovers its donor, and no other row uncovers a road.
+  claim uncovers_a_road(row, needy, board) == (row is :send(offer) and offer.uncovers_donor())
+
+  // Only the first row is highlighted, and not if it uncovers a road for one that's being plowed.
+  claim row.is_highlighted(rank)
+    == (rank == 0 and not (is_covered(needy, board) and uncovers_a_road(row, needy, board)))
+
+  match row {
+    :send(offer) => only_a_donor_is_uncovered(offer, needy, board)
+    :crew(idle) => crewing_uncovers_no_road(idle, needy, board)
+  }
+}
+
+// However old a highlighted Send is, pressing it for a road that's being plowed leaves every road
+// plowed that was.
+pub proof fn a_highlighted_send_abandons_no_road(
+  offer: Offer,
+  rank: Int,
+  needy: Route,
+  before: Board,
+  after: Board,
+) {
+  require Suggestion.send(offer).is_highlighted(rank) and is_just_sent(offer, needy, before, after)
+  require is_covered(needy, before)
+  claim every route in before.routes {
+    if is_covered(route, before) { is_covered(route, after) }
+  }
+
+  if spares.suggestions(needy, before).has(offer) {
+    only_a_donor_is_uncovered(offer, needy, before)
+  }
 }
 
 // No road but the donor loses a plow, so the offer's own account of the harm is the whole of it.

@@ -24,9 +24,10 @@ pub view Advice(route: Route) {
     } else {
       <ul>
         for rank, row in @rows key row.truck().id {
+          is_best = row.is_highlighted(rank)
           match row {
-            :send(offer) => <OfferRow offer={offer} route={route} is_best={rank == 0}/>
-            :crew(idle) => <ReliefRow idle={idle} route={route} is_best={rank == 0}/>
+            :send(offer) => <OfferRow offer={offer} route={route} is_best={is_best}/>
+            :crew(idle) => <ReliefRow idle={idle} route={route} is_best={is_best}/>
           }
         }
       </ul>
