@@ -19,8 +19,6 @@ The brief doesn't settle these. Each says what the page does today.
 2. **Should a suggestion move a driver to a better truck, or take an empty truck from a route that
    matters as much or more?** It does neither, so the page can say that no truck would help while a
    fast one stands empty.
-3. **How much must a road gain before another is uncovered for it?** Any gain will do. If it's the only
-   offer, "Best to spare" can leave a lesser road unplowed to save four minutes. Its row shows both.
 4. **When a road is two or more plows short, should tied offers go by speed?** They go by the board's
    order, so a slow truck may be sent first, and it takes a further move to replace it.
 5. **Should a driver who has no truck be named before one whose truck broke down on another route?**
@@ -36,7 +34,9 @@ It opens on a made-up district. **Start over** gives you an empty one.
 - **Press a truck's wrench** to mark it broken. A route that's late or uncovered lists the three best
   places to get a truck, and what each move would do to both roads. It also lists an empty truck that
   a free driver could take, from the yard, the route itself or a lesser route, if one would help. The
-  first row's button is highlighted, and that row says "Best to spare" if it sends a truck.
+  first row's button is highlighted, and that row says "Best to spare" if it sends a truck. But a row
+  that uncovers a road is never highlighted for a route that's only late, however much it gains, so a
+  list may have no highlighted row. Every row that uncovers a road warns of it, and still works.
 - **Set the storm** with the sliders, and press a route's calculator to check its math.
 - **Print the crew sheet,** or save the board as a file for the next shift. Ctrl+Z undoes a change.
 
@@ -68,7 +68,8 @@ The brief leaves these open, so they're this page's choices.
   change refuses the next one, says so and catches up, and an open form keeps what was typed. A slider
   goes ahead, with its own setting alone, and so does a suggestion that isn't stale.
 - A suggestion is stale if another tab has changed the board so that it wouldn't be made now, with the
-  same route, truck and times.
+  same route, truck and times. One that uncovers a road is also stale once the route in need has gone
+  from uncovered to plowed, or back.
 - The crew sheet prints the rows that it shows, so a search prints only those that match, and says so.
 
 ## What's proved
@@ -110,6 +111,9 @@ rules give. That the rules never panic isn't proved, and nor is anything that's 
   route if a driver is free and such a truck would help whoever drove it (relief.stet).
 - **The first suggestion never uncovers a road when another listed one uncovers none.** To uncover a
   road is to leave it too few plows, when it had enough (shortlist.stet).
+- **No highlighted button uncovers a road for one that's being plowed,** even in a tab that has missed
+  another's change. Otherwise the first row is the highlighted one. A row is marked for a warning exactly
+  when it uncovers a road (shortlist.stet). Drawing the highlight and the warning is only tested.
 - **Send and Crew make their move and no other, and a stale one changes nothing.** This is proved of the
   change that each hands over to be saved (spares.stet, relief.stet, views/advice.stet), and the compiler
   checks that a row has no other way to save. That a button passes its own row, and the saving itself,
@@ -120,8 +124,8 @@ rules give. That the rules never panic isn't proved, and nor is anything that's 
 ## What's only tested
 
 - The rest of the suggestions' order, which is compared on random boards with what following each one
-  does, and that the first is the one highlighted. The first is also compared with sending each truck
-  that the priorities allow, including those that a route of higher or equal priority can spare.
+  does. The first is also compared with sending each truck that the priorities allow, including those
+  that a route of higher or equal priority can spare.
 - Suggestions that need more than one move, and which free driver is named. The choice of an empty truck
   is compared on random boards with trying each free driver in each one.
 - The order of the "Not asked" list.

@@ -7,6 +7,10 @@ pub data Offer {
   donor: Donor?,         // This is none for a truck in the yard.
   outcome: Service,      // This is what the needy route would get.
   needs_partners: Bool,  // The truck would stand by until others joined it.
+
+  // It would uncover its donor for a road that's already being plowed. This is part of the offer,
+  // so one that was highlighted goes stale when that becomes true.
+  abandons_donor: Bool = false,
 }
 
 // A route that would give up a truck, and what that would do to it.

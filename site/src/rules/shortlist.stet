@@ -21,7 +21,9 @@ pub fn Suggestion.truck(self) -> Truck {
   }
 }
 
-pub fn Suggestion.is_highlighted(self, rank: Int) -> Bool { rank == 0 }
+pub fn Suggestion.is_highlighted(self, rank: Int) -> Bool {
+  rank == 0 and not (self is :send(offer) and offer.abandons_donor)
+}
 
 pub fn for_route(needy: Route, board: Board) -> List<Suggestion> {
   // The first row never uncovers a road when another row uncovers none.
@@ -87,6 +89,8 @@ pub proof fn rows_are_marked_by_what_they_do(
   claim row.is_highlighted(rank)
     == (rank == 0 and not (is_covered(needy, board) and uncovers_a_road(row, needy, board)))
 
+  prove ready_on(needy, board.trucks).size == plows_on(needy, board.trucks)
+
   match row {
     :send(offer) => only_a_donor_is_uncovered(offer, needy, board)
     :crew(idle) => crewing_uncovers_no_road(idle, needy, board)
@@ -107,6 +111,8 @@ pub proof fn a_highlighted_send_abandons_no_road(
   claim every route in before.routes {
     if is_covered(route, before) { is_covered(route, after) }
   }
+
+  prove ready_on(needy, before.trucks).size == plows_on(needy, before.trucks)
 
   if spares.suggestions(needy, before).has(offer) {
     only_a_donor_is_uncovered(offer, needy, before)

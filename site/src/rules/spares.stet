@@ -19,6 +19,12 @@ pub fn suggestions(needy: Route, board: Board) -> List<Offer> {
     offer.needs_partners != is_a_gain(Service(needy, board.trucks, board.storm), offer.outcome)
   }
 
+  // An offer says when it would uncover its donor for a road that's being plowed.
+  claim every offer in result {
+    offer.abandons_donor
+      == (offer.uncovers_donor() and Service(needy, board.trucks, board.storm) is :covered(_))
+  }
+
   // If the first offer uncovers its donor, they all do.
   claim every offer in result {
     if result[0].uncovers_donor() { offer.uncovers_donor() }
@@ -112,7 +118,8 @@ fn offer_of(truck: Truck, needy: Route, at_best: Service, board: Board) -> Offer
     return none
   }
 
-  Offer { truck, donor, outcome, needs_partners }
+  offer = Offer { truck, donor, outcome, needs_partners }
+  Offer { ..offer, abandons_donor: offer.uncovers_donor() and now is :covered(_) }
 }
 
 // Returns what the route would get with every truck from the yard and from lesser routes.

@@ -22,7 +22,7 @@ li {
   background: var(--card);
 }
 
-button { max-width: 100%; white-space: normal }
+button, .badge { max-width: 100%; white-space: normal }
 .effect { color: var(--muted-foreground) }
 .effect b { color: var(--status); font-weight: 600 }
 .effect span { white-space: nowrap }

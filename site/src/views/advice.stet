@@ -55,6 +55,9 @@ view OfferRow(offer: Offer, route: Route, is_best: Bool) {
         if offer.needs_partners {
           <span class="badge warning">"Helps once more trucks join it"</span>
         }
+        if offer.uncovers_donor() and offer.donor is some(donor) {
+          <span class="badge danger">"Leaves {donor.route.name} unplowed"</span>
+        }
       </div>
       <Effect route={route} service={offer.outcome}/>
       if offer.donor is some(donor) { <Effect route={donor.route} service={donor.after}/> }

@@ -21,7 +21,9 @@ test "a breakdown shows who can best spare a truck, and sending it does what was
     "Interstate 41 → On target, every 64 min, 1.6 in deep",
     "Lakeshore Expressway → Uncovered: 1 plow short, 15.0 in deep",
   ]
-  expect tab.texts(css(".offer:has(+ .badge)")) == ["109 from Mill Creek Road"]
+  expect tab.texts(css(".offer:has(+ .badge.primary)")) == ["109 from Mill Creek Road"]
+  expect tab.texts(css(".advice .badge"))
+    == ["Best to spare", "Leaves Lakeshore Expressway unplowed"]
   tab.click("Send 109 to Interstate 41")
   expect tab.is_visible("Sent 109 to Interstate 41.")
   expect tab.texts(css(".gap")) == ["78 min", "52 min", "83 min", "121 min", "82 min"]
