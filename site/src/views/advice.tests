@@ -1,6 +1,7 @@
 import json
 import test_tabs { BrowserTab, css, open_tab }
 import ../other_tab { change_unheard, named, saved_board }
+import ../rules/board { Board }
 import ../rules/model { Mph, Route, TargetMinutes, Truck }
 import ../rules/samples { board_of, route, truck }
 
@@ -290,9 +291,9 @@ test "a suggestion changes nothing once its route's id has gone to another road"
   expect saved_board(tab) == changed
 }
 
-fn open_with(routes: [Route], fleet: [Truck]) -> BrowserTab {
+fn open_with(board: Board) -> BrowserTab {
   tab = open_tab("/")
-  tab.store(:local, "storm-board", json.encode(board_of(routes, fleet)))
+  tab.store(:local, "storm-board", json.encode(board))
   tab
 }
 
@@ -307,7 +308,8 @@ fn main_street(target: TargetMinutes = 45, mph: Mph = 30) -> BrowserTab {
       salt_rate: 0,
     },
   ]
-  open_with(routes, [truck(1, on: 1, mph: mph, tons: 8.0), truck(2, on: 2, mph: 16, tons: 8.0)])
+  fleet = [truck(1, on: 1, mph: mph, tons: 8.0), truck(2, on: 2, mph: 16, tons: 8.0)]
+  open_with(board_of(routes, fleet))
 }
 
 test "a row that uncovers a road for one that's only late warns, isn't highlighted, and works" {
@@ -344,10 +346,37 @@ test "a highlighted row doesn't uncover a road once another tab has got its own 
 }
 
 test "a truck from a road that's already uncovered is highlighted, with no warning" {
-  tab = open_with(
-    [route(1, target: 45), route(2, lanes: 2, priority: :local)],
-    [truck(1, on: 1), truck(2, on: 2)],
-  )
+  routes = [route(1, target: 45), route(2, lanes: 2, priority: :local)]
+  tab = open_with(board_of(routes, [truck(1, on: 1), truck(2, on: 2)]))
   expect highlights(tab) == ["Best to spare", "Send 2"]
   expect tab.texts(css("#route-1 .advice .badge")) == ["Best to spare"]
+}
+
+// Bypass is two plows short, and these trucks are in the yard.
+fn bypass(yard: [Truck]) -> BrowserTab {
+  var board =
+    board_of([Route { ..route(1, lanes: 2, target: 70), name: "Bypass", salt_rate: 0 }], yard)
+  board.add_driver("Lou")
+  open_with(board)
+}
+
+test "a road that's two plows short is sent the fastest trucks, in the board's order" {
+  tab = bypass([spare(1, 15), spare(2, 30), spare(3, 30)])
+  for button in ["Send 2", "Send 3"] {
+    expect highlights(tab) == ["Best to spare", button]
+    tab.press_in(css(".advice button.primary"), "enter")
+  }
+
+  expect tab.texts(css(".verdict")) == ["On target"] and tab.texts(css(".gap")) == ["60 min"]
+  expect tab.texts(css("#yard .number")) == ["1"]
+}
+
+test "on a road that stays uncovered, an empty truck goes before a slower one that has a driver" {
+  tab = bypass([spare(1, 15), empty(2, 30)])
+  expect buttons(tab) == ["Crew 2", "Send 1"] and highlights(tab) == ["Crew 2"]
+}
+
+test "on a road that stays uncovered, a truck that has a driver goes before an empty one as fast" {
+  tab = bypass([spare(1, 30), empty(2, 30)])
+  expect buttons(tab) == ["Send 1", "Crew 2"] and highlights(tab) == ["Best to spare", "Send 1"]
 }
