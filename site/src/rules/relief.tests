@@ -1,7 +1,7 @@
 import ./circuit { Circuit }
-import ./model { Mph, Tenths, Tons }
+import ./model { Mph }
 import ./samples { board_of, route, truck }
-import ./sheds { Shed }
+import ./sheds { Grade, Shed, Width, graded }
 
 fn service_if_crewed(truck: Truck, driver: Driver, needy: Route, board: Board) -> Service {
   var after = copy board
@@ -104,23 +104,12 @@ test "empty trucks go from the yard, then routes that are on target, and the low
   expect names == ["7", "5", "4", "3", "6"]
 }
 
-type Width = Int where 1 <= it <= 4
-type Grade = Int where 0 <= it <= 5
-
-// A higher grade is faster and carries more, so the best team is plain to see.
-fn graded(id: Int, grade: Grade) -> Truck {
-  Truck {
-    ..empty(id, none, mph: Mph(15 + 4 * grade)),
-    hopper_tons: Tons(Tenths.units(10 + 8 * grade)),
-  }
-}
-
 test "following Crew until a road is covered gives it the best team that the yard has" (
   lanes: Width,
   grades: [Grade; 6],
 ) {
   road = route(1, lanes: lanes, target: 1)
-  yard = List.filled_by(grades.size, id => graded(id, grades[id]))
+  yard = List.filled_by(grades.size, id => Truck { ..graded(id, grades[id]), driver: none })
   var board = board_of([road], yard)
   for _ in 0..lanes { board.add_driver("Driver") }
   while find(road, board) is some(found) { accept(edit board, found, road) }

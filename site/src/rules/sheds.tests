@@ -1,6 +1,6 @@
 // Small districts for the tests to draw at random.
 import ./board { Board }
-import ./model { Lanes, Mph, Priority, TargetMinutes, Truck }
+import ./model { Lanes, Mph, Priority, TargetMinutes, Tenths, Tons, Truck }
 import ./samples { board_of, route, truck }
 
 // These have few values, so that routes are often short and trucks often tie.
@@ -50,4 +50,12 @@ fn Plow.numbered(self, id: Int) -> Truck {
     mph: Mph(30 - 5 * @slowness),
     tons: if @has_small_hopper { 2.0 } else { 10.0 },
   )
+}
+
+pub type Width = Int where 1 <= it <= 4
+pub type Grade = Int where 0 <= it <= 5
+
+// This is in the yard. A higher grade is faster and carries more, so the best team is plain to see.
+pub fn graded(id: Int, grade: Grade) -> Truck {
+  truck(id, on: none, mph: Mph(15 + 4 * grade), tons: Tons(Tenths.units(10 + 8 * grade)))
 }

@@ -1,7 +1,8 @@
+import ./circuit { Circuit }
 import ./model { Priority }
-import ./samples { storm }
+import ./samples { board_of, route, storm }
 import ./service { Service }
-import ./sheds { Shed }
+import ./sheds { Grade, Shed, Width, graded }
 
 // This is README.md's order, with the least first.
 type Standing {
@@ -13,6 +14,7 @@ type Standing {
   donor_weight: Int,
   donor_percent_of_target: Int,
   gap_minutes: Int,
+  short_teams_circuit: Int,
   lacks_driver: Bool,
 }
 
@@ -26,15 +28,19 @@ table weight(priority: Priority) -> Int {
 
 fn service_of(road: Route, board: Board) -> Service { Service(road, board.trucks, storm) }
 
-// Judges a row by following it and looking at the board, and not by what the row says of itself.
-fn standing(row: Suggestion, needy: Route, before: Board) -> Standing {
+fn followed(row: Suggestion, needy: Route, before: Board) -> Board {
   var after = copy before
   match row {
     :send(offer) => spares.accept(edit after, offer, needy)
     :crew(idle) => relief.accept(edit after, idle, needy)
   }
 
-  standing_of_move(row.truck(), needy, before, after)
+  after
+}
+
+// Judges a row by following it and looking at the board, and not by what the row says of itself.
+fn standing(row: Suggestion, needy: Route, before: Board) -> Standing {
+  standing_of_move(row.truck(), needy, before, followed(row, needy, before))
 }
 
 fn standing_of_move(truck: Truck, needy: Route, before: Board, after: Board) -> Standing {
@@ -58,6 +64,11 @@ fn standing_of_move(truck: Truck, needy: Route, before: Board, after: Board) -> 
       road => (service_of(road, after).gap_minutes() else 0) * 100 / road.target_minutes
     ),
     gap_minutes: outcome.gap_minutes() else 0,
+    short_teams_circuit: if outcome is :uncovered(_) {
+      Circuit(needy, ready_on(needy, after.trucks), storm.load_minutes).minutes()
+    } else {
+      0
+    },
     lacks_driver,
   }
 }
@@ -91,6 +102,43 @@ test "no move that the priorities allow, and that gets a road plowed sooner, bea
       expect first is some(best) and best <= standing_of_move(truck, needy, board, after)
     }
   }
+}
+
+test "a truck for a road that stays uncovered is the best from its place, or the first of those" (
+  shed: Shed,
+) {
+  board = shed.board()
+  for needy in board.routes {
+    for offer in spares.suggestions(needy, board) {
+      if offer.outcome is :covered(_) { continue }
+      rivals = board.trucks.filter(truck => truck.route == offer.truck.route and truck.is_ready())
+      ranked = rivals.sorted_by(truck => {
+        var after = copy board
+        after.assign(truck.id, needy.id)
+        standing_of_move(truck, needy, board, after)
+      })
+
+      expect offer.truck == ranked[0]
+    }
+  }
+}
+
+test "following the first row until a road is covered gives it the best team that the yard has" (
+  lanes: Width,
+  parked: [(Grade, Bool); 6],
+) {
+  road = route(1, lanes: lanes, target: 1)
+  yard = List.filled_by(parked.size, id => {
+    (grade, has_driver) = parked[id]
+    if has_driver { graded(id, grade) } else { Truck { ..graded(id, grade), driver: none } }
+  })
+
+  var board = board_of([road], yard)
+  for _ in 0..lanes { board.add_driver("Driver") }
+  for _ in 0..lanes { board = followed(for_route(road, board)[0], road, board) }
+
+  best = yard.sorted_by(plow => -plow.mph)[..lanes]
+  expect service_of(road, board).gap_minutes() == Circuit(road, best, storm.load_minutes).minutes()
 }
 
 test "the rows are the three best offers, in their order, and the empty truck" (shed: Shed) {
