@@ -19,8 +19,6 @@ The brief doesn't settle these. Each says what the page does today.
 2. **Should a suggestion move a driver to a better truck, or take an empty truck from a route that
    matters as much or more?** It does neither, so the page can say that no truck would help while a
    fast one stands empty.
-4. **When a road is two or more plows short, should tied offers go by speed?** They go by the board's
-   order, so a slow truck may be sent first, and it takes a further move to replace it.
 5. **Should a driver who has no truck be named before one whose truck broke down on another route?**
    They go by the list's order, so that truck may have no driver once it's repaired.
 6. **Should an open form close when another tab replaces the board?** If the new board has a route or a
@@ -55,14 +53,15 @@ The brief leaves these open, so they're this page's choices.
 - A route of the *same* priority is protected from suggestions, just as a higher one is.
 - The best offer is one that uncovers no road, then one that restores the target, then one that helps
   at once, then one that doesn't hurt its donor. After that come the yard, the lowest priority, and
-  the donor that's left with the most slack.
+  the donor that's left with the most slack. Then comes the shortest time between passes, and last the
+  board's order.
 - Crewing an empty truck comes before everything if it restores the target. Otherwise it ranks among
   the offers in that same order, as a truck from the yard, wherever it's parked. Where it ties with a
-  yard truck that has a driver, the shorter time between passes goes first, and then the truck with the
-  driver.
+  yard truck that has a driver, the truck with the driver goes first.
 - The best empty truck is one that restores the target, and then one in the yard or on the route itself.
   After that come a route that's on target, the lowest priority, and the shortest time between passes.
-  If the road would still be uncovered, it's the truck that would slow the rest of its team least.
+- A road that would still be uncovered has no time between passes. So those three orders go instead by
+  the shortest circuit that its plows, with the new one, would drive.
 - Each route's suggestions stand alone, so two routes may be offered the same truck.
 - Tabs share one board, and Undo never takes back another tab's work. A tab that has missed another's
   change refuses the next one, says so and catches up, and an open form keeps what was typed. A slider

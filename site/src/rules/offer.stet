@@ -1,6 +1,8 @@
 // An offer of a truck to a route that needs one, and how offers are ranked.
+import ./board { Board }
+import ./circuit { Circuit }
 import ./model { Route, Truck }
-import ./service { Service }
+import ./service { Service, ready_on }
 
 pub data Offer {
   truck: Truck,
@@ -32,16 +34,16 @@ pub type Cost {
   hurts_donor: Bool = false,
   donor_importance: Int = 0,
   donor_percent_of_target: Int = 0,
-  needy_gap_minutes: Int,
+  needy_minutes: Int,
 }
 
 pub Cost is Ordered
 
-pub fn Offer.cost(self, needy: Route) -> Cost {
+pub fn Offer.cost(self, needy: Route, board: Board) -> Cost {
   from_yard = Cost {
     leaves_needy_short: @outcome.status(needy) != :on_target,
     needs_partners: @needs_partners,
-    needy_gap_minutes: @outcome.gap_minutes() else 0,
+    needy_minutes: minutes_with(@truck, @outcome, needy, board),
   }
 
   donor = @donor else return from_yard
@@ -52,4 +54,11 @@ pub fn Offer.cost(self, needy: Route) -> Cost {
     donor_importance: donor.route.importance(),
     donor_percent_of_target: (donor.after.gap_minutes() else 0) * 100 / donor.route.target_minutes,
   }
+}
+
+// Returns the gap that the route gets with one more truck. If its team is still short, that's the
+// time of a circuit by the plows that it has.
+pub fn minutes_with(truck: Truck, outcome: Service, needy: Route, board: Board) -> Int {
+  if outcome is :covered(cover) { return cover.gap_minutes }
+  Circuit(needy, ready_on(needy, board.trucks) + [truck], board.storm.load_minutes).minutes()
 }

@@ -1,9 +1,8 @@
 // A truck that has no driver, with a driver who has nothing to drive, can help a route at no cost
 // to any other.
 import ./board { Board }
-import ./circuit { Circuit }
 import ./model { Driver, Route, Truck }
-import ./offer { Cost, Offer }
+import ./offer { Cost, Offer, minutes_with }
 import ./promises {
   can_be_crewed, is_a_gain, is_at_hand, is_free, is_just_crewed, is_on_target, once_crewed,
   would_help_once_crewed,
@@ -13,8 +12,8 @@ import ./service { Service, ready_on, same_plows }
 pub data Relief { truck: Truck, driver: Driver, outcome: Service }
 
 // It counts as a truck from the yard, wherever it's parked.
-pub fn Relief.cost(self, needy: Route) -> Cost {
-  Offer { truck: @truck, donor: none, outcome: @outcome, needs_partners: false }.cost(needy)
+pub fn Relief.cost(self, needy: Route, board: Board) -> Cost {
+  Offer { truck: @truck, donor: none, outcome: @outcome, needs_partners: false }.cost(needy, board)
 }
 
 // Looks on the route itself, in the yard and on lesser routes, for the best truck to crew.
@@ -93,18 +92,16 @@ type Rank {
   leaves_donor_short: Bool = false,  // That route may yet want the truck for itself.
   donor_importance: Int = 0,
   missing_plows: Int,
-  minutes: Int,  // This is the gap, or if the team is still short, a circuit by those that it has.
+  minutes: Int,
 }
 
 Rank is Ordered
 
 fn Rank.new(relief: Relief, needy: Route, board: Board) -> Rank {
-  plows = plows_once_crewed(board.trucks, relief.truck, relief.driver, needy)
   at_hand = Rank {
     leaves_needy_short: relief.outcome.status(needy) != :on_target,
     missing_plows: if relief.outcome is :uncovered(missing) { missing } else { 0 },
-    minutes: relief.outcome.gap_minutes()
-      else Circuit(needy, plows, board.storm.load_minutes).minutes(),
+    minutes: minutes_with(relief.truck, relief.outcome, needy, board),
   }
 
   donor = donor_of(relief.truck, needy, board) else return at_hand

@@ -61,17 +61,17 @@ pub fn for_route(needy: Route, board: Board) -> List<Suggestion> {
   var rows = offers.map(offer => Suggestion.send(offer))
   idle = relief.find(needy, board) else return rows
   proof crewing_uncovers_no_road(idle, needy, board)
-  rows.insert(place_among(offers, idle, needy), :crew(idle))
+  rows.insert(place_among(offers, idle, needy, board), :crew(idle))
   rows
 }
 
 // An empty truck that restores the target comes before everything. Any other goes before the first
 // offer that costs more, so a truck that has a driver wins a tie.
-fn place_among(offers: [Offer], idle: Relief, needy: Route) -> Int {
+fn place_among(offers: [Offer], idle: Relief, needy: Route, board: Board) -> Int {
   claim if not offers.is_empty() and offers[0].uncovers_donor() { result == 0 }
 
   if idle.outcome.status(needy) == :on_target { return 0 }
-  offers.find_where(offer => idle.cost(needy) < offer.cost(needy)) else offers.size
+  offers.find_where(offer => idle.cost(needy, board) < offer.cost(needy, board)) else offers.size
 }
 
 pub proof fn rows_are_marked_by_what_they_do(

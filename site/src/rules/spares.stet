@@ -38,8 +38,8 @@ pub fn suggestions(needy: Route, board: Board) -> List<Offer> {
   if meets_target(needy, board.trucks, board) { return [] }
   at_best = with_all_help(needy, board)
   offers = board.trucks.filter_map(truck => offer_of(truck, needy, at_best, board))
-  ranked = offers.sorted_by(offer => offer.cost(needy))
-  prove every offer in ranked { ranked[0].cost(needy) <= offer.cost(needy) }
+  ranked = offers.sorted_by(offer => offer.cost(needy, board))
+  prove every offer in ranked { ranked[0].cost(needy, board) <= offer.cost(needy, board) }
   prove every offer in ranked {
     if ranked[0].uncovers_donor() { offer.uncovers_donor() }
   }
