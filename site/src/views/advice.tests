@@ -380,3 +380,22 @@ test "on a road that stays uncovered, a truck that has a driver goes before an e
   tab = bypass([spare(1, 30), empty(2, 30)])
   expect buttons(tab) == ["Send 1", "Crew 2"] and highlights(tab) == ["Best to spare", "Send 1"]
 }
+
+fn first_row_for_orchard_road(tab: BrowserTab) -> List<Text> {
+  tab.texts(css("[aria-label='Orchard Road'] .advice li:first-child :is(.relief, .effect)"))
+}
+
+test "a driver who has no truck is named before one whose truck is being repaired elsewhere" {
+  tab = open_tab("/")
+  for target in ["Mark 108 broken", "Options for 111", "Send to", "The yard"] { tab.click(target) }
+  effect = "Orchard Road → On target, every 112 min, 2.8 in deep"
+  expect first_row_for_orchard_road(tab) == ["112 has no driver, and Lou Pruitt is free", effect]
+  tab.click("Remove Lou Pruitt")
+  expect first_row_for_orchard_road(tab) == ["112 has no driver, and Hana Brandt is free", effect]
+}
+
+test "a driver whose truck broke down on the route is named before any other" {
+  tab = open_tab("/")
+  for number in ["108", "111"] { tab.click("Mark {number} broken") }
+  expect first_row_for_orchard_road(tab)[0] == "112 has no driver, and Kit Amari is free"
+}
