@@ -95,6 +95,22 @@ pub spec fn is_free(driver: Driver, board: Board) -> Bool {
     and every truck in board.trucks { truck.driver != driver.id or truck.is_broken }
 }
 
+// No truck is left without its driver while someone has none, except that a driver whose truck
+// broke down on the route in need comes before everyone.
+pub spec fn is_first_in_line(driver: Driver, needy: Route, board: Board) -> Bool {
+  broke_down_on(needy, driver, board) or every other in board.drivers {
+    not broke_down_on(needy, other, board) and (has_a_truck(other, board) or not has_a_truck(driver, board))
+  }
+}
+
+spec fn broke_down_on(route: Route, driver: Driver, board: Board) -> Bool {
+  board.trucks.any(truck => truck.driver == driver.id and truck.is_broken and truck.route == route.id)
+}
+
+spec fn has_a_truck(driver: Driver, board: Board) -> Bool {
+  board.trucks.any(truck => truck.driver == driver.id)
+}
+
 // The route misses its target, a driver is free, and this truck would help whichever one took it.
 pub spec fn would_help_once_crewed(truck: Truck, needy: Route, board: Board) -> Bool {
   before = Service(needy, board.trucks, board.storm)

@@ -4,8 +4,8 @@ import ./board { Board }
 import ./model { Driver, Route, Truck }
 import ./offer { Cost, Offer, minutes_with }
 import ./promises {
-  can_be_crewed, is_a_gain, is_at_hand, is_free, is_just_crewed, is_on_target, once_crewed,
-  would_help_once_crewed,
+  can_be_crewed, is_a_gain, is_at_hand, is_first_in_line, is_free, is_just_crewed, is_on_target,
+  once_crewed, would_help_once_crewed,
 }
 import ./service { Service, ready_on, same_plows }
 
@@ -22,6 +22,9 @@ pub fn find(needy: Route, board: Board) -> Relief? {
   claim if result is some(found) {
     can_be_crewed(found.truck, needy, board) and is_free(found.driver, board)
   }
+
+  // No other free driver should have been named first.
+  claim if result is some(found) { is_first_in_line(found.driver, needy, board) }
 
   // What it promises is what the board would show afterward, and is better than what it shows now.
   claim if result is some(found) {
@@ -171,6 +174,7 @@ proof fn others_keep_their_plows(relief: Relief, needy: Route, other: Route, boa
 // A driver whose truck broke down on this route comes first.
 fn free_driver(needy: Route, board: Board) -> Driver? {
   claim if result is some(driver) { is_free(driver, board) }
+  claim if result is some(driver) { is_first_in_line(driver, needy, board) }
   claim every driver in board.drivers {
     if is_free(driver, board) { result is not none }
   }

@@ -118,3 +118,30 @@ test "following Crew until a road is covered gives it the best team that the yar
   expect Service(road, board.trucks, board.storm).gap_minutes()
     == Circuit(road, best, board.storm.load_minutes).minutes()
 }
+
+type Seat = broken_here | no_truck | broken_in_the_yard | broken_elsewhere | plowing_elsewhere
+
+test "the driver who's named is the first in the list of those who are best placed" (
+  seats: [Seat; 5],
+) {
+  var board = board_of([route(1), route(2)], [empty(0, none)])
+  for number, seat in seats {
+    driver = board.add_driver("Driver {number}")
+    if seat == :no_truck { continue }
+    id = board.add_truck(truck(number + 1))
+    board.seat(id, driver)
+    board.list_before(id, board.trucks[0].id)
+    board.set_broken(id, seat != :plowing_elsewhere)
+    if seat != :broken_in_the_yard {
+      board.assign(id, route(if seat == :broken_here { 1 } else { 2 }).id)
+    }
+  }
+
+  var expected = seats.find(:broken_here)
+  if expected is none { expected = seats.find(:no_truck) }
+  if expected is none {
+    expected = seats.find_where(seat => seat != :plowing_elsewhere)
+  }
+
+  expect find(route(1), board)?.driver == expected.map(at => board.drivers[at])
+}
