@@ -19,8 +19,6 @@ The brief doesn't settle these. Each says what the page does today.
 2. **Should a suggestion move a driver to a better truck, or take an empty truck from a route that
    matters as much or more?** It does neither, so the page can say that no truck would help while a
    fast one stands empty.
-5. **Should a driver who has no truck be named before one whose truck broke down on another route?**
-   They go by the list's order, so that truck may have no driver once it's repaired.
 6. **Should an open form close when another tab replaces the board?** If the new board has a route or a
    truck with the same id, the form shows that one, with what was typed, and Save changes it.
 
@@ -62,6 +60,8 @@ The brief leaves these open, so they're this page's choices.
   After that come a route that's on target, the lowest priority, and the shortest time between passes.
 - A road that would still be uncovered has no time between passes. So those three orders go instead by
   the shortest circuit that its plows, with the new one, would drive.
+- Crew names a driver whose truck broke down on the route in need, then one who has no truck, and then
+  one whose broken truck is anywhere else. Ties go by the list of drivers.
 - Each route's suggestions stand alone, so two routes may be offered the same truck.
 - Tabs share one board, and Undo never takes back another tab's work. A tab that has missed another's
   change refuses the next one, says so and catches up, and an open form keeps what was typed. A slider
@@ -108,6 +108,8 @@ rules give. That the rules never panic isn't proved, and nor is anything that's 
   and every other route keeps its plows. It helps, and restores the target if any such truck would with
   that driver. None in the yard or on the route would help more. One is made for a late or uncovered
   route if a driver is free and such a truck would help whoever drove it (relief.stet).
+- **Crew names a driver whose truck broke down on that route, if there is one.** If not, it never takes
+  a driver from a truck while another has none (relief.stet).
 - **The first suggestion never uncovers a road when another listed one uncovers none.** To uncover a
   road is to leave it too few plows, when it had enough (shortlist.stet).
 - **No highlighted button uncovers a road for one that's being plowed,** even in a tab that has missed
@@ -125,8 +127,8 @@ rules give. That the rules never panic isn't proved, and nor is anything that's 
 - The rest of the suggestions' order, which is compared on random boards with what following each one
   does. The first is also compared with sending each truck that the priorities allow, including those
   that a route of higher or equal priority can spare.
-- Suggestions that need more than one move, and which free driver is named. The choice of an empty truck
-  is compared on random boards with trying each free driver in each one.
+- Suggestions that need more than one move, and ties between drivers. The choice of an empty truck is
+  compared on random boards with trying each free driver in each one.
 - The order of the "Not asked" list.
 - The salt total, which is an estimate, and the district's other totals.
 - The crew sheet's lines, which are compared on random boards with the routes' figures.

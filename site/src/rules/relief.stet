@@ -171,7 +171,7 @@ proof fn others_keep_their_plows(relief: Relief, needy: Route, other: Route, boa
   same_plows(other, board.trucks, once_crewed(board.trucks, relief.truck, relief.driver, needy))
 }
 
-// A driver whose truck broke down on this route comes first.
+// A driver whose truck broke down on this route comes first, and then one who has no truck.
 fn free_driver(needy: Route, board: Board) -> Driver? {
   claim if result is some(driver) { is_free(driver, board) }
   claim if result is some(driver) { is_first_in_line(driver, needy, board) }
@@ -180,5 +180,8 @@ fn free_driver(needy: Route, board: Board) -> Driver? {
   }
 
   free = board.drivers.filter(driver => board.truck_of(driver.id)?.is_broken else true)
-  free.min_by(driver => board.truck_of(driver.id)?.route != needy.id)
+  free.min_by(driver => {
+    truck = board.truck_of(driver.id)
+    (truck?.route != needy.id, truck is not none)
+  })
 }
