@@ -3,7 +3,8 @@ import json
 import test_tabs { BrowserTab, css, open_tab }
 import ../other_tab { change_unheard, saved_board }
 import ../rules/board { Board }
-import ../rules/model { Route, Truck }
+import ../rules/example
+import ../rules/model { Name, Route, Truck }
 import ../rules/samples { route, storm }
 
 with test_tabs
@@ -65,4 +66,66 @@ test "in a tab that missed the different board, Save changes nothing and the for
   tab.click("Save")
   expect saved_board(tab) == theirs
   expect tab.count(css("dialog")) == 0 and tab.is_visible(hospital_notice(subject))
+}
+
+// The example's first route and first truck get these names. Without its route, the truck is in
+// the yard, and the card that it was on has gone.
+type Change { route_name: Name?, truck_name: Name }
+
+const changes = [
+  Change { route_name: "Interstate 41", truck_name: "201" },
+  Change { route_name: "INTERSTATE 41", truck_name: "101" },
+  Change { route_name: none, truck_name: "101" },
+  Change { route_name: none, truck_name: "201" },
+]
+
+fn Change.apply(self, edit board: Board) {
+  board.update_truck(Truck { ..board.trucks[0], name: @truck_name, hopper_tons: 3.0 })
+  name = @route_name else return board.remove_route(board.routes[0].id)
+  board.update_route(Route { ..board.routes[0], name, lanes: 2 })
+}
+
+test "a form stays open just while its name does, and otherwise closes for good with nothing done" {
+  set_time_limit(240s)
+  (subject, change, way_to_learn) =
+    (each(Subject.all), each(changes), each("by hearing", "Save", "Remove"))
+  (opened_with, name) = match subject {
+    :route => ("Interstate 41", change.route_name else return)
+    :truck => ("101", change.truck_name)
+  }
+
+  tab = open_tab("/")
+  start_editing(tab, subject)
+  var theirs = example.district()
+  change.apply(edit theirs)
+  tab.store(:local, "storm-board", json.encode(theirs), is_heard: way_to_learn == "by hearing")
+  if way_to_learn != "by hearing" { tab.click(way_to_learn) }
+
+  expect saved_board(tab) == theirs
+  is_renamed = name != opened_with
+  expect tab.is_visible(notice(opened_with, name)) == is_renamed
+  expect tab.count(css("dialog")) == if is_renamed { 0 } else { 1 }
+  if is_renamed {
+    tab.store(:local, "storm-board", json.encode(example.district()))
+    expect tab.count(css("dialog")) == 0
+    return
+  }
+
+  var expected = copy theirs
+  match subject {
+    :route => expected.update_route(Route { ..theirs.routes[0], miles: 14.0 })
+    :truck => expected.update_truck(Truck { ..theirs.trucks[0], mph: 20 })
+  }
+
+  tab.click("Save")
+  expect saved_board(tab) == expected
+}
+
+test "a form that renames its own route or truck saves it, and doesn't blame another tab" {
+  (subject, field) = each((Subject.route, "Name"), (Subject.truck, "Number or name"))
+  tab = open_tab("/")
+  start_editing(tab, subject)
+  tab.type(field, "Big Blue")
+  tab.click("Save")
+  expect tab.is_visible("Big Blue") and not tab.has_text(css("body"), "Another tab")
 }
