@@ -19,8 +19,6 @@ The brief doesn't settle these. Each says what the page does today.
 2. **Should a suggestion move a driver to a better truck, or take an empty truck from a route that
    matters as much or more?** It does neither, so the page can say that no truck would help while a
    fast one stands empty.
-6. **Should an open form close when another tab replaces the board?** If the new board has a route or a
-   truck with the same id, the form shows that one, with what was typed, and Save changes it.
 
 ## Using it
 
@@ -66,6 +64,10 @@ The brief leaves these open, so they're this page's choices.
 - Tabs share one board, and Undo never takes back another tab's work. A tab that has missed another's
   change refuses the next one, says so and catches up, and an open form keeps what was typed. A slider
   goes ahead, with its own setting alone, and so does a suggestion that isn't stale.
+- If another tab gives a form's route or truck a name other than the one that the form opened with, by
+  renaming it or by replacing the board, the form closes for good, saves nothing and says why. It goes
+  by the name alone. So if the new board has the same name in that place, the form stays open with what
+  was typed, and Save changes that route or truck.
 - A suggestion is stale if another tab has changed the board so that it wouldn't be made now, with the
   same route, truck and times. One that uncovers a road is also stale once the route in need has gone
   from uncovered to plowed, or back.
@@ -121,6 +123,13 @@ rules give. That the rules never panic isn't proved, and nor is anything that's 
   are only tested.
 - **"Not asked" names exactly** the other routes of higher or equal priority that have plows, and would
   miss their targets without any one of them. No suggestion takes a truck from one (spares.stet).
+
+**Forms**
+
+- **A route's form never changes or removes a route of another name** than the one that it opened with,
+  and the same goes for a truck's. This is proved of the changes that Save and Remove hand over to be
+  saved (views/route_form.stet, views/truck_form.stet). That a form remembers what it opened with, saves
+  what was typed, and closes when it should, is only tested.
 
 ## What's only tested
 

@@ -61,6 +61,11 @@ pub fn Board.truck_of(self, driver: DriverId) -> Truck? {
   @trucks.first_where(truck => truck.driver == driver)
 }
 
+// Every board counts its ids from 1, so an id alone may mean another route once it's been replaced.
+pub fn Board.still_has_route(self, seen: Route) -> Bool { @route(seen.id)?.name == seen.name }
+
+pub fn Board.still_has_truck(self, seen: Truck) -> Bool { @truck(seen.id)?.name == seen.name }
+
 // The routes, the drivers and the storm are all as they were.
 pub spec fn Board.differs_only_in_trucks(self, other: Board) -> Bool {
   @storm == other.storm

@@ -1,5 +1,5 @@
-// What a suggestion has to be. These never run, and spares.stet, relief.stet and shortlist.stet are
-// proved to meet them.
+// What a suggestion and a form have to do. These never run, and spares.stet, relief.stet,
+// shortlist.stet and the forms are proved to meet them.
 import ./board { Board, after_move }
 import ./model { Driver, Route, Truck }
 import ./offer { Offer }
@@ -99,12 +99,15 @@ pub spec fn is_free(driver: Driver, board: Board) -> Bool {
 // broke down on the route in need comes before everyone.
 pub spec fn is_first_in_line(driver: Driver, needy: Route, board: Board) -> Bool {
   broke_down_on(needy, driver, board) or every other in board.drivers {
-    not broke_down_on(needy, other, board) and (has_a_truck(other, board) or not has_a_truck(driver, board))
+    not broke_down_on(needy, other, board)
+      and (has_a_truck(other, board) or not has_a_truck(driver, board))
   }
 }
 
 spec fn broke_down_on(route: Route, driver: Driver, board: Board) -> Bool {
-  board.trucks.any(truck => truck.driver == driver.id and truck.is_broken and truck.route == route.id)
+  board.trucks.any(
+    truck => truck.driver == driver.id and truck.is_broken and truck.route == route.id
+  )
 }
 
 spec fn has_a_truck(driver: Driver, board: Board) -> Bool {
@@ -193,4 +196,13 @@ pub spec fn once_crewed(fleet: [Truck], empty: Truck, driver: Driver, needy: Rou
     if truck.id == empty.id { return Truck { ..truck, route: needy.id, driver: driver.id } }
     if truck.driver == driver.id { Truck { ..truck, driver: none } } else { truck }
   })
+}
+
+// Every route whose name isn't the one that the form opened with is just as it was.
+pub spec fn keeps_other_routes(opened: Route, before: Board, after: Board) -> Bool {
+  every route in before.routes { route.name == opened.name or after.routes.has(route) }
+}
+
+pub spec fn keeps_other_trucks(opened: Truck, before: Board, after: Board) -> Bool {
+  every truck in before.trucks { truck.name == opened.name or after.trucks.has(truck) }
 }

@@ -2,7 +2,7 @@
 import icons { Icon }
 import extra/sortable
 import ../plan
-import ../rules/model { RouteId, TruckId }
+import ../rules/model { RouteId, Truck, TruckId }
 import ./drivers { Drivers }
 import ./route_card { RouteCard }
 import ./route_form { RouteForm }
@@ -10,6 +10,9 @@ import ./truck_card { TruckList }
 import ./truck_form { TruckForm }
 
 pub view BoardView() {
+  // A truck's form is kept here, since another tab may remove the route that it was opened from.
+  var edited: Truck? = none
+
   // The yard's list comes first, and then each route's.
   live places: List<RouteId?> = [none] + plan.reports.map(report => some(report.route.id))
   live trucks = @places.map(place => plan.board.trucks.filter(truck => truck.route == place))
@@ -47,30 +50,36 @@ pub view BoardView() {
       for index, report in plan.reports key report.route.id {
         <RouteCard report={report}>
           // allow(old-index): A drop is worked out from the lists as they are at that moment.
-          <TruckList lists={@lists} index={index + 1} label="Trucks on {report.route.name}"/>
+          <TruckList
+            lists={@lists}
+            index={index + 1}
+            label="Trucks on {report.route.name}"
+            on.open={@edited = value}
+          />
         </RouteCard>
       }
     </div>
     <aside class="stack">
       <section class="panel stack" id="yard">
         <header><h2>"Yard"</h2><AddTruck/></header>
-        <TruckList lists={@lists} index={0} label="Trucks in the yard"/>
+        <TruckList lists={@lists} index={0} label="Trucks in the yard" on.open={@edited = value}/>
       </section>
       <Drivers/>
     </aside>
   </div>
+  if @edited is some(opened) { <TruckForm opened={opened} on.close={@edited = none}/> }
 }
 
 view AddRoute() {
   var is_open = false
 
   <button class="add" on.click={@is_open = true}><Icon name={icons.plus}/>"Add route"</button>
-  if @is_open { <RouteForm route={none} on.close={@is_open = false}/> }
+  if @is_open { <RouteForm opened={none} on.close={@is_open = false}/> }
 }
 
 view AddTruck() {
   var is_open = false
 
   <button class="small" on.click={@is_open = true}><Icon name={icons.plus}/>"Add truck"</button>
-  if @is_open { <TruckForm truck={none} on.close={@is_open = false}/> }
+  if @is_open { <TruckForm opened={none} on.close={@is_open = false}/> }
 }

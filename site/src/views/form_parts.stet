@@ -2,10 +2,26 @@
 import calls
 import unicode
 import widgets/dialog
+import widgets/toasts
 import ../rules/model { Name }
 
 // A click outside doesn't close it, so a slip can't lose what's been typed.
-pub view FormDialog(title: Str, on.close, children: view()) {
+pub view FormDialog(title: Str, opened_with: Name?, name_now: Name?, on.close, children: view()) {
+  // Another tab may remove what's being edited, or open a board on which its id means something
+  // else. Only its name can tell.
+  task close_when_the_name_goes {
+    run while name_now != opened_with
+
+    if opened_with is some(was) and name_now is some(now) {
+      toasts.show(
+        "Another tab changed {was} to {now}, so its form was closed and nothing was saved.",
+        kind: :warning,
+      )
+    }
+
+    on.close()
+  }
+
   <dialog.AlertDialog aria-label={title} on.close={on.close()}>
     <h2>{title}</h2>
     children()

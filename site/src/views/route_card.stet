@@ -1,5 +1,6 @@
 // One route, with its figures.
 import icons { Icon }
+import ../rules/model { Route }
 import ../rules/report { RouteReport }
 import ./advice { Advice }
 import ./road { Road }
@@ -9,7 +10,7 @@ import ./working { Working }
 
 pub view RouteCard(report: RouteReport, children: view()) {
   var shows_working = false
-  var is_editing = false
+  var edited: Route? = none
   live route = report.route
 
   <section
@@ -44,7 +45,7 @@ pub view RouteCard(report: RouteReport, children: view()) {
           class="ghost icon"
           aria-label="Edit {@route.name}"
           data-tip="Edit route"
-          on.click={@is_editing = true}
+          on.click={@edited = @route}
         >
           <Icon name={icons.pencil}/>
         </button>
@@ -54,8 +55,8 @@ pub view RouteCard(report: RouteReport, children: view()) {
     children()
     if report.status != :on_target { <Advice route={@route}/> }
   </section>
-  if @is_editing {
-    <RouteForm route={@route} on.close={@is_editing = false}/>
+  if @edited is some(opened) {
+    <RouteForm opened={opened} on.close={@edited = none}/>
   }
   if @shows_working {
     <Working report={report} on.close={@shows_working = false}/>

@@ -2,25 +2,33 @@
 import widgets/toasts
 import ../plan
 import ../rules/model { Priority, Route }
+import ../rules/promises { keeps_other_routes }
 import ./form_parts { Fields, FormButtons, FormDialog, NumberField, unused_name }
 import ./words { amount }
 
-// With no route, it adds one.
-pub view RouteForm(route: Route?, on.close) {
-  <FormDialog title={if route is none { "New route" } else { "Edit route" }} on.close={on.close()}>
+// `opened` is the route as it was when the form opened. With none, the form adds one.
+pub view RouteForm(opened: Route?, on.close) {
+  live route = plan.board.route(opened?.id)
+
+  <FormDialog
+    title={if opened is none { "New route" } else { "Edit route" }}
+    opened_with={opened?.name}
+    name_now={@route?.name}
+    on.close={on.close()}
+  >
     // allow(unchecked-edit): A field that's left alone follows another tab's change to it.
     <form
       on.submit={
-        save(form)
+        save(opened, form)
         on.close()
       }
     >
-      <input type="hidden" name="id" value="{route.map(it => Int(it.id)) else 0}"/>
-      <label>"Name" <input name="name" autocomplete="off" value={route?.name}/></label>
+      <input type="hidden" name="id" value="{opened.map(it => Int(it.id)) else 0}"/>
+      <label>"Name" <input name="name" autocomplete="off" value={@route?.name}/></label>
       <Fields>
         <label>
           "Priority"
-          <select name="priority" value={route?.priority.name else "major"}>
+          <select name="priority" value={@route?.priority.name else "major"}>
             for priority in Priority.all {
               <option value={priority.name}>"P{priority.rank} {priority.label}"</option>
             }
@@ -30,54 +38,67 @@ pub view RouteForm(route: Route?, on.close) {
           label="Target between passes"
           unit="minutes"
           name="target_minutes"
-          value="{route?.target_minutes else 90}"
+          value="{@route?.target_minutes else 90}"
         />
         <NumberField
           label="Length one way"
           unit="miles"
           name="miles"
-          value={amount(route?.miles else 10.0)}
+          value={amount(@route?.miles else 10.0)}
         />
         <NumberField
           label="Width each way"
           unit="lanes"
           name="lanes"
-          value="{route?.lanes else 1}"
+          value="{@route?.lanes else 1}"
         />
         <NumberField
           label="Salt per lane-mile"
           unit="pounds"
           name="salt_rate"
-          value="{route?.salt_rate else 250}"
+          value="{@route?.salt_rate else 250}"
         />
         <NumberField
           label="Distance to the shed"
           unit="miles"
           name="shed_miles"
-          value={amount(route?.shed_miles else 3.0)}
+          value={amount(@route?.shed_miles else 3.0)}
         />
       </Fields>
       <FormButtons
-        can_remove={route is not none}
-        on.remove={if route is some(existing) { remove(existing) }}
+        can_remove={opened is not none}
+        on.remove={if opened is some(existing) { remove(existing) }}
         on.cancel={on.close()}
       />
     </form>
   </FormDialog>
 }
 
-fn save(entered: Route) {
-  others = plan.board.routes.filter(other => other.id != entered.id).map(other => other.name)
+fn save(opened: Route?, entered: Route) {
+  others = plan.board.routes.filter(other => opened?.id != other.id).map(other => other.name)
   name = unused_name(entered.name, others)
-  if plan.board.route(entered.id) is not none {
-    plan.change(board => board.update_route(Route { ..entered, name }))
+  if opened is some(route) {
+    update(route, Route { ..entered, name })
   } else {
     plan.change(board => { board.add_route(Route { ..entered, name }) })
     toasts.show("Added {name}. It needs trucks.")
   }
 }
 
+fn update(route: Route, entered: Route) {
+  plan.change(board => {
+    claim keeps_other_routes(route, old board, board)
+
+    if board.still_has_route(route) { board.update_route(Route { ..entered, id: route.id }) }
+  })
+}
+
 fn remove(route: Route) {
-  plan.change(board => board.remove_route(route.id))
+  plan.change(board => {
+    claim keeps_other_routes(route, old board, board)
+
+    if board.still_has_route(route) { board.remove_route(route.id) }
+  })
+
   toasts.show("Removed {route.name}. Any trucks that it had are in the yard.")
 }

@@ -4,26 +4,13 @@ import extra/sortable
 import widgets/menus
 import ../plan
 import ../rules/duty { Duty }
-import ../rules/model { DriverId, RouteId, Truck, TruckId }
-import ./truck_form { TruckForm }
+import ../rules/model { DriverId, RouteId, Truck }
 import ./words { amount }
 
-pub view TruckList(lists: sortable.board<Truck, Int>, index: Size, label: Str) {
-  var edited: TruckId? = none
-
-  // Another tab may remove the truck, and its form mustn't reopen if the id comes back.
-  task forget_a_removed_truck {
-    run while plan.board.truck(@edited) is none
-
-    @edited = none
-  }
-
+pub view TruckList(lists: sortable.board<Truck, Int>, index: Size, label: Str, on.open: Truck) {
   <sortable.Column board={lists} index={index} label={label} class="trucks">
-    view row(truck) { <TruckCard truck={truck} on.open={@edited = truck.id}/> }
+    view row(truck) { <TruckCard truck={truck} on.open={on.open(truck)}/> }
   </sortable.Column>
-  if plan.board.truck(@edited) is some(truck) {
-    <TruckForm truck={truck} on.close={@edited = none}/>
-  }
 }
 
 view TruckCard(truck: Truck, on.open) {
