@@ -48,3 +48,28 @@ test "the question before replacing a board warns that another tab can end Undo"
   second.type("Snowfall", "2")
   expect first.is_disabled("Undo") and first.count(css(".route")) == 0
 }
+
+fn open_file(tab: BrowserTab, text: Str) {
+  tab.add_file("board.json", "application/json", text.bytes)
+  tab.type(css("input[type=file]"), "board.json")
+}
+
+test "a file whose list of trucks is misspelled is refused, and changes nothing" {
+  tab = open_tab("/")
+  tab.click("Save to a file")
+  open_file(tab, tab.downloads()[0].body.utf8_lossy().replace("trucks", "truks"))
+  expect tab.is_visible("That file isn't a storm board.") and tab.count(css("dialog")) == 0
+  expect tab.count(css(".truck")) == 12 and tab.is_disabled("Undo")
+}
+
+test "an empty board opens again, after a reload or from a file" {
+  (day, night) = (open_tab("/"), open_tab("/", browser: "night shift"))
+  start_over(day, "Start an empty board", "Replace")
+  day.reload()
+  day.click("Save to a file")
+  open_file(night, day.downloads()[0].body.utf8_lossy())
+  night.click("Replace")
+  for tab in [day, night] {
+    expect tab.texts(css(".summary dd")) == ["0 of 0", "0 of 0", "0 tons"]
+  }
+}
