@@ -1,4 +1,7 @@
+import json
 import test_tabs { BrowserTab, css, open_tab }
+import ../rules/model { Truck }
+import ../rules/samples { board_of, route, truck }
 
 with test_tabs
 
@@ -72,4 +75,21 @@ test "an empty board opens again, after a reload or from a file" {
   for tab in [day, night] {
     expect tab.texts(css(".summary dd")) == ["0 of 0", "0 of 0", "0 tons"]
   }
+}
+
+test "a board that lacks any one of its lists is refused, in a file or in the browser" {
+  set_time_limit(120s)
+
+  // Nothing on this board names anything else on it, so losing a list breaks no other rule.
+  var board = board_of([route(1)], [Truck { ..truck(1, on: none), driver: none }])
+  board.add_driver("Lou")
+  list = each(`"routes":`, `"trucks":`, `"drivers":`)
+  text = json.encode(board).replace(list, each(`"other":`, list + `null,"other":`))
+
+  tab = open_tab("/")
+  open_file(tab, text)
+  expect tab.is_visible("That file isn't a storm board.") and tab.count(css("dialog")) == 0
+  tab.store(:local, "storm-board", text)
+  tab.reload()
+  expect tab.is_visible("The saved board couldn't be read, so this is the example.")
 }
