@@ -71,6 +71,8 @@ The brief leaves these open, so they're this page's choices.
 - A suggestion is stale if another tab has changed the board so that it wouldn't be made now, with the
   same route, truck and times. One that uncovers a road is also stale once the route in need has gone
   from uncovered to plowed, or back.
+- A file is refused if it lacks its list of routes, of trucks or of drivers, though any may be empty. The
+  board that's saved in the browser is held to the same rule.
 - The crew sheet prints the rows that it shows, so a search prints only those that match, and says so.
 
 ## What's proved
@@ -140,6 +142,7 @@ rules give. That the rules never panic isn't proved, and nor is anything that's 
   compared on random boards with trying each free driver in each one.
 - The order of the "Not asked" list.
 - The salt total, which is an estimate, and the district's other totals.
+- That a board with a list missing is refused, and that whatever the page saves reads back.
 - The crew sheet's lines, which are compared on random boards with the routes' figures.
 - All that's on the screen: the figures as they're drawn, the moving plows, the chart, the crew sheet,
   dragging, forms, undo, saving and files. That includes each control in a tab that has missed another's

@@ -42,6 +42,15 @@ pub Board is Json
 
 pub fn Board.new(storm: Storm) -> Board { Board { storm } }
 
+// A Board's lists have defaults, so by itself it would take one that's missing for an empty one.
+data Lists is Json { routes: List<Route>, trucks: List<Truck>, drivers: List<Driver> }
+
+// Reads a file or a saved board, and returns none if it's damaged.
+pub fn Board.parse(text: Str) -> Board? {
+  if json.try_decode<Lists>(text) is none { return none }
+  json.try_decode<Board>(text)
+}
+
 pub fn Board.route(self, id: RouteId?) -> Route? {
   claim if result is some(found) { id == found.id and @routes.has(found) }
   claim every route in @routes {

@@ -1,4 +1,5 @@
 import ./samples { route, storm, truck }
+import ./sheds { Shed }
 
 test "a driver who changes trucks leaves the first one empty" {
   var board = Board(storm)
@@ -73,6 +74,29 @@ test "a saved board reads back, unless it has a driver in two trucks" {
   board.seat(first, ada)
   board.seat(second, ben)
   saved = json.encode(board)
-  expect json.try_decode<Board>(saved) == board
-  expect json.try_decode<Board>(saved.replace(`"driver":2`, `"driver":1`)) is none
+  expect Board.parse(saved) == board
+  expect Board.parse(saved.replace(`"driver":2`, `"driver":1`)) is none
+}
+
+test "whatever the page saves reads back, with any of its lists empty" (
+  shed: Shed,
+  has_routes: Bool,
+  has_trucks: Bool,
+  has_drivers: Bool,
+) {
+  full = shed.board()
+  var board = copy full
+  if not has_routes {
+    for road in full.routes { board.remove_route(road.id) }
+  }
+
+  if not has_trucks {
+    for plow in full.trucks { board.remove_truck(plow.id) }
+  }
+
+  if not has_drivers {
+    for driver in full.drivers { board.remove_driver(driver.id) }
+  }
+
+  expect Board.parse(json.encode(board)) == board
 }

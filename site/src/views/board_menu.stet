@@ -49,7 +49,7 @@ fn download() {
 action open(file: File) {
   queue if running
 
-  if await Files.read_text(file) is some(text) and json.try_decode<Board>(text) is some(opened) {
+  if await Files.read_text(file) is some(text) and Board.parse(text) is some(opened) {
     offer_to_replace(opened, "the one in that file")
   } else {
     toasts.show("That file isn't a storm board.", kind: :error)
