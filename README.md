@@ -9,17 +9,6 @@ It's written in Stet, whose pages are experimental and have been tried mostly in
     stet test           # runs the tests, many of them in Chromium
     stet prove          # proves the claims
 
-## Questions for the owner
-
-The brief doesn't settle these. Each says what the page does today.
-
-1. **Should the deepest snow count the wait for the first pass?** It assumes that the teams are already
-   spread out, but the crew sheet sets them off from one place. So Summit Pass shows 52 minutes and
-   1.3 inches, though its last stretch first waits 74 minutes, under 1.9.
-2. **Should a suggestion move a driver to a better truck, or take an empty truck from a route that
-   matters as much or more?** It does neither, so the page can say that no truck would help while a
-   fast one stands empty.
-
 ## Using it
 
 It opens on a made-up district. **Start over** gives you an empty one.
@@ -36,7 +25,7 @@ It opens on a made-up district. **Start over** gives you an empty one.
 
 ## How it works things out
 
-The brief leaves these open, so they're this page's choices.
+These are the rules for what the brief leaves open.
 
 - A **circuit** goes out and back. A **team** has one plow for each lane in one direction.
 - All of a route's teams keep one pace and stay evenly spaced, so the time between passes is the
@@ -45,8 +34,11 @@ The brief leaves these open, so they're this page's choices.
   the next circuit, so a salted circuit has at least one trip. A trip is driven at plowing speed, and
   is the same distance from anywhere on the route.
 - Snow falls at a steady rate. An uncovered route isn't plowed at all, and gets the whole storm.
+- The deepest snow is what falls between passes. It doesn't count the wait for the first pass.
 - Times are rounded up to a minute, and depths to a tenth of an inch. Units are American.
 - A route of the *same* priority is protected from suggestions, just as a higher one is.
+- To **uncover** a road is to leave it too few plows, when it had enough. Taking a truck from a road
+  that's already uncovered doesn't count.
 - The best offer is one that uncovers no road, then one that restores the target, then one that helps
   at once, then one that doesn't hurt its donor. After that come the yard, the lowest priority, and
   the donor that's left with the most slack. Then comes the shortest time between passes, and last the
@@ -60,7 +52,8 @@ The brief leaves these open, so they're this page's choices.
   the shortest circuit that its plows, with the new one, would drive.
 - Crew names a driver whose truck broke down on the route in need, then one who has no truck, and then
   one whose broken truck is anywhere else. Ties go by the list of drivers.
-- Each route's suggestions stand alone, so two routes may be offered the same truck.
+- A route's own suggestions don't move a driver out of a sound truck, or take an empty truck from a route
+  that matters as much or more. They stand alone, so two routes may be offered the same truck.
 - Tabs share one board, and Undo never takes back another tab's work. A tab that has missed another's
   change refuses the next one, says so and catches up, and an open form keeps what was typed. A slider
   goes ahead, with its own setting alone, and so does a suggestion that isn't stale.
@@ -73,6 +66,7 @@ The brief leaves these open, so they're this page's choices.
   from uncovered to plowed, or back.
 - A file is refused if it lacks its list of routes, of trucks or of drivers, though any may be empty. The
   board that's saved in the browser is held to the same rule.
+- Only the forms check that names differ, so a file that was edited by hand may repeat a name.
 - The crew sheet prints the rows that it shows, so a search prints only those that match, and says so.
 
 ## What's proved
@@ -96,8 +90,7 @@ rules give. That the rules never panic isn't proved, and nor is anything that's 
 - **The deepest snow** is what falls between passes, and never more than the whole storm (forecast.stet).
 - No driver is in two trucks, and no truck has a route or a driver that has been removed. Marking a
   truck broken changes nothing else (board.stet). A saved board or a file isn't the page's own work, so
-  it's checked as it's read, and refused if it breaks one of those rules or a limit. Only the forms
-  check that names differ, so a file that was edited by hand can have two trucks with one number.
+  it's checked as it's read, and refused if it breaks one of those rules or a limit.
 
 **Suggestions** (promises.stet has their wording)
 
@@ -114,8 +107,7 @@ rules give. That the rules never panic isn't proved, and nor is anything that's 
   route if a driver is free and such a truck would help whoever drove it (relief.stet).
 - **Crew names a driver whose truck broke down on that route, if there is one.** If not, it never takes
   a driver from a truck while another has none (relief.stet).
-- **The first suggestion never uncovers a road when another listed one uncovers none.** To uncover a
-  road is to leave it too few plows, when it had enough (shortlist.stet).
+- **The first suggestion never uncovers a road when another listed one uncovers none** (shortlist.stet).
 - **No highlighted button uncovers a road for one that's being plowed,** even in a tab that has missed
   another's change. Otherwise the first row is the highlighted one. A row is marked for a warning exactly
   when it uncovers a road (shortlist.stet). Drawing the highlight and the warning is only tested.
