@@ -13,9 +13,11 @@ pub view FormDialog(title: Str, opened_with: Name?, name_now: Name?, on.close, c
     run while name_now != opened_with
 
     if opened_with is some(was) and name_now is some(now) {
+      // This stays until it's dismissed, since the supervisor is looking at the other tab.
       toasts.show(
         "Another tab changed {was} to {now}, so its form was closed and nothing was saved.",
         kind: :warning,
+        duration: 0s,
       )
     }
 

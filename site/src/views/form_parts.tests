@@ -1,6 +1,6 @@
 // What an open form does when another tab changes the name of its route or truck.
 import json
-import test_tabs { BrowserTab, css, open_tab }
+import test_tabs { BrowserTab, css, open_tab, wait }
 import ../other_tab { change_unheard, saved_board }
 import ../rules/board { Board }
 import ../rules/example
@@ -56,6 +56,15 @@ test "a form closes and says why when another tab opens a different board" {
   // What was typed doesn't turn up in the next form either.
   first.click("Edit Hospital Drive")
   expect first.value("Length one way in miles") == "3"
+}
+
+test "the reason that a form closed is still there when the supervisor comes back to its tab" {
+  tab = open_tab("/")
+  tab.click("Pause the plows")
+  start_editing(tab, :route)
+  tab.store(:local, "storm-board", json.encode(hospital_board()))
+  wait(20s)
+  expect tab.is_visible(hospital_notice(:route))
 }
 
 test "in a tab that missed the different board, Save changes nothing and the form closes" {
