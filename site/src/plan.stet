@@ -10,7 +10,12 @@ import ./rules/report
 pub const most_undo_steps = 200
 
 // Undo would erase another tab's work, so that tab's change ends this one's history.
-live store = storage.slot("storm-board", example.district(), from_text: Board.parse, on.outside_change: forget_history())
+live store = storage.slot(
+  "storm-board",
+  example.district(),
+  from_text: Board.parse,
+  on.outside_change: forget_history(),
+)
 
 var steps = history.History<Board>.new(most_undo_steps)
 var is_sliding = false

@@ -40,9 +40,6 @@ pub fn suggestions(needy: Route, board: Board) -> List<Offer> {
   offers = board.trucks.filter_map(truck => offer_of(truck, needy, at_best, board))
   ranked = offers.sorted_by(offer => offer.cost(needy, board))
   prove every offer in ranked { ranked[0].cost(needy, board) <= offer.cost(needy, board) }
-  prove every offer in ranked {
-    if ranked[0].uncovers_donor() { offer.uncovers_donor() }
-  }
 
   first_from_each_place(ranked)
 }
