@@ -20,6 +20,9 @@ It opens on a made-up district. **Start over** gives you an empty one.
   first row's button is highlighted, and that row says "Best to spare" if it sends a truck. But a row
   that uncovers a road is never highlighted for a route that's only late, however much it gains, so a
   list may have no highlighted row. Every row that uncovers a road warns of it, and still works.
+- **Plan the district** previews a plan for the whole board: each change, and each route before and after.
+  Apply makes them all, as one step to undo. Beside the button are the routes that are uncovered or
+  late, by priority, and pressing one goes to its card.
 - **Set the storm** with the sliders, and press a route's calculator to check its math.
 - **Print the crew sheet,** or save the board as a file for the next shift. Ctrl+Z undoes a change.
 
@@ -68,6 +71,33 @@ These are the rules for what the brief leaves open.
   board that's saved in the browser is held to the same rule.
 - Only the forms check that names differ, so a file that was edited by hand may repeat a name.
 - The crew sheet prints the rows that it shows, so a search prints only those that match, and says so.
+
+## How it plans the district
+
+A plan may move sound trucks between routes and from the yard, and crew empty ones. Free drivers are
+named in Crew's order. Once they all have trucks, a driver may leave a sound truck for another, and the
+old truck stays where it is, empty. Broken trucks stay put. A plan has two limits, which compare the
+board that it starts from with the one that it ends with:
+
+1. A route that ends late or uncovered gives a sound truck, or its driver, to another route only if that
+   route outranks it and becomes covered or less late. Swaps count, and so do empty trucks. But a road
+   that's already uncovered may give to an uncovered road of its own priority that ends covered.
+2. A plowed road ends uncovered only if an uncovered road that outranks it ends covered.
+
+The better plan has the fewest uncovered critical routes, then major, then local. After that come the
+fewest minutes late on covered routes, in the same order, and then the fewest sound trucks whose route
+or driver changes. The same board always gets the same plan. If nothing beats the board, there's no Apply.
+
+| The board | Its plan |
+|-|-|
+| Up to 5 routes and 9 sound trucks | No plan within the limits is better. |
+| Up to 20 routes and 50 sound trucks | No further move of one truck or driver, swap of two trucks, or whole team from the yard would improve it within the limits. The preview says that a better plan may exist, unless every route ends on target. It takes three seconds at most. |
+| Larger | The same, but it may stop early, and then says so. It never hangs the page. |
+
+- Where a plan crews several trucks, drivers whose trucks broke down on those routes are named first.
+- A route **gets worse** if it waits longer between passes, even within its target, or is more plows short.
+- A preview stays as it was made. If the board has changed since then, in any tab, Apply changes nothing,
+  says so and shows a fresh plan.
 
 ## What's proved
 
