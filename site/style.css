@@ -17,6 +17,10 @@
 
 body { background: var(--page) }
 
+@media screen {
+  body { min-height: 100dvh }
+}
+
 /* Whatever has a route's status gives its color to the parts inside it. */
 [data-status="on_target"] { --status: var(--good) }
 [data-status="late"] { --status: var(--caution) }

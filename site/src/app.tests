@@ -95,6 +95,15 @@ test "a saved board that can't be read is reported" {
   expect tab.is_visible("The saved board couldn't be read, so this is the example.")
 }
 
+test "on a short page, the background reaches the window's foot and no further" {
+  tab = open_tab("/")
+  tab.store(:local, "storm-board", json.encode(Board(samples.storm)))
+  tab.resize(1280, 900)
+  page = tab.bounding_box(css("body"))
+  expect tab.bounding_box(css("main")).height < 500.0
+  expect page.y == 0.0 and page.height == 900.0
+}
+
 // Every name is as long as it may be, and every route is late, so each has advice to work out.
 fn large_district(route_count: Int) -> Board {
   var board = Board(samples.storm)
