@@ -30,6 +30,13 @@ pub fn route_reports(board: Board) -> List<RouteReport> {
   })
 }
 
+// Keeps the routes that are uncovered or late, in the same order.
+pub fn off_target(reports: [RouteReport]) -> List<RouteReport> {
+  claim result == reports.filter(report => report.status is :uncovered | :late)
+
+  reports.filter(report => report.status != :on_target)
+}
+
 pub data Totals { on_target: Int, snowiest: RouteReport?, plowing: Int, salt_tons: Int }
 
 pub fn totals(board: Board) -> Totals {

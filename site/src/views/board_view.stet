@@ -6,6 +6,7 @@ import ../rules/model { RouteId, Truck, TruckId }
 import ./drivers { Drivers }
 import ./route_card { RouteCard }
 import ./route_form { RouteForm }
+import ./shortfalls { Shortfalls }
 import ./truck_card { TruckList }
 import ./truck_form { TruckForm }
 
@@ -42,6 +43,7 @@ pub view BoardView() {
         </p>
         <AddRoute/>
       </div>
+      <div class="row screen-only"><Shortfalls/></div>
       if plan.reports.is_empty() {
         <p class="panel empty">
           "There are no routes yet. Add one, and then give it trucks and drivers."

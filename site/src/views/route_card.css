@@ -1,4 +1,4 @@
-.route { display: grid; grid-template-columns: minmax(0, 1fr); gap: 0.75rem; break-inside: avoid }
+.route { display: grid; grid-template-columns: minmax(0, 1fr); gap: 0.75rem; break-inside: avoid; scroll-margin-top: 0.75rem }
 .route:not([data-status="on_target"]) { border-color: var(--status); box-shadow: 0 0 0 1px var(--status) }
 
 header { display: flex; flex-wrap: wrap; align-items: center; gap: 0.5rem 0.75rem }

@@ -15,7 +15,7 @@ pub view RouteCard(report: RouteReport, children: view()) {
 
   <section
     class="route panel"
-    id="route-{Int(@route.id)}"
+    id={card_id(@route)}
     aria-label={@route.name}
     data-status={report.status}
     tabindex="-1"
@@ -62,6 +62,8 @@ pub view RouteCard(report: RouteReport, children: view()) {
     <Working report={report} on.close={@shows_working = false}/>
   }
 }
+
+pub fn card_id(route: Route) -> HtmlName { "route-{Int(route.id)}" }
 
 view Verdict(report: RouteReport) {
   <span class="verdict">
