@@ -1,0 +1,138 @@
+// A plan for the district that has been checked. The searches only propose, and this decides, from
+// the two boards alone. So no slip in a search can show or apply a plan that breaks the rules.
+import ../board { Board }
+import ../model { Priority, Route, Truck }
+import ../promises { is_on_target }
+import ../service { Service }
+import ./outlook { Outlook, outlooks }
+import ./terms {
+  beats, gives, is_a_good_plan, keeps_first_limit, keeps_second_limit, only_reassigns, service_of,
+}
+
+pub type Proposal { pub readonly before: Board, pub readonly after: Board }
+  claim is_a_good_plan(@before, @after)
+
+pub fn Proposal.checked(before: Board, after: Board) -> Proposal? {
+  claim (result is not none) == is_a_good_plan(before, after)
+  claim if result is some(made) {
+    identical(made.before, before) and identical(made.after, after)
+  }
+
+  if not is_only_reassigned(before, after) { return none }
+  roads = outlooks(before, after)
+  if not (may_all_give(roads, before, after) and may_all_uncover(roads) and is_better(roads)) {
+    return none
+  }
+
+  Proposal { before, after }
+}
+
+// Another tab may have changed the board since the plan was made, and then this does nothing.
+pub fn Proposal.apply(self, edit board: Board) {
+  claim is_just_applied(self, old board, board)
+
+  if board == @before { board = copy @after }
+}
+
+pub spec fn is_just_applied(proposal: Proposal, before: Board, after: Board) -> Bool {
+  if before == proposal.before { after == proposal.after } else { identical(after, before) }
+}
+
+// No route that ends off its target has lost a sound truck, or its driver, to a lesser route.
+pub proof fn lesser_routes_take_nothing_needed(proposal: Proposal, route: Route, lesser: Route) {
+  require proposal.before.routes.has(route) and proposal.before.routes.has(lesser)
+  require lesser.priority.rank > route.priority.rank
+  claim if gives(route, lesser, proposal.before, proposal.after) {
+    is_on_target(service_of(route, proposal.after), route)
+  }
+}
+
+// Whatever else a plan does, a critical road that's being plowed goes on being plowed.
+pub proof fn no_critical_road_is_abandoned(proposal: Proposal, route: Route) {
+  require proposal.before.routes.has(route) and route.priority == :critical
+  claim if service_of(route, proposal.before) is :covered(_) {
+    service_of(route, proposal.after) is :covered(_)
+  }
+}
+
+fn is_only_reassigned(before: Board, after: Board) -> Bool {
+  claim result == only_reassigns(before, after)
+
+  if after.storm != before.storm or after.routes != before.routes { return false }
+  if after.drivers != before.drivers or after.trucks.size != before.trucks.size { return false }
+  is_nobody_free = after.drivers.all(
+    driver => after.trucks.any(truck => truck.driver == driver.id and not truck.is_broken)
+  )
+
+  for at, was in before.trucks {
+    now = after.trucks[at]
+    if now == was { continue }
+    is_allowed = if was.driver is none or now.driver == was.driver {
+      not was.is_broken and now == (Truck { ..was, route: now.route, driver: now.driver })
+    } else {
+      now == (Truck { ..was, driver: none })
+        and after.trucks.any(truck => truck.driver == was.driver)
+        and (was.is_broken or is_nobody_free)
+    }
+
+    if not is_allowed { return false }
+  }
+
+  true
+}
+
+fn may_all_give(roads: [Outlook], before: Board, after: Board) -> Bool {
+  roads.all(giver => {
+    if giver.ends_on_target() { return true }
+    had = before.trucks.filter(was => was.route == giver.route.id and not was.is_broken)
+    gone = after.trucks.filter(
+      now => now.route != giver.route.id
+        and had.any(
+          was => now.id == was.id or (was.driver is not none and now.driver == was.driver)
+        )
+    )
+
+    roads.all(taker => may_give(giver, taker) or gone.all(now => now.route != taker.route.id))
+  })
+}
+
+fn may_give(giver: Outlook, taker: Outlook) -> Bool {
+  if taker.route.outranks(giver.route) { return taker.gains() }
+  taker.route.priority == giver.route.priority
+    and giver.before is :uncovered(_)
+    and taker.gets_covered()
+}
+
+fn may_all_uncover(roads: [Outlook]) -> Bool {
+  roads.all(
+    road => not road.gets_uncovered()
+      or roads.any(other => other.route.outranks(road.route) and other.gets_covered())
+  )
+}
+
+fn is_better(roads: [Outlook]) -> Bool {
+  totals(roads, road => road.after.gap_minutes()) < totals(roads, road => road.before.gap_minutes())
+}
+
+fn totals(roads: [Outlook], gap_of: pure fn(Outlook) -> Int?) -> (Int, Int, Int, Int, Int, Int) {
+  (
+    uncovered(:critical, roads, gap_of),
+    uncovered(:major, roads, gap_of),
+    uncovered(:local, roads, gap_of),
+    lateness(:critical, roads, gap_of),
+    lateness(:major, roads, gap_of),
+    lateness(:local, roads, gap_of),
+  )
+}
+
+fn uncovered(priority: Priority, roads: [Outlook], gap_of: pure fn(Outlook) -> Int?) -> Int {
+  roads.count(road => road.route.priority == priority and gap_of(road) is none)
+}
+
+fn lateness(priority: Priority, roads: [Outlook], gap_of: pure fn(Outlook) -> Int?) -> Int {
+  roads.sum(road => if road.route.priority == priority and gap_of(road) is some(gap) {
+    max(0, gap - road.route.target_minutes)
+  } else {
+    0
+  })
+}
