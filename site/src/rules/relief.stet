@@ -172,7 +172,7 @@ proof fn others_keep_their_plows(relief: Relief, needy: Route, other: Route, boa
 }
 
 // A driver whose truck broke down on this route comes first, and then one who has no truck.
-fn free_driver(needy: Route, board: Board) -> Driver? {
+pub fn free_driver(needy: Route, board: Board) -> Driver? {
   claim if result is some(driver) { is_free(driver, board) }
   claim if result is some(driver) { is_first_in_line(driver, needy, board) }
   claim every driver in board.drivers {

@@ -1,7 +1,8 @@
 // The boards of the ticket's cases, and ways to change one by hand.
+import random
 import ../board { Board }
 import ../example
-import ../model { Lanes, Mph, Name, Priority, Route, RouteId, TargetMinutes, Truck, TruckId }
+import ../model { Lanes, Mph, Name, Priority, Route, RouteId, RouteMiles, SaltRate, TargetMinutes, Tenths, Tons, Truck, TruckId }
 import ../samples
 
 pub fn road(name: Name, priority: Priority, target: TargetMinutes, lanes: Lanes = 1) -> Route {
@@ -18,7 +19,7 @@ pub fn farm_lane() -> Route { Route { ..road("Farm Lane", :local, 120), miles: 1
 pub type Crew = (Int?, Mph, Name?)
 
 // The trucks are named from 1.
-pub fn district(routes: [Route], crews: [Crew], free: [Name] = []) -> Board {
+pub fn board_with(routes: [Route], crews: [Crew], free: [Name] = []) -> Board {
   var board = Board(samples.storm)
   for route in routes { board.add_route(route) }
   for at, (place, mph, driver) in crews {
@@ -28,6 +29,41 @@ pub fn district(routes: [Route], crews: [Crew], free: [Name] = []) -> Board {
   }
 
   for name in free { board.add_driver(name) }
+  board
+}
+
+// The seeds give every mix: short of drivers or not, mostly parked or mostly out, and with few
+// speeds and hoppers or many.
+pub fn drawn(seed: Int, routes: Int, sound_trucks: Int) -> Board {
+  var rng = random.new(u64.wrap(seed))
+  var board = Board(samples.storm)
+  (widest, priorities, patience) = (1 + rng.below(3), 1 + rng.below(3), 20 + rng.below(160))
+  for number in 1..=routes {
+    board.add_route(Route {
+      name: "Route {number}",
+      priority: Priority.all[2 - rng.below(priorities)],
+      miles: RouteMiles(Tenths.units(50 + rng.below(150))),
+      lanes: Lanes(1 + rng.below(widest)),
+      target_minutes: TargetMinutes(20 + rng.below(patience)),
+      salt_rate: SaltRate(200 * rng.below(4)),
+      shed_miles: 3.0,
+    })
+  }
+
+  (in_yard, empty, step) = (rng.below(4), rng.below(4), 1 + 11 * rng.below(2))
+  for number in 1..=sound_trucks + rng.below(3) {
+    id = board.add_truck(Truck {
+      name: "{number}",
+      mph: Mph(10 + rng.below(36) / step * step),
+      hopper_tons: Tons(Tenths.units(10 + 3 * (rng.below(36) / step * step))),
+      is_broken: number > sound_trucks,
+    })
+
+    if routes > 0 and rng.below(5) >= in_yard { board.assign(id, RouteId(1 + rng.below(routes))) }
+    if rng.below(5) >= empty { board.seat(id, board.add_driver("Driver {number}")) }
+  }
+
+  for number in 0..rng.below(2) * rng.below(sound_trucks + 1) { board.add_driver("Extra {number}") }
   board
 }
 
