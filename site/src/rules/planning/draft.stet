@@ -24,6 +24,16 @@ pub fn Score.add_road(edit self, priority: Priority, lateness: Lateness) {
   }
 }
 
+pub fn Score.plus(self, other: Score) -> Score {
+  Score {
+    uncovered: added(@uncovered, other.uncovered),
+    minutes_late: added(@minutes_late, other.minutes_late),
+    changes: @changes + other.changes,
+  }
+}
+
+fn added(a: [Int; 3], b: [Int; 3]) -> [Int; 3] { [a[0] + b[0], a[1] + b[1], a[2] + b[2]] }
+
 // Returns the plan that changes nothing.
 pub fn Draft.new(district: District) -> Draft {
   Draft { posts: district.plows.map(plow => plow.start), lateness: district.lateness }

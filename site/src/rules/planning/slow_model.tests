@@ -1,0 +1,55 @@
+// The ticket's rules for planning, tried on whole boards. It shares nothing with the searches.
+import ../board { Board }
+import ../model { Priority, RouteId, Truck }
+import ../service { Service }
+import ./proposal { Proposal }
+
+// The least is the best.
+pub fn rank(before: Board, after: Board) -> List<Int> {
+  var uncovered = List<Int>(), late = List<Int>()
+  for priority in [Priority.critical, :major, :local] {
+    routes = after.routes.filter(route => route.priority == priority)
+    gaps = routes.map(
+      route => (Service(route, after.trucks, after.storm).gap_minutes(), route.target_minutes)
+    )
+    uncovered.push(gaps.count(((gap, _)) => gap is none))
+    late.push(gaps.sum(((gap, target)) => max(0, (gap else 0) - target)))
+  }
+
+  uncovered + late + [sound(after).count(truck => not before.trucks.has(truck))]
+}
+
+pub fn sound(board: Board) -> List<Truck> { board.trucks.filter(truck => not truck.is_broken) }
+
+pub fn places(board: Board) -> List<RouteId?> { [none] + board.routes.map(route => some(route.id)) }
+
+pub fn is_allowed(before: Board, after: Board) -> Bool {
+  after == before or Proposal.checked(before, after) is not none
+}
+
+// Tries each sound truck in each place, even the yard, and each empty one with each driver.
+pub fn best_rank(board: Board) -> List<Int> {
+  var best = rank(board, board)
+  try_all(edit best, sound(board), board, board)
+  best
+}
+
+fn try_all(edit best: List<Int>, undecided: [Truck], so_far: Board, before: Board) {
+  truck = undecided.first() else {
+    found = rank(before, so_far)
+    if found < best and is_allowed(before, so_far) { best = found }
+    return
+  }
+
+  for place in places(before) {
+    var next = copy so_far
+    next.assign(truck.id, place)
+    try_all(edit best, undecided[1..], next, before)
+    if truck.driver is not none { continue }
+    for driver in before.drivers {
+      var crewed = copy next
+      crewed.seat(truck.id, driver.id)
+      try_all(edit best, undecided[1..], crewed, before)
+    }
+  }
+}
