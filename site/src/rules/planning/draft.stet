@@ -3,7 +3,11 @@
 import ../model { Priority }
 import ./district { District, Lateness, Post, crew_of }
 
-pub data Draft { posts: List<Post>, lateness: List<Lateness> }
+pub data Draft {
+  posts: List<Post>,
+  lateness: List<Lateness>,
+  work: Int = 0,  // This is roughly how many steps it took to make from the last one.
+}
 
 // This is a plow and its new post.
 pub type Move = (Int, Post)
@@ -40,7 +44,7 @@ pub fn Draft.new(district: District) -> Draft {
 }
 
 pub fn Draft.after(self, moves: [Move], district: District) -> Draft {
-  var next = copy self
+  var next = Draft { ..self, work: @posts.size + @lateness.size }
   var touched = List<Int>()
   for (plow, post) in moves {
     for place in [@posts[plow], post] {
@@ -51,7 +55,9 @@ pub fn Draft.after(self, moves: [Move], district: District) -> Draft {
   }
 
   for road in touched {
-    next.lateness[road] = district.roads[road].lateness(crew_of(road, next.posts))
+    crew = crew_of(road, next.posts)
+    next.lateness[road] = district.roads[road].lateness(crew)
+    next.work += crew.size * crew.size
   }
 
   next

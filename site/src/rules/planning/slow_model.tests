@@ -27,6 +27,35 @@ pub fn is_allowed(before: Board, after: Board) -> Bool {
   after == before or Proposal.checked(before, after) is not none
 }
 
+// Lists the boards that are one move of a truck or a driver, or one swap, away from this one.
+pub fn one_step_from(board: Board) -> List<Board> {
+  var found = List<Board>()
+  for truck in sound(board) {
+    for place in places(board) {
+      var moved = copy board
+      moved.assign(truck.id, place)
+      if truck.driver is none {
+        for driver in board.drivers {
+          var crewed = copy moved
+          crewed.seat(truck.id, driver.id)
+          found.push(crewed)
+        }
+      }
+
+      found.push(moved)
+    }
+
+    for other in sound(board) {
+      var swapped = copy board
+      swapped.assign(truck.id, other.route)
+      swapped.assign(other.id, truck.route)
+      found.push(swapped)
+    }
+  }
+
+  found
+}
+
 // Tries each sound truck in each place, even the yard, and each empty one with each driver.
 pub fn best_rank(board: Board) -> List<Int> {
   var best = rank(board, board)
