@@ -33,8 +33,8 @@ pub fn board_with(routes: [Route], crews: [Crew], free: [Name] = []) -> Board {
 }
 
 // The seeds give every mix: short of drivers or not, mostly parked or mostly out, and with few
-// speeds and hoppers or many.
-pub fn drawn(seed: Int, routes: Int, sound_trucks: Int) -> Board {
+// speeds and hoppers or many. If it needs teams, the roads are wide and the yard is full.
+pub fn drawn(seed: Int, routes: Int, sound_trucks: Int, needs_teams: Bool = false) -> Board {
   var rng = random.new(u64.wrap(seed))
   var board = Board(samples.storm)
   (widest, priorities, patience) = (1 + rng.below(3), 1 + rng.below(3), 20 + rng.below(160))
@@ -43,14 +43,15 @@ pub fn drawn(seed: Int, routes: Int, sound_trucks: Int) -> Board {
       name: "Route {number}",
       priority: Priority.all[2 - rng.below(priorities)],
       miles: RouteMiles(Tenths.units(50 + rng.below(150))),
-      lanes: Lanes(1 + rng.below(widest)),
+      lanes: Lanes(if needs_teams { 2 + rng.below(2) } else { 1 + rng.below(widest) }),
       target_minutes: TargetMinutes(20 + rng.below(patience)),
       salt_rate: SaltRate(200 * rng.below(4)),
       shed_miles: 3.0,
     })
   }
 
-  (in_yard, empty, step) = (rng.below(4), rng.below(4), 1 + 11 * rng.below(2))
+  in_yard = if needs_teams { 2 + rng.below(2) } else { rng.below(4) }
+  (empty, step) = (rng.below(4), 1 + 11 * rng.below(2))
   for number in 1..=sound_trucks + rng.below(3) {
     id = board.add_truck(Truck {
       name: "{number}",

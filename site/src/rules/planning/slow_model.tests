@@ -56,6 +56,31 @@ pub fn one_step_from(board: Board) -> List<Board> {
   found
 }
 
+// Lists the boards on which up to a whole team has gone from the yard to a route. Its empty trucks
+// take any drivers who are free, in the yard or on that route.
+pub fn one_team_from(board: Board) -> List<Board> {
+  yard = sound(board).filter(truck => truck.route is none)
+  board.routes.flat_map(route => teams_sent(yard, route.lanes, route.id, board))
+}
+
+fn teams_sent(yard: [Truck], most: Int, route: RouteId, board: Board) -> List<Board> {
+  truck = yard.first() else return [copy board]
+  if most == 0 { return [copy board] }
+
+  var found = teams_sent(yard[1..], most, route, board)
+  for driver in board.drivers {
+    driving = board.truck_of(driver.id)
+    is_at_hand = if driving is some(it) { it.is_broken or (it.route else route) == route } else { true }
+    if not is_at_hand or (truck.driver else driver.id) != driver.id { continue }
+    var sent = copy board
+    sent.assign(truck.id, route)
+    sent.seat(truck.id, driver.id)
+    found.append(teams_sent(yard[1..], most - 1, route, sent))
+  }
+
+  found
+}
+
 // Tries each sound truck in each place, even the yard, and each empty one with each driver.
 pub fn best_rank(board: Board) -> List<Int> {
   var best = rank(board, board)

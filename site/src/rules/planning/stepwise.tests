@@ -1,7 +1,8 @@
 import ../board { Board }
-import ./boards { drawn }
+import ../report { route_reports }
+import ./boards { Crew, board_with, drawn, farm_lane, main_street, road }
 import ./crews { carried_out }
-import ./slow_model { is_allowed, one_step_from, rank }
+import ./slow_model { is_allowed, one_step_from, one_team_from, rank }
 
 type Routes = Int where 1 <= it <= 7
 
@@ -23,6 +24,40 @@ test "no further move of a truck or a driver, or swap, improves the plan" (
   board = drawn(seed, routes, 12)
   after = planned(board)
   expect is_allowed(board, after) and is_unbeaten(board, after, one_step_from(after))
+}
+
+test "no whole team from the yard improves the plan" (seed: Int, routes: Routes) {
+  set_time_limit(120s)
+  board = drawn(seed, 1 + routes % 3, 10, needs_teams: true)
+  after = planned(board)
+  expect is_unbeaten(board, after, one_team_from(after))
+}
+
+// The best two trucks in this yard include one whose driver the plan has sent to another road.
+test "a truck that the plan has emptied doesn't hide a team from the yard" {
+  board = drawn(47364640257, 3, 10, needs_teams: true)
+  after = planned(board)
+  expect is_unbeaten(board, after, one_team_from(after))
+}
+
+fn gaps(board: Board) -> List<Int?> {
+  route_reports(board).map(report => report.service.gap_minutes())
+}
+
+test "a wide road's drivers leave their slow trucks together, for a team from the yard" {
+  crews: List<Crew> = [(1, 10, "Ann"), (1, 10, "Bo"), (none, 30, none), (none, 30, none)]
+  expect gaps(planned(board_with([main_street(70, lanes: 2)], crews))) == [some(60)]
+}
+
+test "a wide road borrows a whole team from the lesser roads that miss it least" {
+  roads = [
+    main_street(70, lanes: 2),
+    farm_lane(),
+    road("Hill Road", :local, 60),
+    road("Elm", :local, 60),
+  ]
+  crews: List<Crew> = [(2, 30, "Ann"), (3, 30, "Bo"), (3, 30, "Cy"), (4, 30, "Di"), (4, 30, "Ed")]
+  expect gaps(planned(board_with(roads, crews))) == [some(60), 40, 60, 60]
 }
 
 test "a search that runs out of work says so, and its plan still keeps the rules" (
