@@ -27,11 +27,9 @@ type Tables {
 pub fn best_draft(district: District) -> Draft {
   require can_search(district)
 
-  var best = Draft(district)
-
-  // Until a road has had its turn it counts as on target, so that it breaks no limit.
-  hopeful = Draft { ..best, lateness: district.roads.map(_ => 0) }
-  explore(edit best, hopeful, 0, everyone(district), Score {}, Tables(district), district)
+  start = Draft(district)
+  var best = copy start
+  explore(edit best, start, 0, everyone(district), Score {}, Tables(district), district)
   best
 }
 
@@ -60,6 +58,13 @@ fn explore(
     var next = copy so_far
     next.lateness[road] = share.lateness
     for plow in members(group, district) { next.posts[plow] = :road(road) }
+
+    // A later road can do no better than with all that's left. If that breaks a limit, so will
+    // less.
+    for later in road + 1..district.roads.size {
+      next.lateness[later] = tables.shares[later][left - group].lateness
+    }
+
     if not next.keeps_limits(district) { continue }
     explore(edit best, next, road + 1, left - group, spent.plus(share.score), tables, district)
     to_beat = best.score(district)
