@@ -11,33 +11,38 @@ pub fn Search.run(district: District, most_work: Int?) -> Search {
   start = Draft(district)
   var search = Search { score: start.score(district), best: start, work_left: most_work }
   posts = List.filled_by(district.roads.size, road => Post.road(road)) + [:yard, :empty]
+
+  // Pairs of moves take far longer to try, so they wait until nothing else helps.
+  var tries_pairs = false
   loop {
     score_before = copy search.score
-    for post in posts { search.take_best_step(post, district) }
-    if search.score == score_before { return search }
+    for post in posts { search.take_best_step(post, tries_pairs, district) }
+    is_stuck = search.score == score_before
+    if is_stuck and tries_pairs { return search }
+    tries_pairs = is_stuck
   }
 }
 
 pub fn Search.is_out_of_work(self) -> Bool { @work_left is some(left) and left < 0 }
 
-fn Search.take_best_step(edit self, post: Post, district: District) {
+fn Search.take_best_step(edit self, post: Post, tries_pairs: Bool, district: District) {
   from = copy @best
-  @try_one_truck(from, post, district)
+  @try_one_truck(from, post, tries_pairs, district)
   if post is :road(road) and from.lateness[road] != 0 and district.roads[road].route.lanes > 1 {
     @try_yard_teams(from, road, district)
     @try_borrowed_team(from, road, district)
   }
 }
 
-fn Search.try_one_truck(edit self, from: Draft, post: Post, district: District) {
+fn Search.try_one_truck(edit self, from: Draft, post: Post, tries_pairs: Bool, district: District) {
   for plow, was in from.posts {
     if was == post or is_sent_away(plow, post, district) { continue }
     moved = @consider(from, [(plow, post)], district) else return
-    if not is_worth_a_second_move(plow, from, moved, district) { continue }
+    if not (tries_pairs and is_worth_a_second_move(plow, from, moved, district)) { continue }
+
+    // Another takes its old post, as in a swap. If it was empty, that one gives it a driver.
     for other, others_post in from.posts {
-      // Any driver could take an empty truck, and a crewed one could swap with one that's here.
-      is_partner = if was == :empty { others_post != :empty } else { others_post == post }
-      if is_partner and not is_sent_away(other, was, district) {
+      if others_post != was and not is_sent_away(other, was, district) {
         @consider(moved, [(other, was)], district)
       }
     }

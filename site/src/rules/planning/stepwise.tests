@@ -60,6 +60,12 @@ test "a wide road borrows a whole team from the lesser roads that miss it least"
   expect gaps(planned(board_with(roads, crews))) == [some(60), 40, 60, 60]
 }
 
+test "a road that can't spare a truck lends one, if another can take its place" {
+  roads = [main_street(60), road("Bypass", :major, 90)]
+  crews: List<Crew> = [(2, 30, "Ann"), (none, 20, "Bo"), (none, 5, "Cy")]
+  expect gaps(planned(board_with(roads, crews))) == [some(60), 90]
+}
+
 test "a search that runs out of work says so, and its plan still keeps the rules" (
   seed: Int,
   work: u16,
