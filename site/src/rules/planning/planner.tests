@@ -1,0 +1,117 @@
+// The ticket's cases are numbered here as they are there.
+import ../example
+import ./boards {
+  Crew, board_with, drawn, farm_lane, main_street, road, three_breakdowns, with_broken,
+}
+
+fn planned(board: Board) -> Board {
+  plan_district(board).proposal?.after else panic("no plan was found")
+}
+
+fn has_no_plan(board: Board) -> Bool {
+  plan_district(board) == Outcome { proposal: none, certainty: :settled }
+}
+
+fn gaps(board: Board) -> List<Int?> {
+  route_reports(board).map(report => report.service.gap_minutes())
+}
+
+fn places(board: Board) -> List<Text> {
+  board.trucks.map(truck => {
+    driver = board.driver(truck.driver)?.name else "nobody"
+    "{truck.name} {driver} {board.route(truck.route)?.name else "yard"}"
+  })
+}
+
+test "case 1: four changes put every road on target after three breakdowns" {
+  before = three_breakdowns()
+  after = planned(before)
+  changed = places(after).filter(place => not places(before).has(place))
+  expect ["101 Alma Reyes Summit Pass", "102 Ben Okafor Summit Pass"].has(changed[0])
+  expect changed[1..] == [
+    "104 Dana Whitt Interstate 41",
+    "105 Eli Strand Interstate 41",
+    "110 nobody Orchard Road",
+    "112 Jo Kessler Orchard Road",
+  ]
+  expect gaps(after) == [some(76), 59, 83, 125, 112]
+}
+
+test "case 2: the example needs no plan, and can be planned from an empty start" {
+  var board = example.district()
+  expect has_no_plan(board)
+  for truck in copy board.trucks {
+    board.assign(truck.id, none)
+    board.seat(truck.id, none)
+  }
+
+  expect is_all_on_target(planned(board)) and plan_district(board).certainty == :settled
+  drivers = planned(board).trucks.filter_map(truck => truck.driver)
+  expect Set.of(drivers).size == drivers.size
+}
+
+test "case 3: two trucks swap, unless the greater road would still be late" {
+  crews: List<Crew> = [(1, 15, "Ann"), (2, 30, "Bo")]
+  before = board_with([main_street(70), farm_lane()], crews)
+  expect places(planned(before)) == ["1 Ann Farm Lane", "2 Bo Main Street"]
+  expect gaps(before) == [some(120), 40] and gaps(planned(before)) == [some(60), 80]
+  expect has_no_plan(board_with([main_street(50), farm_lane()], crews))
+}
+
+test "case 4: a driver changes trucks only if nobody is free" {
+  crews: List<Crew> = [(1, 15, "Ann"), (none, 30, none)]
+  alone = planned(board_with([main_street(70)], crews))
+  expect places(alone) == ["1 nobody Main Street", "2 Ann Main Street"]
+    and gaps(alone) == [some(60)]
+  expect places(planned(board_with([main_street(70)], crews, free: ["Lou"])))
+    == ["1 Ann Main Street", "2 Lou Main Street"]
+}
+
+test "case 5: covering a lesser road comes before lateness, but not before covering a greater one" {
+  after = planned(board_with([main_street(45), farm_lane()], [(none, 30, "Ann"), (none, 16, "Bo")]))
+  expect places(after) == ["1 Ann Main Street", "2 Bo Farm Lane"] and gaps(after) == [some(60), 75]
+  expect has_no_plan(after)
+  expect gaps(planned(with_broken(after, ["1"]))) == [some(113), none]
+}
+
+test "case 6: a greater road gives a truck only if it stays on target" {
+  crews: List<Crew> = [(1, 30, "Ann"), (1, 30, "Bo")]
+  expect has_no_plan(board_with([main_street(45), farm_lane()], crews))
+  expect gaps(planned(board_with([main_street(60), farm_lane()], crews))) == [some(60), 40]
+}
+
+test "case 7: of two uncovered roads of one priority, one gives its truck to cover the other" {
+  roads = [main_street(70, lanes: 2), road("Bypass", :major, 50, lanes: 2)]
+  after = planned(board_with(roads, [(1, 30, "Ann"), (2, 30, "Bo")]))
+  expect places(after) == ["1 Ann Main Street", "2 Bo Main Street"]
+    and gaps(after) == [some(60), none]
+}
+
+test "a board with no routes, or no trucks, has no plan" {
+  expect has_no_plan(board_with([], [(none, 30, "Ann")]))
+  expect has_no_plan(board_with([farm_lane()], []))
+}
+
+// No number of these trucks gets a road on target.
+fn hopeless(routes: Int, trucks: Int) -> Board {
+  board_with(List.filled(routes, main_street(1)), List.filled_by(trucks, _ => (none, 30, "Driver")))
+}
+
+test "a plan is only sure to be the best up to five routes and nine sound trucks" {
+  expect plan_district(hopeless(5, 9)).certainty == :settled
+  expect plan_district(with_broken(hopeless(5, 10), ["1"])).certainty == :settled
+  expect plan_district(hopeless(6, 9)).certainty == :may_be_bettered
+  expect plan_district(hopeless(5, 10)).certainty == :may_be_bettered
+}
+
+test "a search only stops early past twenty routes or fifty sound trucks" {
+  expect plan_district(hopeless(20, 50), most_work: 1000).certainty == :may_be_bettered
+  expect plan_district(hopeless(21, 50), most_work: 1000).certainty == :stopped_early
+  expect plan_district(hopeless(20, 51), most_work: 1000).certainty == :stopped_early
+  expect plan_district(hopeless(21, 51)).certainty == :may_be_bettered
+}
+
+test "twenty routes and fifty trucks get a plan that passes the check" (seed: Int) {
+  set_time_limit(120s)
+  expect plan_district(drawn(seed, 20, 50)).certainty != :stopped_early
+}
