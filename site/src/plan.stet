@@ -43,6 +43,9 @@ pub fn change(make_change: pure fn(edit Board)) {
 // changed.
 pub fn change_newest(make_change: pure fn(edit Board)) -> Bool { record(save(make_change)) }
 
+// Takes in any work of another tab's that this one hasn't heard of.
+pub fn catch_up() { @store.read_again() }
+
 // A slider changes the storm many times as it's dragged. They make one step, until `end_slide`.
 pub fn slide_storm(slide: pure fn(edit Storm)) {
   before = save(saved => slide(edit saved.storm))

@@ -1,6 +1,7 @@
 .board { display: grid; grid-template-columns: minmax(0, 1fr) 15.875rem; align-items: start; gap: 1rem }
 .stack { --gap: 0.75rem }
 .add { background: var(--card); box-shadow: 0 0 0 1px var(--border) }
+.planning { align-items: start }
 .hint { flex: 1 1 12rem; margin: 0; font-size: 0.875rem }
 .hint :global(svg) { display: inline; vertical-align: -0.15em }
 

@@ -3,6 +3,7 @@ import icons { Icon }
 import extra/sortable
 import ../plan
 import ../rules/model { RouteId, Truck, TruckId }
+import ./district_plan { PlanDistrict }
 import ./drivers { Drivers }
 import ./route_card { RouteCard }
 import ./route_form { RouteForm }
@@ -43,7 +44,7 @@ pub view BoardView() {
         </p>
         <AddRoute/>
       </div>
-      <div class="row screen-only"><Shortfalls/></div>
+      <div class="planning row screen-only"><PlanDistrict/><Shortfalls/></div>
       if plan.reports.is_empty() {
         <p class="panel empty">
           "There are no routes yet. Add one, and then give it trucks and drivers."

@@ -1,4 +1,4 @@
-.shortfalls { display: flex; flex: 1 1 16rem; flex-wrap: wrap; gap: 0.375rem; min-width: 0; margin: 0; padding: 0; list-style: none }
+.shortfalls { display: flex; flex: 1 1 16rem; flex-wrap: wrap; gap: 0.5rem; min-width: 0; margin: 0.125rem 0; padding: 0; list-style: none }
 
 button {
   height: auto;

@@ -2,7 +2,10 @@
 import random
 import ../board { Board }
 import ../example
-import ../model { Lanes, Mph, Name, Priority, Route, RouteId, RouteMiles, SaltRate, TargetMinutes, Tenths, Tons, Truck, TruckId }
+import ../model {
+  Lanes, Mph, Name, Priority, Route, RouteId, RouteMiles, SaltRate, TargetMinutes, Tenths, Tons,
+  Truck, TruckId,
+}
 import ../samples
 
 pub fn road(name: Name, priority: Priority, target: TargetMinutes, lanes: Lanes = 1) -> Route {

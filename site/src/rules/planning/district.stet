@@ -64,8 +64,8 @@ pub fn crew_of(road: Int, posts: [Post]) -> List<Int> {
   crew
 }
 
-// This gives what a Service would. Each plow is tried as the slowest, and since the crew is in order
-// of hoppers, the plow that completes a team has the smallest so far.
+// This gives what a Service would. Each plow is tried as the slowest, and since the crew is in
+// order of hoppers, the plow that completes a team has the smallest so far.
 pub fn Road.lateness(self, crew: [Int]) -> Lateness {
   var shortest: Int? = none
   for slowest in crew {

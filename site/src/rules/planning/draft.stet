@@ -44,7 +44,7 @@ pub fn Draft.new(district: District) -> Draft {
 }
 
 pub fn Draft.after(self, moves: [Move], district: District) -> Draft {
-  var next = Draft { ..self, work: @posts.size + @lateness.size }
+  var next = Draft { ..copy self, work: @posts.size + @lateness.size }
   var touched = List<Int>()
   for (plow, post) in moves {
     for place in [@posts[plow], post] {

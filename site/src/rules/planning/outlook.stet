@@ -30,3 +30,5 @@ pub fn Outlook.gets_covered(self) -> Bool { @before is :uncovered(_) and @after 
 pub fn Outlook.gains(self) -> Bool {
   @gets_covered() or (@before.status(@route) == :late and @after.is_better_than(@before))
 }
+
+pub fn Outlook.gets_worse(self) -> Bool { @before.is_better_than(@after) }

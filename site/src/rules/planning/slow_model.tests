@@ -70,7 +70,12 @@ fn teams_sent(yard: [Truck], most: Int, route: RouteId, board: Board) -> List<Bo
   var found = teams_sent(yard[1..], most, route, board)
   for driver in board.drivers {
     driving = board.truck_of(driver.id)
-    is_at_hand = if driving is some(it) { it.is_broken or (it.route else route) == route } else { true }
+    is_at_hand = if driving is some(it) {
+      it.is_broken or (it.route else route) == route
+    } else {
+      true
+    }
+
     if not is_at_hand or (truck.driver else driver.id) != driver.id { continue }
     var sent = copy board
     sent.assign(truck.id, route)

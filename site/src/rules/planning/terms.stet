@@ -1,5 +1,6 @@
 // What a plan for the district has to do, in the ticket's words. These never run, and proposal.stet
-// is proved to meet them. Each compares the board that a plan starts from with the one it ends with.
+// is proved to meet them. Each compares the board that a plan starts from with the one it ends
+// with.
 import ../board { Board }
 import ../model { Priority, Route, Truck }
 import ../promises { is_on_target }
@@ -82,13 +83,19 @@ pub spec fn beats(after: Board, before: Board) -> Bool { shortfall(after) < shor
 
 pub spec fn shortfall(board: Board) -> (Int, Int, Int, Int, Int, Int) {
   (
-    uncovered(:critical, board), uncovered(:major, board), uncovered(:local, board),
-    lateness(:critical, board), lateness(:major, board), lateness(:local, board),
+    uncovered(:critical, board),
+    uncovered(:major, board),
+    uncovered(:local, board),
+    lateness(:critical, board),
+    lateness(:major, board),
+    lateness(:local, board),
   )
 }
 
 pub spec fn uncovered(priority: Priority, board: Board) -> Int {
-  board.routes.count(route => route.priority == priority and service_of(route, board) is :uncovered(_))
+  board.routes.count(
+    route => route.priority == priority and service_of(route, board) is :uncovered(_)
+  )
 }
 
 pub spec fn lateness(priority: Priority, board: Board) -> Int {

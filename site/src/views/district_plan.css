@@ -1,0 +1,7 @@
+.district-plan { width: min(46rem, 100% - 1rem); max-width: none; padding-bottom: 0; overflow-wrap: anywhere }
+h2 { margin: 0; outline: none }
+p { margin: 0.75rem 0 0 }
+.standing { margin: 0 }
+
+/* The buttons stay in reach, however long the plan is. */
+footer { position: sticky; bottom: 0; z-index: 5; padding-block: 0.75rem 1rem; background: inherit }

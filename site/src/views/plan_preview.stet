@@ -1,0 +1,111 @@
+// A plan's changes, and each route before and after. It's drawn from the plan's own two boards,
+// since another tab may change the one on the screen.
+import fields
+import extra/data_table { column }
+import ../rules/board { Board }
+import ../rules/forecast { deepest_snow }
+import ../rules/model { Route, Storm, Truck }
+import ../rules/planning/outlook { Outlook }
+import ../rules/planning/preview { Change }
+import ../rules/planning/proposal { Proposal }
+import ../rules/service { Service }
+import ./words
+
+pub view PlanPreview(proposal: Proposal) {
+  live changes = preview.changes(proposal)
+  live routes = preview.routes(proposal)
+  live uncovered = @routes.filter(outlook => outlook.gets_uncovered())
+
+  for outlook in @uncovered key outlook.route.id {
+    <p class="alert danger uncovering">"Leaves {outlook.route.name} unplowed"</p>
+  }
+  <h3>{@changes.size.with_noun("change", "changes")}</h3>
+  <ol class="changes">
+    for change in @changes key change.was.id {
+      <li>
+        <strong>{crew(change.now, proposal.after)}</strong>
+        " {journey(change, proposal.before)}."
+        if handover(change, proposal) is some(text) { <span class="handover">" {text}."</span> }
+      </li>
+    }
+  </ol>
+  <h3>"Routes"</h3>
+  <RouteTable routes={@routes} storm={proposal.before.storm}/>
+}
+
+fn crew(truck: Truck, board: Board) -> Text {
+  driver = board.driver(truck.driver) else return "{truck.name}, empty,"
+  "{truck.name}, with {driver.name},"
+}
+
+fn journey(change: Change, board: Board) -> Text {
+  if change.now.route == change.was.route { return "stays {whereabouts(change.was, board)}" }
+  "goes from {place(change.was, board)} to {place(change.now, board)}"
+}
+
+// Says where a new driver comes from, or where the old one goes.
+fn handover(change: Change, proposal: Proposal) -> Text? {
+  if change.now.driver == change.was.driver { return none }
+  if proposal.before.driver(change.was.driver) is some(leaver) {
+    next = proposal.after.truck_of(leaver.id) else panic("a driver left a truck for no other")
+    return "{leaver.name} leaves it for {next.name}"
+  }
+
+  driver = proposal.after.driver(change.now.driver) else panic("a truck has no new driver")
+  last = proposal.before.truck_of(driver.id) else return "New driver: {driver.name} had no truck"
+  state = if last.is_broken { "broken " } else { "" }
+  "New driver: {driver.name} leaves {last.name}, {state}{whereabouts(last, proposal.before)}"
+}
+
+fn place(truck: Truck, board: Board) -> Text { "{board.route(truck.route)?.name else "the yard"}" }
+
+fn whereabouts(truck: Truck, board: Board) -> Text {
+  "{if truck.route is none { "in" } else { "on" }} {place(truck, board)}"
+}
+
+// A row is its route's position in the list.
+data Row { at: Int, route: Text }
+
+Row is fields.Fields
+
+view RouteTable(routes: List<Outlook>, storm: Storm) {
+  live columns = [
+    column("route", "Route", sortable: false),
+    column("before", "Before", sortable: false, has_data: false),
+    column("after", "After", sortable: false, has_data: false),
+  ]
+  live rows = List.filled_by(routes.size, at => Row { at, route: routes[at].route.name })
+  live sheet = data_table.table(@rows, row => "{row.at}", @columns, is_paged: false)
+
+  <data_table.Table table={@sheet} label="Routes before and after" class="outlooks">
+    view cell(row, field) {
+      outlook = routes.get(row.at) else return
+      match field {
+        "before" => <Figures route={outlook.route} service={outlook.before} storm={storm}/>
+        "after" => <Figures route={outlook.route} service={outlook.after} storm={storm}/>
+        else => <RouteName outlook={outlook}/>
+      }
+    }
+  </data_table.Table>
+}
+
+view RouteName(outlook: Outlook) {
+  <div class="name">
+    <b>{outlook.route.name}</b>
+    if outlook.gets_uncovered() {
+      " " <span class="worse badge danger">"Left unplowed"</span>
+    } else if outlook.gets_worse() {
+      " " <span class="worse badge warning">"Gets worse"</span>
+    }
+  </div>
+}
+
+view Figures(route: Route, service: Service, storm: Storm) {
+  <div class="outlook" data-status={service.status(route)}>
+    <b>{words.verdict(service, route)}</b>
+    " "
+    <span>if service.gap_minutes() is some(gap) { "every {gap} min," } else { "never cleared," }</span>
+    " "
+    <span>"{deepest_snow(service, storm)} in deep"</span>
+  </div>
+}
