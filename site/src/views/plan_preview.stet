@@ -104,7 +104,9 @@ view Figures(route: Route, service: Service, storm: Storm) {
   <div class="outlook" data-status={service.status(route)}>
     <b>{words.verdict(service, route)}</b>
     " "
-    <span>if service.gap_minutes() is some(gap) { "every {gap} min," } else { "never cleared," }</span>
+    <span>
+      if service.gap_minutes() is some(gap) { "every {gap} min," } else { "never cleared," }
+    </span>
     " "
     <span>"{deepest_snow(service, storm)} in deep"</span>
   </div>

@@ -99,6 +99,10 @@ type Pairing { homes: List<Int?>, seats: List<Int?>, is_asked: List<Bool> }
 // Finds a driver for the seat: one who has none yet, from the same road if possible, or else one
 // whose seat can be filled by somebody else.
 fn Pairing.fill(edit self, seat: Int, draft: Draft, district: District) -> Bool {
+  // No driver is asked twice, so this ends.
+  claim @is_asked.count(it => not it) <= old @is_asked.count(it => not it)
+  decreases @is_asked.count(it => not it)
+
   post = draft.posts[seat]
   var unplaced: Int? = none
   for driver, home in @homes {
@@ -112,6 +116,8 @@ fn Pairing.fill(edit self, seat: Int, draft: Draft, district: District) -> Bool 
   }
 
   for driver in 0..@homes.size {
+    invariant @is_asked.count(it => not it) <= old @is_asked.count(it => not it)
+
     if @is_asked[driver] or not draft.may_give(@homes[driver], post, district) { continue }
     @is_asked[driver] = true
     if @seats[driver] is some(other) and @fill(other, draft, district) {

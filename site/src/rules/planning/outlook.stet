@@ -6,13 +6,16 @@ import ./terms { service_of }
 
 pub data Outlook { route: Route, before: Service, after: Service }
 
-pub fn outlooks(before: Board, after: Board) -> List<Outlook> {
-  claim result.size == before.routes.size
-  claim every at, route in before.routes {
-    result[at].route == route
-      and result[at].before == service_of(route, before)
-      and result[at].after == service_of(route, after)
+pub spec fn are_outlooks(roads: [Outlook], before: Board, after: Board) -> Bool {
+  roads.size == before.routes.size and every at, route in before.routes {
+    roads[at].route == route
+      and roads[at].before == service_of(route, before)
+      and roads[at].after == service_of(route, after)
   }
+}
+
+pub fn outlooks(before: Board, after: Board) -> List<Outlook> {
+  claim are_outlooks(result, before, after)
 
   before.routes.map(route => Outlook {
     route,

@@ -1,12 +1,13 @@
 // A plan for the district that has been checked. The searches only propose, and this decides, from
 // the two boards alone. So no slip in a search can show or apply a plan that breaks the rules.
 import ../board { Board }
-import ../model { Priority, Route, Truck }
+import ../model { Priority, Route, RouteId, Truck }
 import ../promises { is_on_target }
 import ../service { Service }
-import ./outlook { Outlook, outlooks }
+import ./outlook { Outlook, are_outlooks, outlooks }
 import ./terms {
-  beats, gives, is_a_good_plan, keeps_first_limit, keeps_second_limit, only_reassigns, service_of,
+  lateness, shortfall, uncovered, gives, is_a_good_plan, keeps_first_limit, keeps_second_limit,
+  only_reassigns, service_of,
 }
 
 pub type Proposal { pub readonly before: Board, pub readonly after: Board }
@@ -20,10 +21,11 @@ pub fn Proposal.checked(before: Board, after: Board) -> Proposal? {
 
   if not is_only_reassigned(before, after) { return none }
   roads = outlooks(before, after)
-  if not (may_all_give(roads, before, after) and may_all_uncover(roads) and is_better(roads)) {
+  if not (may_all_give(roads, before, after) and may_all_uncover(roads, before, after)) {
     return none
   }
 
+  if totals(after) >= totals(before) { return none }
   Proposal { before, after }
 }
 
@@ -82,18 +84,27 @@ fn is_only_reassigned(before: Board, after: Board) -> Bool {
 }
 
 fn may_all_give(roads: [Outlook], before: Board, after: Board) -> Bool {
-  roads.all(giver => {
-    if giver.ends_on_target() { return true }
-    had = before.trucks.filter(was => was.route == giver.route.id and not was.is_broken)
-    gone = after.trucks.filter(
-      now => now.route != giver.route.id
-        and had.any(
-          was => now.id == was.id or (was.driver is not none and now.driver == was.driver)
-        )
-    )
+  proved require are_outlooks(roads, before, after)
+  claim result == keeps_first_limit(before, after)
 
-    roads.all(taker => may_give(giver, taker) or gone.all(now => now.route != taker.route.id))
-  })
+  roads.all(
+    giver => giver.ends_on_target() or {
+      places = destinations(giver.route, before, after)
+      roads.all(taker => may_give(giver, taker) or not places.has(taker.route.id))
+    }
+  )
+}
+
+// Lists the other routes that end with one of this one's sound trucks, or with its driver.
+fn destinations(giver: Route, before: Board, after: Board) -> List<RouteId?> {
+  claim every taker in before.routes { result.has(taker.id) == gives(giver, taker, before, after) }
+
+  had = before.trucks.filter(was => was.route == giver.id and not was.is_broken)
+  gone = after.trucks.filter(
+    now => now.route != giver.id
+      and had.any(was => now.id == was.id or (was.driver is not none and now.driver == was.driver))
+  )
+  gone.map(now => now.route)
 }
 
 fn may_give(giver: Outlook, taker: Outlook) -> Bool {
@@ -103,36 +114,35 @@ fn may_give(giver: Outlook, taker: Outlook) -> Bool {
     and taker.gets_covered()
 }
 
-fn may_all_uncover(roads: [Outlook]) -> Bool {
+fn may_all_uncover(roads: [Outlook], before: Board, after: Board) -> Bool {
+  proved require are_outlooks(roads, before, after)
+  claim result == keeps_second_limit(before, after)
+
   roads.all(
     road => not road.gets_uncovered()
       or roads.any(other => other.route.outranks(road.route) and other.gets_covered())
   )
 }
 
-fn is_better(roads: [Outlook]) -> Bool {
-  totals(roads, road => road.after.gap_minutes()) < totals(roads, road => road.before.gap_minutes())
+fn totals(board: Board) -> (Int, Int, Int, Int, Int, Int) {
+  claim result == shortfall(board)
+
+  (critical, major, local) =
+    (totals_of(:critical, board), totals_of(:major, board), totals_of(:local, board))
+  (critical.0, major.0, local.0, critical.1, major.1, local.1)
 }
 
-fn totals(roads: [Outlook], gap_of: pure fn(Outlook) -> Int?) -> (Int, Int, Int, Int, Int, Int) {
-  (
-    uncovered(:critical, roads, gap_of),
-    uncovered(:major, roads, gap_of),
-    uncovered(:local, roads, gap_of),
-    lateness(:critical, roads, gap_of),
-    lateness(:major, roads, gap_of),
-    lateness(:local, roads, gap_of),
-  )
-}
+fn totals_of(priority: Priority, board: Board) -> (Int, Int) {
+  claim result == (uncovered(priority, board), lateness(priority, board))
 
-fn uncovered(priority: Priority, roads: [Outlook], gap_of: pure fn(Outlook) -> Int?) -> Int {
-  roads.count(road => road.route.priority == priority and gap_of(road) is none)
-}
+  var unplowed = 0, minutes = 0
+  for route in board.routes {
+    if route.priority != priority { continue }
+    match Service(route, board.trucks, board.storm) {
+      :uncovered(_) => unplowed += 1
+      :covered(cover) => minutes += max(0, cover.gap_minutes - route.target_minutes)
+    }
+  }
 
-fn lateness(priority: Priority, roads: [Outlook], gap_of: pure fn(Outlook) -> Int?) -> Int {
-  roads.sum(road => if road.route.priority == priority and gap_of(road) is some(gap) {
-    max(0, gap - road.route.target_minutes)
-  } else {
-    0
-  })
+  (unplowed, minutes)
 }
