@@ -1,5 +1,6 @@
 // The ticket's cases are numbered here as they are there.
 import ../example
+import ../model { DriverId, RouteId }
 import ./boards {
   Crew, board_with, drawn, farm_lane, main_street, road, three_breakdowns, with_broken,
 }
@@ -90,6 +91,26 @@ test "case 7: of two uncovered roads of one priority, one gives its truck to cov
 test "a board with no routes, or no trucks, has no plan" {
   expect has_no_plan(board_with([], [(none, 30, "Ann")]))
   expect has_no_plan(board_with([farm_lane()], []))
+}
+
+// This is Crew's order, with the least first.
+fn place_in_line(driver: DriverId, route: RouteId?, board: Board) -> (Int, Int) {
+  truck = board.truck_of(driver) else return (1, Int(driver))
+  (if truck.route == route { 0 } else { 2 }, Int(driver))
+}
+
+test "nobody is left free who comes before a driver that the plan names" (seed: Int) {
+  before = with_broken(drawn(seed, 4, 13), ["1", "2", "3"])
+  after = plan_district(before).proposal?.after else copy before
+  left_free = after.drivers.filter(driver => after.truck_of(driver.id)?.is_broken else true)
+  for at, truck in after.trucks {
+    named = truck.driver else continue
+    if before.trucks[at].driver == named { continue }
+    for other in left_free {
+      expect place_in_line(named, truck.route, before)
+        < place_in_line(other.id, truck.route, before)
+    }
+  }
 }
 
 // No number of these trucks gets a road on target.
