@@ -94,6 +94,11 @@ or driver changes. The same board always gets the same plan. If nothing beats th
 | Up to 20 routes and 50 sound trucks | No further move of one truck or driver, swap of two trucks, or whole team from the yard would improve it within the limits. The preview says that a better plan may exist, unless every route ends on target. It takes three seconds at most. |
 | Larger | The same, but it may stop early, and then says so. It never hangs the page. |
 
+- A further move is held to the limits from the board that the plan started with. So on a larger board,
+  planning again after Apply may find more.
+- A whole team's empty trucks may take any drivers who are free, in the yard or on that route. Teams that
+  borrow trucks or drivers from other routes are tried too, but not every such team.
+- No plan sends a truck to the yard, since another truck never makes a route worse.
 - Where a plan crews several trucks, drivers whose trucks broke down on those routes are named first.
 - A route **gets worse** if it waits longer between passes, even within its target, or is more plows short.
 - A preview stays as it was made. If the board has changed since then, in any tab, Apply changes nothing,
@@ -148,6 +153,23 @@ rules give. That the rules never panic isn't proved, and nor is anything that's 
 - **"Not asked" names exactly** the other routes of higher or equal priority that have plows, and would
   miss their targets without any one of them. No suggestion takes a truck from one (spares.stet).
 
+**Plans for the district** (planning/terms.stet has their wording)
+
+The searches aren't proved. Each plan that they find is checked, on every call, and the check is proved
+to pass exactly the plans that meet these first three rules. One that failed would be an error, and would
+never be shown (planning/proposal.stet).
+
+- **A plan beats the board that it starts from, and keeps both limits.**
+- **A plan never takes a sound truck or its driver for a lesser route from one that then misses its
+  target,** and never uncovers a critical road.
+- **A plan changes only the trucks' routes and drivers.** Broken trucks stay put. A driver leaves a truck
+  only for another, and leaves a sound one only if nobody is left free. The old truck stays, empty.
+- **The preview has every sound truck that changes, and every route** with its service on the plan's two
+  boards (planning/preview.stet). Wording them, and marking those that get worse, are only tested.
+- **Apply gives just the board that was previewed, or changes nothing** if the board isn't the one that was
+  planned for. This is proved of the change that it hands over to be saved (views/district_plan.stet).
+  That the button passes the plan on the screen, and the saving itself, are only tested.
+
 **Forms**
 
 - **A route's form never changes or removes a route of another name** than the one that it opened with,
@@ -163,12 +185,17 @@ rules give. That the rules never panic isn't proved, and nor is anything that's 
 - Suggestions that need more than one move, and ties between drivers. The choice of an empty truck is
   compared on random boards with trying each free driver in each one.
 - The order of the "Not asked" list.
+- That a plan is found, and how good it is. On random small boards it's compared with every way of placing
+  the trucks and drivers, and on larger ones with every further move, swap and team from the yard. The
+  order in which it names drivers is tested on random boards too.
+- A plan's three seconds were measured by hand, and no test times them. Twenty routes and fifty trucks
+  usually take under half a second in Chromium. The search runs in a worker, so Cancel always works.
 - The salt total, which is an estimate, and the district's other totals.
 - That a board with a list missing is refused, and that whatever the page saves reads back.
 - The crew sheet's lines, which are compared on random boards with the routes' figures.
 - All that's on the screen: the figures as they're drawn, the moving plows, the chart, the crew sheet,
-  dragging, forms, undo, saving and files. That includes each control in a tab that has missed another's
-  changes.
+  the preview, dragging, forms, undo, saving and files. That includes each control in a tab that has
+  missed another's changes.
 - Printing, in Chromium's print styles at the width of A4: the crew sheet keeps every row and column,
   even with the longest names, and has no controls. If a search has left trucks out, it says so.
 - Touch, on Chromium's simulated phone: taps, menus, a slider, dragging a truck, and that a swipe or an
