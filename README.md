@@ -189,7 +189,8 @@ never be shown (planning/proposal.stet).
   the trucks and drivers, and on larger ones with every further move, swap and team from the yard. The
   order in which it names drivers is tested on random boards too.
 - A plan's three seconds were measured by hand, and no test times them. Twenty routes and fifty trucks
-  usually take under half a second in Chromium. The search runs in a worker, so Cancel always works.
+  usually take under half a second in Chromium, and the hardest boards found take about one. The search
+  runs as Wasm in a worker, so Cancel always works.
 - The salt total, which is an estimate, and the district's other totals.
 - That a board with a list missing is refused, and that whatever the page saves reads back.
 - The crew sheet's lines, which are compared on random boards with the routes' figures.

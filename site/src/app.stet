@@ -1,5 +1,6 @@
 // A storm board, on which a highway supervisor assigns plows to routes.
 import icons { Icon }
+import site
 import widgets/dialog
 import widgets/shortcuts { Command }
 import widgets/tabs
@@ -11,6 +12,9 @@ import ./views/crew_sheet { CrewSheet }
 import ./views/storm_sliders { StormSliders }
 import ./views/summary { Summary }
 import ./views/toolbar { Toolbar }
+
+// As JavaScript, the hardest boards of twenty routes took the search its whole three seconds.
+const config = site.Config { wasm: ["site/src/rules/planning/search"] }
 
 // Whatever is pressed, on any screen, the saved board changes only by way of this one function.
 claim never uses Storage.set except [plan.save]

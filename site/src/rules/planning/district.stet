@@ -16,11 +16,11 @@ pub data Road { route: Route, alone: List<Circuit> }
 // This is how many minutes late a road is, or none if it's uncovered.
 pub type Lateness = Int?
 
-pub type District {
-  pub readonly roads: List<Road>,  // Those that matter most come first.
-  pub readonly plows: List<Plow>,  // These are the sound trucks, from the largest hopper down.
-  pub readonly free_drivers: Int,
-  pub readonly lateness: List<Lateness>,  // This is each road's, before any plan.
+pub data District {
+  roads: List<Road>,  // Those that matter most come first.
+  plows: List<Plow>,  // These are the sound trucks, from the largest hopper down.
+  free_drivers: Int,
+  lateness: List<Lateness>,  // This is each road's, before any plan.
 }
 
 pub fn District.new(board: Board) -> District {

@@ -1,6 +1,7 @@
 // The ticket's cases are numbered here as they are there.
 import ../example
 import ../model { DriverId, RouteId }
+import ../report { off_target, route_reports }
 import ./boards {
   Crew, board_with, drawn, farm_lane, main_street, road, three_breakdowns, with_broken,
 }
@@ -46,7 +47,8 @@ test "case 2: the example needs no plan, and can be planned from an empty start"
     board.seat(truck.id, none)
   }
 
-  expect is_all_on_target(planned(board)) and plan_district(board).certainty == :settled
+  expect off_target(route_reports(planned(board))).is_empty()
+  expect plan_district(board).certainty == :settled
   drivers = planned(board).trucks.filter_map(truck => truck.driver)
   expect Set.of(drivers).size == drivers.size
 }

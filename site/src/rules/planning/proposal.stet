@@ -6,8 +6,8 @@ import ../promises { is_on_target }
 import ../service { Service }
 import ./outlook { Outlook, are_outlooks, outlooks }
 import ./terms {
-  lateness, shortfall, uncovered, gives, is_a_good_plan, keeps_first_limit, keeps_second_limit,
-  only_reassigns, service_of,
+  gives, is_a_good_plan, keeps_first_limit, keeps_second_limit, lateness, only_reassigns,
+  service_of, shortfall, uncovered,
 }
 
 pub type Proposal { pub readonly before: Board, pub readonly after: Board }
