@@ -185,9 +185,10 @@ never be shown (planning/proposal.stet).
 - Suggestions that need more than one move, and ties between drivers. The choice of an empty truck is
   compared on random boards with trying each free driver in each one.
 - The order of the "Not asked" list.
-- That a plan is found, and how good it is. On random small boards it's compared with every way of placing
-  the trucks and drivers, and on larger ones with every further move, swap and team from the yard. The
-  order in which it names drivers is tested on random boards too.
+- That a plan is found, and how good it is. On random boards of up to three routes and four sound trucks,
+  it's compared with every way of placing the trucks and drivers, and with six, with a search that skips
+  nothing. On larger ones it's compared with every further move, swap and team from the yard. The order in
+  which it names drivers is tested on random boards too.
 - A plan's three seconds were measured by hand, and no test times them. Twenty routes and fifty trucks
   usually take under half a second in Chromium, and the hardest boards found take about one. The search
   runs as Wasm in a worker, so Cancel always works.
