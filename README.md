@@ -9,6 +9,14 @@ It's written in Stet, whose pages are experimental and have been tried mostly in
     stet test           # runs the tests, many of them in Chromium
     stet prove          # proves the claims
 
+## Open question
+
+**May ticks override a plan's rules?** Leaving out one half of a swap can send a major road's only truck
+to a local one, and a plan must never do that. "Leave a change out of a plan" doesn't lift that rule, or
+the one that a plan beats the board and keeps both limits. So they still hold: the preview follows any
+ticks, but while the ticked changes break one, it says why and Apply can't be pressed. Those moves can
+still be made by hand. If a warning would be enough, that's the owner's call.
+
 ## Using it
 
 It opens on a made-up district. **Start over** gives you an empty one.
@@ -21,8 +29,8 @@ It opens on a made-up district. **Start over** gives you an empty one.
   that uncovers a road is never highlighted for a route that's only late, however much it gains, so a
   list may have no highlighted row. Every row that uncovers a road warns of it, and still works.
 - **Plan the district** previews a plan for the whole board: each change, and each route before and after.
-  Apply makes them all, as one step to undo. Beside the button are the routes that are uncovered or
-  late, by priority, and pressing one goes to its card.
+  Untick a change to leave it out. Apply makes the ticked ones, as one step to undo. Beside the button
+  are the routes that are uncovered or late, by priority, and pressing one goes to its card.
 - **Set the storm** with the sliders, and press a route's calculator to check its math.
 - **Print the crew sheet,** or save the board as a file for the next shift. Ctrl+Z undoes a change.
 
@@ -101,8 +109,19 @@ or driver changes. The same board always gets the same plan. If nothing beats th
 - No plan sends a truck to the yard, since another truck never makes a route worse.
 - Where a plan crews several trucks, drivers whose trucks broke down on those routes are named first.
 - A route **gets worse** if it waits longer between passes, even within its target, or is more plows short.
-- A preview stays as it was made. If the board has changed since then, in any tab, Apply changes nothing,
-  says so and shows a fresh plan.
+- A preview keeps to the board that it was made for. If that has changed since then, in any tab, Apply
+  changes nothing, says so and shows a fresh plan.
+
+### Leaving changes out
+
+- Every new plan starts with all of its changes ticked. A truck whose change is unticked keeps its route
+  and its driver, and the driver who was named for it stays put, even in a broken truck.
+- The heading, the "After" figures, the marks and the warnings follow the ticks. Nothing is planned afresh,
+  so a driver may still leave a sound truck when an unticked change has left another driver free.
+- A driver who leaves one sound truck for another has two lines, which are ticked and unticked together.
+  Either one alone would put the driver in two trucks, or in none.
+- Apply can't be pressed with none ticked, or while the ticked changes break a limit or don't beat the
+  board. The preview then gives the first reason.
 
 ## What's proved
 
