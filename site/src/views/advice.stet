@@ -19,7 +19,8 @@ pub view Advice(route: Route) {
     <h3>"Who can spare a truck?"</h3>
     if @rows.is_empty() {
       <p class="nothing">
-        "No one truck that can be spared would help. Add trucks, or move them by hand."
+        "No one truck that can be spared would help. "
+        "Try “Plan the district”, add trucks, or move them by hand."
       </p>
     } else {
       <ul>

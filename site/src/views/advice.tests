@@ -54,6 +54,7 @@ test "when nobody can spare a truck, nothing is suggested" {
   for number in ["112", "109", "111"] { tab.click("Mark {number} broken") }
   expect tab.texts(css(".verdict"))[4] == "20 min late"
   expect tab.count(css(".advice li")) == 0 and tab.is_visible(css(".nothing"))
+  expect tab.has_text(css(".nothing"), "Try “Plan the district”, add trucks, or move them by hand.")
 }
 
 test "a double click sends one truck, though the route needs two" {
