@@ -6,7 +6,7 @@ import ../promises { is_on_target }
 import ../service { Service }
 import ./outlook { Outlook, are_outlooks, outlooks }
 import ./terms {
-  gives, is_a_good_plan, keeps_first_limit, keeps_second_limit, lateness, only_reassigns,
+  beats, gives, is_a_good_plan, keeps_first_limit, keeps_second_limit, lateness, only_reassigns,
   service_of, shortfall, uncovered,
 }
 
@@ -19,14 +19,28 @@ pub fn Proposal.checked(before: Board, after: Board) -> Proposal? {
     identical(made.before, before) and identical(made.after, after)
   }
 
-  if not is_only_reassigned(before, after) { return none }
-  roads = outlooks(before, after)
-  if not (may_all_give(roads, before, after) and may_all_uncover(roads, before, after)) {
+  if not is_only_reassigned(before, after) or objection_to(before, after) is not none {
     return none
   }
 
-  if totals(after) >= totals(before) { return none }
   Proposal { before, after }
+}
+
+// The first two are the two limits.
+pub type Objection = robs(giver: Route, taker: Route) | abandons(Route) | gains_nothing
+
+// Returns the first reason that no plan may go from one board to the other.
+pub fn objection_to(before: Board, after: Board) -> Objection? {
+  claim (result is none)
+    == (keeps_first_limit(before, after)
+      and keeps_second_limit(before, after)
+      and beats(after, before))
+
+  roads = outlooks(before, after)
+  if first_robbery(roads, before, after) is some((giver, taker)) { return :robs(giver, taker) }
+  if first_abandoned(roads, before, after) is some(route) { return :abandons(route) }
+  if totals(after) >= totals(before) { return :gains_nothing }
+  none
 }
 
 // Another tab may have changed the board since the plan was made, and then this does nothing.
@@ -83,16 +97,19 @@ fn is_only_reassigned(before: Board, after: Board) -> Bool {
   true
 }
 
-fn may_all_give(roads: [Outlook], before: Board, after: Board) -> Bool {
+fn first_robbery(roads: [Outlook], before: Board, after: Board) -> (Route, Route)? {
   proved require are_outlooks(roads, before, after)
-  claim result == keeps_first_limit(before, after)
+  claim (result is none) == keeps_first_limit(before, after)
 
-  roads.all(
-    giver => giver.ends_on_target() or {
-      places = destinations(giver.route, before, after)
-      roads.all(taker => may_give(giver, taker) or not places.has(taker.route.id))
-    }
-  )
+  for giver in roads {
+    if giver.ends_on_target() { continue }
+    places = destinations(giver.route, before, after)
+    taker = roads.first_where(road => places.has(road.route.id) and not may_give(giver, road))
+      else continue
+    return (giver.route, taker.route)
+  }
+
+  none
 }
 
 // Lists the other routes that end with one of this one's sound trucks, or with its driver.
@@ -114,14 +131,14 @@ fn may_give(giver: Outlook, taker: Outlook) -> Bool {
     and taker.gets_covered()
 }
 
-fn may_all_uncover(roads: [Outlook], before: Board, after: Board) -> Bool {
+fn first_abandoned(roads: [Outlook], before: Board, after: Board) -> Route? {
   proved require are_outlooks(roads, before, after)
-  claim result == keeps_second_limit(before, after)
+  claim (result is none) == keeps_second_limit(before, after)
 
-  roads.all(
-    road => not road.gets_uncovered()
-      or roads.any(other => other.route.outranks(road.route) and other.gets_covered())
-  )
+  roads.first_where(
+    road => road.gets_uncovered()
+      and not roads.any(other => other.route.outranks(road.route) and other.gets_covered())
+  )?.route
 }
 
 fn totals(board: Board) -> (Int, Int, Int, Int, Int, Int) {

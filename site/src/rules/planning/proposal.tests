@@ -63,6 +63,16 @@ test "a broken truck stays put" {
   expect is_accepted(before, after) and not is_accepted(before, moved(after, "1", none))
 }
 
+test "an objection names the roads that it's about" {
+  roads = [road("Hill Road", :local, 90), main_street(45), farm_lane()]
+  before = board_with(roads, [(1, 30, "Ann"), (2, 30, "Bo"), (3, 30, "Cy"), (none, 30, "Di")])
+  (main, farm) = (before.routes[1], before.routes[2])
+  expect objection_to(before, moved(before, "2", 3)) == some(:robs(main, farm))
+  expect objection_to(before, moved(before, "3", 2)) == some(:abandons(farm))
+  expect objection_to(before, moved(before, "4", 3)) == some(:gains_nothing)
+  expect objection_to(before, moved(before, "4", 2)) is none
+}
+
 test "a plan is applied only to the board that it was made for" {
   before = board_with([main_street(70)], [(none, 30, "Ann")])
   proposal = Proposal.checked(before, moved(before, "1", 1)) else panic("it was refused")
