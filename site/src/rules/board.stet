@@ -185,6 +185,23 @@ pub fn Board.seat(edit self, id: TruckId, driver: DriverId?) {
   @trucks[at].driver = driver
 }
 
+// Sets every truck's route and driver at once. The caller has to prove that the board's claims hold.
+pub fn Board.set_trucks(edit self, take fleet: List<Truck>) {
+  proved require fleet.size == @trucks.size and every at, truck in fleet {
+    truck.id == @trucks[at].id
+      and (truck.route is none or @routes.any(route => truck.route == route.id))
+      and (truck.driver is none or @drivers.any(driver => truck.driver == driver.id))
+  }
+
+  proved require every i, a in fleet {
+    every j, b in fleet { i == j or a.driver is none or a.driver != b.driver }
+  }
+
+  claim @trucks == fleet and @differs_only_in_trucks(old self)
+
+  @trucks = fleet
+}
+
 fn without_driver(fleet: [Truck], driver: DriverId?) -> List<Truck> {
   fleet.map(truck => if truck.driver == driver { Truck { ..truck, driver: none } } else { truck })
 }
