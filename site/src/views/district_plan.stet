@@ -5,8 +5,8 @@ import widgets/dialog
 import widgets/toasts
 import ../plan
 import ../rules/planning/planner { Outcome }
-import ../rules/planning/proposal { Proposal, is_just_applied }
-import ./plan_preview { PlanPreview }
+import ../rules/planning/selection { Selection, is_just_applied }
+import ./plan_preview { PlanPreview, PlanWarnings }
 
 pub view PlanDistrict() {
   var is_open = false
@@ -22,7 +22,7 @@ type Progress = planning | failed | done(Outcome)
 view PlanDialog(on.close) {
   var progress = Progress.planning
   var refusals = 0
-  live proposal = if @progress is :done(outcome) { outcome.proposal } else { none }
+  var selection: Selection? = none
 
   // A worker does the search, so the page never hangs, and closing the dialog stops it.
   task make_plan {
@@ -32,14 +32,16 @@ view PlanDialog(on.close) {
     board = copy plan.board
     outcome = await worker.run(() => planner.plan_district(board))
     @progress = if outcome is some(found) { :done(found) } else { :failed }
+    @selection = outcome?.proposal.map(proposal => Selection(proposal))
   }
 
-  fn press_apply(shown: Proposal) {
+  fn press_apply(shown: Selection) {
     if apply(shown) {
       toasts.show("The plan has been applied.")
       on.close()
     } else {
       @progress = :planning
+      @selection = none
       @refusals += 1
     }
   }
@@ -59,11 +61,23 @@ view PlanDialog(on.close) {
         :done(outcome) => <Standing outcome={outcome}/>
       }
     </div>
-    if @proposal is some(shown) { <PlanPreview proposal={shown}/> }
+    if @selection is some(shown) {
+      <PlanPreview
+        selection={shown}
+        on.tick={if edit @selection is some(ticks) { ticks.set_ticked(value.0, value.1) }}
+      />
+    }
     <footer>
+      if @selection is some(shown) { <PlanWarnings selection={shown}/> }
       <button on.click={on.close()}>"Cancel"</button>
-      if @proposal is some(shown) {
-        <button class="primary" on.click={press_apply(shown)}>"Apply"</button>
+      if @selection is some(shown) {
+        <button
+          class="primary"
+          disabled={shown.objection() is not none}
+          on.click={press_apply(shown)}
+        >
+          "Apply"
+        </button>
       }
     </footer>
   </dialog.AlertDialog>
@@ -83,10 +97,10 @@ view Standing(outcome: Outcome) {
 }
 
 // Returns false, and changes nothing, if the board isn't the one that the plan was made for.
-fn apply(proposal: Proposal) -> Bool {
+fn apply(selection: Selection) -> Bool {
   plan.change_newest(board => {
-    claim is_just_applied(proposal, old board, board)
+    claim is_just_applied(selection, old board, board)
 
-    proposal.apply(edit board)
+    selection.apply(edit board)
   })
 }

@@ -11,26 +11,26 @@ import ../rules/planning/boards {
 
 with test_tabs
 
-const refusal = "The board has changed since that plan was made, so nothing was applied."
+pub const refusal = "The board has changed since that plan was made, so nothing was applied."
 
-fn open_board(board: Board) -> BrowserTab {
+pub fn open_board(board: Board) -> BrowserTab {
   tab = open_tab("/")
   tab.store(:local, "storm-board", json.encode(board))
   tab
 }
 
-fn press_and_wait(tab: BrowserTab, button: Str) {
+pub fn press_and_wait(tab: BrowserTab, button: Str) {
   tab.click(button)
   wait(1s)
 }
 
-fn preview_of(board: Board) -> BrowserTab {
+pub fn preview_of(board: Board) -> BrowserTab {
   tab = open_board(board)
   press_and_wait(tab, "Plan the district")
   tab
 }
 
-fn changes(tab: BrowserTab) -> List<Text> { tab.texts(css(".changes li")) }
+pub fn changes(tab: BrowserTab) -> List<Text> { tab.texts(css(".changes li")) }
 
 fn has_no_plan(tab: BrowserTab) -> Bool {
   tab.is_visible("No better plan found") and tab.texts(css("dialog footer button")) == ["Cancel"]

@@ -4,33 +4,70 @@ import fields
 import extra/data_table { column }
 import ../rules/board { Board }
 import ../rules/forecast { deepest_snow }
-import ../rules/model { Route, Storm, Truck }
+import ../rules/model { Route, Storm, Truck, TruckId }
 import ../rules/planning/outlook { Outlook }
 import ../rules/planning/preview { Change }
-import ../rules/planning/proposal { Proposal }
+import ../rules/planning/proposal { Objection, Proposal }
+import ../rules/planning/selection { Selection }
 import ../rules/service { Service }
 import ./words
 
-pub view PlanPreview(proposal: Proposal) {
-  live changes = preview.changes(proposal)
-  live routes = preview.routes(proposal)
-  live uncovered = @routes.filter(outlook => outlook.gets_uncovered())
+pub view PlanPreview(selection: Selection, on.tick: (TruckId, Bool)) {
+  live proposal = selection.proposal
+  live changes = preview.changes(@proposal)
+  live ticked = @changes.count(change => selection.is_ticked(change.was.id))
 
-  for outlook in @uncovered key outlook.route.id {
-    <p class="alert danger uncovering">"Leaves {outlook.route.name} unplowed"</p>
+  <h3 aria-live="polite">
+    if @ticked < @changes.size { "{@ticked} of " }
+    {@changes.size.with_noun("change", "changes")}
+  </h3>
+  if @changes.any(change => change.now.driver is none) {
+    <p class="paired muted">
+      "When a driver leaves one truck for another, both lines share a tick."
+    </p>
   }
-  <h3>{@changes.size.with_noun("change", "changes")}</h3>
   <ol class="changes">
     for change in @changes key change.was.id {
-      <li>
-        <strong>{crew(change.now, proposal.after)}</strong>
-        " {journey(change, proposal.before)}."
-        if handover(change, proposal) is some(text) { <span class="handover">" {text}."</span> }
+      is_ticked = selection.is_ticked(change.was.id)
+      <li class.left-out={not is_ticked}>
+        <label>
+          <input type="checkbox" checked={is_ticked} on.change={on.tick((change.was.id, checked))}/>
+          <span>
+            <strong>{crew(change.now, @proposal.after)}</strong>
+            " {journey(change, @proposal.before)}."
+            if handover(change, @proposal) is some(text) {
+              <span class="handover">" {text}."</span>
+            }
+          </span>
+        </label>
       </li>
     }
   </ol>
   <h3>"Routes"</h3>
-  <RouteTable routes={@routes} storm={proposal.before.storm}/>
+  <RouteTable routes={preview.routes(selection)} storm={@proposal.before.storm}/>
+}
+
+pub view PlanWarnings(selection: Selection) {
+  live uncovered = preview.routes(selection).filter(outlook => outlook.gets_uncovered())
+  live has_ticks = selection.after != selection.proposal.before
+
+  <div class="warnings" role="status">
+    if @has_ticks and selection.objection() is some(objection) {
+      <p class="alert warning objection">"These changes can't be applied. {reason(objection)}."</p>
+    }
+    for outlook in @uncovered key outlook.route.id {
+      <p class="alert danger uncovering">"Leaves {outlook.route.name} unplowed"</p>
+    }
+  </div>
+}
+
+fn reason(objection: Objection) -> Text {
+  match objection {
+    :robs(giver, taker) =>
+      "{giver.name} would give a truck or driver to {taker.name}, and miss its own target"
+    :abandons(route) => "{route.name} would be uncovered without covering a road that matters more"
+    :gains_nothing => "By themselves, they don't improve on the board"
+  }
 }
 
 fn crew(truck: Truck, board: Board) -> Text {

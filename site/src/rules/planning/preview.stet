@@ -2,6 +2,7 @@
 import ../model { Truck }
 import ./outlook { Outlook, outlooks }
 import ./proposal { Proposal }
+import ./selection { Selection }
 import ./terms { service_of }
 
 pub data Change { was: Truck, now: Truck }
@@ -34,15 +35,15 @@ pub fn changes(proposal: Proposal) -> List<Change> {
 }
 
 // The routes that matter most come first.
-pub fn routes(proposal: Proposal) -> List<Outlook> {
-  claim result.size == proposal.after.routes.size
-  claim every route in proposal.after.routes {
+pub fn routes(selection: Selection) -> List<Outlook> {
+  claim result.size == selection.after.routes.size
+  claim every route in selection.after.routes {
     result.has(Outlook {
       route,
-      before: service_of(route, proposal.before),
-      after: service_of(route, proposal.after),
+      before: service_of(route, selection.proposal.before),
+      after: service_of(route, selection.after),
     })
   }
 
-  outlooks(proposal.before, proposal.after).sorted_by(outlook => outlook.route.priority.rank)
+  outlooks(selection.proposal.before, selection.after).sorted_by(outlook => outlook.route.priority.rank)
 }

@@ -43,17 +43,6 @@ pub fn objection_to(before: Board, after: Board) -> Objection? {
   none
 }
 
-// Another tab may have changed the board since the plan was made, and then this does nothing.
-pub fn Proposal.apply(self, edit board: Board) {
-  claim is_just_applied(self, old board, board)
-
-  if board == @before { board = copy @after }
-}
-
-pub spec fn is_just_applied(proposal: Proposal, before: Board, after: Board) -> Bool {
-  if before == proposal.before { after == proposal.after } else { identical(after, before) }
-}
-
 // No route that ends off its target has lost a sound truck, or its driver, to a lesser route.
 pub proof fn lesser_routes_take_nothing_needed(proposal: Proposal, route: Route, lesser: Route) {
   require proposal.before.routes.has(route) and proposal.before.routes.has(lesser)

@@ -72,13 +72,3 @@ test "an objection names the roads that it's about" {
   expect objection_to(before, moved(before, "4", 3)) == some(:gains_nothing)
   expect objection_to(before, moved(before, "4", 2)) is none
 }
-
-test "a plan is applied only to the board that it was made for" {
-  before = board_with([main_street(70)], [(none, 30, "Ann")])
-  proposal = Proposal.checked(before, moved(before, "1", 1)) else panic("it was refused")
-  var same = copy before, stormier = copy before
-  stormier.storm.hours = 11
-  proposal.apply(edit same)
-  proposal.apply(edit stormier)
-  expect same == proposal.after and stormier.trucks == before.trucks and stormier.storm.hours == 11
-}

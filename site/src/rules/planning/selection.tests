@@ -62,6 +62,16 @@ test "half of a team is applied only along with a change that helps" {
   expect alone.objection() == some(:gains_nothing) and applied(alone) == before
 }
 
+test "a plan is applied only to the board that it was made for" {
+  before = board_with([main_street(70)], [(none, 30, "Ann")])
+  proposal = Proposal.checked(before, moved(before, "1", 1)) else panic("it was refused")
+  var same = copy before, stormier = copy before
+  stormier.storm.hours = 11
+  Selection(proposal).apply(edit same)
+  Selection(proposal).apply(edit stormier)
+  expect same == proposal.after and stormier.trucks == before.trucks and stormier.storm.hours == 11
+}
+
 // Makes the changes one at a time, as a supervisor would from the trucks' menus.
 fn made_by_hand(changes: [Change], before: Board) -> Board {
   var board = copy before

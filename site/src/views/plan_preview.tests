@@ -1,0 +1,169 @@
+// Leaving changes out of a plan. The ticket's cases are numbered here as they are there.
+import test_tabs { BrowserTab, css, open_tab }
+import ../other_tab { change_unheard, named, saved_board }
+import ../rules/example
+import ../rules/planning/boards {
+  board_with, farm_lane, main_street, moved, seated, three_breakdowns, with_broken,
+}
+import ./district_plan { changes, press_and_wait, preview_of, refusal }
+
+with test_tabs
+
+// The lines are counted from 1, as they are on the screen.
+fn box(line: Int) -> Text { css(".changes li:nth-child({line}) input") }
+
+fn ticks(tab: BrowserTab) -> List<Bool> {
+  List.filled_by(changes(tab).size, at => tab.is_checked(box(at + 1)))
+}
+
+fn heading(tab: BrowserTab) -> Text { tab.texts(css("dialog h3"))[0] }
+
+fn figures(tab: BrowserTab) -> List<Text> { tab.texts(css(".outlook")) }
+
+test "case 1: the other three changes are applied, and undone as one" {
+  set_time_limit(120s)
+  tab = preview_of(three_breakdowns())
+  lines = changes(tab)
+  expect ticks(tab) == [true, true, true, true] and lines[3].starts_with("112")
+  tab.click(box(4))
+  expect heading(tab) == "3 of 4 changes" and ticks(tab) == [true, true, true, false]
+  expect changes(tab) == lines and tab.texts(css(".left-out")) == lines[3..]
+  expect figures(tab)[8..] == List.filled(2, "43 min late every 163 min, 4.1 in deep")
+
+  tab.click("Apply")
+  expect tab.texts(css(".gap")) == ["76 min", "59 min", "83 min", "125 min", "163 min"]
+  after = saved_board(tab)
+  expect after.truck(named("112", after)) is some(truck)
+    and truck.route is none
+    and truck.driver is none
+  expect tab.is_visible(css(".route .crew", text: "110 Jo Kessler"))
+  press_and_wait(tab, "Undo")
+  expect saved_board(tab) == three_breakdowns() and tab.is_disabled("Undo")
+}
+
+test "case 2: a change can be ticked again, and Cancel forgets the ticks" {
+  tab = preview_of(three_breakdowns())
+  tab.click(box(4))
+  tab.click(box(4))
+  expect heading(tab) == "4 changes" and tab.count(css(".left-out")) == 0
+  expect figures(tab)[9] == "On target every 112 min, 2.8 in deep"
+  tab.click(box(4))
+  press_and_wait(tab, "Cancel")
+  expect saved_board(tab) == three_breakdowns()
+  press_and_wait(tab, "Plan the district")
+  expect ticks(tab) == [true, true, true, true]
+}
+
+test "case 3: the drivers who were named for trucks that are left out stay free" {
+  set_time_limit(120s)
+  var board = example.district()
+  for truck in copy board.trucks {
+    board.assign(truck.id, none)
+    board.seat(truck.id, none)
+  }
+
+  tab = preview_of(board)
+  lines = changes(tab)
+  for at, line in lines {
+    if line.contains("to Orchard Road") { tab.click(box(at + 1)) }
+  }
+
+  expect changes(tab) == lines and tab.count(css(".left-out")) > 0
+  tab.click("Apply")
+  expect tab.texts(css(".verdict"))
+    == List<Text>.filled(4, "On target") + ["Uncovered: 1 plow short"]
+  after = saved_board(tab)
+  for line in lines {
+    truck = after.truck(named(line[..3], after)) else panic("a truck has gone")
+    driver = after.drivers.first_where(it => line.contains(it.name)) else panic("nobody is named")
+    if line.contains("to Orchard Road") {
+      expect truck.route is none and truck.driver is none and after.truck_of(driver.id) is none
+    } else {
+      expect truck.driver == driver.id
+    }
+  }
+}
+
+test "case 4: a road that stays uncovered isn't warned of, and is offered its truck again" {
+  before = board_with([main_street(45), farm_lane()], [(none, 30, "Ann"), (none, 16, "Bo")])
+  tab = preview_of(before)
+  tab.click(box(2))
+  expect figures(tab)[2..] == List.filled(2, "Uncovered: 1 plow short never cleared, 15.0 in deep")
+  expect tab.count(css("dialog .alert, .worse")) == 0
+  press_and_wait(tab, "Apply")
+  expect tab.texts(css(".verdict"))[0] == "15 min late" and tab.texts(css(".gap"))[0] == "60 min"
+  expect saved_board(tab) == moved(before, "1", 1)
+  press_and_wait(tab, "Plan the district")
+  expect changes(tab) == ["2, with Bo, goes from the yard to Farm Lane."] and ticks(tab) == [true]
+}
+
+test "case 5: the warning and the mark go with their change, and none ticked can't be applied" {
+  board = board_with([main_street(45), farm_lane()], [(1, 30, "Ann"), (2, 16, "Bo")])
+  tab = preview_of(with_broken(board, ["1"]))
+  planned = figures(tab)
+  tab.click(box(1))
+  expect tab.count(css("dialog .alert, .worse")) == 0
+  expect figures(tab) == [planned[0], planned[0], planned[2], planned[2]]
+  expect heading(tab) == "0 of 1 change" and tab.is_disabled("Apply")
+  tab.click(box(1))
+  expect tab.texts(css("dialog .alert, .worse")) == ["Left unplowed", "Leaves Farm Lane unplowed"]
+  expect figures(tab) == planned and heading(tab) == "1 change" and tab.is_enabled("Apply")
+}
+
+test "case 6: the fresh plan for a board that has changed has every change ticked" {
+  set_time_limit(120s)
+
+  // The second repair leaves 112's change in the fresh plan.
+  (is_heard, repaired) = (each(true, false), each("108", "103"))
+  tab = preview_of(three_breakdowns())
+  tab.click(box(4))
+  if is_heard {
+    open_tab("/").click("Mark {repaired} repaired")
+  } else {
+    _ = change_unheard(tab, saved => saved.set_broken(named(repaired, saved), false))
+  }
+
+  theirs = saved_board(tab)
+  expect heading(tab) == "3 of 4 changes"
+  press_and_wait(tab, "Apply")
+  expect saved_board(tab) == theirs and tab.has_text(css("dialog"), refusal)
+  expect not ticks(tab).is_empty() and not ticks(tab).has(false)
+  expect repaired == "108" or changes(tab).any(line => line.starts_with("112"))
+}
+
+test "the two lines of a driver who changes trucks share a tick" {
+  (first, second) = (each(1, 2), each(1, 2))
+  before = board_with([main_street(70)], [(1, 15, "Ann"), (none, 30, none)])
+  tab = preview_of(before)
+  expect tab.has_text(css("dialog"), "both lines share a tick")
+  tab.click(box(first))
+  expect ticks(tab) == [false, false] and heading(tab) == "0 of 2 changes"
+  tab.click(box(second))
+  expect ticks(tab) == [true, true]
+  tab.click("Apply")
+  expect saved_board(tab) == moved(seated(before, "2", "Ann"), "2", 1)
+}
+
+test "half of a swap is previewed, and the preview says why it can't be applied" {
+  (line, why, uncovered) = each(
+    (
+      1,
+      "Main Street would give a truck or driver to Farm Lane, and miss its own target",
+      "Main Street",
+    ),
+    (2, "Farm Lane would be uncovered without covering a road that matters more", "Farm Lane"),
+  )
+  tab = preview_of(board_with([main_street(70), farm_lane()], [(1, 15, "Ann"), (2, 30, "Bo")]))
+  tab.click(box(line))
+  expect heading(tab) == "1 of 2 changes" and tab.is_disabled("Apply")
+  expect tab.texts(css("dialog .alert"))
+    == ["These changes can't be applied. {why}.", "Leaves {uncovered} unplowed"]
+  tab.click(box(line))
+  expect tab.count(css("dialog .alert")) == 0 and tab.is_enabled("Apply")
+}
+
+test "changes that help no road by themselves can't be applied" {
+  tab = preview_of(board_with([main_street(70, lanes: 2)], [(none, 30, "Ann"), (none, 30, "Bo")]))
+  tab.click(box(1))
+  expect tab.is_disabled("Apply") and tab.has_text(css(".objection"), "don't improve on the board")
+}
