@@ -8,3 +8,6 @@ p { margin: 0.75rem 0 0 }
 
 /* The buttons stay in reach and the warnings in sight, however long the plan is. */
 footer { position: sticky; bottom: 0; z-index: 5; flex-wrap: wrap; row-gap: 0; padding-block: 0.75rem 1rem; background: inherit }
+
+/* A box that's reached by Tab is scrolled clear of them. One that's tapped stays where it is. */
+.district-plan:has(:global(input):focus-visible) { scroll-padding-bottom: calc(30dvh + 6rem) }

@@ -1,9 +1,11 @@
 // Leaving changes out of a plan. The ticket's cases are numbered here as they are there.
-import test_tabs { BrowserTab, css, open_tab }
+import json
+import test_tabs { BrowserTab, css, open_blank_tab, open_tab, wait }
 import ../other_tab { change_unheard, named, saved_board }
+import ../rules/board { Board }
 import ../rules/example
 import ../rules/planning/boards {
-  board_with, farm_lane, main_street, moved, seated, three_breakdowns, with_broken,
+  Crew, board_with, farm_lane, main_street, moved, seated, three_breakdowns, with_broken,
 }
 import ./district_plan { changes, press_and_wait, preview_of, refusal }
 
@@ -166,4 +168,49 @@ test "changes that help no road by themselves can't be applied" {
   tab = preview_of(board_with([main_street(70, lanes: 2)], [(none, 30, "Ann"), (none, 30, "Bo")]))
   tab.click(box(1))
   expect tab.is_disabled("Apply") and tab.has_text(css(".objection"), "don't improve on the board")
+}
+
+fn preview_on_phone(board: Board) -> BrowserTab {
+  tab = open_blank_tab()
+  tab.add_touch_screen()
+  tab.resize(360, 700)
+  tab.store(:local, "storm-board", json.encode(board))
+  tab.visit("/")
+  press_and_wait(tab, "Plan the district")
+  tab
+}
+
+test "on a phone, a tap on a line's words ticks it, and the line stays under the finger" {
+  set_time_limit(120s)
+  tab = preview_on_phone(
+    with_broken(board_with([main_street(45), farm_lane()], [(1, 30, "Ann"), (2, 16, "Bo")]), ["1"])
+  )
+  line = tab.bounding_box(css(".changes label"))
+  expect line.height >= 44.0 and line.width >= 240.0
+  for is_ticked in [false, true] {
+    tab.tap(css(".changes strong"))
+    wait(1s)
+    expect ticks(tab) == [is_ticked] and tab.bounding_box(css(".changes label")) == line
+  }
+}
+
+test "a long plan is worked by keyboard, with the focus and the reason for a refusal in sight" {
+  set_time_limit(240s)
+  crews = List<Crew>.filled(12, (none, 30, "Ann"))
+  tab = preview_on_phone(board_with(List.filled(2, main_street(70, lanes: 6)), crews))
+  expect tab.name_of(box(1)) == changes(tab)[0]
+  for line in 1..=12 {
+    tab.press("tab")
+    expect tab.is_focused(box(line))
+    focus = tab.bounding_box(box(line))
+    expect focus.y + focus.height <= tab.bounding_box(css("dialog footer")).y
+    if line == 1 or line == 12 { tab.press("space") }
+  }
+
+  expect heading(tab) == "10 of 12 changes" and tab.is_focused(box(12))
+  reason = tab.bounding_box(css(".objection"))
+  expect reason.y >= 0.0 and reason.y + reason.height <= tab.bounding_box("Apply").y <= 700.0
+  tab.press("space")
+  tab.press_in("Apply", "enter")
+  expect tab.texts(css(".verdict")) == ["Uncovered: 1 plow short", "On target"]
 }
