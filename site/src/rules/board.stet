@@ -185,7 +185,8 @@ pub fn Board.seat(edit self, id: TruckId, driver: DriverId?) {
   @trucks[at].driver = driver
 }
 
-// Sets every truck's route and driver at once. The caller has to prove that the board's claims hold.
+// Sets every truck's route and driver at once. The caller has to prove that the board's claims
+// hold.
 pub fn Board.set_trucks(edit self, take fleet: List<Truck>) {
   proved require fleet.size == @trucks.size and every at, truck in fleet {
     truck.id == @trucks[at].id

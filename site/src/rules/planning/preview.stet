@@ -45,5 +45,6 @@ pub fn routes(selection: Selection) -> List<Outlook> {
     })
   }
 
-  outlooks(selection.proposal.before, selection.after).sorted_by(outlook => outlook.route.priority.rank)
+  outlooks(selection.proposal.before, selection.after)
+    .sorted_by(outlook => outlook.route.priority.rank)
 }

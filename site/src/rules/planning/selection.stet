@@ -1,8 +1,9 @@
 // A plan with some of its changes left out, and the board that the rest of them would give.
 import ../board { Board }
-import ../model { Truck, TruckId }
+import ../model { Route, Truck, TruckId }
+import ../promises { is_on_target }
 import ./proposal { Objection, Proposal, objection_to }
-import ./terms { beats, keeps_first_limit, keeps_second_limit }
+import ./terms { beats, gives, keeps_first_limit, keeps_second_limit, service_of }
 
 // The ticks aren't kept apart from `after`, so the two can't disagree.
 pub type Selection { pub readonly proposal: Proposal, pub readonly after: Board }
@@ -93,4 +94,41 @@ pub spec fn is_just_applied(selection: Selection, before: Board, after: Board) -
   } else {
     identical(after, before)
   }
+}
+
+// A truck whose change is left out keeps its route and its driver.
+pub proof fn left_out_trucks_stay(selection: Selection, truck: Truck) {
+  require selection.proposal.before.trucks.has(truck)
+  claim if not selection.is_ticked(truck.id) { selection.after.trucks.has(truck) }
+}
+
+// Whatever is ticked, a driver who had a truck ends with one, and a broken truck stays put.
+pub proof fn nobody_is_left_on_foot(selection: Selection) {
+  claim every at, was in selection.proposal.before.trucks {
+    (was.driver is none or selection.after.trucks.any(truck => truck.driver == was.driver))
+      and (not was.is_broken or selection.after.trucks[at].route == was.route)
+  }
+}
+
+// Whatever is ticked, Apply takes nothing for a lesser route from one that then misses its target,
+// and never uncovers a critical road.
+pub proof fn ticks_do_no_harm(selection: Selection, route: Route, lesser: Route) {
+  spec before = selection.proposal.before
+
+  require selection.is_allowed() and before.routes.has(route) and before.routes.has(lesser)
+
+  claim if lesser.priority.rank > route.priority.rank
+      and gives(route, lesser, before, selection.after) {
+    is_on_target(service_of(route, selection.after), route)
+  }
+
+  claim if route.priority == :critical and service_of(route, before) is :covered(_) {
+    service_of(route, selection.after) is :covered(_)
+  }
+}
+
+// A whole plan can always be applied, and one with nothing ticked never can.
+pub proof fn all_or_nothing(selection: Selection) {
+  claim if selection.after.trucks == selection.proposal.after.trucks { selection.is_allowed() }
+  claim if selection.after.trucks == selection.proposal.before.trucks { not selection.is_allowed() }
 }
