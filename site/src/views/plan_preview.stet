@@ -23,7 +23,7 @@ pub view PlanPreview(selection: Selection, on.tick: (TruckId, Bool)) {
   </h3>
   if @changes.any(change => change.now.driver is none) {
     <p class="paired muted">
-      "When a driver leaves one truck for another, both lines share a tick."
+      "When a driver leaves a sound truck for another, both lines share a tick."
     </p>
   }
   <ol class="changes">
