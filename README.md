@@ -121,7 +121,8 @@ or driver changes. The same board always gets the same plan. If nothing beats th
 - A driver who leaves one sound truck for another has two lines, which are ticked and unticked together.
   Either one alone would put the driver in two trucks, or in none.
 - Apply can't be pressed with none ticked, or while the ticked changes break a limit or don't beat the
-  board. The preview then gives the first reason.
+  board. The preview then gives the first reason. That and the warnings are beside Apply, in sight
+  however long the plan is.
 
 ## What's proved
 
@@ -183,11 +184,17 @@ never be shown (planning/proposal.stet).
   target,** and never uncovers a critical road.
 - **A plan changes only the trucks' routes and drivers.** Broken trucks stay put. A driver leaves a truck
   only for another, and leaves a sound one only if nobody is left free. The old truck stays, empty.
-- **The preview has every sound truck that changes, and every route** with its service on the plan's two
-  boards (planning/preview.stet). Wording them, and marking those that get worse, are only tested.
-- **Apply gives just the board that was previewed, or changes nothing** if the board isn't the one that was
-  planned for. This is proved of the change that it hands over to be saved (views/district_plan.stet).
-  That the button passes the plan on the screen, and the saving itself, are only tested.
+- **A truck whose change is left out keeps its route and its driver,** and a ticked one is just as the plan
+  has it. A tick changes only its own truck and the other end of its driver's move. Whatever is ticked, a
+  driver who had a truck ends with one, and a broken truck stays put (planning/selection.stet).
+- **The preview has every sound truck that changes, and every route** with its service before and after the
+  ticked changes (planning/preview.stet). Wording them, and marking those that get worse, are only tested.
+- **Apply gives just the board that was previewed with those ticks, or changes nothing.** It goes ahead
+  exactly when the board is the one that was planned for, and the ticked changes beat it and keep both
+  limits. A whole plan's always do. So no ticks let Apply take a truck for a lesser route from one that
+  then misses its target, or uncover a critical road (planning/selection.stet). This is proved of the
+  change that it hands over to be saved (views/district_plan.stet). That the button passes the plan and
+  the ticks on the screen, the reason that's given for a refusal, and the saving itself, are only tested.
 
 **Forms**
 
@@ -211,6 +218,8 @@ never be shown (planning/proposal.stet).
 - A plan's three seconds were measured by hand, and no test times them. Twenty routes and fifty trucks
   usually take under half a second in Chromium, and the hardest boards found take about one. The search
   runs as Wasm in a worker, so Cancel always works.
+- The tick boxes, by mouse, keyboard and touch, and that each new plan starts with all of them ticked.
+  Random ticks on random boards are compared with making the ticked changes by hand.
 - The salt total, which is an estimate, and the district's other totals.
 - That a board with a list missing is refused, and that whatever the page saves reads back.
 - The crew sheet's lines, which are compared on random boards with the routes' figures.
