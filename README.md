@@ -126,82 +126,92 @@ or driver changes. The same board always gets the same plan. If nothing beats th
 
 ## What's proved
 
-The rules are in site/src/rules, and these hold for every board. They're about the answers that the
-rules give. That the rules never panic isn't proved, and nor is anything that's drawn.
+These hold for every board. The files are in site/src/rules and site/src/views.
+
+The proofs cover the answers that the rules give, and the changes that Send, Crew, Apply and the forms ask
+to have saved. The page around them is only tested: what it draws, that a button acts on the row, the ticks
+or the form that's on the screen, and the saving itself. That the rules never panic isn't proved.
 
 **Routes**
 
-- **Plows move at the slowest one's speed,** and a circuit's time is its miles at that speed and its
-  trips to the shed (circuit.stet).
+- **Plows move at the slowest one's speed.** A circuit's time is its miles at that speed, plus its trips
+  to the shed (circuit.stet).
 - **Refill trips are whole.** There are enough for every plow's salt, and one fewer would leave a plow
   short (circuit.stet).
 - **A route is uncovered exactly when it has fewer plows than lanes.** Only sound trucks that have
   drivers count, and only full teams shorten the time between passes (service.stet).
-- **No truck is counted in two lanes or two teams.** The plow that's counted in a lane has that lane as
-  its duty, and no other truck does (service.stet, duty.stet).
+- **No truck is counted in two lanes or two teams.** The truck that's counted in a lane is told to drive
+  there, and no other truck is (service.stet, duty.stet).
 - **The time between passes is the best that the route's trucks allow,** however many there are. No
   other choice of full teams that keep one pace gives a shorter one, so another truck never makes it
   longer. Which trucks stand by, when two choices tie, isn't promised (shortest_gap.stet).
-- **The deepest snow** is what falls between passes, and never more than the whole storm (forecast.stet).
-- No driver is in two trucks, and no truck has a route or a driver that has been removed. Marking a
-  truck broken changes nothing else (board.stet). A saved board or a file isn't the page's own work, so
-  it's checked as it's read, and refused if it breaks one of those rules or a limit.
+- **The deepest snow is what falls between passes,** and never more than the whole storm. An uncovered
+  route gets the whole storm (forecast.stet).
+- **No driver is in two trucks,** and no truck has a route or a driver that has been removed (board.stet).
+  A saved board or a file is checked as it's read, and refused if it breaks one of those rules or has a
+  figure out of range.
+- **Marking a truck broken changes nothing else** (board.stet).
 
 **Suggestions** (promises.stet has their wording)
 
+A truck *helps* a route if it leaves it fewer plows short, or gets it cleared more often. So a route that's
+been helped may still be late or uncovered.
+
 - **A suggestion never takes a truck from a route of higher or equal priority that would then miss its
-  target,** and following one never puts such a route off its target. It names a truck that can go, and
-  the times that it promises are the ones that the move gives. It helps at once, unless it says that it
-  needs more trucks (spares.stet).
-- **Something is suggested** for a late or uncovered route whenever one sound truck with a driver, from
-  the yard or a lesser route, would cover it or make it less late (spares.stet).
-- **A suggestion to crew a truck names a sound, empty one,** from the yard, the route itself or a
-  lesser route, and a driver who isn't in a sound truck. Its times are the ones that following it gives,
-  and every other route keeps its plows. It helps, and restores the target if any such truck would with
-  that driver. None in the yard or on the route would help more. One is made for a late or uncovered
-  route if a driver is free and such a truck would help whoever drove it (relief.stet).
+  target,** and following one never puts such a route off its target (spares.stet).
+- **Send names a sound truck that has a driver,** and its times for both roads are the ones that the move
+  gives. It helps at once, unless it says that it needs more trucks (spares.stet).
+- **Crew names a sound, empty truck,** from the yard, the route itself or a lesser route, and a driver who
+  isn't in a sound truck. It helps, its times are the ones that following it gives, and every other route
+  keeps its plows (relief.stet).
+- **Crew's truck restores the target if any of those empty trucks would** with that driver. No empty truck
+  in the yard or on the route would help more (relief.stet).
 - **Crew names a driver whose truck broke down on that route, if there is one.** If not, it never takes
   a driver from a truck while another has none (relief.stet).
+- **A late or uncovered route gets at least one suggestion** if one truck with a driver, from the yard or a
+  lesser route, would cover it or make it less late. It also gets one if a driver is free and an empty
+  truck that Crew may name would help (spares.stet, relief.stet, shortlist.stet). Which suggestions make
+  the list is only tested, and that includes Crew being listed when there's also a truck to send.
 - **The first suggestion never uncovers a road when another listed one uncovers none** (shortlist.stet).
 - **No highlighted button uncovers a road for one that's being plowed,** even in a tab that has missed
-  another's change. Otherwise the first row is the highlighted one. A row is marked for a warning exactly
-  when it uncovers a road (shortlist.stet). Drawing the highlight and the warning is only tested.
-- **Send and Crew make their move and no other, and a stale one changes nothing.** This is proved of the
-  change that each hands over to be saved (spares.stet, relief.stet, views/advice.stet), and the compiler
-  checks that a row has no other way to save. That a button passes its own row, and the saving itself,
-  are only tested.
+  another's change. The first row is highlighted unless it would do that. A row warns of an unplowed
+  road exactly when it uncovers one (shortlist.stet).
+- **Send and Crew make their move and no other, and a stale one changes nothing** (spares.stet, relief.stet,
+  views/advice.stet).
 - **"Not asked" names exactly** the other routes of higher or equal priority that have plows, and would
-  miss their targets without any one of them. No suggestion takes a truck from one (spares.stet).
+  miss their targets if any one were taken. No suggestion takes a truck from those routes (spares.stet).
 
 **Plans for the district** (planning/terms.stet has their wording)
 
-The searches aren't proved. Each plan that they find is checked, on every call, and the check is proved
-to pass exactly the plans that meet these first three rules. One that failed would be an error, and would
-never be shown (planning/proposal.stet).
+The search for a plan isn't proved. Instead, every plan that it finds is checked before it's shown, and
+the check is proved to pass exactly the plans that meet the next three rules. A plan that failed would be
+an error, and would never be shown (planning/proposal.stet).
 
 - **A plan beats the board that it starts from, and keeps both limits.**
-- **A plan never takes a sound truck or its driver for a lesser route from one that then misses its
-  target,** and never uncovers a critical road.
+- **A route that ends late or uncovered never gives a sound truck, or its driver, straight to a lesser
+  route.** It may give one to a greater route, which may give a different truck to a lesser one. A plan
+  never uncovers a critical road.
 - **A plan changes only the trucks' routes and drivers.** Broken trucks stay put. A driver leaves a truck
   only for another, and leaves a sound one only if nobody is left free. The old truck stays, empty.
+
+**The preview and Apply** (planning/selection.stet, planning/preview.stet, views/district_plan.stet)
+
 - **A truck whose change is left out keeps its route and its driver,** and a ticked one is just as the plan
-  has it. A tick changes only its own truck and the other end of its driver's move. Whatever is ticked, a
-  driver who had a truck ends with one, and a broken truck stays put (planning/selection.stet).
-- **The preview has every sound truck that changes, and every route** with its service before and after the
-  ticked changes (planning/preview.stet). Wording them, and marking those that get worse, are only tested.
+  has it. Whatever is ticked, a driver who had a truck ends with one, and a broken truck stays put. That a
+  tick changes no other line, but for the other end of its driver's move, is only tested.
+- **The preview has every sound truck that changes, and every route,** with its time between passes or its
+  missing plows, before and after the ticked changes. The marks on routes that get worse, the warnings and
+  the reason for a refusal are only tested.
 - **Apply gives just the board that was previewed with those ticks, or changes nothing.** It goes ahead
-  exactly when the board is the one that was planned for, and the ticked changes beat it and keep both
-  limits. A whole plan's always do. So no ticks let Apply take a truck for a lesser route from one that
-  then misses its target, or uncover a critical road (planning/selection.stet). This is proved of the
-  change that it hands over to be saved (views/district_plan.stet). That the button passes the plan and
-  the ticks on the screen, the reason that's given for a refusal, and the saving itself, are only tested.
+  exactly when the board hasn't changed since the plan was made, and the ticked changes beat it and keep
+  both limits. A whole plan always beats it and keeps them.
+- **No ticks let Apply uncover a critical road,** or have a route that ends late or uncovered give a sound
+  truck, or its driver, straight to a lesser route.
 
-**Forms**
+**Forms** (views/route_form.stet, views/truck_form.stet)
 
-- **A route's form never changes or removes a route of another name** than the one that it opened with,
-  and the same goes for a truck's. This is proved of the changes that Save and Remove hand over to be
-  saved (views/route_form.stet, views/truck_form.stet). That a form remembers what it opened with, saves
-  what was typed, and closes when it should, is only tested.
+- **A route's form never changes or removes a route whose name isn't the one that it opened with.** The
+  same goes for a truck's form. That a form saves what was typed, and closes when it should, is only tested.
 
 ## What's only tested
 
