@@ -58,3 +58,66 @@ One small bug was found. No figure, suggestion or plan was wrong.
    reaches it.
 6. **May a toast cover Apply?** In a window of 1280 by 800, open a long plan just after a Send. "Sent …"
    covers most of Apply until it goes, and takes the click.
+
+## 2027-01-08, at 5871257
+
+Two bugs were found, both in what a gesture does to the board. No figure was wrong. The code is the same
+as at the last review, so its bug and its questions stand.
+
+### What was tried
+
+All of it was on the built page in Chromium. The phone was Chromium's simulated one, at 390 by 844.
+
+- **Dragging** by mouse, touch and keyboard, drops on each part of a card, and Undo during a drag.
+- **Touch and keys:** swipes, double taps, a held Enter, a menu of 50 drivers, and every step of the
+  snowfall slider. Also double clicks on Save, Cancel, Apply and a menu's item.
+- **The crew sheet:** searching, sorting, scrolling through 120 trucks on a phone, and real PDFs, printed
+  in dark mode and from the middle of a long sheet.
+- **Real second tabs:** one that was frozen, and one that came back by the Back button. Both caught up.
+  With two scripts adding drivers at once, one was lost when two saves were 3 ms apart, which no one
+  person could do.
+- **Text:** files with a byte order mark or CRLF, names with quotes, emoji and Arabic, and numbers with commas.
+- **Suggestions that need more than one move,** followed to their end.
+- **Speed:** a slider's step took 40 ms with 20 routes and 50 trucks, and 0.4 s with 100 and 300.
+
+### Bugs
+
+1. **A truck that's dropped on one route's card can go to another route, or to the yard.**
+   - Input A: in the example, in a window of 1280 by 800, drag 110 from Orchard Road and let go on the
+     name "Mill Creek Road".
+   - Input B: in the example, mark 103 broken. Drag 109 to the top of the window until the page has scrolled
+     up, and let go on the name "Interstate 41".
+   - Right answer: the truck goes to the route that it was dropped on, or else stays where it was. The page
+     says "Drag trucks between routes". In B, that would put Interstate 41 on target, every 78 minutes.
+   - What it did: in A, 110 went to Lakeshore Expressway. In B, 109 went to the yard, so Interstate 41 stayed
+     uncovered and Mill Creek Road went from 63 minutes to 121. There's no message. The only sign is the gap
+     that opens in the other list during the drag, in B on the far side of the window. Undo takes it back.
+   - A drop on the name of any of the example's other routes went to the route above, and Summit Pass's did
+     so by touch too. Drops among an uncovered route's suggestions went to the route below or to the yard,
+     and 112 dropped on the list of drivers went to Interstate 41. Drops on a route's row of trucks were right.
+2. **On a phone, a scroll that begins on a slider changes the storm, and saves it.**
+   - Input: open the example on the phone. Put a finger on "Loading salt", three quarters of the way along its
+     track and well clear of its knob, and swipe straight up to reach the routes. The three sliders span the
+     first screen, near its middle.
+   - Right answer: the page scrolls, and the board stays as it was, as it does for a swipe across a truck.
+   - What it did: the page scrolled, and loading went from 10 minutes to 38, with no message. Interstate 41,
+     Summit Pass and Lakeshore Expressway went from on target to 12, 20 and 11 minutes late. On "Snowfall",
+     1.5 inches an hour became 4.2. Undo takes it back, if it's noticed. A bare slider does the same in
+     this Chromium, and no real phone was tried.
+
+### For the owner to decide
+
+1. **Should "Best to spare" begin a team that the card won't finish?** README.md allows a Send that needs
+   more trucks. In the example, set Interstate 41's target to 60. Its one row is highlighted: 109, which
+   "Helps once more trucks join it". Send it. Interstate 41 is still 4 minutes late, Mill Creek Road has gone
+   from 63 minutes to 121, and the card now says "No one truck that can be spared would help". Plan the
+   district does find a plan from there. On a board with just those two roads, Mill Creek Road's target at
+   100 and a crewed 30 mph, 10-ton truck in the yard, the same dead end is followed by "No better plan found".
+2. **Should the deepest snow count the wait for the first pass?** README.md says that it doesn't, but the
+   page just says "Deepest snow". The example's Orchard Road shows 2.1 inches. If its first team sets off as
+   the snow begins, it reaches the end of the homeward lane after 120 minutes of plowing, when 3.0 inches
+   have fallen. The more teams a long route has, the wider that difference is.
+3. **Should the crew sheet's search be able to pick out a numbered route?** In the example, rename Mill Creek
+   Road to "Route 1" and Orchard Road to "Route 2". A search for either lists the crews of both, since each
+   word may match any column, and one in quotes finds nothing. With 15 such routes and 50 trucks, "Route 1"
+   listed 36 trucks, of which four were its own. So that route's sheet can't be printed alone.
