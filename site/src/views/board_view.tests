@@ -1,4 +1,4 @@
-import test_tabs { BrowserTab, css, open_blank_tab, wait }
+import test_tabs { BrowserTab, css, open_blank_tab, open_tab, wait }
 
 with test_tabs
 
@@ -66,6 +66,82 @@ test "a touch that's interrupted in the middle of a drag moves nothing" {
   tab.cancel_touch()
   wait(1s)
   expect is_untouched(tab)
+}
+
+type Hand = mouse | finger
+
+// Scrolls the page until the target is in the middle of the window, if it can go that far.
+fn bring_into_view(tab: BrowserTab, target: Str) {
+  tab.scroll_by(css("html"), 0.0, tab.bounding_box(target).y - 400.0)
+}
+
+fn Hand.lift(self, tab: BrowserTab, number: Str) {
+  if self == :mouse {
+    tab.point_at(card(number), 4.0, 4.0)
+    tab.pointer_down()
+  } else {
+    tab.finger_down(card(number), 4.0, 4.0)
+    wait(1s)
+  }
+}
+
+fn Hand.move(self, tab: BrowserTab, target: Str, x: F64 = 8.0, y: F64 = 8.0) {
+  if self == :mouse { tab.point_at(target, x, y) } else { tab.finger_move(target, x, y) }
+}
+
+fn Hand.let_go(self, tab: BrowserTab) {
+  if self == :mouse { tab.pointer_up() } else { tab.finger_up() }
+}
+
+fn Hand.drag(self, tab: BrowserTab, number: Str, target: Str) {
+  @lift(tab, number)
+  @move(tab, target)
+  @let_go(tab)
+}
+
+fn trucks_on(tab: BrowserTab, route: Str) -> List<Text> {
+  tab.texts(css("[aria-label='{route}'] .number"))
+}
+
+test "a truck that's let go on a route's name goes to that route, as one step to undo" {
+  tab = open_tab("/")
+  bring_into_view(tab, card("110"))
+  Hand.mouse.drag(tab, "110", css("h2", text: "Mill Creek Road"))
+  expect trucks_on(tab, "Mill Creek Road").sorted() == ["108", "109", "110"]
+  expect trucks_on(tab, "Lakeshore Expressway") == ["106", "107"]
+  expect tab.texts(css(".gap"))[3..] == ["42 min", "163 min"]
+  expect tab.texts(css(".verdict"))[4] == "43 min late"
+  tab.click("Undo")
+  expect trucks_on(tab, "Orchard Road") == ["110", "111"] and tab.is_disabled("Undo")
+}
+
+test "a truck that's let go on any part of an uncovered route's card covers it" {
+  set_time_limit(120s)
+  hand = each(Hand.all)
+  part = css(each("#route-1 h2", "#route-1 .buried", "#route-1 .protected"))
+  tab = if hand == :mouse { open_tab("/") } else { open_phone() }
+  tab.click("Mark 103 broken")
+  bring_into_view(tab, card("109"))
+  hand.lift(tab, "109")
+  hand.move(tab, card("109"), 20.0, 4.0)
+  bring_into_view(tab, part)
+  hand.move(tab, part)
+  hand.let_go(tab)
+  expect tab.texts(css(".verdict"))[0] == "On target"
+  expect tab.texts(css(".gap")) == ["78 min", "52 min", "83 min", "121 min", "82 min"]
+}
+
+test "a truck that's let go off every card stays where it was, and the Yard's heading takes it" {
+  tab = open_tab("/")
+  tab.resize(1280, 1700)
+  for elsewhere in ["h1", "#drivers li:last-child .name"] {
+    Hand.mouse.drag(tab, "109", css(elsewhere))
+    expect trucks_on(tab, "Mill Creek Road") == ["108", "109"] and tab.is_disabled("Undo")
+  }
+
+  Hand.mouse.drag(tab, "109", css("#yard h2"))
+  expect tab.texts(css("#yard .number")).sorted() == ["109", "112"]
+  expect tab.texts(css(".gap"))[3] == "121 min"
 }
 
 test "a truck's menu sends it to the yard and takes its driver out, by taps" {
