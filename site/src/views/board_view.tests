@@ -1,4 +1,7 @@
-import test_tabs { BrowserTab, css, open_blank_tab, open_tab, wait }
+import random
+import test_tabs { BoundingBox, BrowserTab, css, open_blank_tab, open_tab, wait }
+import ../other_tab { named, saved_board }
+import ../rules/board { after_move }
 
 with test_tabs
 
@@ -142,6 +145,66 @@ test "a truck that's let go off every card stays where it was, and the Yard's he
   Hand.mouse.drag(tab, "109", css("#yard h2"))
   expect tab.texts(css("#yard .number")).sorted() == ["109", "112"]
   expect tab.texts(css(".gap"))[3] == "121 min"
+}
+
+fn is_in(box: BoundingBox, x: F64, y: F64) -> Bool {
+  box.x <= x <= box.x + box.width and box.y <= y <= box.y + box.height
+}
+
+// Wherever the truck is let go, this goes only by the boxes that are on the screen at that moment.
+test "anywhere on the page, a truck and its gap go to the panel that it's over, or stay put" {
+  set_time_limit(240s)
+  (hand, width, height) = each((Hand.mouse, 1280, 2600), (Hand.finger, 390, 5500))
+  tab = if hand == :mouse { open_tab("/") } else { open_phone() }
+  tab.resize(width, height)
+  tab.set_frame_rate(10)
+
+  // This gives the board a card with suggestions, and a route that has no trucks.
+  tab.click("Pause the plows")
+  tab.click("Mark 103 broken")
+  for number in ["104", "105"] {
+    for target in ["Options for {number}", "Send to", "The yard"] { tab.click(target) }
+  }
+
+  before = saved_board(tab)
+  places = before.routes.map(route => some(route.id)) + [none]
+  page = tab.bounding_box(css("main"))
+  expect page.y + page.height <= F64(height)  // So nothing scrolls.
+  var rng = random.new(1)
+  var reached = Set<Int?>()
+  regions = tab.bounding_boxes(css(".masthead, .route, #yard, #drivers"))
+  for region in regions + regions + regions {
+    number = before.trucks[rng.below(before.trucks.size)].name
+    id = named(number, before)
+    home = tab.bounding_box(css("li:has(> #truck-{Int(id)})"))
+
+    // This is in the region, or just outside it.
+    x = region.x - 10.0 + rng.float() * (region.width + 20.0)
+    y = region.y - 10.0 + rng.float() * (region.height + 20.0)
+    hand.lift(tab, number)
+    hand.move(tab, card(number), 20.0, 4.0)
+    hand.move(tab, css("html"), x, y)
+    wait(300ms)
+
+    panels = tab.bounding_boxes(css(".route, #yard"))
+    under = panels.find_where(panel => is_in(panel, x, y))
+    gap = tab.bounding_box(css(".sortable-gap"))
+    reached.add(under)
+    hand.let_go(tab)
+    after = saved_board(tab)
+    if under is some(at) {
+      expect is_in(panels[at], gap.x, gap.y)
+      expect after.trucks.sorted_by(truck => Int(truck.id))
+        == after_move(before.trucks, id, places[at])
+    } else {
+      expect gap == home and after == before
+    }
+
+    if after != before { tab.click("Undo") }
+    expect saved_board(tab) == before
+  }
+
+  expect reached.size == places.size + 1
 }
 
 test "a truck's menu sends it to the yard and takes its driver out, by taps" {
