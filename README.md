@@ -21,7 +21,9 @@ still be made by hand. If a warning would be enough, that's the owner's call.
 
 It opens on a made-up district. **Start over** gives you an empty one.
 
-- **Drag trucks** between the routes and the yard. A truck's ⋯ menu moves it too, and sets its driver.
+- **Drag trucks** between the routes and the yard. Let go anywhere on a route's card or the Yard's panel.
+  Anywhere else, the truck stays where it was, and the gap that opens during the drag always shows where
+  it will be. A truck's ⋯ menu moves it too, and sets its driver.
 - **Press a truck's wrench** to mark it broken. A route that's late or uncovered lists the three best
   places to get a truck, and what each move would do to both roads. It also lists an empty truck that
   a free driver could take, from the yard, the route itself or a lesser route, if one would help. The
@@ -236,6 +238,8 @@ an error, and would never be shown (planning/proposal.stet).
 - All that's on the screen: the figures as they're drawn, the moving plows, the chart, the crew sheet,
   the preview, dragging, forms, undo, saving and files. That includes each control in a tab that has
   missed another's changes.
+- Where a dragged truck and its gap go, which is compared with what's under the mouse or the finger at
+  random points of the page.
 - Printing, in Chromium's print styles at the width of A4: the crew sheet keeps every row and column,
   even with the longest names, and has no controls. If a search has left trucks out, it says so.
 - Touch, on Chromium's simulated phone: taps, menus, a slider, dragging a truck, and that a swipe or an
@@ -249,4 +253,5 @@ It uses the starter's look, sortable, data_table, undo, uploads, icons, and the 
 toast, tooltip and shortcut widgets. It leaves out combobox, since a shed's drivers fit in a menu that
 finds one by its first letters. It leaves out panes, since the yard is one card wide and goes below the
 routes on a phone, and zoomable, since the road pictures have no finer detail. There's no part for
-charts here, so that's plain SVG.
+charts here, so that's plain SVG. Sortable goes by the nearest row of trucks, so views/aiming.stet steers
+it to the card that's under the pointer.

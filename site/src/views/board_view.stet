@@ -3,6 +3,7 @@ import icons { Icon }
 import extra/sortable
 import ../plan
 import ../rules/model { RouteId, Truck, TruckId }
+import ./aiming { aiming }
 import ./district_plan { PlanDistrict }
 import ./drivers { Drivers }
 import ./route_card { RouteCard }
@@ -25,8 +26,10 @@ pub view BoardView() {
     flow: :across,
     on.move: drop(value),
   )
+  live aim = aiming(@lists)
 
   fn drop(move: sortable.Move<Int>) {
+    if @aim.is_astray { return }
     place = @places[move.to.list]
     plan.change(board => {
       board.assign(TruckId(move.id), place)
@@ -51,10 +54,11 @@ pub view BoardView() {
         </p>
       }
       for index, report in plan.reports key report.route.id {
-        <RouteCard report={report}>
+        <RouteCard report={report} data-list={index + 1}>
           // allow(old-index): A drop is worked out from the lists as they are at that moment.
           <TruckList
             lists={@lists}
+            aim={@aim}
             index={index + 1}
             label="Trucks on {report.route.name}"
             on.open={@edited = value}
@@ -63,9 +67,15 @@ pub view BoardView() {
       }
     </div>
     <aside class="stack">
-      <section class="panel stack" id="yard">
+      <section class="panel stack" id="yard" data-list="0">
         <header><h2>"Yard"</h2><AddTruck/></header>
-        <TruckList lists={@lists} index={0} label="Trucks in the yard" on.open={@edited = value}/>
+        <TruckList
+          lists={@lists}
+          aim={@aim}
+          index={0}
+          label="Trucks in the yard"
+          on.open={@edited = value}
+        />
       </section>
       <Drivers/>
     </aside>

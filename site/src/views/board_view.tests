@@ -1,3 +1,4 @@
+import json
 import random
 import test_tabs { BoundingBox, BrowserTab, css, open_blank_tab, open_tab, wait }
 import ../other_tab { named, saved_board }
@@ -145,6 +146,32 @@ test "a truck that's let go off every card stays where it was, and the Yard's he
   Hand.mouse.drag(tab, "109", css("#yard h2"))
   expect tab.texts(css("#yard .number")).sorted() == ["109", "112"]
   expect tab.texts(css(".gap"))[3] == "121 min"
+}
+
+test "a drag still reorders a row, and the keys still move a truck after one that went astray" {
+  tab = open_tab("/")
+  Hand.mouse.drag(tab, "103", card("101"))
+  expect trucks_on(tab, "Interstate 41") == ["103", "101", "102"]
+  Hand.mouse.drag(tab, "103", css("h1"))
+  tab.focus("Move truck 103")
+  for key in ["space", "down", "space"] { tab.press(key) }
+  expect first_two_routes(tab) == (["101", "102"], ["103", "104", "105"])
+}
+
+test "a truck that's held at the top of a long list of drivers brings the yard back into reach" {
+  tab = open_tab("/")
+  var board = saved_board(tab)
+  for number in 0..50 { board.add_driver("Driver {number}") }
+  tab.store(:local, "storm-board", json.encode(board))
+  top = tab.bounding_box(css("#yard")).y
+  tab.scroll_by(css("aside"), 0.0, 400.0)
+  expect tab.bounding_box(css("#yard")).y == top - 400.0
+
+  Hand.mouse.lift(tab, "101")
+  Hand.mouse.move(tab, css("aside"), 100.0, 20.0)
+  wait(2s)
+  tab.pointer_up()
+  expect tab.texts(css("#yard .number")).sorted() == ["101", "112"]
 }
 
 fn is_in(box: BoundingBox, x: F64, y: F64) -> Bool {

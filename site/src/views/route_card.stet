@@ -8,7 +8,7 @@ import ./route_form { RouteForm }
 import ./words { amount }
 import ./working { Working }
 
-pub view RouteCard(report: RouteReport, children: view()) {
+pub view RouteCard(report: RouteReport, children: view(), ...section) {
   var shows_working = false
   var edited: Route? = none
   live route = report.route
@@ -19,6 +19,7 @@ pub view RouteCard(report: RouteReport, children: view()) {
     aria-label={@route.name}
     data-status={report.status}
     tabindex="-1"
+    ...
   >
     <header>
       <div class="shield" data-priority={@route.priority} aria-hidden="true">

@@ -5,12 +5,28 @@ import widgets/menus
 import ../plan
 import ../rules/duty { Duty }
 import ../rules/model { DriverId, RouteId, Truck }
+import ./aiming { aiming }
 import ./words { amount }
 
-pub view TruckList(lists: sortable.board<Truck, Int>, index: Size, label: Str, on.open: Truck) {
-  <sortable.Column board={lists} index={index} label={label} class="trucks">
-    view row(truck) { <TruckCard truck={truck} on.open={on.open(truck)}/> }
-  </sortable.Column>
+pub view TruckList(
+  lists: sortable.board<Truck, Int>,
+  aim: aiming,
+  index: Size,
+  label: Str,
+  on.open: Truck,
+) {
+  <div class="truck-row">
+    <sortable.Column
+      board={lists}
+      index={index}
+      label={label}
+      class="trucks"
+      class.aimed={aim.list == index}
+      class.astray={aim.is_astray}
+    >
+      view row(truck) { <TruckCard truck={truck} on.open={on.open(truck)}/> }
+    </sortable.Column>
+  </div>
 }
 
 view TruckCard(truck: Truck, on.open) {
