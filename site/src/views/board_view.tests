@@ -1,18 +1,11 @@
 import json
 import random
-import test_tabs { BoundingBox, BrowserTab, css, open_blank_tab, open_tab, wait }
+import test_tabs { BoundingBox, BrowserTab, css, open_tab, wait }
 import ../other_tab { named, saved_board }
+import ../phone { open_phone }
 import ../rules/board { after_move }
 
 with test_tabs
-
-fn open_phone() -> BrowserTab {
-  tab = open_blank_tab()
-  tab.add_touch_screen()
-  tab.resize(390, 844)
-  tab.visit("/")
-  tab
-}
 
 fn card(number: Str) -> Text { css(".number", text: number) }
 
