@@ -1,4 +1,6 @@
+import random
 import test_tabs { BrowserTab, css }
+import ../other_tab { saved_board }
 import ../phone { open_phone }
 
 with test_tabs
@@ -34,4 +36,76 @@ test "a swipe up from a slider's track or knob scrolls the page, and leaves the 
   expect has_scrolled(tab) and shows_the_example(tab)
   tab.reload()
   expect shows_the_example(tab)
+}
+
+// Leaves one step to undo and one to redo.
+fn phone_with_history() -> BrowserTab {
+  tab = open_phone()
+  for target in ["Pause the plows", "Mark 112 broken", "Mark 111 broken", "Undo"] {
+    tab.click(target)
+  }
+
+  tab
+}
+
+fn broken(tab: BrowserTab) -> List<Text> { tab.texts(css("[data-duty=broken] .number")) }
+
+fn expect_the_same_history(tab: BrowserTab) {
+  tab.click("Redo")
+  expect broken(tab) == ["111", "112"] and tab.is_disabled("Redo")
+  for _ in 0..2 { tab.click("Undo") }
+  expect broken(tab) == [] and shows_the_example(tab)
+}
+
+test "no swipe that scrolls changes anything, whatever control it begins on" {
+  set_time_limit(240s)
+  tab = phone_with_history()
+  (before, settings) = (saved_board(tab), knobs(tab))
+  sliders: List<Text> = ["Snowfall", "Storm length", "Loading salt"]
+  others: List<Text> = [
+    "Undo", "Redo", "Plan the district", css("#route-1 .road"), "Mark 101 broken",
+  ]
+  var rng = random.new(1)
+  for control in sliders + sliders + sliders + sliders + others {
+    tab.scroll_by(css("html"), 0.0, tab.bounding_box(control).y - 400.0)
+    top = tab.bounding_box(css("html")).y
+    x = touch(tab, control, 0.05 + 0.9 * rng.float())
+
+    // A finger wobbles as it lands, and seldom goes straight.
+    tab.finger_move(control, x + 8.0 * rng.float() - 4.0, 12.0)
+    tab.finger_move(control, x + 40.0 * rng.float() - 20.0, -45.0)
+    expect saved_board(tab) == before
+    tab.finger_up()
+    expect tab.bounding_box(css("html")).y < top
+    expect saved_board(tab) == before and knobs(tab) == settings
+  }
+
+  expect_the_same_history(tab)
+}
+
+// Near 45 degrees, Chromium may both scroll the page and move the knob.
+test "a slanting swipe scrolls the page or sets the slider, and never does both" {
+  set_time_limit(120s)
+  tab = open_phone()
+  tab.click("Pause the plows")
+  track = tab.bounding_box("Storm length")
+  (x, y) = (track.x + 60.0, track.y + 12.0)
+  for across in [-48.0, -40.0, -32.0, 32.0, 39.0, 40.0, 41.0, 48.0] {
+    tab.finger_down(css("html"), x, y)
+    tab.finger_move(css("html"), x + across, y - 40.0)
+    tab.finger_up()
+    if not has_scrolled(tab) { tab.click("Undo") }
+    expect shows_the_example(tab)
+    tab.scroll_by(css("html"), 0.0, -1000.0)
+  }
+}
+
+test "a touch that's interrupted changes nothing, even once it has slid a slider" {
+  tab = phone_with_history()
+  before = saved_board(tab)
+  x = touch(tab, "Loading salt", 0.5)
+  tab.finger_move("Loading salt", x + each(0.0, 40.0), 12.0)
+  tab.cancel_touch()
+  expect saved_board(tab) == before and knobs(tab) == ["1.5", "10", "10"]
+  expect_the_same_history(tab)
 }
