@@ -33,7 +33,8 @@ It opens on a made-up district. **Start over** gives you an empty one.
 - **Plan the district** previews a plan for the whole board: each change, and each route before and after.
   Untick a change to leave it out. Apply makes the ticked ones, as one step to undo. Beside the button
   are the routes that are uncovered or late, by priority, and pressing one goes to its card.
-- **Set the storm** with the sliders, and press a route's calculator to check its math.
+- **Set the storm** with the sliders, and press a route's calculator to check its math. A finger's tap or
+  sideways slide is saved when it lifts. A swipe that scrolls, or a touch that's interrupted, changes nothing.
 - **Print the crew sheet,** or save the board as a file for the next shift. Ctrl+Z undoes a change.
 
 ## How it works things out
@@ -242,8 +243,8 @@ an error, and would never be shown (planning/proposal.stet).
   random points of the page.
 - Printing, in Chromium's print styles at the width of A4: the crew sheet keeps every row and column,
   even with the longest names, and has no controls. If a search has left trucks out, it says so.
-- Touch, on Chromium's simulated phone: taps, menus, a slider, dragging a truck, and that a swipe or an
-  interrupted drag moves nothing.
+- Touch, on Chromium's simulated phone: taps, menus, the sliders, dragging a truck, and that a swipe or an
+  interrupted touch changes nothing.
 
 No test can see the browser's print dialog or where the sheets break, and none uses a real phone.
 

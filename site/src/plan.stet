@@ -19,8 +19,9 @@ live store = storage.slot(
 
 var steps = history.History<Board>.new(most_undo_steps)
 var is_sliding = false
+var previewed_storm: Storm? = none
 
-pub live board = @store.value
+pub live board = with_storm(@store.value, @previewed_storm)
 pub live reports = report.route_reports(@board)
 pub live is_unreadable = @store.is_unreadable
 pub live can_undo = @steps.can_undo()
@@ -29,7 +30,7 @@ pub live can_redo = @steps.can_redo()
 // A change is chosen by looking at the screen. If this tab has missed another's work, its figures
 // may be old and its ids may now mean other things. So it fails, and the tab shows the newer board.
 pub fn change(make_change: pure fn(edit Board)) {
-  shown = copy @board
+  shown = copy @store.value
   if not save_if_up_to_date(make_change) {
     fail calls.invalid(
       "Another tab has changed the board, so that wasn't done. Check it, and try again."
@@ -55,14 +56,22 @@ pub fn slide_storm(slide: pure fn(edit Storm)) {
 
 pub fn end_slide() { @is_sliding = false }
 
+// Shows the board in another storm, and saves nothing. With none, it's in its own again.
+pub fn preview_storm(storm: Storm?) { @previewed_storm = storm }
+
+fn with_storm(take saved: Board, storm: Storm?) -> Board {
+  if storm is some(other) { saved.storm = other }
+  saved
+}
+
 pub fn undo() {
-  var restored = copy @board
+  var restored = copy @store.value
   if @steps.undo(edit restored) { save_if_up_to_date(saved => saved = copy restored) }
   end_slide()
 }
 
 pub fn redo() {
-  var restored = copy @board
+  var restored = copy @store.value
   if @steps.redo(edit restored) { save_if_up_to_date(saved => saved = copy restored) }
   end_slide()
 }
@@ -79,14 +88,14 @@ fn save(make_change: pure fn(edit Board)) -> Board {
 
 // Leaves the board alone, and returns false, if it has work that this tab hasn't heard of.
 fn save_if_up_to_date(make_change: pure fn(edit Board)) -> ignorable Bool {
-  shown = copy @board
+  shown = copy @store.value
   save(saved => if saved == shown { make_change(edit saved) }) == shown
 }
 
 // Adds a step to undo, unless the board is as it was. Returns whether it did.
 fn record(before: Board) -> ignorable Bool {
   end_slide()
-  if @board == before { return false }
+  if @store.value == before { return false }
   @steps.record(before)
   true
 }

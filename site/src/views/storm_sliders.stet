@@ -1,11 +1,64 @@
 // The forecast, and how long a load of salt takes.
 import ../plan
 import ../rules/forecast { total_snow }
+import ../rules/model { InchesAnHour, LoadMinutes, Storm, StormHours }
+
+type Setting = snowfall(InchesAnHour) | length(StormHours) | loading(LoadMinutes)
+
+fn Setting.applied_to(self, storm: Storm) -> Storm {
+  match self {
+    :snowfall(inches_an_hour) => Storm { ..storm, inches_an_hour }
+    :length(hours) => Storm { ..storm, hours }
+    :loading(load_minutes) => Storm { ..storm, load_minutes }
+  }
+}
+
+// A browser moves the knob as a finger lands. If it then scrolls, it cancels the pointer, but may
+// go on moving the knob until the touch ends. So what a finger sets is saved only if it lifts
+// uncanceled.
+type Finger = off | landed | holding(Setting) | canceled
 
 pub view StormSliders() {
   live storm = plan.board.storm
+  var finger = Finger.off
 
-  <div class="sliders" role="group" aria-label="The storm" on.change={plan.end_slide()}>
+  fn slide(setting: Setting) {
+    match @finger {
+      :off => plan.slide_storm(it => it = setting.applied_to(it))
+      :landed => @finger = :holding(setting)  // This may yet be a scroll, so the figures wait.
+      :holding(_) => {
+        @finger = :holding(setting)
+        plan.preview_storm(setting.applied_to(@storm))
+      }
+      :canceled => {}
+    }
+  }
+
+  fn lift() {
+    if @finger is :holding(setting) {
+      _ = plan.change_newest(board => board.storm = setting.applied_to(board.storm))
+    }
+
+    forget_setting(:off)
+  }
+
+  fn forget_setting(next: Finger) {
+    @finger = next
+    plan.preview_storm(none)
+  }
+
+  <div
+    class="sliders"
+    role="group"
+    aria-label="The storm"
+    on.change={plan.end_slide()}
+    on.pointerdown={forget_setting(if event.touch or event.pen { :landed } else { :off })}
+    on.pointerup={lift()}
+    on.pointercancel={forget_setting(:canceled)}
+    on.touchend={forget_setting(:off)}
+    on.touchcancel={forget_setting(:off)}
+    on.keydown={forget_setting(:off)}
+  >
     <Slider label="Snowfall" reading="{@storm.inches_an_hour} in/h">
       <input
         type="range"
@@ -14,7 +67,7 @@ pub view StormSliders() {
         max="5"
         step="0.1"
         value={@storm.inches_an_hour}
-        on.input={plan.slide_storm(it => it.inches_an_hour = value)}
+        on.input={slide(:snowfall(value))}
       />
     </Slider>
     <Slider label="Storm length" reading="{@storm.hours} h, {total_snow(@storm)} in total">
@@ -24,7 +77,7 @@ pub view StormSliders() {
         min="1"
         max="48"
         value={@storm.hours}
-        on.input={plan.slide_storm(it => it.hours = value)}
+        on.input={slide(:length(value))}
       />
     </Slider>
     <Slider label="Loading salt" reading="{@storm.load_minutes} min a trip">
@@ -34,7 +87,7 @@ pub view StormSliders() {
         min="0"
         max="45"
         value={@storm.load_minutes}
-        on.input={plan.slide_storm(it => it.load_minutes = value)}
+        on.input={slide(:loading(value))}
       />
     </Slider>
   </div>

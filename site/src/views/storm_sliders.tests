@@ -1,6 +1,6 @@
 import random
 import test_tabs { BrowserTab, css }
-import ../other_tab { saved_board }
+import ../other_tab { change_unheard, saved_board }
 import ../phone { open_phone }
 
 with test_tabs
@@ -108,4 +108,38 @@ test "a touch that's interrupted changes nothing, even once it has slid a slider
   tab.cancel_touch()
   expect saved_board(tab) == before and knobs(tab) == ["1.5", "10", "10"]
   expect_the_same_history(tab)
+}
+
+test "a tap sets a slider, as one step to undo" {
+  tab = open_phone()
+  tab.tap(each("Snowfall", "Storm length", "Loading salt"))
+  set = knobs(tab)
+  expect set != ["1.5", "10", "10"]
+  tab.tap("Undo")
+  expect shows_the_example(tab)
+  tab.tap("Redo")
+  tab.reload()
+  expect knobs(tab) == set
+}
+
+test "the figures follow a finger's slide, which saves its own setting alone" {
+  tab = open_phone()
+  _ = change_unheard(tab, saved => saved.storm.hours = 20)
+  x = touch(tab, "Snowfall", 0.3)
+  tab.finger_move("Snowfall", x + 150.0, 12.0)
+  expect tab.texts(css(".depth"))[0] == "5.4 in"
+  tab.finger_up()
+  expect saved_board(tab).storm == Storm { inches_an_hour: 5.0, hours: 20, load_minutes: 10 }
+}
+
+test "the keys and the mouse still set a slider after a swipe from it" {
+  tab = open_phone()
+  x = touch(tab, "Loading salt", 0.75)
+  tab.finger_move("Loading salt", x, -100.0)
+  tab.finger_up()
+  tab.press_in("Loading salt", "right")
+  expect saved_board(tab).storm.load_minutes == 11
+  tab.point_at("Loading salt", 1.0, 12.0)
+  tab.pointer_down()
+  expect saved_board(tab).storm.load_minutes == 0
 }
