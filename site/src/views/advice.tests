@@ -66,16 +66,35 @@ test "a double click sends one truck, though the route needs two" {
 }
 
 test "a wide road that needs a whole second team is given one, a truck at a time" {
-  tab = open_tab("/")
-  tab.click("Edit Lakeshore Expressway")
-  tab.type("Target between passes in minutes", "60")
-  tab.click("Save")
+  tab = with_a_target_of_60("Lakeshore Expressway")
   expect tab.texts(css(".offer")) == ["109 from Mill Creek Road"]
   expect tab.is_visible("Helps once more trucks join it")
   tab.click("Send 109 to Lakeshore Expressway")
   expect not tab.is_visible("Helps once more trucks join it")
   tab.click("Send 111 to Lakeshore Expressway")
   expect tab.texts(css(".gap"))[2] == "52 min"
+}
+
+fn with_a_target_of_60(route_name: Str) -> BrowserTab {
+  tab = open_tab("/")
+  tab.click("Edit {route_name}")
+  tab.type("Target between passes in minutes", "60")
+  tab.click("Save")
+  tab
+}
+
+test "a truck that helps only once more join it is never highlighted, or called best to spare" {
+  tab = with_a_target_of_60(each("Interstate 41", "Lakeshore Expressway"))
+  expect tab.texts(css(".advice button")) == ["Send 109"]
+  expect tab.texts(css(".advice .badge")) == ["Helps once more trucks join it"]
+  expect tab.count(css(".advice .primary")) == 0
+}
+
+test "once a team has been begun, the row that completes it is highlighted" {
+  tab = with_a_target_of_60("Lakeshore Expressway")
+  tab.click("Send 109 to Lakeshore Expressway")
+  expect tab.texts(css(".advice button")) == ["Crew 112", "Send 111", "Send 108"]
+  expect tab.texts(css(".advice .primary")) == ["Crew 112"]
 }
 
 test "an idle truck that restores the target comes before taking one from another route" {
