@@ -175,6 +175,14 @@ pub spec fn uncovers_a_road(suggestion: Suggestion, needy: Route, board: Board) 
   }
 }
 
+// Following the suggestion, and doing nothing else, is a gain for the route in need.
+pub spec fn helps_at_once(suggestion: Suggestion, needy: Route, board: Board) -> Bool {
+  is_a_gain(
+    Service(needy, board.trucks, board.storm),
+    Service(needy, after_following(suggestion, needy, board.trucks), board.storm),
+  )
+}
+
 pub spec fn is_covered(route: Route, board: Board) -> Bool {
   plows_on(route, board.trucks) >= route.lanes
 }

@@ -3,8 +3,8 @@ import ./board { Board, after_move }
 import ./model { Route, Truck }
 import ./offer { Offer }
 import ./promises {
-  can_go, is_at_hand, is_covered, is_just_sent, is_on_a_lesser_route, is_truthful, plows_on,
-  respects_priority, uncovers_a_road,
+  can_go, helps_at_once, is_at_hand, is_covered, is_just_sent, is_on_a_lesser_route, is_truthful,
+  plows_on, respects_priority, uncovers_a_road,
 }
 import ./relief { Relief }
 import ./service { ready_on }
@@ -95,6 +95,17 @@ pub proof fn rows_are_marked_by_what_they_do(
     :send(offer) => only_a_donor_is_uncovered(offer, needy, board)
     :crew(idle) => crewing_uncovers_no_road(idle, needy, board)
   }
+}
+
+// Whatever decides the highlight, whoever follows it sees their road gain by that one press.
+pub proof fn a_highlighted_row_helps_at_once(
+  needy: Route,
+  board: Board,
+  row: Suggestion,
+  rank: Int,
+) {
+  require for_route(needy, board).has(row) and row.is_highlighted(rank)
+  claim helps_at_once(row, needy, board)
 }
 
 // However old a highlighted Send is, pressing it for a road that's being plowed leaves every road
