@@ -28,8 +28,9 @@ It opens on a made-up district. **Start over** gives you an empty one.
   places to get a truck, and what each move would do to both roads. It also lists an empty truck that
   a free driver could take, from the yard, the route itself or a lesser route, if one would help. The
   first row's button is highlighted, and that row says "Best to spare" if it sends a truck. But a row
-  that uncovers a road is never highlighted for a route that's only late, however much it gains, so a
-  list may have no highlighted row. Every row that uncovers a road warns of it, and still works.
+  that "Helps once more trucks join it" is never highlighted. Nor is one that uncovers a road for a route
+  that's only late, however much it gains. Those rows keep their places and still work, and the highlight
+  doesn't pass to another, so a list may have none. Every row that uncovers a road warns of it.
 - **Plan the district** previews a plan for the whole board: each change, and each route before and after.
   Untick a change to leave it out. Apply makes the ticked ones, as one step to undo. Beside the button
   are the routes that are uncovered or late, by priority, and pressing one goes to its card.
@@ -176,9 +177,10 @@ been helped may still be late or uncovered.
   truck that Crew may name would help (spares.stet, relief.stet, shortlist.stet). Which suggestions make
   the list is only tested, and that includes Crew being listed when there's also a truck to send.
 - **The first suggestion never uncovers a road when another listed one uncovers none** (shortlist.stet).
+- **A highlighted suggestion helps its road at once** (shortlist.stet).
 - **No highlighted button uncovers a road for one that's being plowed,** even in a tab that has missed
-  another's change. The first row is highlighted unless it would do that. A row warns of an unplowed
-  road exactly when it uncovers one (shortlist.stet).
+  another's change. The first row is highlighted unless it would do that, or wouldn't help at once, and no
+  other row is. A row warns of an unplowed road exactly when it uncovers one (shortlist.stet).
 - **Send and Crew make their move and no other, and a stale one changes nothing** (spares.stet, relief.stet,
   views/advice.stet).
 - **"Not asked" names exactly** the other routes of higher or equal priority that have plows, and would

@@ -22,7 +22,7 @@ pub fn Suggestion.truck(self) -> Truck {
 }
 
 pub fn Suggestion.is_highlighted(self, rank: Int) -> Bool {
-  rank == 0 and not (self is :send(offer) and offer.abandons_donor)
+  rank == 0 and not (self is :send(offer) and (offer.abandons_donor or offer.needs_partners))
 }
 
 pub fn for_route(needy: Route, board: Board) -> List<Suggestion> {
@@ -85,9 +85,12 @@ pub proof fn rows_are_marked_by_what_they_do(
   // The page warns of an offer that says it uncovers its donor, and no other row uncovers a road.
   claim uncovers_a_road(row, needy, board) == (row is :send(offer) and offer.uncovers_donor())
 
-  // Only the first row is highlighted, and not if it uncovers a road for one that's being plowed.
+  // Only the first row is highlighted. It has to help at once, and mustn't uncover a road for one
+  // that's being plowed.
   claim row.is_highlighted(rank)
-    == (rank == 0 and not (is_covered(needy, board) and uncovers_a_road(row, needy, board)))
+    == (rank == 0
+      and helps_at_once(row, needy, board)
+      and not (is_covered(needy, board) and uncovers_a_road(row, needy, board)))
 
   prove ready_on(needy, board.trucks).size == plows_on(needy, board.trucks)
 
