@@ -1,7 +1,7 @@
 // What a tab does when it has missed another's changes.
 import json
 import test_tabs { BrowserTab, css, open_tab }
-import ./other_tab { change_unheard, saved_board }
+import ./other_tab { change_unheard, named, saved_board }
 import ./rules/model { Route }
 import ./rules/samples { board_of, route, truck }
 
@@ -54,6 +54,56 @@ test "a tab whose saves fail isn't taken to be behind" {
   tab.set_storage_full(true)
   for number in ["104", "108"] { tab.click("Mark {number} broken") }
   expect tab.texts(css("[data-duty=broken] .number")) == ["101", "104", "108"]
+}
+
+// A name that has a + in it is a key.
+fn click_or_press(tab: BrowserTab, name: Str) {
+  if name.has('+') { tab.press(name) } else { tab.click(name) }
+}
+
+fn break_unheard(tab: BrowserTab, numbers: [Str]) -> Board {
+  change_unheard(
+    tab,
+    saved => for number in numbers { saved.set_broken(named(number, saved), true) },
+  )
+}
+
+test "a stale Send or Crew, or an Undo, in a tab that's behind says so and catches up" {
+  set_time_limit(120s)
+  tab = open_tab("/")
+  tab.click("Mark 103 broken")
+  theirs = break_unheard(tab, ["109", "112"])
+  click_or_press(
+    tab,
+    each("Send 109 to Interstate 41", "Crew 112 for Interstate 41", "Undo", "ctrl+z"),
+  )
+  expect tab.has_text(css("body"), notice) and saved_board(tab) == theirs
+  expect tab.texts(css("[data-duty=broken] .number")) == ["103", "109", "112"]
+  expect tab.texts(css(".verdict"))[0] == "Uncovered: 1 plow short"
+}
+
+test "a Redo in a tab that's behind says so and catches up" {
+  tab = open_tab("/")
+  click_each(tab, ["Mark 103 broken", "Undo"])
+  theirs = break_unheard(tab, ["109", "112"])
+  click_or_press(tab, each("Redo", "ctrl+shift+z"))
+  expect tab.has_text(css("body"), notice) and saved_board(tab) == theirs
+  expect tab.texts(css("[data-duty=broken] .number")) == ["109", "112"]
+}
+
+test "a suggestion that isn't stale goes ahead in a tab that's behind, with no notice" {
+  tab = open_tab("/")
+  tab.click("Mark 103 broken")
+  _ = break_unheard(tab, ["112"])
+  tab.click("Send 109 to Interstate 41")
+  expect not tab.has_text(css("body"), notice) and tab.texts(css(".gap"))[0] == "78 min"
+}
+
+test "a double click in a tab that's up to date brings no notice" {
+  tab = open_tab("/")
+  tab.click("Mark 103 broken")
+  tab.double_click(each("Send 109 to Interstate 41", "Crew 112 for Interstate 41", "Undo"))
+  expect not tab.has_text(css("body"), notice) and tab.texts(css(".gap"))[0] != "Never"
 }
 
 // These are all the ways to change the board but Undo, Redo and the suggestions, which have tests
