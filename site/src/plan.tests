@@ -106,8 +106,8 @@ test "a double click in a tab that's up to date brings no notice" {
   expect not tab.has_text(css("body"), notice) and tab.texts(css(".gap"))[0] != "Never"
 }
 
-// These are all the ways to change the board but Undo, Redo and the suggestions, which have tests
-// of their own.
+// These are all the ways to change the board but Apply, which has tests of its own, and the
+// `sequels`.
 type Control =
   | snowfall
   | storm_length
@@ -189,6 +189,47 @@ test "a tab that's behind does just what one that's up to date would, or nothing
 
   expected = if behind.has_text(css("body"), notice) { theirs } else { saved_board(up_to_date) }
   expect saved_board(behind) == expected
+}
+
+// Each of these needs a breakdown, a step to undo or one to redo.
+const sequels: List<Text> = [
+  "Send 109 to Interstate 41",
+  "Crew 112 for Interstate 41",
+  "Undo",
+  "Redo",
+  "ctrl+z",
+  "ctrl+shift+z",
+]
+
+type Press = control(Control) | sequel(Text)
+
+fn tab_with_history() -> BrowserTab {
+  tab = open_tab("/")
+  click_each(tab, ["Pause the plows", "Mark 103 broken", "Mark 111 broken", "Undo"])
+  tab
+}
+
+test "whatever is pressed in a tab that's behind, the board changes or the page says why not" {
+  set_time_limit(240s)
+  press = each(sequels.map(it => Press.sequel(it)) + Control.all.map(it => Press.control(it)))
+  tab = tab_with_history()
+  theirs = change_unheard(tab, saved => saved = board_of([], []))
+  match press {
+    :control(control) => operate(tab, control)
+    :sequel(name) => click_or_press(tab, name)
+  }
+
+  expect (saved_board(tab) == theirs) == tab.has_text(css("body"), notice)
+  expect tab.count(css(".route")) == 0
+}
+
+test "the second half of a double click doesn't wipe out the notice of a refusal" {
+  set_time_limit(120s)
+  button = each(["Mark 101 broken"] + sequels.filter(it => not it.has('+')))
+  tab = tab_with_history()
+  theirs = break_unheard(tab, ["109", "112"])
+  tab.double_click(button)
+  expect saved_board(tab) == theirs and tab.has_text(css("body"), notice)
 }
 
 test "every dialog about a route or a truck closes for good when that has gone" {
