@@ -70,8 +70,9 @@ These are the rules for what the brief leaves open.
 - A route's own suggestions don't move a driver out of a sound truck, or take an empty truck from a route
   that matters as much or more. They stand alone, so two routes may be offered the same truck.
 - Tabs share one board, and Undo never takes back another tab's work. A tab that has missed another's
-  change refuses the next one, says so and catches up, and an open form keeps what was typed. A slider
-  goes ahead, with its own setting alone, and so does a suggestion that isn't stale.
+  change refuses the next one, says so and catches up, and an open form keeps what was typed. That goes for
+  Undo, Redo and a stale suggestion too. A slider goes ahead, with its own setting alone, and so does a
+  suggestion that isn't stale.
 - If another tab gives a form's route or truck a name other than the one that the form opened with, by
   renaming it or by replacing the board, the form closes for good, saves nothing and says why. It goes
   by the name alone. So if the new board has the same name in that place, the form stays open with what

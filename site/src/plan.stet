@@ -31,17 +31,20 @@ pub live can_redo = @steps.can_redo()
 // may be old and its ids may now mean other things. So it fails, and the tab shows the newer board.
 pub fn change(make_change: pure fn(edit Board)) {
   shown = copy @store.value
-  if not save_if_up_to_date(make_change) {
-    fail calls.invalid(
-      "Another tab has changed the board, so that wasn't done. Check it, and try again."
-    )
-  }
-
+  save_if_up_to_date(make_change)
   record(shown)
 }
 
-// This is for a change that checks for itself that it still makes sense. Returns whether anything
-// changed.
+// This is for a change that does nothing once it's stale. It fails if another tab's work made it
+// so. Returns whether anything changed.
+pub fn change_unless_stale(make_change: pure fn(edit Board)) -> Bool {
+  shown = copy @store.value
+  if change_newest(make_change) { return true }
+  if @store.value != shown { fail refusal() }
+  false
+}
+
+// Returns whether anything changed. A caller whose change may be refused has to say so itself.
 pub fn change_newest(make_change: pure fn(edit Board)) -> Bool { record(save(make_change)) }
 
 // Takes in any work of another tab's that this one hasn't heard of.
@@ -86,10 +89,14 @@ fn save(make_change: pure fn(edit Board)) -> Board {
   })
 }
 
-// Leaves the board alone, and returns false, if it has work that this tab hasn't heard of.
-fn save_if_up_to_date(make_change: pure fn(edit Board)) -> ignorable Bool {
+// Leaves the board alone, and fails, if it has work that this tab hasn't heard of.
+fn save_if_up_to_date(make_change: pure fn(edit Board)) {
   shown = copy @store.value
-  save(saved => if saved == shown { make_change(edit saved) }) == shown
+  if save(saved => if saved == shown { make_change(edit saved) }) != shown { fail refusal() }
+}
+
+fn refusal() -> calls.CallError {
+  calls.invalid("Another tab has changed the board, so that wasn't done. Check it, and try again.")
 }
 
 // Adds a step to undo, unless the board is as it was. Returns whether it did.

@@ -108,7 +108,7 @@ view Effect(route: Route, service: Service) {
 }
 
 fn send(offer: Offer, route: Route) {
-  was_sent = plan.change_newest(board => {
+  was_sent = plan.change_unless_stale(board => {
     claim is_just_sent(offer, route, old board, board)
 
     spares.accept(edit board, offer, route)
@@ -118,7 +118,7 @@ fn send(offer: Offer, route: Route) {
 }
 
 fn crew(idle: Relief, route: Route) {
-  was_crewed = plan.change_newest(board => {
+  was_crewed = plan.change_unless_stale(board => {
     claim is_just_crewed(idle, route, old board, board)
 
     relief.accept(edit board, idle, route)

@@ -1,4 +1,5 @@
 // The trucks on a route or in the yard, each as a card that can be dragged to another.
+import calls
 import icons { Icon }
 import extra/sortable
 import widgets/menus
@@ -31,6 +32,18 @@ pub view TruckList(
 
 view TruckCard(truck: Truck, on.open) {
   live job = Duty(truck, plan.board)
+  var refusal: calls.CallError? = none
+
+  // The second half of a double click would put the truck back as it was, so it changes nothing.
+  // But any press clears the notice of a refusal, so it has to give that again.
+  fn press_wrench(click: PointerEvent) {
+    if click.click_count <= 1 {
+      @refusal = none
+      toggle_broken(truck) catch e { @refusal = e }
+    }
+
+    if @refusal is some(refusal) { fail refusal }
+  }
 
   <div class="truck" id="truck-{Int(truck.id)}" data-duty={@job.name}>
     <div class="about">
@@ -49,7 +62,7 @@ view TruckCard(truck: Truck, on.open) {
         class="ghost icon small"
         aria-label="Mark {truck.name} {if truck.is_broken { "repaired" } else { "broken" }}"
         data-tip={if truck.is_broken { "Mark repaired" } else { "Mark broken" }}
-        on.click={toggle_broken(truck, event)}
+        on.click={press_wrench(event)}
       >
         <Icon name={icons.wrench}/>
       </button>
@@ -89,9 +102,7 @@ view TruckMenu(truck: Truck, on.open) {
   </menus.Menu>
 }
 
-fn toggle_broken(truck: Truck, click: PointerEvent) {
-  // The second half of a double click would put the truck back as it was.
-  if click.click_count > 1 { return }
+fn toggle_broken(truck: Truck) {
   plan.change(board => board.set_broken(truck.id, not truck.is_broken))
 }
 
