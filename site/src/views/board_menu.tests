@@ -93,3 +93,48 @@ test "a board that lacks any one of its lists is refused, in a file or in the br
   tab.reload()
   expect tab.is_visible("The saved board couldn't be read, so this is the example.")
 }
+
+fn file_with_three_breakdowns() -> Text {
+  tab = open_tab("/", browser: "day shift")
+  for number in ["103", "108", "110"] { tab.click("Mark {number} broken") }
+  tab.click("Save to a file")
+  tab.downloads()[0].text()
+}
+
+test "a board with a wrong key, a missing one or no room to add is refused, in a file or the browser" {
+  set_time_limit(120s)
+  sound = file_with_three_breakdowns()
+  (was, now) = each(
+    (`"is_broken"`, `"isbroken"`),
+    (`"route":`, `"rout":`),
+    (`"driver":`, `"drivr":`),
+    (`"driver":7,"is_broken":true`, `"driver":7`),
+    (`"next_id":30`, `"next_id":9223372036854775807`),
+  )
+  expect sound.contains(was)
+  damaged = sound.replace(was, now)
+
+  tab = open_tab("/")
+  open_file(tab, damaged)
+  expect tab.count(css("dialog")) == 0 and tab.is_visible("That file isn't a storm board.")
+  expect tab.stored(:local, "storm-board") is none and tab.is_disabled("Undo")
+  tab.store(:local, "storm-board", damaged)
+  tab.reload()
+  expect tab.is_visible("The saved board couldn't be read, so this is the example.")
+}
+
+test "an empty truck in the yard opens whether its route and driver are left out or null" {
+  sound = file_with_three_breakdowns()
+  end_of_112 = `"hopper_tons":4.0,"is_broken":false`
+  expect sound.contains(end_of_112)
+  tab = open_tab("/")
+  open_file(tab, sound.replace(end_of_112, end_of_112 + each("", `,"route":null,"driver":null`)))
+  tab.click("Replace")
+  expect tab.texts(css("#yard .crew")) == ["112"]
+  expect tab.texts(css(".verdict"))[0] == "Uncovered: 1 plow short"
+  expect tab.texts(css(".gap"))[3] == "125 min" and tab.texts(css(".verdict"))[4] == "43 min late"
+  tab.type("New driver's name", "Mo Diaz")
+  tab.press("enter")
+  tab.reload()
+  expect tab.is_visible(css("#drivers .name", text: "Mo Diaz"))
+}
