@@ -80,8 +80,11 @@ These are the rules for what the brief leaves open.
 - A suggestion is stale if another tab has changed the board so that it wouldn't be made now, with the
   same route, truck and times. One that uncovers a road is also stale once the route in need has gone
   from uncovered to plowed, or back.
-- A file is refused if it lacks its list of routes, of trucks or of drivers, though any may be empty. The
-  board that's saved in the browser is held to the same rule.
+- A file is refused if it has a key that the page never writes, has one twice, or lacks one that the page
+  always writes. A list may be empty, and a truck's "route" and "driver" may be left out or null. It's also
+  refused if its "next_id" is over 1,000,000,000,000,000. A board that reaches that limit goes on with ids
+  that are free, so it can still be added to, and still opens. The board that's saved in the browser is
+  held to the same rules.
 - Only the forms check that names differ, so a file that was edited by hand may repeat a name.
 - The crew sheet prints the rows that it shows, so a search prints only those that match, and says so.
 
@@ -154,7 +157,7 @@ or the form that's on the screen, and the saving itself. That the rules never pa
   route gets the whole storm (forecast.stet).
 - **No driver is in two trucks,** and no truck has a route or a driver that has been removed (board.stet).
   A saved board or a file is checked as it's read, and refused if it breaks one of those rules or has a
-  figure out of range.
+  figure out of range. No change to a board takes its "next_id" past the limit.
 - **Marking a truck broken changes nothing else** (board.stet).
 
 **Suggestions** (promises.stet has their wording)
@@ -237,7 +240,8 @@ an error, and would never be shown (planning/proposal.stet).
 - The tick boxes, by mouse, keyboard and touch, and that each new plan starts with all of them ticked.
   Random ticks on random boards are compared with making the ticked changes by hand.
 - The salt total, which is an estimate, and the district's other totals.
-- That a board with a list missing is refused, and that whatever the page saves reads back.
+- That a board with any one key misspelled, missing or extra is refused, that one at the limit of "next_id"
+  can be added to, and that whatever the page saves reads back.
 - The crew sheet's lines, which are compared on random boards with the routes' figures.
 - All that's on the screen: the figures as they're drawn, the moving plows, the chart, the crew sheet,
   the preview, dragging, forms, undo, saving and files. That includes each control in a tab that has

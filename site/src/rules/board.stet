@@ -4,6 +4,9 @@
 import json { Json }
 import ./model { Driver, DriverId, Name, Route, RouteId, Storm, Truck, TruckId }
 
+// Ordinary use never comes near this, and other tools that read JSON keep a number this size exact.
+const largest_next_id = 1_000_000_000_000_000
+
 pub type Board {
   pub storm: Storm,
   pub readonly routes: List<Route> = [],
@@ -33,7 +36,7 @@ pub type Board {
       every j, b in @drivers { i == j or a.id != b.id }
     })
   // The next id is new, and 0 is left for things that aren't on a board yet.
-  claim @next_id > 0
+  claim 0 < @next_id <= largest_next_id
   claim every route in @routes { 0 < Int(route.id) < @next_id }
   claim every truck in @trucks { 0 < Int(truck.id) < @next_id }
   claim every driver in @drivers { 0 < Int(driver.id) < @next_id }
@@ -42,13 +45,39 @@ pub Board is Json
 
 pub fn Board.new(storm: Storm) -> Board { Board { storm } }
 
-// A Board's lists have defaults, so by itself it would take one that's missing for an empty one.
-data Lists is Json { routes: List<Route>, trucks: List<Truck>, drivers: List<Driver> }
+// These fields have defaults, so by itself a Board would fill in one that's missing. The page
+// always writes them.
+data BoardKeys is Json {
+  routes: List<Route>,
+  trucks: List<TruckKeys>,
+  drivers: List<Driver>,
+  next_id: Int,
+}
+
+data TruckKeys is Json { is_broken: Bool }
 
 // Reads a file or a saved board, and returns none if it's damaged.
 pub fn Board.parse(text: Str) -> Board? {
-  if json.try_decode<Lists>(text) is none { return none }
-  json.try_decode<Board>(text)
+  if json.try_decode<BoardKeys>(text) is none { return none }
+  json.decode_strict<Board>(text) catch _ { none }
+}
+
+// Returns an id that nothing on the board has. At the limit it's one that has fallen free, so that
+// a board which opened can always be added to, and still opens.
+fn Board.new_id(edit self) -> Int {
+  if @next_id < largest_next_id {
+    @next_id += 1
+    return @next_id - 1
+  }
+
+  for id in 1..@next_id {
+    is_taken = @routes.any(route => Int(route.id) == id)
+      or @trucks.any(truck => Int(truck.id) == id)
+      or @drivers.any(driver => Int(driver.id) == id)
+    if not is_taken { return id }
+  }
+
+  panic("a board holds far fewer things than there are ids")
 }
 
 pub fn Board.route(self, id: RouteId?) -> Route? {
@@ -85,8 +114,7 @@ pub spec fn Board.differs_only_in_trucks(self, other: Board) -> Bool {
 
 // The route gets a new id, whatever it came with.
 pub fn Board.add_route(edit self, route: Route) -> ignorable RouteId {
-  id = RouteId(@next_id)
-  @next_id += 1
+  id = RouteId(@new_id())
   @routes.push(Route { ..route, id })
   id
 }
@@ -105,8 +133,7 @@ pub fn Board.remove_route(edit self, id: RouteId) {
 
 // The truck gets a new id, and starts in the yard with no driver.
 pub fn Board.add_truck(edit self, truck: Truck) -> ignorable TruckId {
-  id = TruckId(@next_id)
-  @next_id += 1
+  id = TruckId(@new_id())
   @trucks.push(Truck { ..truck, id, route: none, driver: none })
   id
 }
@@ -166,8 +193,7 @@ pub fn Board.list_before(edit self, id: TruckId, next: TruckId?) {
 }
 
 pub fn Board.add_driver(edit self, name: Name) -> ignorable DriverId {
-  id = DriverId(@next_id)
-  @next_id += 1
+  id = DriverId(@new_id())
   @drivers.push(Driver { id, name })
   id
 }

@@ -108,8 +108,8 @@ test "any name that the page saves reads back" (name: Name) {
   expect Board.parse(json.encode(board)) == board
 }
 
-// Returns the text with each of its keys in turn misspelled, left out or given a stray neighbor.
-// A truck needn't have a route or a driver, so those aren't left out.
+// Returns copies with each key in turn given a stray neighbor, misspelled, left out or made null. A
+// truck needn't have a route or a driver, so those two get only the first two faults.
 fn with_one_key_wrong(tree: json.Tree) -> List<json.Tree> {
   max_depth 10
 
@@ -132,7 +132,12 @@ fn with_one_key_wrong(tree: json.Tree) -> List<json.Tree> {
     _ = changed.remove(name)
     copies.push(changed)
     _ = changed.remove("{name}_")
-    if name is not ("route" | "driver") { copies.push(changed) }
+    if name is not ("route" | "driver") {
+      copies.push(changed)
+      _ = changed.put(name, :null)
+      copies.push(changed)
+    }
+
     for wrong in with_one_key_wrong(value) {
       _ = changed.put(name, wrong)
       copies.push(changed)
