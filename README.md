@@ -9,14 +9,6 @@ It's written in Stet, whose pages are experimental and have been tried mostly in
     stet test           # runs the tests, many of them in Chromium
     stet prove          # proves the claims
 
-## Open question
-
-**May ticks override a plan's rules?** Leaving out one half of a swap can send a major road's only truck
-to a local one, and a plan must never do that. "Leave a change out of a plan" doesn't lift that rule, or
-the one that a plan beats the board and keeps both limits. So they still hold: the preview follows any
-ticks, but while the ticked changes break one, it says why and Apply can't be pressed. Those moves can
-still be made by hand. If a warning would be enough, that's the owner's call.
-
 ## Using it
 
 It opens on a made-up district. **Start over** gives you an empty one.
@@ -37,6 +29,13 @@ It opens on a made-up district. **Start over** gives you an empty one.
 - **Set the storm** with the sliders, and press a route's calculator to check its math. A finger's tap or
   sideways slide is saved when it lifts. A swipe that scrolls, or a touch that's interrupted, changes nothing.
 - **Print the crew sheet,** or save the board as a file for the next shift. Ctrl+Z undoes a change.
+
+It has two limits to know of:
+
+- **The first plan needs the site to be in reach,** since the planner is fetched when it's first used. If
+  it can't be, the page says so.
+- **The crew sheet's search matches each word in any column.** So "Route 1" also finds the other routes'
+  rows that have a 1 in them.
 
 ## How it works things out
 
@@ -129,7 +128,8 @@ or driver changes. The same board always gets the same plan. If nothing beats th
 - A driver who leaves one sound truck for another has two lines, which are ticked and unticked together.
   Either one alone would put the driver in two trucks, or in none.
 - Apply can't be pressed with none ticked, or while the ticked changes break a limit or don't beat the
-  board. The preview then gives the first reason. That and the warnings are beside Apply, in sight
+  board, even if no road would get worse. Those moves can still be made by hand. The preview gives the first
+  reason. That and the warnings are beside Apply, in sight
   however long the plan is.
 
 ## What's proved
