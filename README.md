@@ -128,9 +128,8 @@ or driver changes. The same board always gets the same plan. If nothing beats th
 - A driver who leaves one sound truck for another has two lines, which are ticked and unticked together.
   Either one alone would put the driver in two trucks, or in none.
 - Apply can't be pressed with none ticked, or while the ticked changes break a limit or don't beat the
-  board, even if no road would get worse. Those moves can still be made by hand. The preview gives the first
-  reason. That and the warnings are beside Apply, in sight
-  however long the plan is.
+  board, even if no road would get worse. Those moves can still be made by hand. The preview gives the
+  first reason. That and the warnings are beside Apply, in sight however long the plan is.
 
 ## What's proved
 
