@@ -30,12 +30,16 @@ It opens on a made-up district. **Start over** gives you an empty one.
   sideways slide is saved when it lifts. A swipe that scrolls, or a touch that's interrupted, changes nothing.
 - **Print the crew sheet,** or save the board as a file for the next shift. Ctrl+Z undoes a change.
 
-It has two limits to know of:
+It has these limits:
 
 - **The first plan needs the site to be in reach,** since the planner is fetched when it's first used. If
   it can't be, the page says so.
 - **The crew sheet's search matches each word in any column.** So "Route 1" also finds the other routes'
   rows that have a 1 in them.
+- **A saved board that can't be read isn't offered back.** The page warns of it and shows the example, and
+  the warning goes at the first change.
+- **A toast can cover Apply for a few seconds,** and takes the click while it does.
+- **A finger on a truck's dotted handle drags at once,** so a swipe from there doesn't scroll the page.
 
 ## How it works things out
 
