@@ -3,7 +3,6 @@ import json
 import test_tabs { BrowserTab }
 import ./rules/board { Board }
 import ./rules/example
-import ./rules/model { TruckId }
 
 // Nothing is saved until the first change, and until then the board is the example.
 pub fn saved_board(tab: BrowserTab) -> Board {
@@ -17,8 +16,4 @@ pub fn change_unheard(tab: BrowserTab, make_change: fn(edit Board)) -> Board {
   make_change(edit changed)
   tab.store(:local, "storm-board", json.encode(changed), is_heard: false)
   changed
-}
-
-pub fn named(name: Str, saved: Board) -> TruckId {
-  saved.trucks.first_where(it => it.name == name)?.id else panic("there's no such truck")
 }

@@ -1,9 +1,9 @@
 // What a tab does when it has missed another's changes.
 import json
 import test_tabs { BrowserTab, css, open_tab }
-import ./other_tab { change_unheard, named, saved_board }
+import ./other_tab { change_unheard, saved_board }
 import ./rules/model { Route }
-import ./rules/samples { board_of, route, truck }
+import ./rules/samples { board_of, id_of, route, truck }
 
 with test_tabs
 
@@ -64,7 +64,7 @@ fn click_or_press(tab: BrowserTab, name: Str) {
 fn break_unheard(tab: BrowserTab, numbers: [Str]) -> Board {
   change_unheard(
     tab,
-    saved => for number in numbers { saved.set_broken(named(number, saved), true) },
+    saved => for number in numbers { saved.set_broken(id_of(number, saved), true) },
   )
 }
 

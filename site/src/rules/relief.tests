@@ -1,6 +1,6 @@
 import ./circuit { Circuit }
 import ./model { Mph }
-import ./samples { board_of, route, truck }
+import ./samples { board_of, empty, route, truck }
 import ./sheds { Grade, Shed, Width, graded }
 
 fn service_if_crewed(truck: Truck, driver: Driver, needy: Route, board: Board) -> Service {
@@ -70,10 +70,6 @@ test "what's found is the best of trying each free driver in each empty truck by
   }
 }
 
-fn empty(id: Int, on: Int?, mph: Mph = 30) -> Truck {
-  Truck { ..truck(id, on: on, mph: mph), driver: none }
-}
-
 test "empty trucks go from the yard, then routes that are on target, and the lowest priority first" {
   routes = [
     route(1, priority: :critical),
@@ -86,12 +82,12 @@ test "empty trucks go from the yard, then routes that are on target, and the low
     truck(20, on: 2),
     truck(40, on: 4),
     truck(50, on: 5),
-    empty(2, 2, mph: 60),
-    empty(3, 3, mph: 50),
-    empty(4, 4, mph: 40),
-    empty(5, 5, mph: 35),
-    empty(6, none, mph: 20),
-    empty(7, none),
+    empty(2, on: 2, mph: 60),
+    empty(3, on: 3, mph: 50),
+    empty(4, on: 4, mph: 40),
+    empty(5, on: 5, mph: 35),
+    empty(6, mph: 20),
+    empty(7),
   ])
   board.add_driver("Lou")
   var names = List<Text>()
@@ -124,7 +120,7 @@ type Seat = broken_here | no_truck | broken_in_the_yard | broken_elsewhere | plo
 test "the driver who's named is the first in the list of those who are best placed" (
   seats: [Seat; 5],
 ) {
-  var board = board_of([route(1), route(2)], [empty(0, none)])
+  var board = board_of([route(1), route(2)], [empty(0)])
   for number, seat in seats {
     driver = board.add_driver("Driver {number}")
     if seat == :no_truck { continue }

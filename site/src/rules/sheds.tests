@@ -1,7 +1,10 @@
-// Small districts for the tests to draw at random.
+// Districts for the tests to draw at random.
+import random
 import ./board { Board }
-import ./model { Lanes, Mph, Priority, TargetMinutes, Tenths, Tons, Truck }
-import ./samples { board_of, route, truck }
+import ./model {
+  Lanes, Mph, Priority, Route, RouteId, RouteMiles, SaltRate, TargetMinutes, Tenths, Tons, Truck,
+}
+import ./samples { board_of, route, storm, truck }
 
 // These have few values, so that routes are often short and trucks often tie.
 type Few = Int where 0 <= it <= 2
@@ -58,4 +61,40 @@ pub type Grade = Int where 0 <= it <= 5
 // This is in the yard. A higher grade is faster and carries more, so the best team is plain to see.
 pub fn graded(id: Int, grade: Grade) -> Truck {
   truck(id, on: none, mph: Mph(15 + 4 * grade), tons: Tons(Tenths.units(10 + 8 * grade)))
+}
+
+// The seeds give every mix: short of drivers or not, mostly parked or mostly out, and with few
+// speeds and hoppers or many. If it needs teams, the roads are wide and the yard is full.
+pub fn drawn(seed: Int, routes: Int, sound_trucks: Int, needs_teams: Bool = false) -> Board {
+  var rng = random.new(u64.wrap(seed))
+  var board = Board(storm)
+  (widest, priorities, patience) = (1 + rng.below(3), 1 + rng.below(3), 20 + rng.below(160))
+  for number in 1..=routes {
+    board.add_route(Route {
+      name: "Route {number}",
+      priority: Priority.all[2 - rng.below(priorities)],
+      miles: RouteMiles(Tenths.units(50 + rng.below(150))),
+      lanes: Lanes(if needs_teams { 2 + rng.below(2) } else { 1 + rng.below(widest) }),
+      target_minutes: TargetMinutes(20 + rng.below(patience)),
+      salt_rate: SaltRate(200 * rng.below(4)),
+      shed_miles: 3.0,
+    })
+  }
+
+  in_yard = if needs_teams { 2 + rng.below(2) } else { rng.below(4) }
+  (empty, step) = (rng.below(4), 1 + 11 * rng.below(2))
+  for number in 1..=sound_trucks + rng.below(3) {
+    id = board.add_truck(Truck {
+      name: "{number}",
+      mph: Mph(10 + rng.below(36) / step * step),
+      hopper_tons: Tons(Tenths.units(10 + 3 * (rng.below(36) / step * step))),
+      is_broken: number > sound_trucks,
+    })
+
+    if routes > 0 and rng.below(5) >= in_yard { board.assign(id, RouteId(1 + rng.below(routes))) }
+    if rng.below(5) >= empty { board.seat(id, board.add_driver("Driver {number}")) }
+  }
+
+  for number in 0..rng.below(2) * rng.below(sound_trucks + 1) { board.add_driver("Extra {number}") }
+  board
 }

@@ -1,9 +1,11 @@
 import json
 import test_tabs { BrowserTab, css, open_tab }
-import ../other_tab { change_unheard, named, saved_board }
+import ../other_tab { change_unheard, saved_board }
 import ../rules/board { Board }
 import ../rules/model { Mph, Route, TargetMinutes, Truck }
-import ../rules/samples { board_of, route, truck }
+import ../rules/samples {
+  board_of, empty, farm_lane, id_of, main_street, road, route, spare, truck,
+}
 
 with test_tabs
 
@@ -116,14 +118,10 @@ test "an empty truck on a lesser route comes before making another road late" {
 }
 
 test "the page doesn't say that no truck would help while a lesser route has an empty one" {
-  tab = breakdown_with([Truck { ..empty(3, 30), route: route(2).id }])
+  tab = breakdown_with([empty(3, on: 2)])
   tab.click("Mark 2 broken")
   expect not tab.is_visible(css("#route-1 .nothing")) and buttons(tab) == ["Crew 3"]
 }
-
-fn spare(id: Int, mph: Mph) -> Truck { truck(id, on: none, mph: mph, tons: 8.0) }
-
-fn empty(id: Int, mph: Mph) -> Truck { Truck { ..spare(id, mph), driver: none } }
 
 // Opens a shed that has one truck on each of two roads, and these others, and breaks Highway 9's.
 fn breakdown_with(others: [Truck]) -> BrowserTab {
@@ -131,10 +129,7 @@ fn breakdown_with(others: [Truck]) -> BrowserTab {
     Route { ..route(1, priority: :critical, target: 85), name: "Highway 9" },
     Route { ..route(2, priority: :local, target: 120), name: "Farm Road" },
   ]
-  var fleet: List<Truck> = [
-    truck(1, on: 1, mph: 30, tons: 8.0),
-    truck(2, on: 2, mph: 20, tons: 8.0),
-  ]
+  var fleet: List<Truck> = [truck(1, on: 1, mph: 30), truck(2, on: 2, mph: 20)]
   fleet.extend(others)
   tab = open_tab("/")
   tab.store(:local, "storm-board", json.encode(board_of(routes, fleet)))
@@ -143,7 +138,7 @@ fn breakdown_with(others: [Truck]) -> BrowserTab {
 }
 
 test "a road that's two plows short isn't given the slowest empty truck" {
-  fleet = [truck(1), truck(2), empty(3, 15), empty(4, 30), empty(5, 30)]
+  fleet = [truck(1), truck(2), empty(3, mph: 15), empty(4), empty(5)]
   tab = open_tab("/")
   tab.store(:local, "storm-board", json.encode(board_of([route(1, lanes: 2)], fleet)))
   for number in ["1", "2"] { tab.click("Mark {number} broken") }
@@ -158,7 +153,7 @@ fn buttons(tab: BrowserTab) -> List<Text> { tab.texts(css("#route-1 .advice butt
 fn highlights(tab: BrowserTab) -> List<Text> { tab.texts(css("#route-1 .advice .primary")) }
 
 test "crewing an empty truck comes before leaving a road unplowed, though it misses the target" {
-  tab = breakdown_with([empty(3, 25)])
+  tab = breakdown_with([empty(3, mph: 25)])
   expect buttons(tab) == ["Crew 3", "Send 2"]
   expect highlights(tab) == ["Crew 3"] and not tab.is_visible("Best to spare")
   expect tab.texts(css(".effect")) == [
@@ -171,7 +166,7 @@ test "crewing an empty truck comes before leaving a road unplowed, though it mis
 }
 
 test "an empty truck comes before a slower one in the yard that has a driver" {
-  tab = breakdown_with([empty(3, 25), spare(4, 22)])
+  tab = breakdown_with([empty(3, mph: 25), spare(4, mph: 22)])
   expect buttons(tab) == ["Crew 3", "Send 4", "Send 2"]
   expect highlights(tab) == ["Crew 3"]
   expect tab.texts(css(".effect"))[..2] == [
@@ -181,7 +176,7 @@ test "an empty truck comes before a slower one in the yard that has a driver" {
 }
 
 test "a truck in the yard that has a driver wins a tie with an empty one" {
-  tab = breakdown_with([empty(3, 25), spare(4, 25)])
+  tab = breakdown_with([empty(3, mph: 25), spare(4, mph: 25)])
   expect buttons(tab) == ["Send 4", "Crew 3", "Send 2"]
   expect highlights(tab) == ["Best to spare", "Send 4"]
   expect tab.texts(css(".effect"))[..2] == [
@@ -191,7 +186,7 @@ test "a truck in the yard that has a driver wins a tie with an empty one" {
 }
 
 test "an empty truck that restores the target comes before even a faster one in the yard" {
-  tab = breakdown_with([empty(3, 30), spare(4, 35)])
+  tab = breakdown_with([empty(3), spare(4, mph: 35)])
   expect buttons(tab) == ["Crew 3", "Send 4", "Send 2"]
   expect highlights(tab) == ["Crew 3"]
   expect tab.texts(css(".effect"))[..2] == [
@@ -201,12 +196,12 @@ test "an empty truck that restores the target comes before even a faster one in 
 }
 
 test "an empty truck that's parked on the needy route ranks as one from the yard" {
-  tab = breakdown_with([Truck { ..empty(3, 25), route: route(1).id }, spare(4, 22)])
+  tab = breakdown_with([empty(3, on: 1, mph: 25), spare(4, mph: 22)])
   expect buttons(tab) == ["Crew 3", "Send 4", "Send 2"]
 }
 
 test "an empty truck that misses the target is highlighted when it's the only row" {
-  tab = breakdown_with([empty(3, 25)])
+  tab = breakdown_with([empty(3, mph: 25)])
   tab.click("Mark 2 broken")
   expect buttons(tab) == ["Crew 3"]
   expect highlights(tab) == ["Crew 3"]
@@ -240,8 +235,8 @@ test "each row's button makes its own move and no other, as one step to undo" {
   tab.click("Mark 103 broken")
   before = saved_board(tab)
   var expected = copy before
-  expected.assign(named(number, before), before.routes[0].id)
-  if number == "112" { expected.seat(named("112", before), before.trucks[2].driver) }
+  expected.assign(id_of(number, before), before.routes[0].id)
+  if number == "112" { expected.seat(id_of("112", before), before.trucks[2].driver) }
 
   tab.click("{button} Interstate 41")
   expect saved_board(tab) == expected
@@ -251,15 +246,15 @@ test "each row's button makes its own move and no other, as one step to undo" {
 
 test "a suggestion for a route that has since been removed changes nothing" {
   button = each("Send 4 to Highway 9", "Crew 3 for Highway 9")
-  tab = breakdown_with([empty(3, 30), spare(4, 30)])
+  tab = breakdown_with([empty(3), spare(4)])
   changed = change_unheard(tab, saved => saved.remove_route(route(1).id))
   tab.click(button)
   expect saved_board(tab) == changed and tab.texts(css(".route h2")) == ["Farm Road"]
 }
 
 test "a stale Send changes nothing, and leaves nothing for Undo to erase" {
-  tab = breakdown_with([spare(4, 30)])
-  changed = change_unheard(tab, saved => saved.set_broken(named("4", saved), true))
+  tab = breakdown_with([spare(4)])
+  changed = change_unheard(tab, saved => saved.set_broken(id_of("4", saved), true))
   tab.click("Send 4 to Highway 9")
   expect saved_board(tab) == changed and not tab.is_visible("Sent 4 to Highway 9.")
   expect buttons(tab) == ["Send 2"]
@@ -267,10 +262,10 @@ test "a stale Send changes nothing, and leaves nothing for Undo to erase" {
 }
 
 test "a stale Crew doesn't say that it worked when the same crew has gone to another road" {
-  tab = breakdown_with([empty(3, 30)])
+  tab = breakdown_with([empty(3)])
   changed = change_unheard(tab, saved => {
-    saved.seat(named("3", saved), saved.drivers[0].id)
-    saved.assign(named("3", saved), route(2).id)
+    saved.seat(id_of("3", saved), saved.drivers[0].id)
+    saved.assign(id_of("3", saved), route(2).id)
   })
 
   tab.click("Crew 3 for Highway 9")
@@ -279,7 +274,7 @@ test "a stale Crew doesn't say that it worked when the same crew has gone to ano
 }
 
 test "a stale Crew changes nothing once its route is on target" {
-  tab = breakdown_with([empty(3, 30), truck(4, on: 1, mph: 20)])
+  tab = breakdown_with([empty(3), truck(4, on: 1, mph: 20)])
   changed = change_unheard(tab, saved => saved.update_route(Route {
     ..saved.routes[0],
     target_minutes: 200,
@@ -290,7 +285,7 @@ test "a stale Crew changes nothing once its route is on target" {
 }
 
 test "undoing a Send keeps what another tab did unheard just before it" {
-  tab = breakdown_with([spare(4, 30)])
+  tab = breakdown_with([spare(4)])
   changed = change_unheard(tab, saved => { saved.add_driver("Night shift") })
   tab.click("Send 4 to Highway 9")
   expect tab.is_visible("Sent 4 to Highway 9.")
@@ -300,7 +295,7 @@ test "undoing a Send keeps what another tab did unheard just before it" {
 
 test "a suggestion changes nothing once its route's id has gone to another road" {
   button = each("Send 4 to Highway 9", "Crew 3 for Highway 9")
-  tab = breakdown_with([empty(3, 30), spare(4, 30)])
+  tab = breakdown_with([empty(3), spare(4)])
   changed = change_unheard(tab, saved => saved.update_route(Route {
     ..saved.routes[0],
     name: "Quarry Lane",
@@ -318,23 +313,18 @@ fn open_with(board: Board) -> BrowserTab {
 }
 
 // Farm Lane has the only truck that could help Main Street.
-fn main_street(target: TargetMinutes = 45, mph: Mph = 30) -> BrowserTab {
-  routes = [
-    Route { ..route(1, target: target), name: "Main Street", salt_rate: 0 },
-    Route {
-      ..route(2, priority: :local, target: 120),
-      name: "Farm Lane",
-      miles: 10.0,
-      salt_rate: 0,
-    },
-  ]
-  fleet = [truck(1, on: 1, mph: mph, tons: 8.0), truck(2, on: 2, mph: 16, tons: 8.0)]
-  open_with(board_of(routes, fleet))
+fn open_main_street(target: TargetMinutes = 45, mph: Mph = 30) -> BrowserTab {
+  open_with(
+    board_of(
+      [main_street(target), farm_lane()],
+      [truck(1, on: 1, mph: mph), truck(2, on: 2, mph: 16)],
+    )
+  )
 }
 
 test "a row that uncovers a road for one that's only late warns, isn't highlighted, and works" {
   (target, now, then) = each((45, "15 min late", "12 min late"), (58, "2 min late", "On target"))
-  tab = main_street(target: TargetMinutes(target))
+  tab = open_main_street(target: TargetMinutes(target))
   expect tab.texts(css(".verdict"))[0] == now and tab.texts(css(".offer")) == ["2 from Farm Lane"]
   expect tab.texts(css(".effect")) == [
     "Main Street → {then}, every 57 min, 1.5 in deep",
@@ -347,7 +337,7 @@ test "a row that uncovers a road for one that's only late warns, isn't highlight
 }
 
 test "a row that uncovers a road for one that's uncovered is highlighted, and warns" {
-  tab = main_street()
+  tab = open_main_street()
   tab.click("Mark 1 broken")
   expect tab.texts(css(".effect"))[0] == "Main Street → 68 min late, every 113 min, 2.9 in deep"
   expect highlights(tab) == ["Best to spare", "Send 2"]
@@ -356,10 +346,10 @@ test "a row that uncovers a road for one that's uncovered is highlighted, and wa
 
 // Truck 1 is so slow that it would stand by, so the row's times are the same once it's repaired.
 test "a highlighted row doesn't uncover a road once another tab has got its own plowed" {
-  tab = main_street(mph: 5)
+  tab = open_main_street(mph: 5)
   tab.click("Mark 1 broken")
   expect highlights(tab) == ["Best to spare", "Send 2"]
-  changed = change_unheard(tab, saved => saved.set_broken(named("1", saved), false))
+  changed = change_unheard(tab, saved => saved.set_broken(id_of("1", saved), false))
   tab.click("Send 2 to Main Street")
   expect saved_board(tab) == changed
   expect buttons(tab) == ["Send 2"] and highlights(tab) == []
@@ -373,15 +363,12 @@ test "a truck from a road that's already uncovered is highlighted, with no warni
 }
 
 // Bypass is two plows short, and these trucks are in the yard.
-fn bypass(yard: [Truck]) -> BrowserTab {
-  var board =
-    board_of([Route { ..route(1, lanes: 2, target: 70), name: "Bypass", salt_rate: 0 }], yard)
-  board.add_driver("Lou")
-  open_with(board)
+fn open_bypass(yard: [Truck]) -> BrowserTab {
+  open_with(board_of([road("Bypass", :major, 70, lanes: 2)], yard, free: ["Lou"]))
 }
 
 test "a road that's two plows short is sent the fastest trucks, in the board's order" {
-  tab = bypass([spare(1, 15), spare(2, 30), spare(3, 30)])
+  tab = open_bypass([spare(1, mph: 15), spare(2), spare(3)])
   for button in ["Send 2", "Send 3"] {
     expect highlights(tab) == ["Best to spare", button]
     tab.press_in(css(".advice button.primary"), "enter")
@@ -392,12 +379,12 @@ test "a road that's two plows short is sent the fastest trucks, in the board's o
 }
 
 test "on a road that stays uncovered, an empty truck goes before a slower one that has a driver" {
-  tab = bypass([spare(1, 15), empty(2, 30)])
+  tab = open_bypass([spare(1, mph: 15), empty(2)])
   expect buttons(tab) == ["Crew 2", "Send 1"] and highlights(tab) == ["Crew 2"]
 }
 
 test "on a road that stays uncovered, a truck that has a driver goes before an empty one as fast" {
-  tab = bypass([spare(1, 30), empty(2, 30)])
+  tab = open_bypass([spare(1), empty(2)])
   expect buttons(tab) == ["Send 1", "Crew 2"] and highlights(tab) == ["Best to spare", "Send 1"]
 }
 

@@ -1,9 +1,10 @@
 import json
 import random
 import test_tabs { BoundingBox, BrowserTab, css, open_tab, wait }
-import ../other_tab { named, saved_board }
+import ../other_tab { saved_board }
 import ../phone { open_phone }
 import ../rules/board { after_move }
+import ../rules/samples { id_of }
 
 with test_tabs
 
@@ -195,7 +196,7 @@ test "anywhere on the page, a truck and its gap go to the panel that it's over, 
   regions = tab.bounding_boxes(css(".masthead, .route, #yard, #drivers"))
   for region in regions + regions + regions {
     number = before.trucks[rng.below(before.trucks.size)].name
-    id = named(number, before)
+    id = id_of(number, before)
     home = tab.bounding_box(css("li:has(> #truck-{Int(id)})"))
 
     // This is in the region, or just outside it.

@@ -1,13 +1,14 @@
 // The ticket's cases are numbered here as they are there.
 import json
 import test_tabs { BrowserTab, css, open_tab, wait }
-import ../other_tab { change_unheard, named, saved_board }
+import ../other_tab { change_unheard, saved_board }
 import ../rules/board { Board }
 import ../rules/example
 import ../rules/model { Name, Route, Truck }
-import ../rules/planning/boards {
-  Crew, board_with, drawn, farm_lane, main_street, road, three_breakdowns,
+import ../rules/samples {
+  board_of, empty, farm_lane, id_of, main_street, road, spare, three_breakdowns, truck,
 }
+import ../rules/sheds { drawn }
 
 with test_tabs
 
@@ -96,19 +97,17 @@ test "case 2: the example has no better plan, and nothing to apply" {
 }
 
 test "case 4: both ends of a change of driver are listed" {
-  crews: List<Crew> = [(1, 15, "Ann"), (none, 30, none)]
-  expect changes(preview_of(board_with([main_street(70)], crews))) == [
-    "2, with Ann, goes from the yard to Main Street. New driver: Ann leaves 1, on Main Street.",
-    "1, empty, stays on Main Street. Ann leaves it for 2.",
+  fleet = [truck(1, on: 1, mph: 15), empty(2)]
+  expect changes(preview_of(board_of([main_street(70)], fleet))) == [
+    "2, with Driver 1, goes from the yard to Main Street. New driver: Driver 1 leaves 1, on Main Street.",
+    "1, empty, stays on Main Street. Driver 1 leaves it for 2.",
   ]
-  expect changes(preview_of(board_with([main_street(70)], [(1, 30, none)], free: ["Lou"])))
+  expect changes(preview_of(board_of([main_street(70)], [empty(1, on: 1)], free: ["Lou"])))
     == ["1, with Lou, stays on Main Street. New driver: Lou had no truck."]
 }
 
 test "case 5: a plan that uncovers a road warns of it" {
-  tab = preview_of(
-    board_with([main_street(45), farm_lane()], [(none, 30, "Ann"), (none, 16, "Bo")])
-  )
+  tab = preview_of(board_of([main_street(45), farm_lane()], [spare(1), spare(2, mph: 16)]))
   expect tab.count(css(".uncovering, .worse")) == 0
   press_and_wait(tab, "Apply")
   press_and_wait(tab, "Plan the district")
@@ -116,7 +115,7 @@ test "case 5: a plan that uncovers a road warns of it" {
   press_and_wait(tab, "Cancel")
   tab.click("Mark 1 broken")
   press_and_wait(tab, "Plan the district")
-  expect changes(tab) == ["2, with Bo, goes from Farm Lane to Main Street."]
+  expect changes(tab) == ["2, with Driver 2, goes from Farm Lane to Main Street."]
   expect tab.texts(css(".uncovering")) == ["Leaves Farm Lane unplowed"]
   expect tab.texts(css("dialog .name")) == ["Main Street", "Farm Lane Left unplowed"]
   expect tab.texts(css(".outlook"))[1] == "68 min late every 113 min, 2.9 in deep"
@@ -124,7 +123,7 @@ test "case 5: a plan that uncovers a road warns of it" {
 
 test "case 7: a road that was already uncovered gets worse, but isn't warned of" {
   roads = [main_street(70, lanes: 2), road("Bypass", :major, 50, lanes: 2)]
-  tab = preview_of(board_with(roads, [(1, 30, "Ann"), (2, 30, "Bo")]))
+  tab = preview_of(board_of(roads, [truck(1, on: 1), truck(2, on: 2)]))
   expect tab.texts(css("dialog .name")) == ["Main Street", "Bypass Gets worse"]
   expect tab.texts(css(".outlook b")) == [
     "Uncovered: 1 plow short",
@@ -142,7 +141,7 @@ test "case 8: a plan for a board that has changed is refused, and a fresh one is
   if is_heard {
     open_tab("/").click("Mark 112 broken")
   } else {
-    _ = change_unheard(tab, saved => saved.set_broken(named("112", saved), true))
+    _ = change_unheard(tab, saved => saved.set_broken(id_of("112", saved), true))
   }
 
   theirs = saved_board(tab)
@@ -168,10 +167,10 @@ test "a double click on a stale plan's Apply doesn't apply the fresh one unseen"
 test "a preview outlasts the board that it was made for" {
   tab = preview_of(three_breakdowns())
   shown = changes(tab)
-  tab.store(:local, "storm-board", json.encode(board_with([], [])))
+  tab.store(:local, "storm-board", json.encode(board_of([], [])))
   expect changes(tab) == shown and tab.count(css(".outlook")) == 10
   press_and_wait(tab, "Apply")
-  expect has_no_plan(tab) and saved_board(tab) == board_with([], [])
+  expect has_no_plan(tab) and saved_board(tab) == board_of([], [])
 }
 
 test "a tab that has missed another's change plans for the newer board" {
@@ -193,7 +192,7 @@ test "a tab whose saves fail plans for the board on its screen, and can apply th
 
 test "a larger board that isn't all on target says that a better plan may exist" {
   trucks = each(0, 1)
-  tab = preview_of(board_with(List.filled(6, farm_lane()), List.filled(trucks, (none, 30, "Ann"))))
+  tab = preview_of(board_of(List.filled(6, farm_lane()), List.filled(trucks, spare(1))))
   expect tab.has_text(css(".standing"), "so a better plan may exist.")
   expect has_no_plan(tab) == (trucks == 0)
 }

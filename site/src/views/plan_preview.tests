@@ -1,11 +1,12 @@
 // Leaving changes out of a plan. The ticket's cases are numbered here as they are there.
 import json
 import test_tabs { BrowserTab, css, open_blank_tab, open_tab, wait }
-import ../other_tab { change_unheard, named, saved_board }
+import ../other_tab { change_unheard, saved_board }
 import ../rules/board { Board }
 import ../rules/example
-import ../rules/planning/boards {
-  Crew, board_with, farm_lane, main_street, moved, seated, three_breakdowns, with_broken,
+import ../rules/samples {
+  board_of, empty, farm_lane, id_of, main_street, moved, seated, spare, three_breakdowns, truck,
+  with_broken,
 }
 import ./district_plan { changes, press_and_wait, preview_of, refusal }
 
@@ -35,7 +36,7 @@ test "case 1: the other three changes are applied, and undone as one" {
   tab.click("Apply")
   expect tab.texts(css(".gap")) == ["76 min", "59 min", "83 min", "125 min", "163 min"]
   after = saved_board(tab)
-  expect after.truck(named("112", after)) is some(truck)
+  expect after.truck(id_of("112", after)) is some(truck)
     and truck.route is none
     and truck.driver is none
   expect tab.is_visible(css(".route .crew", text: "110 Jo Kessler"))
@@ -76,7 +77,7 @@ test "case 3: the drivers who were named for trucks that are left out stay free"
     == List<Text>.filled(4, "On target") + ["Uncovered: 1 plow short"]
   after = saved_board(tab)
   for line in lines {
-    truck = after.truck(named(line[..3], after)) else panic("a truck has gone")
+    truck = after.truck(id_of(line[..3], after)) else panic("a truck has gone")
     driver = after.drivers.first_where(it => line.contains(it.name)) else panic("nobody is named")
     if line.contains("to Orchard Road") {
       expect truck.route is none and truck.driver is none and after.truck_of(driver.id) is none
@@ -87,7 +88,7 @@ test "case 3: the drivers who were named for trucks that are left out stay free"
 }
 
 test "case 4: a road that stays uncovered isn't warned of, and is offered its truck again" {
-  before = board_with([main_street(45), farm_lane()], [(none, 30, "Ann"), (none, 16, "Bo")])
+  before = board_of([main_street(45), farm_lane()], [spare(1), spare(2, mph: 16)])
   tab = preview_of(before)
   tab.click(box(2))
   expect figures(tab)[2..] == List.filled(2, "Uncovered: 1 plow short never cleared, 15.0 in deep")
@@ -96,11 +97,12 @@ test "case 4: a road that stays uncovered isn't warned of, and is offered its tr
   expect tab.texts(css(".verdict"))[0] == "15 min late" and tab.texts(css(".gap"))[0] == "60 min"
   expect saved_board(tab) == moved(before, "1", 1)
   press_and_wait(tab, "Plan the district")
-  expect changes(tab) == ["2, with Bo, goes from the yard to Farm Lane."] and ticks(tab) == [true]
+  expect changes(tab) == ["2, with Driver 2, goes from the yard to Farm Lane."]
+    and ticks(tab) == [true]
 }
 
 test "case 5: the warning and the mark go with their change, and none ticked can't be applied" {
-  board = board_with([main_street(45), farm_lane()], [(1, 30, "Ann"), (2, 16, "Bo")])
+  board = board_of([main_street(45), farm_lane()], [truck(1, on: 1), truck(2, on: 2, mph: 16)])
   tab = preview_of(with_broken(board, ["1"]))
   planned = figures(tab)
   tab.click(box(1))
@@ -122,7 +124,7 @@ test "case 6: the fresh plan for a board that has changed has every change ticke
   if is_heard {
     open_tab("/").click("Mark {repaired} repaired")
   } else {
-    _ = change_unheard(tab, saved => saved.set_broken(named(repaired, saved), false))
+    _ = change_unheard(tab, saved => saved.set_broken(id_of(repaired, saved), false))
   }
 
   theirs = saved_board(tab)
@@ -135,7 +137,7 @@ test "case 6: the fresh plan for a board that has changed has every change ticke
 
 test "the two lines of a driver who changes trucks share a tick" {
   (first, second) = (each(1, 2), each(1, 2))
-  before = board_with([main_street(70)], [(1, 15, "Ann"), (none, 30, none)])
+  before = board_of([main_street(70)], [truck(1, on: 1, mph: 15), empty(2)])
   tab = preview_of(before)
   expect tab.has_text(css("dialog"), "both lines share a tick")
   tab.click(box(first))
@@ -143,7 +145,7 @@ test "the two lines of a driver who changes trucks share a tick" {
   tab.click(box(second))
   expect ticks(tab) == [true, true]
   tab.click("Apply")
-  expect saved_board(tab) == moved(seated(before, "2", "Ann"), "2", 1)
+  expect saved_board(tab) == moved(seated(before, "2", "Driver 1"), "2", 1)
 }
 
 test "half of a swap is previewed, and the preview says why it can't be applied" {
@@ -155,7 +157,9 @@ test "half of a swap is previewed, and the preview says why it can't be applied"
     ),
     (2, "Farm Lane would be uncovered without covering a road that matters more", "Farm Lane"),
   )
-  tab = preview_of(board_with([main_street(70), farm_lane()], [(1, 15, "Ann"), (2, 30, "Bo")]))
+  tab = preview_of(
+    board_of([main_street(70), farm_lane()], [truck(1, on: 1, mph: 15), truck(2, on: 2)])
+  )
   tab.click(box(line))
   expect heading(tab) == "1 of 2 changes" and tab.is_disabled("Apply")
   expect tab.texts(css("dialog .alert"))
@@ -165,7 +169,7 @@ test "half of a swap is previewed, and the preview says why it can't be applied"
 }
 
 test "changes that help no road by themselves can't be applied" {
-  tab = preview_of(board_with([main_street(70, lanes: 2)], [(none, 30, "Ann"), (none, 30, "Bo")]))
+  tab = preview_of(board_of([main_street(70, lanes: 2)], [spare(1), spare(2)]))
   tab.click(box(1))
   expect tab.is_disabled("Apply") and tab.has_text(css(".objection"), "don't improve on the board")
 }
@@ -183,7 +187,10 @@ fn preview_on_phone(board: Board) -> BrowserTab {
 test "on a phone, a tap on a line's words ticks it, and the line stays under the finger" {
   set_time_limit(120s)
   tab = preview_on_phone(
-    with_broken(board_with([main_street(45), farm_lane()], [(1, 30, "Ann"), (2, 16, "Bo")]), ["1"])
+    with_broken(
+      board_of([main_street(45), farm_lane()], [truck(1, on: 1), truck(2, on: 2, mph: 16)]),
+      ["1"],
+    )
   )
   line = tab.bounding_box(css(".changes label"))
   expect line.height >= 44.0 and line.width >= 240.0
@@ -196,8 +203,8 @@ test "on a phone, a tap on a line's words ticks it, and the line stays under the
 
 test "a long plan is worked by keyboard, with the focus and the reason for a refusal in sight" {
   set_time_limit(240s)
-  crews = List<Crew>.filled(12, (none, 30, "Ann"))
-  tab = preview_on_phone(board_with(List.filled(2, main_street(70, lanes: 6)), crews))
+  fleet = List.filled_by(12, at => spare(at + 1))
+  tab = preview_on_phone(board_of(List.filled(2, main_street(70, lanes: 6)), fleet))
   expect tab.name_of(box(1)) == changes(tab)[0]
   for line in 1..=12 {
     tab.press("tab")

@@ -1,5 +1,5 @@
 import ../service { Service }
-import ./boards { drawn }
+import ../sheds { drawn }
 
 type Small = Int where 0 <= it <= 11
 

@@ -1,4 +1,4 @@
-import ./boards { drawn }
+import ../sheds { drawn }
 import ./crews { carried_out }
 import ./slow_model { best_rank, is_allowed, rank }
 

@@ -2,9 +2,10 @@
 import ../example
 import ../model { DriverId, RouteId }
 import ../report { off_target, route_reports }
-import ./boards {
-  Crew, board_with, drawn, farm_lane, main_street, road, three_breakdowns, with_broken,
+import ../samples {
+  board_of, empty, farm_lane, gaps, main_street, road, spare, three_breakdowns, truck, with_broken,
 }
+import ../sheds { drawn }
 
 fn planned(board: Board) -> Board {
   plan_district(board).proposal?.after else panic("no plan was found")
@@ -12,10 +13,6 @@ fn planned(board: Board) -> Board {
 
 fn has_no_plan(board: Board) -> Bool {
   plan_district(board) == Outcome { proposal: none, certainty: :settled }
-}
-
-fn gaps(board: Board) -> List<Int?> {
-  route_reports(board).map(report => report.service.gap_minutes())
 }
 
 fn places(board: Board) -> List<Text> {
@@ -54,45 +51,46 @@ test "case 2: the example needs no plan, and can be planned from an empty start"
 }
 
 test "case 3: two trucks swap, unless the greater road would still be late" {
-  crews: List<Crew> = [(1, 15, "Ann"), (2, 30, "Bo")]
-  before = board_with([main_street(70), farm_lane()], crews)
-  expect places(planned(before)) == ["1 Ann Farm Lane", "2 Bo Main Street"]
+  fleet = [truck(1, on: 1, mph: 15), truck(2, on: 2)]
+  before = board_of([main_street(70), farm_lane()], fleet)
+  expect places(planned(before)) == ["1 Driver 1 Farm Lane", "2 Driver 2 Main Street"]
   expect gaps(before) == [some(120), 40] and gaps(planned(before)) == [some(60), 80]
-  expect has_no_plan(board_with([main_street(50), farm_lane()], crews))
+  expect has_no_plan(board_of([main_street(50), farm_lane()], fleet))
 }
 
 test "case 4: a driver changes trucks only if nobody is free" {
-  crews: List<Crew> = [(1, 15, "Ann"), (none, 30, none)]
-  alone = planned(board_with([main_street(70)], crews))
-  expect places(alone) == ["1 nobody Main Street", "2 Ann Main Street"]
+  fleet = [truck(1, on: 1, mph: 15), empty(2)]
+  alone = planned(board_of([main_street(70)], fleet))
+  expect places(alone) == ["1 nobody Main Street", "2 Driver 1 Main Street"]
     and gaps(alone) == [some(60)]
-  expect places(planned(board_with([main_street(70)], crews, free: ["Lou"])))
-    == ["1 Ann Main Street", "2 Lou Main Street"]
+  expect places(planned(board_of([main_street(70)], fleet, free: ["Lou"])))
+    == ["1 Driver 1 Main Street", "2 Lou Main Street"]
 }
 
 test "case 5: covering a lesser road comes before lateness, but not before covering a greater one" {
-  after = planned(board_with([main_street(45), farm_lane()], [(none, 30, "Ann"), (none, 16, "Bo")]))
-  expect places(after) == ["1 Ann Main Street", "2 Bo Farm Lane"] and gaps(after) == [some(60), 75]
+  after = planned(board_of([main_street(45), farm_lane()], [spare(1), spare(2, mph: 16)]))
+  expect places(after) == ["1 Driver 1 Main Street", "2 Driver 2 Farm Lane"]
+    and gaps(after) == [some(60), 75]
   expect has_no_plan(after)
   expect gaps(planned(with_broken(after, ["1"]))) == [some(113), none]
 }
 
 test "case 6: a greater road gives a truck only if it stays on target" {
-  crews: List<Crew> = [(1, 30, "Ann"), (1, 30, "Bo")]
-  expect has_no_plan(board_with([main_street(45), farm_lane()], crews))
-  expect gaps(planned(board_with([main_street(60), farm_lane()], crews))) == [some(60), 40]
+  fleet = [truck(1, on: 1), truck(2, on: 1)]
+  expect has_no_plan(board_of([main_street(45), farm_lane()], fleet))
+  expect gaps(planned(board_of([main_street(60), farm_lane()], fleet))) == [some(60), 40]
 }
 
 test "case 7: of two uncovered roads of one priority, one gives its truck to cover the other" {
   roads = [main_street(70, lanes: 2), road("Bypass", :major, 50, lanes: 2)]
-  after = planned(board_with(roads, [(1, 30, "Ann"), (2, 30, "Bo")]))
-  expect places(after) == ["1 Ann Main Street", "2 Bo Main Street"]
+  after = planned(board_of(roads, [truck(1, on: 1), truck(2, on: 2)]))
+  expect places(after) == ["1 Driver 1 Main Street", "2 Driver 2 Main Street"]
     and gaps(after) == [some(60), none]
 }
 
 test "a board with no routes, or no trucks, has no plan" {
-  expect has_no_plan(board_with([], [(none, 30, "Ann")]))
-  expect has_no_plan(board_with([farm_lane()], []))
+  expect has_no_plan(board_of([], [spare(1)]))
+  expect has_no_plan(board_of([farm_lane()], []))
 }
 
 // This is Crew's order, with the least first.
@@ -117,7 +115,7 @@ test "nobody is left free who comes before a driver that the plan names" (seed: 
 
 // No number of these trucks gets a road on target.
 fn hopeless(routes: Int, trucks: Int) -> Board {
-  board_with(List.filled(routes, main_street(1)), List.filled_by(trucks, _ => (none, 30, "Driver")))
+  board_of(List.filled(routes, main_street(1)), List.filled_by(trucks, at => spare(at + 1)))
 }
 
 test "a plan is only sure to be the best up to five routes and nine sound trucks" {

@@ -1,7 +1,8 @@
 import random
-import ./boards {
-  board_with, drawn, farm_lane, id_of, main_street, moved, seated, three_breakdowns,
+import ../samples {
+  board_of, empty, farm_lane, id_of, main_street, moved, seated, spare, three_breakdowns, truck,
 }
+import ../sheds { drawn }
 import ./planner { plan_district }
 import ./preview { Change }
 
@@ -29,17 +30,17 @@ test "a driver stays in a broken truck if the truck that they'd take is left out
 
 test "both ends of a driver's move between sound trucks are left out or put back together" {
   (unticked, ticked) = (each("1", "2"), each("1", "2"))
-  before = board_with([main_street(70)], [(1, 15, "Ann"), (none, 30, none)])
+  before = board_of([main_street(70)], [truck(1, on: 1, mph: 15), empty(2)])
   var selection = planned_without([unticked], before)
   expect selection.after == before
   selection.set_ticked(id_of(ticked, before), true)
-  expect applied(selection) == moved(seated(before, "2", "Ann"), "2", 1)
+  expect applied(selection) == moved(seated(before, "2", "Driver 1"), "2", 1)
 }
 
 test "a driver may leave a sound truck though a change that's left out leaves another free" {
-  crews: List<boards.Crew> = [(1, 15, "Ann"), (none, 30, none), (2, 12, none)]
-  before = board_with([main_street(70), farm_lane()], crews, free: ["Lou"])
-  without_lou = moved(seated(before, "2", "Ann"), "2", 1)
+  fleet = [truck(1, on: 1, mph: 15), empty(2), empty(3, on: 2, mph: 12)]
+  before = board_of([main_street(70), farm_lane()], fleet, free: ["Lou"])
+  without_lou = moved(seated(before, "2", "Driver 1"), "2", 1)
   whole = Proposal.checked(before, seated(without_lou, "3", "Lou")) else panic("it was refused")
   var selection = Selection(whole)
   selection.set_ticked(id_of("3", before), false)
@@ -47,7 +48,7 @@ test "a driver may leave a sound truck though a change that's left out leaves an
 }
 
 test "half of a swap isn't applied if it breaks a limit" {
-  before = board_with([main_street(70), farm_lane()], [(1, 15, "Ann"), (2, 30, "Bo")])
+  before = board_of([main_street(70), farm_lane()], [truck(1, on: 1, mph: 15), truck(2, on: 2)])
   (main, farm) = (before.routes[0], before.routes[1])
   (robbing, abandoning) = (planned_without(["2"], before), planned_without(["1"], before))
   expect robbing.objection() == some(:robs(main, farm)) and applied(robbing) == before
@@ -55,15 +56,15 @@ test "half of a swap isn't applied if it breaks a limit" {
 }
 
 test "half of a team is applied only along with a change that helps" {
-  crews: List<boards.Crew> = [(none, 30, "Ann"), (none, 30, "Bo"), (none, 12, "Cy")]
-  before = board_with([main_street(70, lanes: 2), farm_lane()], crews)
+  fleet = [spare(1), spare(2), spare(3, mph: 12)]
+  before = board_of([main_street(70, lanes: 2), farm_lane()], fleet)
   expect applied(planned_without(["2"], before)) == moved(moved(before, "1", 1), "3", 2)
   alone = planned_without(["2", "3"], before)
   expect alone.objection() == some(:gains_nothing) and applied(alone) == before
 }
 
 test "a plan is applied only to the board that it was made for" {
-  before = board_with([main_street(70)], [(none, 30, "Ann")])
+  before = board_of([main_street(70)], [spare(1)])
   proposal = Proposal.checked(before, moved(before, "1", 1)) else panic("it was refused")
   var same = copy before, stormier = copy before
   stormier.storm.hours = 11

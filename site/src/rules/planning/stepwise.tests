@@ -1,6 +1,6 @@
 import ../board { Board }
-import ../report { route_reports }
-import ./boards { Crew, board_with, drawn, farm_lane, main_street, road }
+import ../samples { board_of, empty, farm_lane, gaps, main_street, road, spare, truck }
+import ../sheds { drawn }
 import ./crews { carried_out }
 import ./slow_model { is_allowed, one_step_from, one_team_from, rank }
 
@@ -40,13 +40,9 @@ test "a truck that the plan has emptied doesn't hide a team from the yard" {
   expect is_unbeaten(board, after, one_team_from(after))
 }
 
-fn gaps(board: Board) -> List<Int?> {
-  route_reports(board).map(report => report.service.gap_minutes())
-}
-
 test "a wide road's drivers leave their slow trucks together, for a team from the yard" {
-  crews: List<Crew> = [(1, 10, "Ann"), (1, 10, "Bo"), (none, 30, none), (none, 30, none)]
-  expect gaps(planned(board_with([main_street(70, lanes: 2)], crews))) == [some(60)]
+  fleet = [truck(1, on: 1, mph: 10), truck(2, on: 1, mph: 10), empty(3), empty(4)]
+  expect gaps(planned(board_of([main_street(70, lanes: 2)], fleet))) == [some(60)]
 }
 
 test "a wide road borrows a whole team from the lesser roads that miss it least" {
@@ -56,14 +52,14 @@ test "a wide road borrows a whole team from the lesser roads that miss it least"
     road("Hill Road", :local, 60),
     road("Elm", :local, 60),
   ]
-  crews: List<Crew> = [(2, 30, "Ann"), (3, 30, "Bo"), (3, 30, "Cy"), (4, 30, "Di"), (4, 30, "Ed")]
-  expect gaps(planned(board_with(roads, crews))) == [some(60), 40, 60, 60]
+  fleet = [truck(1, on: 2), truck(2, on: 3), truck(3, on: 3), truck(4, on: 4), truck(5, on: 4)]
+  expect gaps(planned(board_of(roads, fleet))) == [some(60), 40, 60, 60]
 }
 
 test "a road that can't spare a truck lends one, if another can take its place" {
   roads = [main_street(60), road("Bypass", :major, 90)]
-  crews: List<Crew> = [(2, 30, "Ann"), (none, 20, "Bo"), (none, 5, "Cy")]
-  expect gaps(planned(board_with(roads, crews))) == [some(60), 90]
+  fleet = [truck(1, on: 2), spare(2, mph: 20), spare(3, mph: 5)]
+  expect gaps(planned(board_of(roads, fleet))) == [some(60), 90]
 }
 
 test "a search that runs out of work says so, and its plan still keeps the rules" (
