@@ -1,5 +1,6 @@
 import json
 import test_tabs { css, open_tab }
+import ./page_helpers { broken_trucks, open_board, saved_text, store_text }
 import ./rules/board { Board }
 import ./rules/model { Mph, Name, Priority, Route, Tenths, Tons, Truck }
 import ./rules/samples
@@ -64,7 +65,7 @@ test "two tabs share a board, and neither can undo the other's work" {
   second.click("Mark 104 broken")
   expect first.count(css("[data-duty=broken]")) == 2 and first.is_disabled("Undo")
   second.click("Undo")
-  expect first.texts(css("[data-duty=broken] .number")) == ["103"]
+  expect broken_trucks(first) == ["103"]
 }
 
 test "a tab that was frozen can't undo or redo over work that it hasn't heard of" {
@@ -73,31 +74,30 @@ test "a tab that was frozen can't undo or redo over work that it hasn't heard of
   tab.click("Mark 103 broken")
   if button == "Redo" { tab.press("ctrl+z") }
   theirs = json.encode(large_district(1))
-  tab.store(:local, "storm-board", theirs, is_heard: false)
+  store_text(tab, theirs, is_heard: false)
   tab.click(button)
-  expect tab.stored(:local, "storm-board") == theirs and tab.count(css(".route")) == 1
+  expect saved_text(tab) == theirs and tab.count(css(".route")) == 1
   expect tab.is_disabled("Undo") and tab.is_disabled("Redo")
 }
 
 test "undoing a slide in a tab that was frozen keeps the work that it hadn't heard of" {
   tab = open_tab("/")
   theirs = json.encode(large_district(1))
-  tab.store(:local, "storm-board", theirs, is_heard: false)
+  store_text(tab, theirs, is_heard: false)
   tab.type("Snowfall", "3")
   tab.click("Undo")
-  expect tab.stored(:local, "storm-board") == theirs and tab.is_disabled("Undo")
+  expect saved_text(tab) == theirs and tab.is_disabled("Undo")
 }
 
 test "a saved board that can't be read is reported" {
   tab = open_tab("/")
-  tab.store(:local, "storm-board", "nonsense")
+  store_text(tab, "nonsense")
   tab.reload()
   expect tab.is_visible("The saved board couldn't be read, so this is the example.")
 }
 
 test "on a short page, the background reaches the window's foot and no further" {
-  tab = open_tab("/")
-  tab.store(:local, "storm-board", json.encode(Board(samples.storm)))
+  tab = open_board(Board(samples.storm))
   tab.resize(1280, 900)
   page = tab.bounding_box(css("body"))
   expect tab.bounding_box(css("main")).height < 500.0
@@ -126,8 +126,7 @@ fn long_name(number: Int) -> Name { Name("{number}".pad_start(40, 'W')) }
 
 test "a large district with long names works, and fits a phone" {
   set_time_limit(120s)
-  tab = open_tab("/")
-  tab.store(:local, "storm-board", json.encode(large_district(20)))
+  tab = open_board(large_district(20))
   tab.resize(360, 800)
   tab.click("Mark {long_name(0)} broken")
   expect tab.texts(css(".summary dd"))[..2] == ["0 of 20", "40 of 60"]

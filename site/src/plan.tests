@@ -1,7 +1,9 @@
 // What a tab does when it has missed another's changes.
 import json
 import test_tabs { BrowserTab, css, open_tab }
-import ./other_tab { change_unheard, saved_board }
+import ./page_helpers {
+  broken_trucks, change_unheard, click_each, mark_broken, saved_board, store_board,
+}
 import ./rules/model { Route }
 import ./rules/samples { board_of, id_of, route, truck }
 
@@ -52,8 +54,8 @@ test "a tab whose saves fail isn't taken to be behind" {
   tab = open_tab("/")
   tab.click("Mark 101 broken")
   tab.set_storage_full(true)
-  for number in ["104", "108"] { tab.click("Mark {number} broken") }
-  expect tab.texts(css("[data-duty=broken] .number")) == ["101", "104", "108"]
+  mark_broken(tab, ["104", "108"])
+  expect broken_trucks(tab) == ["101", "104", "108"]
 }
 
 // A name that has a + in it is a key.
@@ -78,7 +80,7 @@ test "a stale Send or Crew, or an Undo, in a tab that's behind says so and catch
     each("Send 109 to Interstate 41", "Crew 112 for Interstate 41", "Undo", "ctrl+z"),
   )
   expect tab.has_text(css("body"), notice) and saved_board(tab) == theirs
-  expect tab.texts(css("[data-duty=broken] .number")) == ["103", "109", "112"]
+  expect broken_trucks(tab) == ["103", "109", "112"]
   expect tab.texts(css(".verdict"))[0] == "Uncovered: 1 plow short"
 }
 
@@ -88,7 +90,7 @@ test "a Redo in a tab that's behind says so and catches up" {
   theirs = break_unheard(tab, ["109", "112"])
   click_or_press(tab, each("Redo", "ctrl+shift+z"))
   expect tab.has_text(css("body"), notice) and saved_board(tab) == theirs
-  expect tab.texts(css("[data-duty=broken] .number")) == ["109", "112"]
+  expect broken_trucks(tab) == ["109", "112"]
 }
 
 test "a suggestion that isn't stale goes ahead in a tab that's behind, with no notice" {
@@ -125,10 +127,6 @@ type Control =
   | edit_route
   | remove_route
   | start_over
-
-fn click_each(tab: BrowserTab, targets: List<Text>) {
-  for target in targets { tab.click(target) }
-}
 
 fn fill_in(tab: BrowserTab, way_in: List<Text>, field: Str, text: Str) {
   click_each(tab, way_in)
@@ -177,11 +175,11 @@ test "a tab that's behind does just what one that's up to date would, or nothing
   control = each(Control.all)
   theirs = night_shift_board()
   behind = open_tab("/")
-  behind.store(:local, "storm-board", json.encode(theirs), is_heard: false)
+  store_board(behind, theirs, is_heard: false)
   operate(behind, control)
 
   up_to_date = open_tab("/", browser: "another")
-  up_to_date.store(:local, "storm-board", json.encode(theirs))
+  store_board(up_to_date, theirs)
   operate(up_to_date, control)
   is_name_taken = control is :add_driver | :add_truck | :add_route
   expect (saved_board(up_to_date) == theirs) == is_name_taken
@@ -239,7 +237,7 @@ test "every dialog about a route or a truck closes for good when that has gone" 
   if way_in == "Options for 112" { tab.click("Edit truck") }
   expect tab.count(css("dialog")) == 1
   for theirs in [board_of([], []), example.district()] {
-    tab.store(:local, "storm-board", json.encode(theirs))
+    store_board(tab, theirs)
     expect tab.count(css(".route")) == theirs.routes.size and tab.count(css("dialog")) == 0
   }
 }

@@ -1,7 +1,5 @@
-import json
 import test_tabs { BrowserTab, css, open_tab }
-import ../other_tab { change_unheard, saved_board }
-import ../rules/board { Board }
+import ../page_helpers { change_unheard, click_each, mark_broken, open_board, saved_board }
 import ../rules/model { Mph, Route, TargetMinutes, Truck }
 import ../rules/samples {
   board_of, empty, farm_lane, id_of, main_street, road, route, spare, truck,
@@ -53,7 +51,7 @@ test "the driver of a broken truck can take the empty one from the yard" {
 
 test "when nobody can spare a truck, nothing is suggested" {
   tab = open_tab("/")
-  for number in ["112", "109", "111"] { tab.click("Mark {number} broken") }
+  mark_broken(tab, ["112", "109", "111"])
   expect tab.texts(css(".verdict"))[4] == "20 min late"
   expect tab.count(css(".advice li")) == 0 and tab.is_visible(css(".nothing"))
   expect tab.has_text(css(".nothing"), "Try “Plan the district”, add trucks, or move them by hand.")
@@ -61,7 +59,7 @@ test "when nobody can spare a truck, nothing is suggested" {
 
 test "a double click sends one truck, though the route needs two" {
   tab = open_tab("/")
-  for number in ["102", "103"] { tab.click("Mark {number} broken") }
+  mark_broken(tab, ["102", "103"])
   tab.double_click("Send 109 to Interstate 41")
   expect tab.texts(css("#route-1 .number")) == ["101", "102", "103", "109"]
   expect tab.texts(css(".verdict"))[0] == "Uncovered: 1 plow short"
@@ -131,17 +129,15 @@ fn breakdown_with(others: [Truck]) -> BrowserTab {
   ]
   var fleet: List<Truck> = [truck(1, on: 1, mph: 30), truck(2, on: 2, mph: 20)]
   fleet.extend(others)
-  tab = open_tab("/")
-  tab.store(:local, "storm-board", json.encode(board_of(routes, fleet)))
+  tab = open_board(board_of(routes, fleet))
   tab.click("Mark 1 broken")
   tab
 }
 
 test "a road that's two plows short isn't given the slowest empty truck" {
   fleet = [truck(1), truck(2), empty(3, mph: 15), empty(4), empty(5)]
-  tab = open_tab("/")
-  tab.store(:local, "storm-board", json.encode(board_of([route(1, lanes: 2)], fleet)))
-  for number in ["1", "2"] { tab.click("Mark {number} broken") }
+  tab = open_board(board_of([route(1, lanes: 2)], fleet))
+  mark_broken(tab, ["1", "2"])
   for _ in 0..2 { tab.press_in(css(".advice button.primary"), "enter") }
 
   expect tab.texts(css(".verdict")) == ["On target"]
@@ -209,7 +205,7 @@ test "an empty truck that misses the target is highlighted when it's the only ro
 
 test "an empty truck comes before three offers that each uncover a road, and all four are listed" {
   tab = open_tab("/")
-  for number in ["103", "108", "110"] { tab.click("Mark {number} broken") }
+  mark_broken(tab, ["103", "108", "110"])
   expect buttons(tab) == ["Crew 112", "Send 109", "Send 106", "Send 111"]
   expect highlights(tab) == ["Crew 112"]
   expect tab.texts(css(".effect"))[0] == "Interstate 41 → 11 min late, every 91 min, 2.3 in deep"
@@ -306,15 +302,9 @@ test "a suggestion changes nothing once its route's id has gone to another road"
   expect saved_board(tab) == changed
 }
 
-fn open_with(board: Board) -> BrowserTab {
-  tab = open_tab("/")
-  tab.store(:local, "storm-board", json.encode(board))
-  tab
-}
-
 // Farm Lane has the only truck that could help Main Street.
 fn open_main_street(target: TargetMinutes = 45, mph: Mph = 30) -> BrowserTab {
-  open_with(
+  open_board(
     board_of(
       [main_street(target), farm_lane()],
       [truck(1, on: 1, mph: mph), truck(2, on: 2, mph: 16)],
@@ -357,14 +347,14 @@ test "a highlighted row doesn't uncover a road once another tab has got its own 
 
 test "a truck from a road that's already uncovered is highlighted, with no warning" {
   routes = [route(1, target: 45), route(2, lanes: 2, priority: :local)]
-  tab = open_with(board_of(routes, [truck(1, on: 1), truck(2, on: 2)]))
+  tab = open_board(board_of(routes, [truck(1, on: 1), truck(2, on: 2)]))
   expect highlights(tab) == ["Best to spare", "Send 2"]
   expect tab.texts(css("#route-1 .advice .badge")) == ["Best to spare"]
 }
 
 // Bypass is two plows short, and these trucks are in the yard.
 fn open_bypass(yard: [Truck]) -> BrowserTab {
-  open_with(board_of([road("Bypass", :major, 70, lanes: 2)], yard, free: ["Lou"]))
+  open_board(board_of([road("Bypass", :major, 70, lanes: 2)], yard, free: ["Lou"]))
 }
 
 test "a road that's two plows short is sent the fastest trucks, in the board's order" {
@@ -394,7 +384,7 @@ fn first_row_for_orchard_road(tab: BrowserTab) -> List<Text> {
 
 test "a driver who has no truck is named before one whose truck is being repaired elsewhere" {
   tab = open_tab("/")
-  for target in ["Mark 108 broken", "Options for 111", "Send to", "The yard"] { tab.click(target) }
+  click_each(tab, ["Mark 108 broken", "Options for 111", "Send to", "The yard"])
   effect = "Orchard Road → On target, every 112 min, 2.8 in deep"
   expect first_row_for_orchard_road(tab) == ["112 has no driver, and Lou Pruitt is free", effect]
   tab.click("Remove Lou Pruitt")
@@ -403,6 +393,6 @@ test "a driver who has no truck is named before one whose truck is being repaire
 
 test "a driver whose truck broke down on the route is named before any other" {
   tab = open_tab("/")
-  for number in ["108", "111"] { tab.click("Mark {number} broken") }
+  mark_broken(tab, ["108", "111"])
   expect first_row_for_orchard_road(tab)[0] == "112 has no driver, and Kit Amari is free"
 }

@@ -1,5 +1,6 @@
 import json
 import test_tabs { BrowserTab, css, open_tab }
+import ../page_helpers { broken_trucks, mark_broken, open_file, saved_text, store_text }
 import ../rules/model { Truck }
 import ../rules/samples { board_of, route, truck }
 
@@ -28,16 +29,14 @@ test "a board that's saved to a file opens in another browser" {
   (day, night) = (open_tab("/"), open_tab("/", browser: "night shift"))
   day.click("Mark 103 broken")
   day.click("Save to a file")
-  night.add_file("board.json", "application/json", day.downloads()[0].body)
-  night.type(css("input[type=file]"), "board.json")
+  open_file(night, day.downloads()[0].text())
   night.click("Replace")
-  expect night.texts(css("[data-duty=broken] .number")) == ["103"]
+  expect broken_trucks(night) == ["103"]
 }
 
 test "a file that isn't a board changes nothing" {
   tab = open_tab("/")
-  tab.add_file("other.json", "application/json", `{"routes": []}`.bytes)
-  tab.type(css("input[type=file]"), "other.json")
+  open_file(tab, `{"routes": []}`)
   expect tab.is_visible("That file isn't a storm board.") and tab.count(css(".route")) == 5
 }
 
@@ -50,11 +49,6 @@ test "the question before replacing a board warns that another tab can end Undo"
   expect first.is_enabled("Undo")
   second.type("Snowfall", "2")
   expect first.is_disabled("Undo") and first.count(css(".route")) == 0
-}
-
-fn open_file(tab: BrowserTab, text: Str) {
-  tab.add_file("board.json", "application/json", text.bytes)
-  tab.type(css("input[type=file]"), "board.json")
 }
 
 test "a file whose list of trucks is misspelled is refused, and changes nothing" {
@@ -89,14 +83,14 @@ test "a board that lacks any one of its lists is refused, in a file or in the br
   tab = open_tab("/")
   open_file(tab, text)
   expect tab.is_visible("That file isn't a storm board.") and tab.count(css("dialog")) == 0
-  tab.store(:local, "storm-board", text)
+  store_text(tab, text)
   tab.reload()
   expect tab.is_visible("The saved board couldn't be read, so this is the example.")
 }
 
 fn file_with_three_breakdowns() -> Text {
   tab = open_tab("/", browser: "day shift")
-  for number in ["103", "108", "110"] { tab.click("Mark {number} broken") }
+  mark_broken(tab, ["103", "108", "110"])
   tab.click("Save to a file")
   tab.downloads()[0].text()
 }
@@ -117,8 +111,8 @@ test "a board with a wrong key, a missing one or no room to add is refused, in a
   tab = open_tab("/")
   open_file(tab, damaged)
   expect tab.count(css("dialog")) == 0 and tab.is_visible("That file isn't a storm board.")
-  expect tab.stored(:local, "storm-board") is none and tab.is_disabled("Undo")
-  tab.store(:local, "storm-board", damaged)
+  expect saved_text(tab) is none and tab.is_disabled("Undo")
+  store_text(tab, damaged)
   tab.reload()
   expect tab.is_visible("The saved board couldn't be read, so this is the example.")
 }

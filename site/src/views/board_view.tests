@@ -1,8 +1,6 @@
-import json
 import random
 import test_tabs { BoundingBox, BrowserTab, css, open_tab, wait }
-import ../other_tab { saved_board }
-import ../phone { open_phone }
+import ../page_helpers { click_each, open_phone, saved_board, store_board }
 import ../rules/board { after_move }
 import ../rules/samples { id_of }
 
@@ -156,7 +154,7 @@ test "a truck that's held at the top of a long list of drivers brings the yard b
   tab = open_tab("/")
   var board = saved_board(tab)
   for number in 0..50 { board.add_driver("Driver {number}") }
-  tab.store(:local, "storm-board", json.encode(board))
+  store_board(tab, board)
   top = tab.bounding_box(css("#yard")).y
   tab.scroll_by(css("aside"), 0.0, 400.0)
   expect tab.bounding_box(css("#yard")).y == top - 400.0
@@ -184,7 +182,7 @@ test "anywhere on the page, a truck and its gap go to the panel that it's over, 
   tab.click("Pause the plows")
   tab.click("Mark 103 broken")
   for number in ["104", "105"] {
-    for target in ["Options for {number}", "Send to", "The yard"] { tab.click(target) }
+    click_each(tab, ["Options for {number}", "Send to", "The yard"])
   }
 
   before = saved_board(tab)

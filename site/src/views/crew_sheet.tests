@@ -1,5 +1,5 @@
-import json
 import test_tabs { BrowserTab, css, open_tab }
+import ../page_helpers { open_board }
 import ../rules/model { Name, Route, Truck }
 import ../rules/samples { board_of, route, truck }
 
@@ -63,12 +63,7 @@ test "a printout of many trucks with the longest names loses no row or column" {
   set_time_limit(120s)
   longest = Name("W".repeat(40))
   fleet = List.filled_by(60, id => Truck { ..truck(id), name: Name("{id}".pad_start(33, 'W')) })
-  tab = open_tab("/")
-  tab.store(
-    :local,
-    "storm-board",
-    json.encode(board_of([Route { ..route(1), name: longest }], fleet)),
-  )
+  tab = open_board(board_of([Route { ..route(1), name: longest }], fleet))
   tab.click("Crew sheet")
   put_on_paper(tab)
   expect tab.count(css("tbody tr")) == 60 and has_no_column_cut_off(tab)

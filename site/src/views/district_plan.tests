@@ -1,8 +1,9 @@
 // The ticket's cases are numbered here as they are there.
-import json
 import test_tabs { BrowserTab, css, open_tab, wait }
-import ../other_tab { change_unheard, saved_board }
-import ../rules/board { Board }
+import ../page_helpers {
+  change_unheard, mark_broken, open_board, planned_changes, press_and_wait, preview_of, saved_board,
+  stale_plan_notice, store_board,
+}
 import ../rules/example
 import ../rules/model { Name, Route, Truck }
 import ../rules/samples {
@@ -12,27 +13,6 @@ import ../rules/sheds { drawn }
 
 with test_tabs
 
-pub const refusal = "The board has changed since that plan was made, so nothing was applied."
-
-pub fn open_board(board: Board) -> BrowserTab {
-  tab = open_tab("/")
-  tab.store(:local, "storm-board", json.encode(board))
-  tab
-}
-
-pub fn press_and_wait(tab: BrowserTab, button: Str) {
-  tab.click(button)
-  wait(1s)
-}
-
-pub fn preview_of(board: Board) -> BrowserTab {
-  tab = open_board(board)
-  press_and_wait(tab, "Plan the district")
-  tab
-}
-
-pub fn changes(tab: BrowserTab) -> List<Text> { tab.texts(css(".changes li")) }
-
 fn has_no_plan(tab: BrowserTab) -> Bool {
   tab.is_visible("No better plan found") and tab.texts(css("dialog footer button")) == ["Cancel"]
 }
@@ -40,9 +20,9 @@ fn has_no_plan(tab: BrowserTab) -> Bool {
 test "case 1: the plan is previewed, applied and undone" {
   set_time_limit(120s)
   tab = open_tab("/")
-  for number in ["103", "108", "110"] { tab.click("Mark {number} broken") }
+  mark_broken(tab, ["103", "108", "110"])
   press_and_wait(tab, "Plan the district")
-  expect changes(tab) == [
+  expect planned_changes(tab) == [
     "104, with Dana Whitt, goes from Summit Pass to Interstate 41.",
     "105, with Eli Strand, goes from Summit Pass to Interstate 41.",
     "101, with Alma Reyes, goes from Interstate 41 to Summit Pass.",
@@ -98,11 +78,11 @@ test "case 2: the example has no better plan, and nothing to apply" {
 
 test "case 4: both ends of a change of driver are listed" {
   fleet = [truck(1, on: 1, mph: 15), empty(2)]
-  expect changes(preview_of(board_of([main_street(70)], fleet))) == [
+  expect planned_changes(preview_of(board_of([main_street(70)], fleet))) == [
     "2, with Driver 1, goes from the yard to Main Street. New driver: Driver 1 leaves 1, on Main Street.",
     "1, empty, stays on Main Street. Driver 1 leaves it for 2.",
   ]
-  expect changes(preview_of(board_of([main_street(70)], [empty(1, on: 1)], free: ["Lou"])))
+  expect planned_changes(preview_of(board_of([main_street(70)], [empty(1, on: 1)], free: ["Lou"])))
     == ["1, with Lou, stays on Main Street. New driver: Lou had no truck."]
 }
 
@@ -115,7 +95,7 @@ test "case 5: a plan that uncovers a road warns of it" {
   press_and_wait(tab, "Cancel")
   tab.click("Mark 1 broken")
   press_and_wait(tab, "Plan the district")
-  expect changes(tab) == ["2, with Driver 2, goes from Farm Lane to Main Street."]
+  expect planned_changes(tab) == ["2, with Driver 2, goes from Farm Lane to Main Street."]
   expect tab.texts(css(".uncovering")) == ["Leaves Farm Lane unplowed"]
   expect tab.texts(css("dialog .name")) == ["Main Street", "Farm Lane Left unplowed"]
   expect tab.texts(css(".outlook"))[1] == "68 min late every 113 min, 2.9 in deep"
@@ -145,10 +125,11 @@ test "case 8: a plan for a board that has changed is refused, and a fresh one is
   }
 
   theirs = saved_board(tab)
-  expect changes(tab).size == 4 and not tab.has_text(css("dialog"), refusal)
+  expect planned_changes(tab).size == 4 and not tab.has_text(css("dialog"), stale_plan_notice)
   press_and_wait(tab, "Apply")
-  expect saved_board(tab) == theirs and tab.has_text(css("dialog"), refusal)
-  expect changes(tab).size == 6 and changes(tab).all(change => not change.contains("112"))
+  expect saved_board(tab) == theirs and tab.has_text(css("dialog"), stale_plan_notice)
+  expect planned_changes(tab).size == 6
+    and planned_changes(tab).all(change => not change.contains("112"))
 
   tab.click("Apply")
   expect tab.texts(css(".gap")) == ["78 min", "59 min", "83 min", "137 min", "116 min"]
@@ -161,14 +142,14 @@ test "a double click on a stale plan's Apply doesn't apply the fresh one unseen"
   theirs = change_unheard(tab, saved => saved.storm.hours = 11)
   tab.double_click("Apply")
   wait(1s)
-  expect saved_board(tab) == theirs and tab.has_text(css("dialog"), refusal)
+  expect saved_board(tab) == theirs and tab.has_text(css("dialog"), stale_plan_notice)
 }
 
 test "a preview outlasts the board that it was made for" {
   tab = preview_of(three_breakdowns())
-  shown = changes(tab)
-  tab.store(:local, "storm-board", json.encode(board_of([], [])))
-  expect changes(tab) == shown and tab.count(css(".outlook")) == 10
+  shown = planned_changes(tab)
+  store_board(tab, board_of([], []))
+  expect planned_changes(tab) == shown and tab.count(css(".outlook")) == 10
   press_and_wait(tab, "Apply")
   expect has_no_plan(tab) and saved_board(tab) == board_of([], [])
 }
@@ -177,14 +158,14 @@ test "a tab that has missed another's change plans for the newer board" {
   tab = open_tab("/")
   _ = change_unheard(tab, saved => saved = three_breakdowns())
   press_and_wait(tab, "Plan the district")
-  expect changes(tab).size == 4
+  expect planned_changes(tab).size == 4
 }
 
 test "a tab whose saves fail plans for the board on its screen, and can apply that" {
   tab = open_tab("/")
   tab.click("Mark 103 broken")
   tab.set_storage_full(true)
-  for number in ["108", "110"] { tab.click("Mark {number} broken") }
+  mark_broken(tab, ["108", "110"])
   press_and_wait(tab, "Plan the district")
   tab.click("Apply")
   expect tab.texts(css(".gap")) == ["76 min", "59 min", "83 min", "125 min", "112 min"]

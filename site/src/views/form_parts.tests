@@ -1,7 +1,7 @@
 // What an open form does when another tab changes the name of its route or truck.
 import json
 import test_tabs { BrowserTab, css, open_tab, wait }
-import ../other_tab { change_unheard, saved_board }
+import ../page_helpers { change_unheard, open_file, saved_board, store_board }
 import ../rules/board { Board }
 import ../rules/example
 import ../rules/model { Name, Route, Truck }
@@ -47,8 +47,7 @@ test "a form closes and says why when another tab opens a different board" {
   subject = each(Subject.all)
   (first, second) = (open_tab("/"), open_tab("/"))
   start_editing(first, subject)
-  second.add_file("board.json", "application/json", json.encode(hospital_board()).bytes)
-  second.type(css("input[type=file]"), "board.json")
+  open_file(second, json.encode(hospital_board()))
   second.click("Replace")
   expect first.count(css("dialog")) == 0 and first.is_visible(hospital_notice(subject))
   expect saved_board(first) == hospital_board()
@@ -62,7 +61,7 @@ test "the reason that a form closed is still there when the supervisor comes bac
   tab = open_tab("/")
   tab.click("Pause the plows")
   start_editing(tab, :route)
-  tab.store(:local, "storm-board", json.encode(hospital_board()))
+  store_board(tab, hospital_board())
   wait(20s)
   expect tab.is_visible(hospital_notice(:route))
 }
@@ -107,7 +106,7 @@ test "a form stays open just while its name does, and otherwise closes for good 
   start_editing(tab, subject)
   var theirs = example.district()
   change.apply(edit theirs)
-  tab.store(:local, "storm-board", json.encode(theirs), is_heard: way_to_learn == "by hearing")
+  store_board(tab, theirs, is_heard: way_to_learn == "by hearing")
   if way_to_learn != "by hearing" { tab.click(way_to_learn) }
 
   expect saved_board(tab) == theirs
@@ -115,7 +114,7 @@ test "a form stays open just while its name does, and otherwise closes for good 
   expect tab.is_visible(notice(opened_with, name)) == is_renamed
   expect tab.count(css("dialog")) == if is_renamed { 0 } else { 1 }
   if is_renamed {
-    tab.store(:local, "storm-board", json.encode(example.district()))
+    store_board(tab, example.district())
     expect tab.count(css("dialog")) == 0
     return
   }

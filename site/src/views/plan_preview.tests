@@ -1,14 +1,14 @@
 // Leaving changes out of a plan. The ticket's cases are numbered here as they are there.
-import json
-import test_tabs { BrowserTab, css, open_blank_tab, open_tab, wait }
-import ../other_tab { change_unheard, saved_board }
-import ../rules/board { Board }
+import test_tabs { BrowserTab, css, open_tab, wait }
+import ../page_helpers {
+  change_unheard, open_phone, planned_changes, press_and_wait, preview_of, saved_board,
+  stale_plan_notice,
+}
 import ../rules/example
 import ../rules/samples {
   board_of, empty, farm_lane, id_of, main_street, moved, seated, spare, three_breakdowns, truck,
   with_broken,
 }
-import ./district_plan { changes, press_and_wait, preview_of, refusal }
 
 with test_tabs
 
@@ -16,7 +16,7 @@ with test_tabs
 fn box(line: Int) -> Text { css(".changes li:nth-child({line}) input") }
 
 fn ticks(tab: BrowserTab) -> List<Bool> {
-  List.filled_by(changes(tab).size, at => tab.is_checked(box(at + 1)))
+  List.filled_by(planned_changes(tab).size, at => tab.is_checked(box(at + 1)))
 }
 
 fn heading(tab: BrowserTab) -> Text { tab.texts(css("dialog h3"))[0] }
@@ -26,11 +26,11 @@ fn figures(tab: BrowserTab) -> List<Text> { tab.texts(css(".outlook")) }
 test "case 1: the other three changes are applied, and undone as one" {
   set_time_limit(120s)
   tab = preview_of(three_breakdowns())
-  lines = changes(tab)
+  lines = planned_changes(tab)
   expect ticks(tab) == [true, true, true, true] and lines[3].starts_with("112")
   tab.click(box(4))
   expect heading(tab) == "3 of 4 changes" and ticks(tab) == [true, true, true, false]
-  expect changes(tab) == lines and tab.texts(css(".left-out")) == lines[3..]
+  expect planned_changes(tab) == lines and tab.texts(css(".left-out")) == lines[3..]
   expect figures(tab)[8..] == List.filled(2, "43 min late every 163 min, 4.1 in deep")
 
   tab.click("Apply")
@@ -66,12 +66,12 @@ test "case 3: the drivers who were named for trucks that are left out stay free"
   }
 
   tab = preview_of(board)
-  lines = changes(tab)
+  lines = planned_changes(tab)
   for at, line in lines {
     if line.contains("to Orchard Road") { tab.click(box(at + 1)) }
   }
 
-  expect changes(tab) == lines and tab.count(css(".left-out")) > 0
+  expect planned_changes(tab) == lines and tab.count(css(".left-out")) > 0
   tab.click("Apply")
   expect tab.texts(css(".verdict"))
     == List<Text>.filled(4, "On target") + ["Uncovered: 1 plow short"]
@@ -97,7 +97,7 @@ test "case 4: a road that stays uncovered isn't warned of, and is offered its tr
   expect tab.texts(css(".verdict"))[0] == "15 min late" and tab.texts(css(".gap"))[0] == "60 min"
   expect saved_board(tab) == moved(before, "1", 1)
   press_and_wait(tab, "Plan the district")
-  expect changes(tab) == ["2, with Driver 2, goes from the yard to Farm Lane."]
+  expect planned_changes(tab) == ["2, with Driver 2, goes from the yard to Farm Lane."]
     and ticks(tab) == [true]
 }
 
@@ -130,9 +130,9 @@ test "case 6: the fresh plan for a board that has changed has every change ticke
   theirs = saved_board(tab)
   expect heading(tab) == "3 of 4 changes"
   press_and_wait(tab, "Apply")
-  expect saved_board(tab) == theirs and tab.has_text(css("dialog"), refusal)
+  expect saved_board(tab) == theirs and tab.has_text(css("dialog"), stale_plan_notice)
   expect not ticks(tab).is_empty() and not ticks(tab).has(false)
-  expect repaired == "108" or changes(tab).any(line => line.starts_with("112"))
+  expect repaired == "108" or planned_changes(tab).any(line => line.starts_with("112"))
 }
 
 test "the two lines of a driver who changes trucks share a tick" {
@@ -174,24 +174,10 @@ test "changes that help no road by themselves can't be applied" {
   expect tab.is_disabled("Apply") and tab.has_text(css(".objection"), "don't improve on the board")
 }
 
-fn preview_on_phone(board: Board) -> BrowserTab {
-  tab = open_blank_tab()
-  tab.add_touch_screen()
-  tab.resize(360, 700)
-  tab.store(:local, "storm-board", json.encode(board))
-  tab.visit("/")
-  press_and_wait(tab, "Plan the district")
-  tab
-}
-
 test "on a phone, a tap on a line's words ticks it, and the line stays under the finger" {
   set_time_limit(120s)
-  tab = preview_on_phone(
-    with_broken(
-      board_of([main_street(45), farm_lane()], [truck(1, on: 1), truck(2, on: 2, mph: 16)]),
-      ["1"],
-    )
-  )
+  board = board_of([main_street(45), farm_lane()], [truck(1, on: 1), truck(2, on: 2, mph: 16)])
+  tab = preview_of(with_broken(board, ["1"]), device: open_phone(width: 360, height: 700))
   line = tab.bounding_box(css(".changes label"))
   expect line.height >= 44.0 and line.width >= 240.0
   for is_ticked in [false, true] {
@@ -204,8 +190,9 @@ test "on a phone, a tap on a line's words ticks it, and the line stays under the
 test "a long plan is worked by keyboard, with the focus and the reason for a refusal in sight" {
   set_time_limit(240s)
   fleet = List.filled_by(12, at => spare(at + 1))
-  tab = preview_on_phone(board_of(List.filled(2, main_street(70, lanes: 6)), fleet))
-  expect tab.name_of(box(1)) == changes(tab)[0]
+  board = board_of(List.filled(2, main_street(70, lanes: 6)), fleet)
+  tab = preview_of(board, device: open_phone(width: 360, height: 700))
+  expect tab.name_of(box(1)) == planned_changes(tab)[0]
   for line in 1..=12 {
     tab.press("tab")
     expect tab.is_focused(box(line))

@@ -1,7 +1,6 @@
 import random
 import test_tabs { BrowserTab, css }
-import ../other_tab { change_unheard, saved_board }
-import ../phone { open_phone }
+import ../page_helpers { broken_trucks, change_unheard, click_each, open_phone, saved_board }
 
 with test_tabs
 
@@ -41,20 +40,15 @@ test "a swipe up from a slider's track or knob scrolls the page, and leaves the 
 // Leaves one step to undo and one to redo.
 fn phone_with_history() -> BrowserTab {
   tab = open_phone()
-  for target in ["Pause the plows", "Mark 112 broken", "Mark 111 broken", "Undo"] {
-    tab.click(target)
-  }
-
+  click_each(tab, ["Pause the plows", "Mark 112 broken", "Mark 111 broken", "Undo"])
   tab
 }
 
-fn broken(tab: BrowserTab) -> List<Text> { tab.texts(css("[data-duty=broken] .number")) }
-
 fn expect_the_same_history(tab: BrowserTab) {
   tab.click("Redo")
-  expect broken(tab) == ["111", "112"] and tab.is_disabled("Redo")
+  expect broken_trucks(tab) == ["111", "112"] and tab.is_disabled("Redo")
   for _ in 0..2 { tab.click("Undo") }
-  expect broken(tab) == [] and shows_the_example(tab)
+  expect broken_trucks(tab) == [] and shows_the_example(tab)
 }
 
 test "no swipe that scrolls changes anything, whatever control it begins on" {
