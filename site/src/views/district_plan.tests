@@ -1,4 +1,3 @@
-// The ticket's cases are numbered here as they are there.
 import test_tabs { BrowserTab, css, open_tab, wait }
 import ../page_helpers {
   change_unheard, mark_broken, open_board, planned_changes, press_and_wait, preview_of, saved_board,
@@ -17,7 +16,7 @@ fn has_no_plan(tab: BrowserTab) -> Bool {
   tab.is_visible("No better plan found") and tab.texts(css("dialog footer button")) == ["Cancel"]
 }
 
-test "case 1: the plan is previewed, applied and undone" {
+test "the plan is previewed, applied and undone" {
   set_time_limit(120s)
   tab = open_tab("/")
   mark_broken(tab, ["103", "108", "110"])
@@ -71,12 +70,12 @@ test "Cancel and Escape change nothing, even before the plan is ready" {
   expect saved_board(tab) == three_breakdowns()
 }
 
-test "case 2: the example has no better plan, and nothing to apply" {
+test "the example has no better plan, and nothing to apply" {
   tab = preview_of(example.district())
   expect has_no_plan(tab) and tab.texts(css(".standing p")) == ["No better plan found"]
 }
 
-test "case 4: both ends of a change of driver are listed" {
+test "both ends of a change of driver are listed" {
   fleet = [truck(1, on: 1, mph: 15), empty(2)]
   expect planned_changes(preview_of(board_of([main_street(70)], fleet))) == [
     "2, with Driver 1, goes from the yard to Main Street. New driver: Driver 1 leaves 1, on Main Street.",
@@ -86,7 +85,7 @@ test "case 4: both ends of a change of driver are listed" {
     == ["1, with Lou, stays on Main Street. New driver: Lou had no truck."]
 }
 
-test "case 5: a plan that uncovers a road warns of it" {
+test "a plan that uncovers a road warns of it" {
   tab = preview_of(board_of([main_street(45), farm_lane()], [spare(1), spare(2, mph: 16)]))
   expect tab.count(css(".uncovering, .worse")) == 0
   press_and_wait(tab, "Apply")
@@ -101,7 +100,7 @@ test "case 5: a plan that uncovers a road warns of it" {
   expect tab.texts(css(".outlook"))[1] == "68 min late every 113 min, 2.9 in deep"
 }
 
-test "case 7: a road that was already uncovered gets worse, but isn't warned of" {
+test "a road that was already uncovered gets worse, but isn't warned of" {
   roads = [main_street(70, lanes: 2), road("Bypass", :major, 50, lanes: 2)]
   tab = preview_of(board_of(roads, [truck(1, on: 1), truck(2, on: 2)]))
   expect tab.texts(css("dialog .name")) == ["Main Street", "Bypass Gets worse"]
@@ -114,7 +113,7 @@ test "case 7: a road that was already uncovered gets worse, but isn't warned of"
   expect tab.count(css(".uncovering")) == 0
 }
 
-test "case 8: a plan for a board that has changed is refused, and a fresh one is shown" {
+test "a plan for a board that has changed is refused, and a fresh one is shown" {
   set_time_limit(120s)
   is_heard = each(true, false)
   tab = preview_of(three_breakdowns())

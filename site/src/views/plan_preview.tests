@@ -1,4 +1,4 @@
-// Leaving changes out of a plan. The ticket's cases are numbered here as they are there.
+// Leaving changes out of a plan.
 import test_tabs { BrowserTab, css, open_tab, wait }
 import ../page_helpers {
   change_unheard, open_phone, planned_changes, press_and_wait, preview_of, saved_board,
@@ -23,7 +23,7 @@ fn heading(tab: BrowserTab) -> Text { tab.texts(css("dialog h3"))[0] }
 
 fn figures(tab: BrowserTab) -> List<Text> { tab.texts(css(".outlook")) }
 
-test "case 1: the other three changes are applied, and undone as one" {
+test "with one change left out, the other three are applied, and undone as one" {
   set_time_limit(120s)
   tab = preview_of(three_breakdowns())
   lines = planned_changes(tab)
@@ -44,7 +44,7 @@ test "case 1: the other three changes are applied, and undone as one" {
   expect saved_board(tab) == three_breakdowns() and tab.is_disabled("Undo")
 }
 
-test "case 2: a change can be ticked again, and Cancel forgets the ticks" {
+test "a change can be ticked again, and Cancel forgets the ticks" {
   tab = preview_of(three_breakdowns())
   tab.click(box(4))
   tab.click(box(4))
@@ -57,7 +57,7 @@ test "case 2: a change can be ticked again, and Cancel forgets the ticks" {
   expect ticks(tab) == [true, true, true, true]
 }
 
-test "case 3: the drivers who were named for trucks that are left out stay free" {
+test "the drivers who were named for trucks that are left out stay free" {
   set_time_limit(120s)
   var board = example.district()
   for truck in copy board.trucks {
@@ -87,7 +87,7 @@ test "case 3: the drivers who were named for trucks that are left out stay free"
   }
 }
 
-test "case 4: a road that stays uncovered isn't warned of, and is offered its truck again" {
+test "a road that stays uncovered isn't warned of, and is offered its truck again" {
   before = board_of([main_street(45), farm_lane()], [spare(1), spare(2, mph: 16)])
   tab = preview_of(before)
   tab.click(box(2))
@@ -101,7 +101,7 @@ test "case 4: a road that stays uncovered isn't warned of, and is offered its tr
     and ticks(tab) == [true]
 }
 
-test "case 5: the warning and the mark go with their change, and none ticked can't be applied" {
+test "the warning and the mark go with their change, and none ticked can't be applied" {
   board = board_of([main_street(45), farm_lane()], [truck(1, on: 1), truck(2, on: 2, mph: 16)])
   tab = preview_of(with_broken(board, ["1"]))
   planned = figures(tab)
@@ -114,7 +114,7 @@ test "case 5: the warning and the mark go with their change, and none ticked can
   expect figures(tab) == planned and heading(tab) == "1 change" and tab.is_enabled("Apply")
 }
 
-test "case 6: the fresh plan for a board that has changed has every change ticked" {
+test "the fresh plan for a board that has changed has every change ticked" {
   set_time_limit(120s)
 
   // The second repair leaves 112's change in the fresh plan.

@@ -1,4 +1,3 @@
-// The ticket's cases are numbered here as they are there.
 import ../example
 import ../model { DriverId, RouteId }
 import ../report { off_target, route_reports }
@@ -22,7 +21,7 @@ fn places(board: Board) -> List<Text> {
   })
 }
 
-test "case 1: four changes put every road on target after three breakdowns" {
+test "four changes put every road on target after three breakdowns" {
   before = three_breakdowns()
   after = planned(before)
   changed = places(after).filter(place => not places(before).has(place))
@@ -36,7 +35,7 @@ test "case 1: four changes put every road on target after three breakdowns" {
   expect gaps(after) == [some(76), 59, 83, 125, 112]
 }
 
-test "case 2: the example needs no plan, and can be planned from an empty start" {
+test "the example needs no plan, and can be planned from an empty start" {
   var board = example.district()
   expect has_no_plan(board)
   for truck in copy board.trucks {
@@ -50,7 +49,7 @@ test "case 2: the example needs no plan, and can be planned from an empty start"
   expect Set.of(drivers).size == drivers.size
 }
 
-test "case 3: two trucks swap, unless the greater road would still be late" {
+test "two trucks swap, unless the greater road would still be late" {
   fleet = [truck(1, on: 1, mph: 15), truck(2, on: 2)]
   before = board_of([main_street(70), farm_lane()], fleet)
   expect places(planned(before)) == ["1 Driver 1 Farm Lane", "2 Driver 2 Main Street"]
@@ -58,7 +57,7 @@ test "case 3: two trucks swap, unless the greater road would still be late" {
   expect has_no_plan(board_of([main_street(50), farm_lane()], fleet))
 }
 
-test "case 4: a driver changes trucks only if nobody is free" {
+test "a driver changes trucks only if nobody is free" {
   fleet = [truck(1, on: 1, mph: 15), empty(2)]
   alone = planned(board_of([main_street(70)], fleet))
   expect places(alone) == ["1 nobody Main Street", "2 Driver 1 Main Street"]
@@ -67,7 +66,7 @@ test "case 4: a driver changes trucks only if nobody is free" {
     == ["1 Driver 1 Main Street", "2 Lou Main Street"]
 }
 
-test "case 5: covering a lesser road comes before lateness, but not before covering a greater one" {
+test "covering a lesser road comes before lateness, but not before covering a greater one" {
   after = planned(board_of([main_street(45), farm_lane()], [spare(1), spare(2, mph: 16)]))
   expect places(after) == ["1 Driver 1 Main Street", "2 Driver 2 Farm Lane"]
     and gaps(after) == [some(60), 75]
@@ -75,13 +74,13 @@ test "case 5: covering a lesser road comes before lateness, but not before cover
   expect gaps(planned(with_broken(after, ["1"]))) == [some(113), none]
 }
 
-test "case 6: a greater road gives a truck only if it stays on target" {
+test "a greater road gives a truck only if it stays on target" {
   fleet = [truck(1, on: 1), truck(2, on: 1)]
   expect has_no_plan(board_of([main_street(45), farm_lane()], fleet))
   expect gaps(planned(board_of([main_street(60), farm_lane()], fleet))) == [some(60), 40]
 }
 
-test "case 7: of two uncovered roads of one priority, one gives its truck to cover the other" {
+test "of two uncovered roads of one priority, one gives its truck to cover the other" {
   roads = [main_street(70, lanes: 2), road("Bypass", :major, 50, lanes: 2)]
   after = planned(board_of(roads, [truck(1, on: 1), truck(2, on: 2)]))
   expect places(after) == ["1 Driver 1 Main Street", "2 Driver 2 Main Street"]

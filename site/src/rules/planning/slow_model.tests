@@ -1,4 +1,4 @@
-// The ticket's rules for planning, tried on whole boards. It shares nothing with the searches.
+// README.md's rules for planning, tried on whole boards. It shares nothing with the searches.
 import ../board { Board }
 import ../model { Priority, RouteId, Truck }
 import ../service { Service }

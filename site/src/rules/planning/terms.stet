@@ -1,4 +1,4 @@
-// What a plan for the district has to do, in the ticket's words. These never run, and proposal.stet
+// What a plan for the district has to do, as README.md gives it. These never run, and proposal.stet
 // is proved to meet them. Each compares the board that a plan starts from with the one it ends
 // with.
 import ../board { Board }
