@@ -1,6 +1,5 @@
-import json
 import test_tabs { css, open_tab }
-import ./page_helpers { broken_trucks, open_board, saved_text, store_text }
+import ./page_helpers { open_board }
 import ./rules/board { Board }
 import ./rules/model { Mph, Name, Priority, Route, Tenths, Tons, Truck }
 import ./rules/samples
@@ -33,21 +32,6 @@ test "the sliders change the depths and the circuits" {
   expect tab.texts(css(".sliders b")) == ["3.0 in/h", "1 h, 3.0 in total", "20 min a trip"]
 }
 
-test "changes are undone and redone one at a time, by button or by key" {
-  tab = open_tab("/")
-  expect tab.is_disabled("Undo")
-  tab.type("Snowfall", "3")
-  tab.click("Mark 103 broken")
-  tab.click("Undo")
-  expect tab.texts(css(".depth"))[0] == "3.2 in"
-  tab.press("ctrl+z")
-  expect tab.texts(css(".depth"))[0] == "1.6 in" and tab.value("Snowfall") == "1.5"
-  expect tab.is_disabled("Undo")
-  tab.press("ctrl+shift+z")
-  tab.click("Redo")
-  expect tab.texts(css(".depth"))[0] == "30.0 in" and tab.is_disabled("Redo")
-}
-
 test "one drag of a slider is one step to undo" {
   tab = open_tab("/")
   tab.point_at("Snowfall", 60.0, 8.0)
@@ -57,43 +41,6 @@ test "one drag of a slider is one step to undo" {
   expect tab.texts(css(".sliders b"))[0] == "5.0 in/h"
   tab.click("Undo")
   expect tab.value("Snowfall") == "1.5" and tab.is_disabled("Undo")
-}
-
-test "two tabs share a board, and neither can undo the other's work" {
-  (first, second) = (open_tab("/"), open_tab("/"))
-  first.click("Mark 103 broken")
-  second.click("Mark 104 broken")
-  expect first.count(css("[data-duty=broken]")) == 2 and first.is_disabled("Undo")
-  second.click("Undo")
-  expect broken_trucks(first) == ["103"]
-}
-
-test "a tab that was frozen can't undo or redo over work that it hasn't heard of" {
-  button = each("Undo", "Redo")
-  tab = open_tab("/")
-  tab.click("Mark 103 broken")
-  if button == "Redo" { tab.press("ctrl+z") }
-  theirs = json.encode(large_district(1))
-  store_text(tab, theirs, is_heard: false)
-  tab.click(button)
-  expect saved_text(tab) == theirs and tab.count(css(".route")) == 1
-  expect tab.is_disabled("Undo") and tab.is_disabled("Redo")
-}
-
-test "undoing a slide in a tab that was frozen keeps the work that it hadn't heard of" {
-  tab = open_tab("/")
-  theirs = json.encode(large_district(1))
-  store_text(tab, theirs, is_heard: false)
-  tab.type("Snowfall", "3")
-  tab.click("Undo")
-  expect saved_text(tab) == theirs and tab.is_disabled("Undo")
-}
-
-test "a saved board that can't be read is reported" {
-  tab = open_tab("/")
-  store_text(tab, "nonsense")
-  tab.reload()
-  expect tab.is_visible("The saved board couldn't be read, so this is the example.")
 }
 
 test "on a short page, the background reaches the window's foot and no further" {

@@ -4,6 +4,8 @@ import json
 import test_tabs { BrowserTab, css, open_blank_tab, open_tab, wait }
 import ./rules/board { Board }
 import ./rules/example
+import ./rules/model { Mph, Route, TargetMinutes, Truck }
+import ./rules/samples { board_of, farm_lane, main_street, route, truck }
 
 // This isn't taken from the page's code, so that a new key, which would lose every saved board,
 // fails the tests.
@@ -80,3 +82,34 @@ pub fn planned_changes(tab: BrowserTab) -> List<Text> { tab.texts(css(".changes 
 
 pub const stale_plan_notice =
   "The board has changed since that plan was made, so nothing was applied."
+
+// Opens a shed that has one truck on each of two roads, and these others, and breaks Highway 9's.
+pub fn breakdown_with(others: [Truck]) -> BrowserTab {
+  routes = [
+    Route { ..route(1, priority: :critical, target: 85), name: "Highway 9" },
+    Route { ..route(2, priority: :local, target: 120), name: "Farm Road" },
+  ]
+  var fleet: List<Truck> = [truck(1, on: 1, mph: 30), truck(2, on: 2, mph: 20)]
+  fleet.extend(others)
+  tab = open_board(board_of(routes, fleet))
+  tab.click("Mark 1 broken")
+  tab
+}
+
+// Farm Lane has the only truck that could help Main Street.
+pub fn open_main_street(target: TargetMinutes = 45, mph: Mph = 30) -> BrowserTab {
+  open_board(
+    board_of(
+      [main_street(target), farm_lane()],
+      [truck(1, on: 1, mph: mph), truck(2, on: 2, mph: 16)],
+    )
+  )
+}
+
+// Returns the buttons of the first route's suggestions.
+pub fn advice_buttons(tab: BrowserTab) -> List<Text> { tab.texts(css("#route-1 .advice button")) }
+
+// Returns the highlighted buttons, and any "Best to spare".
+pub fn advice_highlights(tab: BrowserTab) -> List<Text> {
+  tab.texts(css("#route-1 .advice .primary"))
+}

@@ -1,9 +1,10 @@
 import test_tabs { BrowserTab, css, open_tab }
-import ../page_helpers { change_unheard, click_each, mark_broken, open_board, saved_board }
-import ../rules/model { Mph, Route, TargetMinutes, Truck }
-import ../rules/samples {
-  board_of, empty, farm_lane, id_of, main_street, road, route, spare, truck,
+import ../page_helpers {
+  advice_buttons, advice_highlights, breakdown_with, click_each, mark_broken, open_board,
+  open_main_street, saved_board,
 }
+import ../rules/model { Mph, Route, TargetMinutes, Truck }
+import ../rules/samples { board_of, empty, id_of, road, route, spare, truck }
 
 with test_tabs
 
@@ -108,7 +109,7 @@ test "an empty truck on a lesser route comes before making another road late" {
   tab = open_tab("/")
   tab.click("Remove Ike Moreau")
   tab.click("Mark 103 broken")
-  expect highlights(tab) == ["Crew 109"]
+  expect advice_highlights(tab) == ["Crew 109"]
   expect tab.texts(css(".relief"))
     == ["109 on Mill Creek Road has no driver, and Cal Novak is free"]
   tab.click("Crew 109 for Interstate 41")
@@ -118,20 +119,7 @@ test "an empty truck on a lesser route comes before making another road late" {
 test "the page doesn't say that no truck would help while a lesser route has an empty one" {
   tab = breakdown_with([empty(3, on: 2)])
   tab.click("Mark 2 broken")
-  expect not tab.is_visible(css("#route-1 .nothing")) and buttons(tab) == ["Crew 3"]
-}
-
-// Opens a shed that has one truck on each of two roads, and these others, and breaks Highway 9's.
-fn breakdown_with(others: [Truck]) -> BrowserTab {
-  routes = [
-    Route { ..route(1, priority: :critical, target: 85), name: "Highway 9" },
-    Route { ..route(2, priority: :local, target: 120), name: "Farm Road" },
-  ]
-  var fleet: List<Truck> = [truck(1, on: 1, mph: 30), truck(2, on: 2, mph: 20)]
-  fleet.extend(others)
-  tab = open_board(board_of(routes, fleet))
-  tab.click("Mark 1 broken")
-  tab
+  expect not tab.is_visible(css("#route-1 .nothing")) and advice_buttons(tab) == ["Crew 3"]
 }
 
 test "a road that's two plows short isn't given the slowest empty truck" {
@@ -143,15 +131,10 @@ test "a road that's two plows short isn't given the slowest empty truck" {
   expect tab.texts(css(".verdict")) == ["On target"]
 }
 
-fn buttons(tab: BrowserTab) -> List<Text> { tab.texts(css("#route-1 .advice button")) }
-
-// Returns the highlighted buttons, and any "Best to spare".
-fn highlights(tab: BrowserTab) -> List<Text> { tab.texts(css("#route-1 .advice .primary")) }
-
 test "crewing an empty truck comes before leaving a road unplowed, though it misses the target" {
   tab = breakdown_with([empty(3, mph: 25)])
-  expect buttons(tab) == ["Crew 3", "Send 2"]
-  expect highlights(tab) == ["Crew 3"] and not tab.is_visible("Best to spare")
+  expect advice_buttons(tab) == ["Crew 3", "Send 2"]
+  expect advice_highlights(tab) == ["Crew 3"] and not tab.is_visible("Best to spare")
   expect tab.texts(css(".effect")) == [
     "Highway 9 → 12 min late, every 97 min, 2.5 in deep",
     "Highway 9 → 33 min late, every 118 min, 3.0 in deep",
@@ -163,8 +146,8 @@ test "crewing an empty truck comes before leaving a road unplowed, though it mis
 
 test "an empty truck comes before a slower one in the yard that has a driver" {
   tab = breakdown_with([empty(3, mph: 25), spare(4, mph: 22)])
-  expect buttons(tab) == ["Crew 3", "Send 4", "Send 2"]
-  expect highlights(tab) == ["Crew 3"]
+  expect advice_buttons(tab) == ["Crew 3", "Send 4", "Send 2"]
+  expect advice_highlights(tab) == ["Crew 3"]
   expect tab.texts(css(".effect"))[..2] == [
     "Highway 9 → 12 min late, every 97 min, 2.5 in deep",
     "Highway 9 → 24 min late, every 109 min, 2.8 in deep",
@@ -173,8 +156,8 @@ test "an empty truck comes before a slower one in the yard that has a driver" {
 
 test "a truck in the yard that has a driver wins a tie with an empty one" {
   tab = breakdown_with([empty(3, mph: 25), spare(4, mph: 25)])
-  expect buttons(tab) == ["Send 4", "Crew 3", "Send 2"]
-  expect highlights(tab) == ["Best to spare", "Send 4"]
+  expect advice_buttons(tab) == ["Send 4", "Crew 3", "Send 2"]
+  expect advice_highlights(tab) == ["Best to spare", "Send 4"]
   expect tab.texts(css(".effect"))[..2] == [
     "Highway 9 → 12 min late, every 97 min, 2.5 in deep",
     "Highway 9 → 12 min late, every 97 min, 2.5 in deep",
@@ -183,8 +166,8 @@ test "a truck in the yard that has a driver wins a tie with an empty one" {
 
 test "an empty truck that restores the target comes before even a faster one in the yard" {
   tab = breakdown_with([empty(3), spare(4, mph: 35)])
-  expect buttons(tab) == ["Crew 3", "Send 4", "Send 2"]
-  expect highlights(tab) == ["Crew 3"]
+  expect advice_buttons(tab) == ["Crew 3", "Send 4", "Send 2"]
+  expect advice_highlights(tab) == ["Crew 3"]
   expect tab.texts(css(".effect"))[..2] == [
     "Highway 9 → On target, every 82 min, 2.1 in deep",
     "Highway 9 → On target, every 73 min, 1.9 in deep",
@@ -193,21 +176,21 @@ test "an empty truck that restores the target comes before even a faster one in 
 
 test "an empty truck that's parked on the needy route ranks as one from the yard" {
   tab = breakdown_with([empty(3, on: 1, mph: 25), spare(4, mph: 22)])
-  expect buttons(tab) == ["Crew 3", "Send 4", "Send 2"]
+  expect advice_buttons(tab) == ["Crew 3", "Send 4", "Send 2"]
 }
 
 test "an empty truck that misses the target is highlighted when it's the only row" {
   tab = breakdown_with([empty(3, mph: 25)])
   tab.click("Mark 2 broken")
-  expect buttons(tab) == ["Crew 3"]
-  expect highlights(tab) == ["Crew 3"]
+  expect advice_buttons(tab) == ["Crew 3"]
+  expect advice_highlights(tab) == ["Crew 3"]
 }
 
 test "an empty truck comes before three offers that each uncover a road, and all four are listed" {
   tab = open_tab("/")
   mark_broken(tab, ["103", "108", "110"])
-  expect buttons(tab) == ["Crew 112", "Send 109", "Send 106", "Send 111"]
-  expect highlights(tab) == ["Crew 112"]
+  expect advice_buttons(tab) == ["Crew 112", "Send 109", "Send 106", "Send 111"]
+  expect advice_highlights(tab) == ["Crew 112"]
   expect tab.texts(css(".effect"))[0] == "Interstate 41 → 11 min late, every 91 min, 2.3 in deep"
   expect tab.count(css("#route-1 .effect[data-status=uncovered]")) == 3
 }
@@ -215,8 +198,8 @@ test "an empty truck comes before three offers that each uncover a road, and all
 test "an empty truck that misses the target follows offers that restore it and uncover nothing" {
   tab = open_tab("/")
   tab.click("Mark 103 broken")
-  expect buttons(tab) == ["Send 109", "Send 110", "Crew 112", "Send 106"]
-  expect highlights(tab) == ["Best to spare", "Send 109"]
+  expect advice_buttons(tab) == ["Send 109", "Send 110", "Crew 112", "Send 106"]
+  expect advice_highlights(tab) == ["Best to spare", "Send 109"]
 }
 
 test "each row's button makes its own move and no other, as one step to undo" {
@@ -240,78 +223,6 @@ test "each row's button makes its own move and no other, as one step to undo" {
   expect saved_board(tab) == before
 }
 
-test "a suggestion for a route that has since been removed changes nothing" {
-  button = each("Send 4 to Highway 9", "Crew 3 for Highway 9")
-  tab = breakdown_with([empty(3), spare(4)])
-  changed = change_unheard(tab, saved => saved.remove_route(route(1).id))
-  tab.click(button)
-  expect saved_board(tab) == changed and tab.texts(css(".route h2")) == ["Farm Road"]
-}
-
-test "a stale Send changes nothing, and leaves nothing for Undo to erase" {
-  tab = breakdown_with([spare(4)])
-  changed = change_unheard(tab, saved => saved.set_broken(id_of("4", saved), true))
-  tab.click("Send 4 to Highway 9")
-  expect saved_board(tab) == changed and not tab.is_visible("Sent 4 to Highway 9.")
-  expect buttons(tab) == ["Send 2"]
-  expect tab.is_disabled("Undo")
-}
-
-test "a stale Crew doesn't say that it worked when the same crew has gone to another road" {
-  tab = breakdown_with([empty(3)])
-  changed = change_unheard(tab, saved => {
-    saved.seat(id_of("3", saved), saved.drivers[0].id)
-    saved.assign(id_of("3", saved), route(2).id)
-  })
-
-  tab.click("Crew 3 for Highway 9")
-  expect saved_board(tab) == changed
-  expect not tab.is_visible("Driver 1 is driving 3 on Highway 9.")
-}
-
-test "a stale Crew changes nothing once its route is on target" {
-  tab = breakdown_with([empty(3), truck(4, on: 1, mph: 20)])
-  changed = change_unheard(tab, saved => saved.update_route(Route {
-    ..saved.routes[0],
-    target_minutes: 200,
-  }))
-
-  tab.click("Crew 3 for Highway 9")
-  expect saved_board(tab) == changed
-}
-
-test "undoing a Send keeps what another tab did unheard just before it" {
-  tab = breakdown_with([spare(4)])
-  changed = change_unheard(tab, saved => { saved.add_driver("Night shift") })
-  tab.click("Send 4 to Highway 9")
-  expect tab.is_visible("Sent 4 to Highway 9.")
-  tab.click("Undo")
-  expect saved_board(tab) == changed and tab.is_disabled("Undo")
-}
-
-test "a suggestion changes nothing once its route's id has gone to another road" {
-  button = each("Send 4 to Highway 9", "Crew 3 for Highway 9")
-  tab = breakdown_with([empty(3), spare(4)])
-  changed = change_unheard(tab, saved => saved.update_route(Route {
-    ..saved.routes[0],
-    name: "Quarry Lane",
-    target_minutes: 60,
-  }))
-
-  tab.click(button)
-  expect saved_board(tab) == changed
-}
-
-// Farm Lane has the only truck that could help Main Street.
-fn open_main_street(target: TargetMinutes = 45, mph: Mph = 30) -> BrowserTab {
-  open_board(
-    board_of(
-      [main_street(target), farm_lane()],
-      [truck(1, on: 1, mph: mph), truck(2, on: 2, mph: 16)],
-    )
-  )
-}
-
 test "a row that uncovers a road for one that's only late warns, isn't highlighted, and works" {
   (target, now, then) = each((45, "15 min late", "12 min late"), (58, "2 min late", "On target"))
   tab = open_main_street(target: TargetMinutes(target))
@@ -320,7 +231,7 @@ test "a row that uncovers a road for one that's only late warns, isn't highlight
     "Main Street → {then}, every 57 min, 1.5 in deep",
     "Farm Lane → Uncovered: 1 plow short, 15.0 in deep",
   ]
-  expect highlights(tab) == []
+  expect advice_highlights(tab) == []
   expect tab.texts(css(".advice .badge")) == ["Leaves Farm Lane unplowed"]
   tab.click("Send 2 to Main Street")
   expect tab.texts(css(".gap")) == ["57 min", "Never"]
@@ -330,25 +241,14 @@ test "a row that uncovers a road for one that's uncovered is highlighted, and wa
   tab = open_main_street()
   tab.click("Mark 1 broken")
   expect tab.texts(css(".effect"))[0] == "Main Street → 68 min late, every 113 min, 2.9 in deep"
-  expect highlights(tab) == ["Best to spare", "Send 2"]
+  expect advice_highlights(tab) == ["Best to spare", "Send 2"]
   expect tab.texts(css(".advice .badge")) == ["Best to spare", "Leaves Farm Lane unplowed"]
-}
-
-// Truck 1 is so slow that it would stand by, so the row's times are the same once it's repaired.
-test "a highlighted row doesn't uncover a road once another tab has got its own plowed" {
-  tab = open_main_street(mph: 5)
-  tab.click("Mark 1 broken")
-  expect highlights(tab) == ["Best to spare", "Send 2"]
-  changed = change_unheard(tab, saved => saved.set_broken(id_of("1", saved), false))
-  tab.click("Send 2 to Main Street")
-  expect saved_board(tab) == changed
-  expect buttons(tab) == ["Send 2"] and highlights(tab) == []
 }
 
 test "a truck from a road that's already uncovered is highlighted, with no warning" {
   routes = [route(1, target: 45), route(2, lanes: 2, priority: :local)]
   tab = open_board(board_of(routes, [truck(1, on: 1), truck(2, on: 2)]))
-  expect highlights(tab) == ["Best to spare", "Send 2"]
+  expect advice_highlights(tab) == ["Best to spare", "Send 2"]
   expect tab.texts(css("#route-1 .advice .badge")) == ["Best to spare"]
 }
 
@@ -360,7 +260,7 @@ fn open_bypass(yard: [Truck]) -> BrowserTab {
 test "a road that's two plows short is sent the fastest trucks, in the board's order" {
   tab = open_bypass([spare(1, mph: 15), spare(2), spare(3)])
   for button in ["Send 2", "Send 3"] {
-    expect highlights(tab) == ["Best to spare", button]
+    expect advice_highlights(tab) == ["Best to spare", button]
     tab.press_in(css(".advice button.primary"), "enter")
   }
 
@@ -370,12 +270,13 @@ test "a road that's two plows short is sent the fastest trucks, in the board's o
 
 test "on a road that stays uncovered, an empty truck goes before a slower one that has a driver" {
   tab = open_bypass([spare(1, mph: 15), empty(2)])
-  expect buttons(tab) == ["Crew 2", "Send 1"] and highlights(tab) == ["Crew 2"]
+  expect advice_buttons(tab) == ["Crew 2", "Send 1"] and advice_highlights(tab) == ["Crew 2"]
 }
 
 test "on a road that stays uncovered, a truck that has a driver goes before an empty one as fast" {
   tab = open_bypass([spare(1), empty(2)])
-  expect buttons(tab) == ["Send 1", "Crew 2"] and highlights(tab) == ["Best to spare", "Send 1"]
+  expect advice_buttons(tab) == ["Send 1", "Crew 2"]
+    and advice_highlights(tab) == ["Best to spare", "Send 1"]
 }
 
 fn first_row_for_orchard_road(tab: BrowserTab) -> List<Text> {

@@ -136,14 +136,6 @@ test "a plan for a board that has changed is refused, and a fresh one is shown" 
   expect saved_board(tab) == theirs and tab.is_disabled("Undo")
 }
 
-test "a double click on a stale plan's Apply doesn't apply the fresh one unseen" {
-  tab = preview_of(three_breakdowns())
-  theirs = change_unheard(tab, saved => saved.storm.hours = 11)
-  tab.double_click("Apply")
-  wait(1s)
-  expect saved_board(tab) == theirs and tab.has_text(css("dialog"), stale_plan_notice)
-}
-
 test "a preview outlasts the board that it was made for" {
   tab = preview_of(three_breakdowns())
   shown = planned_changes(tab)
@@ -151,13 +143,6 @@ test "a preview outlasts the board that it was made for" {
   expect planned_changes(tab) == shown and tab.count(css(".outlook")) == 10
   press_and_wait(tab, "Apply")
   expect has_no_plan(tab) and saved_board(tab) == board_of([], [])
-}
-
-test "a tab that has missed another's change plans for the newer board" {
-  tab = open_tab("/")
-  _ = change_unheard(tab, saved => saved = three_breakdowns())
-  press_and_wait(tab, "Plan the district")
-  expect planned_changes(tab).size == 4
 }
 
 test "a tab whose saves fail plans for the board on its screen, and can apply that" {

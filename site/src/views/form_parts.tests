@@ -1,11 +1,11 @@
-// What an open form does when another tab changes the name of its route or truck.
+// What an open form does when another tab renames or removes its route or truck.
 import json
 import test_tabs { BrowserTab, css, open_tab, wait }
 import ../page_helpers { change_unheard, open_file, saved_board, store_board }
 import ../rules/board { Board }
 import ../rules/example
 import ../rules/model { Name, Route, Truck }
-import ../rules/samples { route, storm }
+import ../rules/samples { board_of, route, storm }
 
 with test_tabs
 
@@ -136,4 +136,16 @@ test "a form that renames its own route or truck saves it, and doesn't blame ano
   tab.type(field, "Big Blue")
   tab.click("Save")
   expect tab.is_visible("Big Blue") and not tab.has_text(css("body"), "Another tab")
+}
+
+test "every dialog about a route or a truck closes for good when that has gone" {
+  way_in = each("Edit Summit Pass", "Show the math for Summit Pass", "Options for 112")
+  tab = open_tab("/")
+  tab.click(way_in)
+  if way_in == "Options for 112" { tab.click("Edit truck") }
+  expect tab.count(css("dialog")) == 1
+  for theirs in [board_of([], []), example.district()] {
+    store_board(tab, theirs)
+    expect tab.count(css(".route")) == theirs.routes.size and tab.count(css("dialog")) == 0
+  }
 }
