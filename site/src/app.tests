@@ -20,29 +20,6 @@ test "the example district shows each route's figures, and their totals" {
     == ["5 of 5", "11 of 12", "282 tons", "2.1 in, on Lakeshore Expressway"]
 }
 
-test "the sliders change the depths and the circuits" {
-  tab = open_tab("/")
-  tab.type("Snowfall", "3")
-  expect tab.texts(css(".depth")) == ["3.2 in", "2.6 in", "4.2 in", "3.2 in", "4.1 in"]
-  tab.type("Loading salt", "20")
-  expect tab.texts(css(".gap")) == ["74 min", "62 min", "93 min", "68 min", "87 min"]
-  expect tab.texts(css(".verdict"))[1] == "2 min late"
-  tab.type("Storm length", "1")
-  expect tab.texts(css(".depth")).all(depth => depth == "3.0 in")
-  expect tab.texts(css(".sliders b")) == ["3.0 in/h", "1 h, 3.0 in total", "20 min a trip"]
-}
-
-test "one drag of a slider is one step to undo" {
-  tab = open_tab("/")
-  tab.point_at("Snowfall", 60.0, 8.0)
-  tab.pointer_down()
-  for x in [80.0, 100.0, 400.0] { tab.point_at("Snowfall", x, 8.0) }
-  tab.pointer_up()
-  expect tab.texts(css(".sliders b"))[0] == "5.0 in/h"
-  tab.click("Undo")
-  expect tab.value("Snowfall") == "1.5" and tab.is_disabled("Undo")
-}
-
 test "on a short page, the background reaches the window's foot and no further" {
   tab = open_board(Board(samples.storm))
   tab.resize(1280, 900)

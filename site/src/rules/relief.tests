@@ -70,6 +70,20 @@ test "what's found is the best of trying each free driver in each empty truck by
   }
 }
 
+test "the driver of a broken truck is offered an empty one that works" {
+  fleet = [
+    Truck { ..truck(1, on: 2), is_broken: true },
+    Truck { ..truck(2), is_broken: true },
+    Truck { ..empty(3), is_broken: true },
+    empty(4, on: 2),
+    empty(5),
+  ]
+  routes = [route(1), route(2)]
+  found = find(routes[0], board_of(routes, fleet)) else panic("there's no relief")
+  expect found.truck.name == "5" and found.driver.name == "Driver 2"
+  expect find(routes[0], board_of(routes, fleet[..4])) is none
+}
+
 test "empty trucks go from the yard, then routes that are on target, and the lowest priority first" {
   routes = [
     route(1, priority: :critical),

@@ -115,20 +115,6 @@ test "an offer isn't accepted once its donor can no longer spare the truck" {
   expect board == before
 }
 
-test "the driver of a broken truck is offered an empty one that works" {
-  fleet = [
-    Truck { ..truck(1, on: 2), is_broken: true },
-    Truck { ..truck(2), is_broken: true },
-    Truck { ..truck(3, on: none), driver: none, is_broken: true },
-    Truck { ..truck(4, on: 2), driver: none },
-    Truck { ..truck(5, on: none), driver: none },
-  ]
-  routes = [route(1), route(2)]
-  found = relief.find(routes[0], board_of(routes, fleet)) else panic("there's no relief")
-  expect found.truck.name == "5" and found.driver.name == "Driver 2"
-  expect relief.find(routes[0], board_of(routes, fleet[..4])) is none
-}
-
 const hoppers: List<Tons> = [10.0, 4.5, 2.0]
 
 // These have few values, so that routes often have just enough trucks.

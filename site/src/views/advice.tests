@@ -1,7 +1,7 @@
 import test_tabs { BrowserTab, css, open_tab }
 import ../page_helpers {
   advice_buttons, advice_highlights, breakdown_with, click_each, mark_broken, open_board,
-  open_main_street, saved_board,
+  open_main_street, open_phone, saved_board,
 }
 import ../rules/model { Mph, Route, TargetMinutes, Truck }
 import ../rules/samples { board_of, empty, id_of, road, route, spare, truck }
@@ -296,4 +296,16 @@ test "a driver whose truck broke down on the route is named before any other" {
   tab = open_tab("/")
   mark_broken(tab, ["108", "111"])
   expect first_row_for_orchard_road(tab)[0] == "112 has no driver, and Kit Amari is free"
+}
+
+test "on a phone, a breakdown is marked and made good by taps" {
+  tab = open_phone()
+  tab.tap("Mark 103 broken")
+  expect tab.texts(css(".verdict"))[0] == "Uncovered: 1 plow short"
+  tab.tap("Send 109 to Interstate 41")
+  expect tab.texts(css(".gap")) == ["78 min", "52 min", "83 min", "121 min", "82 min"]
+  tab.tap("Undo")
+  tab.tap("Crew 112 for Interstate 41")
+  expect tab.texts(css(".gap")) == ["91 min", "52 min", "83 min", "63 min", "82 min"]
+  expect not tab.overflows_horizontally(css("html"))
 }

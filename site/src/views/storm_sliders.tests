@@ -1,8 +1,31 @@
 import random
-import test_tabs { BrowserTab, css }
+import test_tabs { BrowserTab, css, open_tab }
 import ../page_helpers { broken_trucks, change_unheard, click_each, open_phone, saved_board }
 
 with test_tabs
+
+test "the sliders change the depths and the circuits" {
+  tab = open_tab("/")
+  tab.type("Snowfall", "3")
+  expect tab.texts(css(".depth")) == ["3.2 in", "2.6 in", "4.2 in", "3.2 in", "4.1 in"]
+  tab.type("Loading salt", "20")
+  expect tab.texts(css(".gap")) == ["74 min", "62 min", "93 min", "68 min", "87 min"]
+  expect tab.texts(css(".verdict"))[1] == "2 min late"
+  tab.type("Storm length", "1")
+  expect tab.texts(css(".depth")).all(depth => depth == "3.0 in")
+  expect tab.texts(css(".sliders b")) == ["3.0 in/h", "1 h, 3.0 in total", "20 min a trip"]
+}
+
+test "one drag of a slider is one step to undo" {
+  tab = open_tab("/")
+  tab.point_at("Snowfall", 60.0, 8.0)
+  tab.pointer_down()
+  for x in [80.0, 100.0, 400.0] { tab.point_at("Snowfall", x, 8.0) }
+  tab.pointer_up()
+  expect tab.texts(css(".sliders b"))[0] == "5.0 in/h"
+  tab.click("Undo")
+  expect tab.value("Snowfall") == "1.5" and tab.is_disabled("Undo")
+}
 
 // Puts a finger this far along a slider, and returns that in pixels.
 fn touch(tab: BrowserTab, slider: Str, share: F64) -> F64 {
@@ -114,6 +137,16 @@ test "a tap sets a slider, as one step to undo" {
   tab.tap("Redo")
   tab.reload()
   expect knobs(tab) == set
+}
+
+test "a finger's slide of the snowfall is one step to undo" {
+  tab = open_phone()
+  tab.finger_down("Snowfall", 35.0, 8.0)
+  for x in [55.0, 75.0, 200.0] { tab.finger_move("Snowfall", x, 8.0) }
+  tab.finger_up()
+  expect tab.value("Snowfall") == "5"
+  tab.tap("Undo")
+  expect tab.value("Snowfall") == "1.5" and tab.is_disabled("Undo")
 }
 
 test "the figures follow a finger's slide, which saves its own setting alone" {

@@ -1,4 +1,5 @@
-import test_tabs { css, open_tab, wait }
+import test_tabs { css, open_tab }
+import ../page_helpers { open_phone }
 
 with test_tabs
 
@@ -49,26 +50,13 @@ test "a driver who's put in another truck leaves their own" {
   expect tab.texts(css(".verdict"))[0] == "Uncovered: 1 plow short"
 }
 
-test "a truck can be dragged to the yard, and to a route" {
-  tab = open_tab("/")
-  tab.drag(css(".crew", text: "105 Eli Strand"), css("#yard .crew"))
-  expect tab.texts(css("#yard .number")).sorted() == ["105", "112"]
-  expect tab.texts(css(".gap"))[1] == "74 min"
-  tab.drag(css(".crew", text: "105 Eli Strand"), css(".number", text: "102"))
-  expect tab.texts(css("#route-1 .number")) == ["101", "105", "102", "103"]
-  expect tab.texts(css("#route-1 .duty"))[1] == "Standing by"
-}
+test "a truck's menu sends it to the yard and takes its driver out, by taps" {
+  tab = open_phone()
+  for target in ["Options for 105", "Send to", "The yard", "Options for 105", "Driver"] {
+    tab.tap(target)
+  }
 
-test "a drag that's given up changes nothing" {
-  tab = open_tab("/")
-  tab.point_at(css(".number", text: "101"), 2.0, 2.0)
-  tab.pointer_down()
-  tab.point_at(css("#yard ul"), 20.0, 20.0)
-  tab.point_at(css("#yard ul"), 25.0, 25.0)
-  wait(100ms)                             // The card follows the pointer at the next frame.
-  expect tab.count(css("#yard li")) == 2  // A gap has opened for it.
-  tab.press("escape")
-  tab.pointer_up()
-  expect tab.texts(css("#route-1 .number")) == ["101", "102", "103"]
-  expect tab.texts(css(".gap"))[0] == "64 min"
+  tab.tap("Nobody")
+  expect tab.texts(css("#yard .crew")) == ["105", "112"]
+  expect tab.texts(css(".gap"))[1] == "74 min"
 }

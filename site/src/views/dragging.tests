@@ -1,3 +1,4 @@
+// Dragging a truck by mouse, finger and keys.
 import random
 import test_tabs { BoundingBox, BrowserTab, css, open_tab, wait }
 import ../page_helpers { click_each, open_phone, saved_board, store_board }
@@ -7,6 +8,30 @@ import ../rules/samples { id_of }
 with test_tabs
 
 fn card(number: Str) -> Text { css(".number", text: number) }
+
+test "a truck can be dragged to the yard, and to a route" {
+  tab = open_tab("/")
+  tab.drag(css(".crew", text: "105 Eli Strand"), css("#yard .crew"))
+  expect tab.texts(css("#yard .number")).sorted() == ["105", "112"]
+  expect tab.texts(css(".gap"))[1] == "74 min"
+  tab.drag(css(".crew", text: "105 Eli Strand"), css(".number", text: "102"))
+  expect tab.texts(css("#route-1 .number")) == ["101", "105", "102", "103"]
+  expect tab.texts(css("#route-1 .duty"))[1] == "Standing by"
+}
+
+test "a drag that's given up changes nothing" {
+  tab = open_tab("/")
+  tab.point_at(css(".number", text: "101"), 2.0, 2.0)
+  tab.pointer_down()
+  tab.point_at(css("#yard ul"), 20.0, 20.0)
+  tab.point_at(css("#yard ul"), 25.0, 25.0)
+  wait(100ms)                             // The card follows the pointer at the next frame.
+  expect tab.count(css("#yard li")) == 2  // A gap has opened for it.
+  tab.press("escape")
+  tab.pointer_up()
+  expect tab.texts(css("#route-1 .number")) == ["101", "102", "103"]
+  expect tab.texts(css(".gap"))[0] == "64 min"
+}
 
 // The trucks on Interstate 41 and on Summit Pass.
 fn first_two_routes(tab: BrowserTab) -> (List<Text>, List<Text>) {
@@ -25,18 +50,6 @@ fn slide_104_to_the_interstate(tab: BrowserTab, rest: Duration) {
   tab.finger_move(card("104"), 4.0, -40.0)
   tab.finger_move(css("#route-1 ul"), 150.0, 150.0)
   wait(100ms)  // The card follows the finger at the next frame.
-}
-
-test "on a phone, a breakdown is marked and made good by taps" {
-  tab = open_phone()
-  tab.tap("Mark 103 broken")
-  expect tab.texts(css(".verdict"))[0] == "Uncovered: 1 plow short"
-  tab.tap("Send 109 to Interstate 41")
-  expect tab.texts(css(".gap")) == ["78 min", "52 min", "83 min", "121 min", "82 min"]
-  tab.tap("Undo")
-  tab.tap("Crew 112 for Interstate 41")
-  expect tab.texts(css(".gap")) == ["91 min", "52 min", "83 min", "63 min", "82 min"]
-  expect not tab.overflows_horizontally(css("html"))
 }
 
 test "a finger that rests on a truck can drag it to another route" {
@@ -224,25 +237,4 @@ test "anywhere on the page, a truck and its gap go to the panel that it's over, 
   }
 
   expect reached.size == places.size + 1
-}
-
-test "a truck's menu sends it to the yard and takes its driver out, by taps" {
-  tab = open_phone()
-  for target in ["Options for 105", "Send to", "The yard", "Options for 105", "Driver"] {
-    tab.tap(target)
-  }
-
-  tab.tap("Nobody")
-  expect tab.texts(css("#yard .crew")) == ["105", "112"]
-  expect tab.texts(css(".gap"))[1] == "74 min"
-}
-
-test "a finger's slide of the snowfall is one step to undo" {
-  tab = open_phone()
-  tab.finger_down("Snowfall", 35.0, 8.0)
-  for x in [55.0, 75.0, 200.0] { tab.finger_move("Snowfall", x, 8.0) }
-  tab.finger_up()
-  expect tab.value("Snowfall") == "5"
-  tab.tap("Undo")
-  expect tab.value("Snowfall") == "1.5" and tab.is_disabled("Undo")
 }
