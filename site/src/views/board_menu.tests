@@ -2,7 +2,7 @@ import json
 import test_tabs { BrowserTab, css, open_tab }
 import ../page_helpers { broken_trucks, mark_broken, open_file, saved_text, store_text }
 import ../rules/model { Truck }
-import ../rules/samples { board_of, route, truck }
+import ../rules/samples { board_of, empty, route }
 
 with test_tabs
 
@@ -25,21 +25,6 @@ test "the board is emptied only after a yes, and then says what to do" {
   expect tab.texts(css(".summary dd"))[0] == "5 of 5"
 }
 
-test "a board that's saved to a file opens in another browser" {
-  (day, night) = (open_tab("/"), open_tab("/", browser: "night shift"))
-  day.click("Mark 103 broken")
-  day.click("Save to a file")
-  open_file(night, day.downloads()[0].text())
-  night.click("Replace")
-  expect broken_trucks(night) == ["103"]
-}
-
-test "a file that isn't a board changes nothing" {
-  tab = open_tab("/")
-  open_file(tab, `{"routes": []}`)
-  expect tab.is_visible("That file isn't a storm board.") and tab.count(css(".route")) == 5
-}
-
 test "the question before replacing a board warns that another tab can end Undo" {
   (first, second) = (open_tab("/"), open_tab("/"))
   first.click("Start over")
@@ -51,12 +36,13 @@ test "the question before replacing a board warns that another tab can end Undo"
   expect first.is_disabled("Undo") and first.count(css(".route")) == 0
 }
 
-test "a file whose list of trucks is misspelled is refused, and changes nothing" {
-  tab = open_tab("/")
-  tab.click("Save to a file")
-  open_file(tab, tab.downloads()[0].body.utf8_lossy().replace("trucks", "truks"))
-  expect tab.is_visible("That file isn't a storm board.") and tab.count(css("dialog")) == 0
-  expect tab.count(css(".truck")) == 12 and tab.is_disabled("Undo")
+test "a board that's saved to a file opens in another browser" {
+  (day, night) = (open_tab("/"), open_tab("/", browser: "night shift"))
+  day.click("Mark 103 broken")
+  day.click("Save to a file")
+  open_file(night, day.downloads()[0].text())
+  night.click("Replace")
+  expect broken_trucks(night) == ["103"]
 }
 
 test "an empty board opens again, after a reload or from a file" {
@@ -71,23 +57,6 @@ test "an empty board opens again, after a reload or from a file" {
   }
 }
 
-test "a board that lacks any one of its lists is refused, in a file or in the browser" {
-  set_time_limit(120s)
-
-  // Nothing on this board names anything else on it, so losing a list breaks no other rule.
-  var board = board_of([route(1)], [Truck { ..truck(1, on: none), driver: none }])
-  board.add_driver("Lou")
-  list = each(`"routes":`, `"trucks":`, `"drivers":`)
-  text = json.encode(board).replace(list, each(`"other":`, list + `null,"other":`))
-
-  tab = open_tab("/")
-  open_file(tab, text)
-  expect tab.is_visible("That file isn't a storm board.") and tab.count(css("dialog")) == 0
-  store_text(tab, text)
-  tab.reload()
-  expect tab.is_visible("The saved board couldn't be read, so this is the example.")
-}
-
 fn file_with_three_breakdowns() -> Text {
   tab = open_tab("/", browser: "day shift")
   mark_broken(tab, ["103", "108", "110"])
@@ -95,22 +64,38 @@ fn file_with_three_breakdowns() -> Text {
   tab.downloads()[0].text()
 }
 
-test "a board with a wrong key, a missing one or no room to add is refused, in a file or the browser" {
-  set_time_limit(120s)
+fn damaged_boards() -> List<Text> {
+  var damaged: List<Text> = [`{"routes": []}`]
   sound = file_with_three_breakdowns()
-  (was, now) = each(
+  for (was, now) in [
+    (`"trucks"`, `"truks"`),
     (`"is_broken"`, `"isbroken"`),
     (`"route":`, `"rout":`),
     (`"driver":`, `"drivr":`),
     (`"driver":7,"is_broken":true`, `"driver":7`),
     (`"next_id":30`, `"next_id":9223372036854775807`),
-  )
-  expect sound.contains(was)
-  damaged = sound.replace(was, now)
+  ] {
+    expect sound.contains(was)
+    damaged.push(sound.replace(was, now))
+  }
 
+  // Nothing on this board names anything else on it, so losing a list breaks no other rule.
+  unlinked = json.encode(board_of([route(1)], [empty(1)], free: ["Lou"]))
+  for list in [`"routes":`, `"trucks":`, `"drivers":`] {
+    damaged.push(unlinked.replace(list, `"other":`))
+    damaged.push(unlinked.replace(list, list + `null,"other":`))
+  }
+
+  damaged
+}
+
+test "a damaged board is refused and changes nothing, in a file or in the browser" {
+  set_time_limit(240s)
+  damaged = each(damaged_boards())
   tab = open_tab("/")
   open_file(tab, damaged)
   expect tab.count(css("dialog")) == 0 and tab.is_visible("That file isn't a storm board.")
+  expect tab.count(css(".route")) == 5 and tab.count(css(".truck")) == 12
   expect saved_text(tab) is none and tab.is_disabled("Undo")
   store_text(tab, damaged)
   tab.reload()
