@@ -18,6 +18,22 @@ test "changes are undone and redone one at a time, by button or by key" {
   expect tab.texts(css(".depth"))[0] == "30.0 in" and tab.is_disabled("Redo")
 }
 
+test "Undo goes back just 200 changes" {
+  set_time_limit(240s)
+  tab = open_tab("/")
+  tab.click("Pause the plows")
+  for press in 0..201 {
+    tab.click("Mark 112 {if press % 2 == 0 { "broken" } else { "repaired" }}")
+  }
+
+  for _ in 0..200 {
+    expect tab.is_enabled("Undo")
+    tab.click("Undo")
+  }
+
+  expect tab.is_disabled("Undo") and broken_trucks(tab) == ["112"]
+}
+
 test "two tabs share a board, and neither can undo the other's work" {
   (first, second) = (open_tab("/"), open_tab("/"))
   first.click("Mark 103 broken")

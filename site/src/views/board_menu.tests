@@ -25,6 +25,19 @@ test "the board is emptied only after a yes, and then says what to do" {
   expect tab.texts(css(".summary dd"))[0] == "5 of 5"
 }
 
+test "an empty board keeps the storm, the example brings its own, and each is a step to undo" {
+  tab = open_tab("/")
+  tab.type("Snowfall", "3")
+  start_over(tab, "Start an empty board", "Replace")
+  expect tab.texts(css(".sliders b")) == ["3.0 in/h", "10 h, 30.0 in total", "10 min a trip"]
+  start_over(tab, "Load the example", "Replace")
+  expect tab.value("Snowfall") == "1.5"
+  tab.click("Undo")
+  expect tab.count(css(".route")) == 0 and tab.texts(css(".sliders b"))[0] == "3.0 in/h"
+  tab.click("Undo")
+  expect tab.texts(css(".depth")) == ["3.2 in", "2.6 in", "4.2 in", "3.2 in", "4.1 in"]
+}
+
 test "the question before replacing a board warns that another tab can end Undo" {
   (first, second) = (open_tab("/"), open_tab("/"))
   first.click("Start over")
@@ -57,16 +70,16 @@ test "an empty board opens again, after a reload or from a file" {
   }
 }
 
-fn file_with_three_breakdowns() -> Text {
+fn file_with_breakdowns(numbers: [Str]) -> Text {
   tab = open_tab("/", browser: "day shift")
-  mark_broken(tab, ["103", "108", "110"])
+  mark_broken(tab, numbers)
   tab.click("Save to a file")
   tab.downloads()[0].text()
 }
 
 fn damaged_boards() -> List<Text> {
   var damaged: List<Text> = [`{"routes": []}`]
-  sound = file_with_three_breakdowns()
+  sound = file_with_breakdowns(["103", "108", "110"])
   for (was, now) in [
     (`"trucks"`, `"truks"`),
     (`"is_broken"`, `"isbroken"`),
@@ -103,7 +116,7 @@ test "a damaged board is refused and changes nothing, in a file or in the browse
 }
 
 test "an empty truck in the yard opens whether its route and driver are left out or null" {
-  sound = file_with_three_breakdowns()
+  sound = file_with_breakdowns(["103", "108", "110"])
   end_of_112 = `"hopper_tons":4.0,"is_broken":false`
   expect sound.contains(end_of_112)
   tab = open_tab("/")
@@ -116,4 +129,32 @@ test "an empty truck in the yard opens whether its route and driver are left out
   tab.press("enter")
   tab.reload()
   expect tab.is_visible(css("#drivers .name", text: "Mo Diaz"))
+}
+
+test "a file is refused if it has a key twice or a next id past the limit, and opens at the limit" {
+  set_time_limit(120s)
+  sound = file_with_breakdowns(["103"])
+  tab = open_tab("/")
+  open_file(
+    tab,
+    each(
+      sound.replace(`"is_broken":true`, `"is_broken":true,"is_broken":true`),
+      sound.replace(`"next_id":30`, `"next_id":1000000000000001`),
+    ),
+  )
+  expect tab.count(css("dialog")) == 0 and tab.is_visible("That file isn't a storm board.")
+  expect saved_text(tab) is none and tab.is_disabled("Undo") and broken_trucks(tab) == []
+
+  open_file(tab, sound.replace(`"next_id":30`, `"next_id":1000000000000000`))
+  tab.click("Replace")
+  expect tab.texts(css(".gap"))[0] == "Never"
+  expect saved_text(tab)?.contains(`"next_id":1000000000000000`) == true
+}
+
+test "a file that was edited by hand may repeat a name" {
+  tab = open_tab("/")
+  open_file(tab, file_with_breakdowns([]).replace(`"name":"102"`, `"name":"101"`))
+  tab.click("Replace")
+  expect tab.texts(css("#route-1 .number")) == ["101", "101", "103"]
+  expect tab.texts(css(".gap")) == ["64 min", "52 min", "83 min", "63 min", "82 min"]
 }

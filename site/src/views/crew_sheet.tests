@@ -1,5 +1,5 @@
 import test_tabs { BrowserTab, css, open_tab }
-import ../page_helpers { open_board }
+import ../page_helpers { click_each, open_board }
 import ../rules/model { Name, Route, Truck }
 import ../rules/samples { board_of, route, truck }
 
@@ -19,6 +19,29 @@ test "the crew sheet gives each driver their team's pace, and not their truck's 
     tab.type("Search the crew sheet", search)
     expect tab.texts(css("tbody :is(td, th)")).filter(cell => cell != "").join("|") == expected
   }
+}
+
+// Returns a truck's cells on the crew sheet, but for those that are blank.
+fn line_of(tab: BrowserTab, number: Str) -> Text {
+  cells = tab.texts(css("tbody :is(td, th)"))
+  row = cells.chunks(8).first_where(it => it[0] == number) else panic("it isn't listed")
+  row.filter(cell => cell != "").join("|")
+}
+
+test "the crew sheet goes by route, and gives no figures to a truck that waits or stands by" {
+  tab = open_tab("/")
+  click_each(tab, ["Mark 103 broken", "Options for 111", "Send to"])
+  tab.click(css("[role=menuitemradio]", text: "Lakeshore Expressway"))
+  at = tab.texts(css("#drivers .name")).find("Cal Novak") else panic("he isn't listed")
+  expect tab.texts(css("#drivers .seat"))[at] == "103, broken"
+
+  tab.click("Crew sheet")
+  expect tab.texts(css("tbody tr > :first-child")).join(" ")
+    == "101 102 103 104 105 106 107 111 108 109 110 112"
+  expect line_of(tab, "101") == "101|Alma Reyes|Interstate 41|Waiting for a team"
+  expect line_of(tab, "102") == "102|Ben Okafor|Interstate 41|Waiting for a team"
+  expect line_of(tab, "111") == "111|Kit Amari|Lakeshore Expressway|Standing by"
+  expect line_of(tab, "109") == "109|Ike Moreau|Mill Creek Road|Team 2, lane 1|24|1|125|62"
 }
 
 // This is a sheet of A4 within half-inch margins. Letter is a little wider.

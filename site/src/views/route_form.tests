@@ -1,4 +1,4 @@
-import test_tabs { css, open_tab }
+import test_tabs { BrowserTab, css, open_tab }
 
 with test_tabs
 
@@ -45,6 +45,36 @@ test "mistakes are explained, and a canceled form leaves nothing behind" {
   expect tab.count(css(".route")) == 5 and tab.is_disabled("Undo")
   tab.click("Add route")
   expect tab.value("Name") == ""
+}
+
+fn save_figures(tab: BrowserTab, figures: [Str; 5]) {
+  fields: List<Text> = [
+    "Target between passes in minutes",
+    "Length one way in miles",
+    "Width each way in lanes",
+    "Salt per lane-mile in pounds",
+    "Distance to the shed in miles",
+  ]
+  for at, field in fields { tab.type(field, figures[at]) }
+  tab.click("Save")
+}
+
+test "a figure that's just past its limit is refused, and one that's at it is worked out" {
+  tab = open_tab("/")
+  tab.click("Edit Summit Pass")
+  save_figures(tab, ["1441", "200.1", "7", "1501", "100.1"])
+  expect tab.texts(css(".field-error")) == [
+    "Enter 1 to 1,440 minutes.",
+    "Enter 0.1 to 200 miles.",
+    "Enter 1 to 6 lanes.",
+    "Enter 0 to 1,500 pounds.",
+    "Enter 0 to 100 miles.",
+  ]
+  expect tab.is_disabled("Undo")
+  save_figures(tab, ["1440", "200", "1", "1500", "100"])
+  expect tab.texts(css(".refills"))[1] == "60 a circuit"
+  expect tab.texts(css(".gap"))[1] == "15180 min" and tab.texts(css(".depth"))[1] == "15.0 in"
+  expect tab.texts(css(".verdict"))[1] == "13740 min late"
 }
 
 test "a removed route's trucks go to the yard, and Undo puts it all back" {

@@ -27,6 +27,15 @@ test "one drag of a slider is one step to undo" {
   expect tab.value("Snowfall") == "1.5" and tab.is_disabled("Undo")
 }
 
+test "each press of an arrow key on a slider is a step to undo" {
+  tab = open_tab("/")
+  for _ in 0..3 { tab.press_in("Loading salt", "right") }
+  expect tab.texts(css(".gap")) == ["67 min", "55 min", "86 min", "64 min", "83 min"]
+  tab.click("Undo")
+  expect tab.texts(css(".sliders b"))[2] == "12 min a trip"
+  expect tab.texts(css(".gap")) == ["66 min", "54 min", "85 min", "64 min", "83 min"]
+}
+
 // Puts a finger this far along a slider, and returns that in pixels.
 fn touch(tab: BrowserTab, slider: Str, share: F64) -> F64 {
   x = tab.bounding_box(slider).width * share

@@ -1,4 +1,5 @@
 import test_tabs { css, open_tab }
+import ../page_helpers { click_each }
 
 with test_tabs
 
@@ -25,6 +26,16 @@ test "one slower truck with a smaller hopper holds up its whole team" {
 
   // That's 72 minutes of plowing, and two trips of 19 to fetch 7,200 pounds.
   expect tab.texts(css(".gap"))[0] == "110 min" and tab.texts(css(".refills"))[0] == "2 a circuit"
+}
+
+test "a speed or a hopper that's just past its limit is refused" {
+  tab = open_tab("/")
+  click_each(tab, ["Options for 101", "Edit truck"])
+  tab.type("Plowing speed in mph", "61")
+  tab.type("Salt hopper in tons", "0.4")
+  tab.click("Save")
+  expect tab.texts(css(".field-error")) == ["Enter 1 to 60 mph.", "Enter 0.5 to 30 tons."]
+  expect tab.is_disabled("Undo")
 }
 
 test "removing a truck frees its driver, and Undo doesn't reopen the form" {

@@ -1,4 +1,5 @@
 import test_tabs { css, open_tab }
+import ../page_helpers { click_each }
 
 with test_tabs
 
@@ -16,6 +17,15 @@ test "a route's math is shown step by step" {
   ]
   tab.press("escape")
   expect tab.count(css("dialog")) == 0
+}
+
+test "a route that isn't salted has no trips in its math, and adds nothing to the salt" {
+  tab = open_tab("/")
+  tab.click("Edit Summit Pass")
+  tab.type("Salt per lane-mile in pounds", "0")
+  click_each(tab, ["Save", "Show the math for Summit Pass"])
+  expect tab.texts(css(".answer")) == ["44 min", "0 trips", "30 min", "44 min", "22 min", "0.6 in"]
+  expect tab.texts(css(".summary dd"))[2] == "219 tons"
 }
 
 test "the chart rises between passes, and stops with the storm" {
