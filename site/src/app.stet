@@ -6,7 +6,7 @@ import widgets/shortcuts { Command }
 import widgets/tabs
 import widgets/toasts
 import widgets/tooltips
-import ./plan
+import ./board_store
 import ./views/board_view { BoardView }
 import ./views/crew_sheet { CrewSheet }
 import ./views/storm_sliders { StormSliders }
@@ -17,7 +17,7 @@ import ./views/toolbar { Toolbar }
 const config = site.Config { wasm: ["site/src/rules/planning/search"] }
 
 // Whatever is pressed, on any screen, the saved board changes only by way of this one function.
-claim never uses Storage.set except [plan.save]
+claim never uses Storage.set except [board_store.save]
 
 table Screen | label: Str {
   routes     | "Routes"
@@ -37,8 +37,8 @@ view Page() {
 
   fn press(key: KeyEvent) {
     match @listener.press(key, commands) else return {
-      :undo => plan.undo()
-      :redo => plan.redo()
+      :undo => board_store.undo()
+      :redo => board_store.redo()
     }
   }
 
@@ -61,7 +61,7 @@ view Page() {
       <div class="bar"><Summary/><StormSliders/></div>
     </header>
     <main class="stack">
-      if plan.is_unreadable {
+      if board_store.is_unreadable {
         <p class="alert warning" role="alert">
           "The saved board couldn't be read, so this is the example."
         </p>

@@ -2,7 +2,11 @@
 // board changes under it, whether or not its tab hears, is tested beside that form or preview.
 import json
 import test_tabs { BrowserTab, css, open_tab, wait }
-import ./page_helpers { advice_buttons, advice_highlights, breakdown_with, broken_trucks, change_unheard, click_each, open_main_street, planned_changes, press_and_wait, preview_of, saved_board, saved_text, stale_plan_notice, store_board, store_text }
+import ./page_helpers {
+  advice_buttons, advice_highlights, breakdown_with, broken_trucks, change_unheard, click_each,
+  open_main_street, planned_changes, press_and_wait, preview_of, saved_board, saved_text,
+  stale_plan_notice, store_board, store_text,
+}
 import ./rules/board { Board }
 import ./rules/example
 import ./rules/model { Route, Storm }

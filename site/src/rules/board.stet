@@ -1,6 +1,6 @@
-// The whole plan for a storm. Only the functions here can change one, and each has to keep its
-// claims true. A change that names something which has gone, as it may have in another tab, does
-// nothing.
+// A storm, and the routes, trucks and drivers for it. Only the functions here can change a board,
+// and each has to keep its claims true. A change that names something which has gone, as it may
+// have in another tab, does nothing.
 import json { Json }
 import ./model { Driver, DriverId, Name, Route, RouteId, Storm, Truck, TruckId }
 

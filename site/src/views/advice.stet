@@ -1,6 +1,6 @@
 // What could be done for a route that's late or uncovered.
 import widgets/toasts
-import ../plan
+import ../board_store
 import ../rules/forecast { deepest_snow }
 import ../rules/model { Route }
 import ../rules/offer { Offer }
@@ -12,8 +12,8 @@ import ../rules/spares
 import ./words
 
 pub view Advice(route: Route) {
-  live rows = shortlist.for_route(route, plan.board)
-  live protected = spares.held_back(route, plan.board)
+  live rows = shortlist.for_route(route, board_store.board)
+  live protected = spares.held_back(route, board_store.board)
 
   <div class="advice">
     <h3>"Who can spare a truck?"</h3>
@@ -81,7 +81,9 @@ view ReliefRow(idle: Relief, route: Route, is_best: Bool) {
     <div>
       <strong class="relief">
         {idle.truck.name}
-        if relief.donor_of(idle.truck, route, plan.board) is some(donor) { " on {donor.name}" }
+        if relief.donor_of(idle.truck, route, board_store.board) is some(donor) {
+          " on {donor.name}"
+        }
         " has no driver, and {idle.driver.name} is free"
       </strong>
       <Effect route={route} service={idle.outcome}/>
@@ -102,13 +104,13 @@ view Effect(route: Route, service: Service) {
     ", "
     <span>
       if service.gap_minutes() is some(gap) { "every {gap} min, " }
-      "{deepest_snow(service, plan.board.storm)} in deep"
+      "{deepest_snow(service, board_store.board.storm)} in deep"
     </span>
   </p>
 }
 
 fn send(offer: Offer, route: Route) {
-  was_sent = plan.change_unless_stale(board => {
+  was_sent = board_store.change_unless_stale(board => {
     claim is_just_sent(offer, route, old board, board)
 
     spares.accept(edit board, offer, route)
@@ -118,7 +120,7 @@ fn send(offer: Offer, route: Route) {
 }
 
 fn crew(idle: Relief, route: Route) {
-  was_crewed = plan.change_unless_stale(board => {
+  was_crewed = board_store.change_unless_stale(board => {
     claim is_just_crewed(idle, route, old board, board)
 
     relief.accept(edit board, idle, route)

@@ -6,7 +6,7 @@ import uploads
 import widgets/dialog
 import widgets/menus
 import widgets/toasts
-import ../plan
+import ../board_store
 import ../rules/board { Board }
 import ../rules/example
 
@@ -33,7 +33,7 @@ pub view BoardMenu() {
     view label() {
       <Icon name={icons.file_plus}/><span class="wide-only">"Start over"</span>
     }
-    <menus.MenuItem on.click={offer_to_replace(Board(plan.board.storm), "an empty one")}>
+    <menus.MenuItem on.click={offer_to_replace(Board(board_store.board.storm), "an empty one")}>
       "Start an empty board"
     </menus.MenuItem>
     <menus.MenuItem on.click={offer_to_replace(example.district(), "the example")}>
@@ -43,7 +43,7 @@ pub view BoardMenu() {
 }
 
 fn download() {
-  Files.download(File([json.encode(plan.board)], "storm-board.json"))
+  Files.download(File([json.encode(board_store.board)], "storm-board.json"))
 }
 
 action open(file: File) {
@@ -61,8 +61,8 @@ action offer_to_replace(replacement: Board, description: Text) {
 
   detail =
     "Undo can bring this one back, until you leave the page, change the board in another tab "
-      + "or make {plan.most_undo_steps} more changes. To keep it, save it to a file first."
+      + "or make {board_store.most_undo_steps} more changes. To keep it, save it to a file first."
   if await dialog.confirm("Replace this board with {description}?", detail, accept: "Replace") {
-    plan.change(current => current = copy replacement)
+    board_store.change(current => current = copy replacement)
   }
 }

@@ -1,7 +1,6 @@
 import json
 import test_tabs { BrowserTab, css, open_tab }
 import ../page_helpers { broken_trucks, mark_broken, open_file, saved_text, store_text }
-import ../rules/model { Truck }
 import ../rules/samples { board_of, empty, route }
 
 with test_tabs

@@ -1,7 +1,7 @@
 // The routes and the yard, between which trucks are dragged.
 import icons { Icon }
 import extra/sortable
-import ../plan
+import ../board_store
 import ../rules/model { RouteId, Truck, TruckId }
 import ./aiming { aiming }
 import ./district_plan { PlanDistrict }
@@ -17,8 +17,8 @@ pub view BoardView() {
   var edited: Truck? = none
 
   // The yard's list comes first, and then each route's.
-  live places: List<RouteId?> = [none] + plan.reports.map(report => some(report.route.id))
-  live trucks = @places.map(place => plan.board.trucks.filter(truck => truck.route == place))
+  live places: List<RouteId?> = [none] + board_store.reports.map(report => some(report.route.id))
+  live trucks = @places.map(place => board_store.board.trucks.filter(truck => truck.route == place))
   live lists = sortable.board(
     @trucks,
     truck => Int(truck.id),
@@ -31,7 +31,7 @@ pub view BoardView() {
   fn drop(move: sortable.Move<Int>) {
     if @aim.is_astray { return }
     place = @places[move.to.list]
-    plan.change(board => {
+    board_store.change(board => {
       board.assign(TruckId(move.id), place)
       board.list_before(TruckId(move.id), move.before.map(id => TruckId(id)))
     })
@@ -48,12 +48,12 @@ pub view BoardView() {
         <AddRoute/>
       </div>
       <div class="planning row screen-only"><PlanDistrict/><Shortfalls/></div>
-      if plan.reports.is_empty() {
+      if board_store.reports.is_empty() {
         <p class="panel empty">
           "There are no routes yet. Add one, and then give it trucks and drivers."
         </p>
       }
-      for index, report in plan.reports key report.route.id {
+      for index, report in board_store.reports key report.route.id {
         <RouteCard report={report} data-list={index + 1}>
           // allow(old-index): A drop is worked out from the lists as they are at that moment.
           <TruckList

@@ -1,7 +1,7 @@
 // Who drives what and where, to print and pin up in the shed.
 import icons { Icon }
 import extra/data_table { column }
-import ../plan
+import ../board_store
 import ../rules/roster
 
 pub view CrewSheet() {
@@ -15,8 +15,12 @@ pub view CrewSheet() {
     column("circuit_minutes", "Circuit (min)"),
     column("start_minute", "Sets off after (min)"),
   ]
-  live sheet =
-    data_table.table(roster.lines(plan.board), line => "{line.id}", @columns, is_paged: false)
+  live sheet = data_table.table(
+    roster.lines(board_store.board),
+    line => "{line.id}",
+    @columns,
+    is_paged: false,
+  )
 
   <section class="panel stack">
     <div class="row screen-only">
@@ -24,9 +28,9 @@ pub view CrewSheet() {
       <button class="end" on.click={Window.print()}><Icon name={icons.printer}/>"Print"</button>
     </div>
     // The search box isn't printed, so without this, part of the sheet would pass for all of it.
-    if @sheet.total is some(shown) and shown < plan.board.trucks.size {
+    if @sheet.total is some(shown) and shown < board_store.board.trucks.size {
       <p class="alert warning">
-        "Showing only {shown} of {plan.board.trucks.size.with_noun("truck", "trucks")}, "
+        "Showing only {shown} of {board_store.board.trucks.size.with_noun("truck", "trucks")}, "
         "from a search for “{@sheet.shown_query.search}”."
       </p>
     }

@@ -3,7 +3,7 @@ import icons { Icon }
 import worker
 import widgets/dialog
 import widgets/toasts
-import ../plan
+import ../board_store
 import ../rules/planning/planner { Outcome }
 import ../rules/planning/selection { Selection, is_just_applied }
 import ./plan_preview { PlanPreview, PlanWarnings }
@@ -28,8 +28,8 @@ view PlanDialog(on.close) {
   task make_plan {
     restart on @refusals
 
-    plan.catch_up()
-    board = copy plan.board
+    board_store.catch_up()
+    board = copy board_store.board
     outcome = await worker.run(() => planner.plan_district(board))
     @progress = if outcome is some(found) { :done(found) } else { :failed }
     @selection = outcome?.proposal.map(proposal => Selection(proposal))
@@ -98,7 +98,7 @@ view Standing(outcome: Outcome) {
 
 // Returns false, and changes nothing, if the board isn't the one that the plan was made for.
 fn apply(selection: Selection) -> Bool {
-  plan.change_newest(board => {
+  board_store.change_newest(board => {
     claim is_just_applied(selection, old board, board)
 
     selection.apply(edit board)

@@ -1,8 +1,13 @@
 import test_tabs { BrowserTab, css, open_tab, wait }
-import ../page_helpers { change_unheard, mark_broken, open_board, planned_changes, press_and_wait, preview_of, saved_board, stale_plan_notice, store_board }
+import ../page_helpers {
+  change_unheard, mark_broken, open_board, planned_changes, press_and_wait, preview_of, saved_board,
+  stale_plan_notice, store_board,
+}
 import ../rules/example
 import ../rules/model { Name, Route, Truck }
-import ../rules/samples { board_of, empty, farm_lane, id_of, main_street, road, spare, three_breakdowns, truck }
+import ../rules/samples {
+  board_of, empty, farm_lane, id_of, main_street, road, spare, three_breakdowns, truck,
+}
 import ../rules/sheds { drawn }
 
 with test_tabs

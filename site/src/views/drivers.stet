@@ -1,11 +1,12 @@
 // The drivers on this shift, with those who have no truck first.
 import icons { Icon }
-import ../plan
+import ../board_store
 import ../rules/model { DriverId, Name }
 import ./form_parts { unused_name }
 
 pub view Drivers() {
-  live drivers = plan.board.drivers.sorted_by(driver => plan.board.truck_of(driver.id) is not none)
+  live drivers =
+    board_store.board.drivers.sorted_by(driver => board_store.board.truck_of(driver.id) is not none)
 
   <section class="panel stack" id="drivers" tabindex="-1">
     <header><h2>"Drivers"</h2></header>
@@ -32,7 +33,7 @@ pub view Drivers() {
       for driver in @drivers {
         <li>
           <span class="name">{driver.name}</span>
-          if plan.board.truck_of(driver.id) is some(truck) {
+          if board_store.board.truck_of(driver.id) is some(truck) {
             <span class="seat muted">
               {truck.name} if truck.is_broken { ", broken" }
             </span>
@@ -53,8 +54,8 @@ pub view Drivers() {
 }
 
 fn add(name: Name) {
-  trimmed = unused_name(name, plan.board.drivers.map(driver => driver.name))
-  plan.change(board => { board.add_driver(trimmed) })
+  trimmed = unused_name(name, board_store.board.drivers.map(driver => driver.name))
+  board_store.change(board => { board.add_driver(trimmed) })
 }
 
-fn remove(id: DriverId) { plan.change(board => board.remove_driver(id)) }
+fn remove(id: DriverId) { board_store.change(board => board.remove_driver(id)) }

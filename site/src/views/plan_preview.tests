@@ -1,8 +1,14 @@
 // Leaving changes out of a plan.
 import test_tabs { BrowserTab, css, open_tab, wait }
-import ../page_helpers { change_unheard, open_phone, planned_changes, press_and_wait, preview_of, saved_board, stale_plan_notice }
+import ../page_helpers {
+  change_unheard, open_phone, planned_changes, press_and_wait, preview_of, saved_board,
+  stale_plan_notice,
+}
 import ../rules/example
-import ../rules/samples { board_of, empty, farm_lane, id_of, main_street, moved, seated, spare, three_breakdowns, truck, with_broken }
+import ../rules/samples {
+  board_of, empty, farm_lane, id_of, main_street, moved, seated, spare, three_breakdowns, truck,
+  with_broken,
+}
 
 with test_tabs
 

@@ -1,5 +1,5 @@
 // A route from above, with the snow building up behind its plows.
-import ../plan
+import ../board_store
 import ../playback
 import ../rules/model { Route, Storm }
 import ../rules/motion { Team, Wait }
@@ -55,7 +55,7 @@ view Carriageway(route: Route, teams: [Team], waits: [Wait], is_homeward: Bool) 
         <stop
           offset={wait.place}
           stop-color="#e9f4ff"
-          stop-opacity={whiteness(wait.minutes, plan.board.storm)}
+          stop-opacity={whiteness(wait.minutes, board_store.board.storm)}
         />
       }
     </linearGradient>

@@ -1,6 +1,6 @@
 // The form that adds, changes or removes a route.
 import widgets/toasts
-import ../plan
+import ../board_store
 import ../rules/model { Priority, Route }
 import ../rules/promises { keeps_other_routes }
 import ./form_parts { Fields, FormButtons, FormDialog, NumberField, unused_name }
@@ -8,7 +8,7 @@ import ./words { amount }
 
 // `opened` is the route as it was when the form opened. With none, the form adds one.
 pub view RouteForm(opened: Route?, on.close) {
-  live route = plan.board.route(opened?.id)
+  live route = board_store.board.route(opened?.id)
 
   <FormDialog
     title={if opened is none { "New route" } else { "Edit route" }}
@@ -75,18 +75,18 @@ pub view RouteForm(opened: Route?, on.close) {
 }
 
 fn save(opened: Route?, entered: Route) {
-  others = plan.board.routes.filter(other => opened?.id != other.id).map(other => other.name)
+  others = board_store.board.routes.filter(other => opened?.id != other.id).map(other => other.name)
   name = unused_name(entered.name, others)
   if opened is some(route) {
     update(route, Route { ..entered, name })
   } else {
-    plan.change(board => { board.add_route(Route { ..entered, name }) })
+    board_store.change(board => { board.add_route(Route { ..entered, name }) })
     toasts.show("Added {name}. It needs trucks.")
   }
 }
 
 fn update(route: Route, entered: Route) {
-  plan.change(board => {
+  board_store.change(board => {
     claim keeps_other_routes(route, old board, board)
 
     if board.still_has_route(route) { board.update_route(Route { ..entered, id: route.id }) }
@@ -94,7 +94,7 @@ fn update(route: Route, entered: Route) {
 }
 
 fn remove(route: Route) {
-  plan.change(board => {
+  board_store.change(board => {
     claim keeps_other_routes(route, old board, board)
 
     if board.still_has_route(route) { board.remove_route(route.id) }

@@ -1,12 +1,12 @@
 // The routes that are uncovered or late, each a way to its card.
-import ../plan
+import ../board_store
 import ../rules/model { Route }
 import ../rules/report
 import ./route_card { card_id }
 import ./words
 
 pub view Shortfalls() {
-  live short = report.off_target(plan.reports)
+  live short = report.off_target(board_store.reports)
 
   if not @short.is_empty() {
     <ul class="shortfalls" aria-label="Routes that are uncovered or late">

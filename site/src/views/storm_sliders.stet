@@ -1,5 +1,5 @@
 // The forecast, and how long a load of salt takes.
-import ../plan
+import ../board_store
 import ../rules/forecast { total_snow }
 import ../rules/model { InchesAnHour, LoadMinutes, Storm, StormHours }
 
@@ -19,16 +19,16 @@ fn Setting.applied_to(self, storm: Storm) -> Storm {
 type Finger = off | landed | holding(Setting) | canceled
 
 pub view StormSliders() {
-  live storm = plan.board.storm
+  live storm = board_store.board.storm
   var finger = Finger.off
 
   fn slide(setting: Setting) {
     match @finger {
-      :off => plan.slide_storm(it => it = setting.applied_to(it))
+      :off => board_store.slide_storm(it => it = setting.applied_to(it))
       :landed => @finger = :holding(setting)  // This may yet be a scroll, so the figures wait.
       :holding(_) => {
         @finger = :holding(setting)
-        plan.preview_storm(setting.applied_to(@storm))
+        board_store.preview_storm(setting.applied_to(@storm))
       }
       :canceled => {}
     }
@@ -36,7 +36,7 @@ pub view StormSliders() {
 
   fn lift() {
     if @finger is :holding(setting) {
-      _ = plan.change_newest(board => board.storm = setting.applied_to(board.storm))
+      _ = board_store.change_newest(board => board.storm = setting.applied_to(board.storm))
     }
 
     forget_setting(:off)
@@ -44,14 +44,14 @@ pub view StormSliders() {
 
   fn forget_setting(next: Finger) {
     @finger = next
-    plan.preview_storm(none)
+    board_store.preview_storm(none)
   }
 
   <div
     class="sliders"
     role="group"
     aria-label="The storm"
-    on.change={plan.end_slide()}
+    on.change={board_store.end_slide()}
     on.pointerdown={forget_setting(if event.touch or event.pen { :landed } else { :off })}
     on.pointerup={lift()}
     on.pointercancel={forget_setting(:canceled)}

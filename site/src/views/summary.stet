@@ -1,20 +1,20 @@
 // The district at a glance.
-import ../plan
+import ../board_store
 import ../rules/report
 
 pub view Summary() {
-  live totals = report.totals(plan.board)
+  live totals = report.totals(board_store.board)
 
   <dl class="summary">
     <div>
       <dt>"Routes on target"</dt>
-      <dd class.is-short={@totals.on_target < plan.reports.size}>
-        "{@totals.on_target} " <small>"of {plan.reports.size}"</small>
+      <dd class.is-short={@totals.on_target < board_store.reports.size}>
+        "{@totals.on_target} " <small>"of {board_store.reports.size}"</small>
       </dd>
     </div>
     <div>
       <dt>"Trucks plowing"</dt>
-      <dd>"{@totals.plowing} " <small>"of {plan.board.trucks.size}"</small></dd>
+      <dd>"{@totals.plowing} " <small>"of {board_store.board.trucks.size}"</small></dd>
     </div>
     <div>
       <dt>"Salt for the storm"</dt>

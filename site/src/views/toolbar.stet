@@ -1,6 +1,6 @@
 // The buttons that act on the whole board.
 import icons { Icon }
-import ../plan
+import ../board_store
 import ../playback
 import ./board_menu { BoardMenu }
 
@@ -20,8 +20,8 @@ pub view Toolbar() {
       class="ghost icon"
       aria-label="Undo"
       data-tip="Undo"
-      disabled={not plan.can_undo}
-      on.click={plan.undo()}
+      disabled={not board_store.can_undo}
+      on.click={board_store.undo()}
     >
       <Icon name={icons.undo_2}/>
     </button>
@@ -29,8 +29,8 @@ pub view Toolbar() {
       class="ghost icon"
       aria-label="Redo"
       data-tip="Redo"
-      disabled={not plan.can_redo}
-      on.click={plan.redo()}
+      disabled={not board_store.can_redo}
+      on.click={board_store.redo()}
     >
       <Icon name={icons.redo_2}/>
     </button>

@@ -3,7 +3,7 @@ import calls
 import icons { Icon }
 import extra/sortable
 import widgets/menus
-import ../plan
+import ../board_store
 import ../rules/duty { Duty }
 import ../rules/model { DriverId, RouteId, Truck }
 import ./aiming { aiming }
@@ -31,7 +31,7 @@ pub view TruckList(
 }
 
 view TruckCard(truck: Truck, on.open) {
-  live job = Duty(truck, plan.board)
+  live job = Duty(truck, board_store.board)
   var refusal: calls.CallError? = none
 
   // The second half of a double click would put the truck back as it was, so it changes nothing.
@@ -48,7 +48,7 @@ view TruckCard(truck: Truck, on.open) {
   <div class="truck" id="truck-{Int(truck.id)}" data-duty={@job.name}>
     <div class="about">
       <div class="crew">
-        <b class="number">{truck.name}</b>" {plan.board.driver(truck.driver)?.name else ""}"
+        <b class="number">{truck.name}</b>" {board_store.board.driver(truck.driver)?.name else ""}"
       </div>
       <small class="muted">"{truck.mph} mph · {amount(truck.hopper_tons)}-ton hopper"</small>
       <small class="duty">
@@ -75,7 +75,7 @@ view TruckMenu(truck: Truck, on.open) {
     view label() { <Icon name={icons.ellipsis}/> }
     <menus.Submenu>
       view label() { "Send to" }
-      for route in plan.reports.map(report => report.route) {
+      for route in board_store.reports.map(report => report.route) {
         <menus.RadioItem checked={truck.route == route.id} on.click={assign(truck, route.id)}>
           {route.name}
         </menus.RadioItem>
@@ -86,10 +86,10 @@ view TruckMenu(truck: Truck, on.open) {
     </menus.Submenu>
     <menus.Submenu>
       view label() { "Driver" }
-      for driver in plan.board.drivers {
+      for driver in board_store.board.drivers {
         <menus.RadioItem checked={truck.driver == driver.id} on.click={seat(truck, driver.id)}>
           {driver.name}
-          if plan.board.truck_of(driver.id) is some(other) and other.id != truck.id {
+          if board_store.board.truck_of(driver.id) is some(other) and other.id != truck.id {
             <span class="muted">" (leaves {other.name})"</span>
           }
         </menus.RadioItem>
@@ -103,9 +103,13 @@ view TruckMenu(truck: Truck, on.open) {
 }
 
 fn toggle_broken(truck: Truck) {
-  plan.change(board => board.set_broken(truck.id, not truck.is_broken))
+  board_store.change(board => board.set_broken(truck.id, not truck.is_broken))
 }
 
-fn assign(truck: Truck, route: RouteId?) { plan.change(board => board.assign(truck.id, route)) }
+fn assign(truck: Truck, route: RouteId?) {
+  board_store.change(board => board.assign(truck.id, route))
+}
 
-fn seat(truck: Truck, driver: DriverId?) { plan.change(board => board.seat(truck.id, driver)) }
+fn seat(truck: Truck, driver: DriverId?) {
+  board_store.change(board => board.seat(truck.id, driver))
+}

@@ -1,6 +1,6 @@
 // The form that adds, changes or removes a truck.
 import widgets/toasts
-import ../plan
+import ../board_store
 import ../rules/model { Mph, Name, Tons, Truck }
 import ../rules/promises { keeps_other_trucks }
 import ./form_parts { Fields, FormButtons, FormDialog, NumberField, unused_name }
@@ -8,7 +8,7 @@ import ./words { amount }
 
 // `opened` is the truck as it was when the form opened. With none, the form adds one.
 pub view TruckForm(opened: Truck?, on.close) {
-  live truck = plan.board.truck(opened?.id)
+  live truck = board_store.board.truck(opened?.id)
 
   <FormDialog
     title={if opened is none { "New truck" } else { "Edit truck" }}
@@ -46,18 +46,18 @@ pub view TruckForm(opened: Truck?, on.close) {
 }
 
 fn save(opened: Truck?, name: Name, mph: Mph, hopper_tons: Tons) {
-  others = plan.board.trucks.filter(other => opened?.id != other.id).map(other => other.name)
+  others = board_store.board.trucks.filter(other => opened?.id != other.id).map(other => other.name)
   entered = Truck { name: unused_name(name, others), mph, hopper_tons }
   if opened is some(truck) {
     update(truck, entered)
   } else {
-    plan.change(board => { board.add_truck(entered) })
+    board_store.change(board => { board.add_truck(entered) })
     toasts.show("{entered.name} is in the yard. Give it a driver from its ⋯ menu.")
   }
 }
 
 fn update(truck: Truck, entered: Truck) {
-  plan.change(board => {
+  board_store.change(board => {
     claim keeps_other_trucks(truck, old board, board)
 
     if board.still_has_truck(truck) { board.update_truck(Truck { ..entered, id: truck.id }) }
@@ -65,7 +65,7 @@ fn update(truck: Truck, entered: Truck) {
 }
 
 fn remove(truck: Truck) {
-  plan.change(board => {
+  board_store.change(board => {
     claim keeps_other_trucks(truck, old board, board)
 
     if board.still_has_truck(truck) { board.remove_truck(truck.id) }

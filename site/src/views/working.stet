@@ -1,7 +1,7 @@
 // The sums behind a route's figures, so that a supervisor can check them.
 import icons { Icon }
 import widgets/dialog
-import ../plan
+import ../board_store
 import ../rules/circuit { Circuit }
 import ../rules/model { Route }
 import ../rules/report { RouteReport }
@@ -10,7 +10,7 @@ import ./words { amount }
 
 pub view Working(report: RouteReport, on.close) {
   live route = report.route
-  live storm = plan.board.storm
+  live storm = board_store.board.storm
 
   <dialog.Dialog class="working" aria-label="The math for {@route.name}" on.close={on.close()}>
     <header>
@@ -54,7 +54,7 @@ view CircuitSteps(route: Route, circuit: Circuit) {
     "The smallest hopper holds {circuit.hopper_pounds.with_commas()} lb, and trips count whole."
   </Step>
   <Step title="Each trip" answer="{circuit.trip_minutes} min">
-    "{amount(route.shed_miles * 2)} mi to the shed and back, and {plan.board.storm.load_minutes} min to load."
+    "{amount(route.shed_miles * 2)} mi to the shed and back, and {board_store.board.storm.load_minutes} min to load."
   </Step>
   <Step title="Circuit" answer="{circuit.minutes()} min">
     "{circuit.plow_minutes} min + {circuit.trips} × {circuit.trip_minutes} min."
