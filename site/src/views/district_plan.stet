@@ -1,4 +1,5 @@
 // The button that plans the whole district, and the dialog that offers the plan.
+import calls
 import icons { Icon }
 import worker
 import widgets/dialog
@@ -28,8 +29,7 @@ view PlanDialog(on.close) {
   task make_plan {
     restart on @refusals
 
-    board_store.catch_up()
-    board = copy board_store.board
+    board = board_store.newest_board()
     outcome = await worker.run(() => planner.plan_district(board))
     @progress = if outcome is some(found) { :done(found) } else { :failed }
     @selection = outcome?.proposal.map(proposal => Selection(proposal))
@@ -96,11 +96,14 @@ view Standing(outcome: Outcome) {
   }
 }
 
-// Returns false, and changes nothing, if the board isn't the one that the plan was made for.
+// Returns false, and changes nothing, if the board isn't the one that the plan was made for. The
+// dialog says so itself, so a refusal's notice isn't wanted.
 fn apply(selection: Selection) -> Bool {
-  board_store.change_newest(board => {
+  board_store.change_unless_stale(board => {
     claim is_just_applied(selection, old board, board)
 
     selection.apply(edit board)
-  })
+  }) catch calls.CallError(_) {
+    false
+  }
 }

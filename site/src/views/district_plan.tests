@@ -127,6 +127,7 @@ test "a plan for a board that has changed is refused, and a fresh one is shown" 
   expect planned_changes(tab).size == 4 and not tab.has_text(css("dialog"), stale_plan_notice)
   press_and_wait(tab, "Apply")
   expect saved_board(tab) == theirs and tab.has_text(css("dialog"), stale_plan_notice)
+  expect not tab.has_text(css("body"), "Another tab")  // The dialog's own notice is enough.
   expect planned_changes(tab).size == 6
     and planned_changes(tab).all(change => not change.contains("112"))
 

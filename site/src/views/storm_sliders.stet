@@ -1,63 +1,23 @@
-// The forecast, and how long a load of salt takes.
-import ../board_store
+// The forecast, and how long a load of salt takes. slide.stet says what each gesture does.
+import ../board_store { slide_storm }
 import ../rules/forecast { total_snow }
-import ../rules/model { InchesAnHour, LoadMinutes, Storm, StormHours }
-
-type Setting = snowfall(InchesAnHour) | length(StormHours) | loading(LoadMinutes)
-
-fn Setting.applied_to(self, storm: Storm) -> Storm {
-  match self {
-    :snowfall(inches_an_hour) => Storm { ..storm, inches_an_hour }
-    :length(hours) => Storm { ..storm, hours }
-    :loading(load_minutes) => Storm { ..storm, load_minutes }
-  }
-}
-
-// A browser moves the knob as a finger lands. If it then scrolls, it cancels the pointer, but may
-// go on moving the knob until the touch ends. So what a finger sets is saved only if it lifts
-// uncanceled.
-type Finger = off | landed | holding(Setting) | canceled
 
 pub view StormSliders() {
   live storm = board_store.board.storm
-  var finger = Finger.off
-
-  fn slide(setting: Setting) {
-    match @finger {
-      :off => board_store.slide_storm(it => it = setting.applied_to(it))
-      :landed => @finger = :holding(setting)  // This may yet be a scroll, so the figures wait.
-      :holding(_) => {
-        @finger = :holding(setting)
-        board_store.preview_storm(setting.applied_to(@storm))
-      }
-      :canceled => {}
-    }
-  }
-
-  fn lift() {
-    if @finger is :holding(setting) {
-      _ = board_store.change_newest(board => board.storm = setting.applied_to(board.storm))
-    }
-
-    forget_setting(:off)
-  }
-
-  fn forget_setting(next: Finger) {
-    @finger = next
-    board_store.preview_storm(none)
-  }
 
   <div
     class="sliders"
     role="group"
     aria-label="The storm"
-    on.change={board_store.end_slide()}
-    on.pointerdown={forget_setting(if event.touch or event.pen { :landed } else { :off })}
-    on.pointerup={lift()}
-    on.pointercancel={forget_setting(:canceled)}
-    on.touchend={forget_setting(:off)}
-    on.touchcancel={forget_setting(:off)}
-    on.keydown={forget_setting(:off)}
+    on.change={slide_storm(:knob_settles)}
+    on.pointerdown={slide_storm(
+      if event.touch or event.pen { :finger_lands } else { :finger_is_gone }
+    )}
+    on.pointerup={slide_storm(:finger_lifts)}
+    on.pointercancel={slide_storm(:finger_is_canceled)}
+    on.touchend={slide_storm(:finger_is_gone)}
+    on.touchcancel={slide_storm(:finger_is_gone)}
+    on.keydown={slide_storm(:finger_is_gone)}
   >
     <Slider label="Snowfall" reading="{@storm.inches_an_hour} in/h">
       <input
@@ -67,7 +27,7 @@ pub view StormSliders() {
         max="5"
         step="0.1"
         value={@storm.inches_an_hour}
-        on.input={slide(:snowfall(value))}
+        on.input={slide_storm(:knob_moves(:snowfall(value)))}
       />
     </Slider>
     <Slider label="Storm length" reading="{@storm.hours} h, {total_snow(@storm)} in total">
@@ -77,7 +37,7 @@ pub view StormSliders() {
         min="1"
         max="48"
         value={@storm.hours}
-        on.input={slide(:length(value))}
+        on.input={slide_storm(:knob_moves(:length(value)))}
       />
     </Slider>
     <Slider label="Loading salt" reading="{@storm.load_minutes} min a trip">
@@ -87,7 +47,7 @@ pub view StormSliders() {
         min="0"
         max="45"
         value={@storm.load_minutes}
-        on.input={slide(:loading(value))}
+        on.input={slide_storm(:knob_moves(:loading(value)))}
       />
     </Slider>
   </div>

@@ -1,6 +1,7 @@
 import random
 import test_tabs { BrowserTab, css, open_tab }
 import ../page_helpers { broken_trucks, change_unheard, click_each, open_phone, saved_board }
+import ../rules/model { Storm }
 
 with test_tabs
 
