@@ -174,21 +174,21 @@ been helped may still be late or uncovered.
   gives. It helps at once, unless it says that it needs more trucks (spares.stet).
 - **Crew names a sound, empty truck,** from the yard, the route itself or a lesser route, and a driver who
   isn't in a sound truck. It helps, its times are the ones that following it gives, and every other route
-  keeps its plows (relief.stet).
+  keeps its plows (crewing.stet).
 - **Crew's truck restores the target if any of those empty trucks would** with that driver. No empty truck
-  in the yard or on the route would help more (relief.stet).
+  in the yard or on the route would help more (crewing.stet).
 - **Crew names a driver whose truck broke down on that route, if there is one.** If not, it never takes
-  a driver from a truck while another has none (relief.stet).
+  a driver from a truck while another has none (crewing.stet).
 - **A late or uncovered route gets at least one suggestion** if one truck with a driver, from the yard or a
   lesser route, would cover it or make it less late. It also gets one if a driver is free and an empty
-  truck that Crew may name would help (spares.stet, relief.stet, shortlist.stet). Which suggestions make
+  truck that Crew may name would help (spares.stet, crewing.stet, shortlist.stet). Which suggestions make
   the list is only tested, and that includes Crew being listed when there's also a truck to send.
 - **The first suggestion never uncovers a road when another listed one uncovers none** (shortlist.stet).
 - **A highlighted suggestion helps its road at once** (shortlist.stet).
 - **No highlighted button uncovers a road for one that's being plowed,** even in a tab that has missed
   another's change. The first row is highlighted unless it would do that, or wouldn't help at once, and no
   other row is. A row warns of an unplowed road exactly when it uncovers one (shortlist.stet).
-- **Send and Crew make their move and no other, and a stale one changes nothing** (spares.stet, relief.stet,
+- **Send and Crew make their move and no other, and a stale one changes nothing** (spares.stet, crewing.stet,
   views/advice.stet).
 - **"Not asked" names exactly** the other routes of higher or equal priority that have plows, and would
   miss their targets if any one were taken. No suggestion takes a truck from those routes (spares.stet).

@@ -53,7 +53,7 @@ const orchard = Route {
 }
 
 // This is a truck's number, its speed, its hopper and its driver.
-type Crew = (Name, Mph, Tons, Name)
+type Entry = (Name, Mph, Tons, Name)
 
 pub fn district() -> Board {
   var board = Board(Storm { inches_an_hour: 1.5, hours: 10, load_minutes: 10 })
@@ -70,9 +70,9 @@ pub fn district() -> Board {
   board
 }
 
-fn add(edit board: Board, route: Route, crews: [Crew]) {
+fn add(edit board: Board, route: Route, entries: [Entry]) {
   route_id = board.add_route(route)
-  for (name, mph, hopper_tons, driver) in crews {
+  for (name, mph, hopper_tons, driver) in entries {
     truck_id = board.add_truck(Truck { name, mph, hopper_tons })
     board.seat(truck_id, board.add_driver(driver))
     board.assign(truck_id, route_id)

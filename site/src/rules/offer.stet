@@ -1,4 +1,4 @@
-// An offer of a truck to a route that needs one, and how offers are ranked.
+// An offer of a truck that has a driver, which the page's Send accepts, and how offers are ranked.
 import ./board { Board }
 import ./circuit { Circuit }
 import ./model { Route, Truck }
@@ -30,7 +30,7 @@ pub fn Offer.uncovers_donor(self) -> Bool {
 pub type Cost {
   uncovers_donor: Bool = false,
   leaves_needy_short: Bool,
-  needs_partners: Bool,
+  needs_partners: Bool = false,
   hurts_donor: Bool = false,
   donor_importance: Int = 0,
   donor_percent_of_target: Int = 0,
@@ -41,9 +41,8 @@ pub Cost is Ordered
 
 pub fn Offer.cost(self, needy: Route, board: Board) -> Cost {
   from_yard = Cost {
-    leaves_needy_short: @outcome.status(needy) != :on_target,
+    ..cost_from_yard(@truck, @outcome, needy, board),
     needs_partners: @needs_partners,
-    needy_minutes: minutes_with(@truck, @outcome, needy, board),
   }
 
   donor = @donor else return from_yard
@@ -53,6 +52,14 @@ pub fn Offer.cost(self, needy: Route, board: Board) -> Cost {
     hurts_donor: donor.is_hurt(),
     donor_importance: donor.route.importance(),
     donor_percent_of_target: (donor.after.gap_minutes() else 0) * 100 / donor.route.target_minutes,
+  }
+}
+
+// Returns the cost of a truck that helps at once, and that no other route would miss.
+pub fn cost_from_yard(truck: Truck, outcome: Service, needy: Route, board: Board) -> Cost {
+  Cost {
+    leaves_needy_short: outcome.status(needy) != :on_target,
+    needy_minutes: minutes_with(truck, outcome, needy, board),
   }
 }
 

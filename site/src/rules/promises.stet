@@ -1,9 +1,9 @@
-// What a suggestion and a form have to do. These never run, and spares.stet, relief.stet,
+// What a suggestion and a form have to do. These never run, and spares.stet, crewing.stet,
 // shortlist.stet and the forms are proved to meet them.
 import ./board { Board, after_move }
 import ./model { Driver, Route, Truck }
 import ./offer { Offer }
-import ./relief { Relief }
+import ./crewing { Crew }
 import ./service { Service, is_plow_of }
 import ./shortlist { Suggestion }
 import ./spares
@@ -59,7 +59,7 @@ pub spec fn would_help(truck: Truck, needy: Route, board: Board) -> Bool {
 }
 
 // The route matters as much or more, has plows, and would miss its target without any one of them.
-pub spec fn is_not_to_be_asked(route: Route, needy: Route, board: Board) -> Bool {
+pub spec fn is_not_asked(route: Route, needy: Route, board: Board) -> Bool {
   route.id != needy.id
     and route.priority.rank <= needy.priority.rank
     and board.trucks.any(truck => is_plow_of(route, truck))
@@ -149,7 +149,7 @@ pub spec fn is_a_gain(before: Service, after: Service) -> Bool {
 // If the offer still stands, for the route as it was shown, its truck has moved and that's all. If
 // not, nothing has changed.
 pub spec fn is_just_sent(offer: Offer, needy: Route, before: Board, after: Board) -> Bool {
-  if before.routes.has(needy) and spares.suggestions(needy, before).has(offer) {
+  if before.routes.has(needy) and spares.offers(needy, before).has(offer) {
     after.trucks == after_move(before.trucks, offer.truck.id, needy.id)
       and after.differs_only_in_trucks(before)
   } else {
@@ -158,9 +158,9 @@ pub spec fn is_just_sent(offer: Offer, needy: Route, before: Board, after: Board
 }
 
 // This says the same of a suggestion to crew an empty truck.
-pub spec fn is_just_crewed(idle: Relief, needy: Route, before: Board, after: Board) -> Bool {
-  if before.routes.has(needy) and relief.find(needy, before) == idle {
-    after.trucks == once_crewed(before.trucks, idle.truck, idle.driver, needy)
+pub spec fn is_just_crewed(crew: Crew, needy: Route, before: Board, after: Board) -> Bool {
+  if before.routes.has(needy) and crewing.find(needy, before) == crew {
+    after.trucks == once_crewed(before.trucks, crew.truck, crew.driver, needy)
       and after.differs_only_in_trucks(before)
   } else {
     identical(after, before)
@@ -194,7 +194,7 @@ pub spec fn plows_on(route: Route, fleet: [Truck]) -> Int {
 spec fn after_following(suggestion: Suggestion, needy: Route, fleet: [Truck]) -> [Truck] {
   match suggestion {
     :send(offer) => after_move(fleet, offer.truck.id, needy.id)
-    :crew(idle) => once_crewed(fleet, idle.truck, idle.driver, needy)
+    :crew(crew) => once_crewed(fleet, crew.truck, crew.driver, needy)
   }
 }
 

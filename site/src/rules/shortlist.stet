@@ -6,18 +6,18 @@ import ./promises {
   can_go, helps_at_once, is_at_hand, is_covered, is_just_sent, is_on_a_lesser_route, is_truthful,
   plows_on, respects_priority, uncovers_a_road,
 }
-import ./relief { Relief }
+import ./crewing { Crew }
 import ./service { ready_on }
 import ./spares
 
 const most_offers = 3
 
-pub type Suggestion = send(Offer) | crew(Relief)
+pub type Suggestion = send(Offer) | crew(Crew)
 
 pub fn Suggestion.truck(self) -> Truck {
   match self {
     :send(offer) => offer.truck
-    :crew(idle) => idle.truck
+    :crew(crew) => crew.truck
   }
 }
 
@@ -35,22 +35,22 @@ pub fn for_route(needy: Route, board: Board) -> List<Suggestion> {
   claim every row in result {
     match row {
       :send(offer) => respects_priority(offer.truck, needy, board)
-      :crew(idle) => is_at_hand(idle.truck, needy) or is_on_a_lesser_route(idle.truck, needy, board)
+      :crew(crew) => is_at_hand(crew.truck, needy) or is_on_a_lesser_route(crew.truck, needy, board)
     }
   }
 
   // What's proved of the offers and the empty truck holds for the rows too.
   claim every row in result {
     match row {
-      :send(offer) => spares.suggestions(needy, board).has(offer)
-      :crew(idle) => relief.find(needy, board) == idle
+      :send(offer) => spares.offers(needy, board).has(offer)
+      :crew(crew) => crewing.find(needy, board) == crew
     }
   }
 
   claim result.is_empty()
-    == (spares.suggestions(needy, board).is_empty() and relief.find(needy, board) is none)
+    == (spares.offers(needy, board).is_empty() and crewing.find(needy, board) is none)
 
-  var offers = spares.suggestions(needy, board)
+  var offers = spares.offers(needy, board)
   offers.truncate(most_offers)
   prove every offer in offers {
     uncovers_a_road(:send(offer), needy, board) == offer.uncovers_donor()
@@ -59,19 +59,19 @@ pub fn for_route(needy: Route, board: Board) -> List<Suggestion> {
   }
 
   var rows = offers.map(offer => Suggestion.send(offer))
-  idle = relief.find(needy, board) else return rows
-  proof crewing_uncovers_no_road(idle, needy, board)
-  rows.insert(place_among(offers, idle, needy, board), :crew(idle))
+  crew = crewing.find(needy, board) else return rows
+  proof crewing_uncovers_no_road(crew, needy, board)
+  rows.insert(place_among(offers, crew, needy, board), :crew(crew))
   rows
 }
 
 // An empty truck that restores the target comes before everything. Any other goes before the first
 // offer that costs more, so a truck that has a driver wins a tie.
-fn place_among(offers: [Offer], idle: Relief, needy: Route, board: Board) -> Int {
+fn place_among(offers: [Offer], crew: Crew, needy: Route, board: Board) -> Int {
   claim if not offers.is_empty() and offers[0].uncovers_donor() { result == 0 }
 
-  if idle.outcome.status(needy) == :on_target { return 0 }
-  offers.find_where(offer => idle.cost(needy, board) < offer.cost(needy, board)) else offers.size
+  if crew.outcome.status(needy) == :on_target { return 0 }
+  offers.find_where(offer => crew.cost(needy, board) < offer.cost(needy, board)) else offers.size
 }
 
 pub proof fn rows_are_marked_by_what_they_do(
@@ -96,7 +96,7 @@ pub proof fn rows_are_marked_by_what_they_do(
 
   match row {
     :send(offer) => only_a_donor_is_uncovered(offer, needy, board)
-    :crew(idle) => crewing_uncovers_no_road(idle, needy, board)
+    :crew(crew) => crewing_uncovers_no_road(crew, needy, board)
   }
 }
 
@@ -128,9 +128,7 @@ pub proof fn a_highlighted_send_abandons_no_road(
 
   prove ready_on(needy, before.trucks).size == plows_on(needy, before.trucks)
 
-  if spares.suggestions(needy, before).has(offer) {
-    only_a_donor_is_uncovered(offer, needy, before)
-  }
+  if spares.offers(needy, before).has(offer) { only_a_donor_is_uncovered(offer, needy, before) }
 }
 
 // No road but the donor loses a plow, so the offer's own account of the harm is the whole of it.
@@ -146,7 +144,7 @@ proof fn only_a_donor_is_uncovered(offer: Offer, needy: Route, board: Board) {
 }
 
 // Neither the truck nor its new driver was plowing, so no road loses a plow.
-proof fn crewing_uncovers_no_road(idle: Relief, needy: Route, board: Board) {
-  require relief.find(needy, board) == idle
-  claim not uncovers_a_road(:crew(idle), needy, board)
+proof fn crewing_uncovers_no_road(crew: Crew, needy: Route, board: Board) {
+  require crewing.find(needy, board) == crew
+  claim not uncovers_a_road(:crew(crew), needy, board)
 }

@@ -32,7 +32,7 @@ fn followed(row: Suggestion, needy: Route, before: Board) -> Board {
   var after = copy before
   match row {
     :send(offer) => spares.accept(edit after, offer, needy)
-    :crew(idle) => relief.accept(edit after, idle, needy)
+    :crew(crew) => crewing.accept(edit after, crew, needy)
   }
 
   after
@@ -109,7 +109,7 @@ test "a truck for a road that stays uncovered is the best from its place, or the
 ) {
   board = shed.board()
   for needy in board.routes {
-    for offer in spares.suggestions(needy, board) {
+    for offer in spares.offers(needy, board) {
       if offer.outcome is :covered(_) { continue }
       rivals = board.trucks.filter(truck => truck.route == offer.truck.route and truck.is_ready())
       ranked = rivals.sorted_by(truck => {
@@ -144,16 +144,16 @@ test "following the first row until a road is covered gives it the best team tha
 test "the rows are the three best offers, in their order, and the empty truck" (shed: Shed) {
   board = shed.board()
   for needy in board.routes {
-    var sends = List<Offer>(), crews = List<Relief>()
+    var sends = List<Offer>(), crews = List<Crew>()
     for row in for_route(needy, board) {
       match row {
         :send(offer) => sends.push(offer)
-        :crew(idle) => crews.push(idle)
+        :crew(crew) => crews.push(crew)
       }
     }
 
-    offers = spares.suggestions(needy, board)
+    offers = spares.offers(needy, board)
     expect sends == offers[..min(offers.size, 3)]
-    expect crews.size <= 1 and crews.first() == relief.find(needy, board)
+    expect crews.size <= 1 and crews.first() == crewing.find(needy, board)
   }
 }

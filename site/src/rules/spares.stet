@@ -3,13 +3,13 @@ import ./board { Board, after_move }
 import ./model { Route, Truck }
 import ./offer { Donor, Offer }
 import ./promises {
-  can_go, is_a_gain, is_just_sent, is_not_to_be_asked, is_truthful, respects_priority, would_help,
+  can_go, is_a_gain, is_just_sent, is_not_asked, is_truthful, respects_priority, would_help,
 }
-import ./relief
+import ./crewing
 import ./service { Service, ready_on }
 
 // Returns the best offer from each route and from the yard, with the best of all first.
-pub fn suggestions(needy: Route, board: Board) -> List<Offer> {
+pub fn offers(needy: Route, board: Board) -> List<Offer> {
   claim every offer in result { respects_priority(offer.truck, needy, board) }
   claim every offer in result { can_go(offer.truck, needy, board) }
   claim every offer in result { is_truthful(offer, needy, board) }
@@ -37,8 +37,8 @@ pub fn suggestions(needy: Route, board: Board) -> List<Offer> {
 
   if meets_target(needy, board.trucks, board) { return [] }
   at_best = with_all_help(needy, board)
-  offers = board.trucks.filter_map(truck => offer_of(truck, needy, at_best, board))
-  ranked = offers.sorted_by(offer => offer.cost(needy, board))
+  possible = board.trucks.filter_map(truck => offer_of(truck, needy, at_best, board))
+  ranked = possible.sorted_by(offer => offer.cost(needy, board))
   prove every offer in ranked { ranked[0].cost(needy, board) <= offer.cost(needy, board) }
 
   first_from_each_place(ranked)
@@ -59,16 +59,16 @@ pub fn accept(edit board: Board, offer: Offer, needy: Route) {
   }
 
   if not board.routes.has(needy) { return }
-  if suggestions(needy, board).has(offer) { board.assign(offer.truck.id, needy.id) }
+  if offers(needy, board).has(offer) { board.assign(offer.truck.id, needy.id) }
 }
 
-fn first_from_each_place(offers: [Offer]) -> List<Offer> {
-  claim result.is_empty() == offers.is_empty()
-  claim result.first() == offers.first()
-  claim every offer in result { offers.has(offer) }
+fn first_from_each_place(ranked: [Offer]) -> List<Offer> {
+  claim result.is_empty() == ranked.is_empty()
+  claim result.first() == ranked.first()
+  claim every offer in result { ranked.has(offer) }
 
   var firsts = List<Offer>()
-  for offer in offers {
+  for offer in ranked {
     if not firsts.any(other => other.truck.route == offer.truck.route) { firsts.push(offer) }
   }
 
@@ -77,7 +77,7 @@ fn first_from_each_place(offers: [Offer]) -> List<Offer> {
 
 // Whoever follows a suggestion never sees a road that matters as much or more fall off its target.
 pub proof fn advice_does_no_harm(needy: Route, board: Board, offer: Offer, other: Route) {
-  require suggestions(needy, board).has(offer) and board.routes.has(other)
+  require offers(needy, board).has(offer) and board.routes.has(other)
   require other.id != needy.id and other.priority.rank <= needy.priority.rank
 
   spec fleet = after_move(board.trucks, offer.truck.id, needy.id)
@@ -137,14 +137,15 @@ fn could_begin_a_team(truck: Truck, now: Service, at_best: Service) -> Bool {
     and truck.hopper_pounds() >= best.circuit.hopper_pounds
 }
 
-// Returns the routes that keep all their trucks because of their priority, so the page can say why.
-pub fn held_back(needy: Route, board: Board) -> List<Route> {
+// Returns the routes that keep all their trucks because of their priority. The page lists them as
+// "Not asked".
+pub fn not_asked(needy: Route, board: Board) -> List<Route> {
   claim every route in result {
-    board.routes.has(route) and is_not_to_be_asked(route, needy, board)
+    board.routes.has(route) and is_not_asked(route, needy, board)
   }
 
   claim every route in board.routes {
-    if is_not_to_be_asked(route, needy, board) { result.has(route) }
+    if is_not_asked(route, needy, board) { result.has(route) }
   }
 
   board.routes.filter(route => {
@@ -158,15 +159,15 @@ pub fn held_back(needy: Route, board: Board) -> List<Route> {
 }
 
 // The page never says that a route wasn't asked, beside a suggestion to take one of its trucks.
-pub proof fn held_back_routes_give_nothing(needy: Route, board: Board, route: Route, offer: Offer) {
-  require held_back(needy, board).has(route) and suggestions(needy, board).has(offer)
+pub proof fn routes_not_asked_give_nothing(needy: Route, board: Board, route: Route, offer: Offer) {
+  require not_asked(needy, board).has(route) and offers(needy, board).has(offer)
   claim offer.truck.route != route.id
 }
 
 // Nor does it say so beside a suggestion to crew one of its empty trucks.
-pub proof fn held_back_routes_keep_empty_trucks(needy: Route, board: Board, route: Route) {
-  require held_back(needy, board).has(route)
-  claim if relief.find(needy, board) is some(idle) { idle.truck.route != route.id }
+pub proof fn routes_not_asked_keep_empty_trucks(needy: Route, board: Board, route: Route) {
+  require not_asked(needy, board).has(route)
+  claim if crewing.find(needy, board) is some(crew) { crew.truck.route != route.id }
 }
 
 fn meets_target(route: Route, fleet: [Truck], board: Board) -> Bool {

@@ -3,7 +3,7 @@ import ./samples { board_of, route, storm, truck }
 import ./sheds { Shed }
 
 fn suggested(routes: [Route], trucks: [Truck]) -> List<Text> {
-  suggestions(routes[0], board_of(routes, trucks)).map(offer => "{offer.truck.name}")
+  offers(routes[0], board_of(routes, trucks)).map(offer => "{offer.truck.name}")
 }
 
 test "a route that's on target needs nothing" {
@@ -17,14 +17,14 @@ test "a route that matters as much or more gives a truck only if it stays on tar
 
   tight = [route(1), route(2, priority: priority, target: 81)]
   expect suggested(tight, fleet) == []
-  expect held_back(tight[0], board_of(tight, fleet)) == [tight[1]]
+  expect not_asked(tight[0], board_of(tight, fleet)) == [tight[1]]
 }
 
 test "a higher route that's already uncovered keeps what it has" {
   expect suggested([route(1), route(2, lanes: 2, priority: :critical)], [truck(1, on: 2)]) == []
 }
 
-test "a route isn't held back if it's lesser, has no plows, or could give even one" {
+test "a route isn't listed as not asked if it's lesser, has no plows, or could give even one" {
   routes = [
     route(1),
     route(2, priority: :local),
@@ -44,10 +44,10 @@ test "a route isn't held back if it's lesser, has no plows, or could give even o
     Truck { ..truck(8, on: 5), is_broken: true },
     truck(9, on: 6),
   ]
-  expect held_back(routes[0], board_of(routes, fleet)) == [routes[4], routes[5]]
+  expect not_asked(routes[0], board_of(routes, fleet)) == [routes[4], routes[5]]
 }
 
-test "the routes held back are those that any one breakdown would leave off target" (shed: Shed) {
+test "the routes not asked are those that any one breakdown would leave off target" (shed: Shed) {
   board = shed.board()
   for needy in board.routes {
     var expected = List<Route>()
@@ -62,7 +62,7 @@ test "the routes held back are those that any one breakdown would leave off targ
       if gaps.min() is some(best) and best > road.target_minutes { expected.push(road) }
     }
 
-    expect held_back(needy, board) == expected
+    expect not_asked(needy, board) == expected
   }
 }
 
@@ -108,7 +108,7 @@ test "a lesser road isn't stripped for a route that can't be covered anyway" {
 test "an offer isn't accepted once its donor can no longer spare the truck" {
   var board =
     board_of([route(1), route(2, priority: :critical)], [truck(1, on: 2), truck(2, on: 2)])
-  offer = suggestions(route(1), board)[0]
+  offer = offers(route(1), board)[0]
   board.set_broken(board.trucks[1].id, true)
   before = copy board
   accept(edit board, offer, route(1))
@@ -137,8 +137,8 @@ test "taking advice comes to an end, and never costs an equal or higher route it
   )
   var board = board_of(routes, trucks)
   for _ in 0..100 {
-    needy = routes.first_where(road => not suggestions(road, board).is_empty()) else return
-    offer = suggestions(needy, board)[0]
+    needy = routes.first_where(road => not offers(road, board).is_empty()) else return
+    offer = offers(needy, board)[0]
     safe =
       routes.filter(road => not needy.outranks(road) and meets_target(road, board.trucks, board))
     board.assign(offer.truck.id, needy.id)

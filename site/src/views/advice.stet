@@ -5,7 +5,7 @@ import ../rules/forecast { deepest_snow }
 import ../rules/model { Route }
 import ../rules/offer { Offer }
 import ../rules/promises { is_just_crewed, is_just_sent }
-import ../rules/relief { Relief }
+import ../rules/crewing { Crew }
 import ../rules/service { Service }
 import ../rules/shortlist
 import ../rules/spares
@@ -13,7 +13,7 @@ import ./words
 
 pub view Advice(route: Route) {
   live rows = shortlist.for_route(route, board_store.board)
-  live protected = spares.held_back(route, board_store.board)
+  live not_asked = spares.not_asked(route, board_store.board)
 
   <div class="advice">
     <h3>"Who can spare a truck?"</h3>
@@ -25,26 +25,26 @@ pub view Advice(route: Route) {
     } else {
       <ul>
         for rank, row in @rows key row.truck().id {
-          is_best = row.is_highlighted(rank)
+          is_highlighted = row.is_highlighted(rank)
           match row {
-            :send(offer) => <OfferRow offer={offer} route={route} is_best={is_best}/>
-            :crew(idle) => <ReliefRow idle={idle} route={route} is_best={is_best}/>
+            :send(offer) => <OfferRow offer={offer} route={route} is_highlighted={is_highlighted}/>
+            :crew(crew) => <CrewRow crew={crew} route={route} is_highlighted={is_highlighted}/>
           }
         }
       </ul>
     }
-    if not @protected.is_empty() {
-      <p class="protected muted">
+    if not @not_asked.is_empty() {
+      <p class="not-asked muted">
         "Not asked, since they matter as much or more and would miss their targets: "
-        "{@protected.map(other => "{other.name}").join(", ")}."
+        "{@not_asked.map(other => "{other.name}").join(", ")}."
       </p>
     }
   </div>
 }
 
-view OfferRow(offer: Offer, route: Route, is_best: Bool) {
-  // The row changes the board only by way of `send`.
-  claim never uses Storage.set except [send]
+view OfferRow(offer: Offer, route: Route, is_highlighted: Bool) {
+  // The row changes the board only by way of `press_send`.
+  claim never uses Storage.set except [press_send]
 
   <li>
     <div>
@@ -52,7 +52,7 @@ view OfferRow(offer: Offer, route: Route, is_best: Bool) {
         <strong class="offer">
           "{offer.truck.name} from {offer.donor?.route.name else "the yard"}"
         </strong>
-        if is_best { <span class="badge primary">"Best to spare"</span> }
+        if is_highlighted { <span class="badge primary">"Best to spare"</span> }
         if offer.needs_partners {
           <span class="badge warning">"Helps once more trucks join it"</span>
         }
@@ -64,36 +64,36 @@ view OfferRow(offer: Offer, route: Route, is_best: Bool) {
       if offer.donor is some(donor) { <Effect route={donor.route} service={donor.after}/> }
     </div>
     <button
-      class.primary={is_best}
+      class.primary={is_highlighted}
       aria-label="Send {offer.truck.name} to {route.name}"
-      on.click={send(offer, route)}
+      on.click={press_send(offer, route)}
     >
       "Send {offer.truck.name}"
     </button>
   </li>
 }
 
-view ReliefRow(idle: Relief, route: Route, is_best: Bool) {
-  // The row changes the board only by way of `crew`.
-  claim never uses Storage.set except [crew]
+view CrewRow(crew: Crew, route: Route, is_highlighted: Bool) {
+  // The row changes the board only by way of `press_crew`.
+  claim never uses Storage.set except [press_crew]
 
   <li>
     <div>
-      <strong class="relief">
-        {idle.truck.name}
-        if relief.donor_of(idle.truck, route, board_store.board) is some(donor) {
+      <strong class="crewing">
+        {crew.truck.name}
+        if crewing.donor_of(crew.truck, route, board_store.board) is some(donor) {
           " on {donor.name}"
         }
-        " has no driver, and {idle.driver.name} is free"
+        " has no driver, and {crew.driver.name} is free"
       </strong>
-      <Effect route={route} service={idle.outcome}/>
+      <Effect route={route} service={crew.outcome}/>
     </div>
     <button
-      class.primary={is_best}
-      aria-label="Crew {idle.truck.name} for {route.name}"
-      on.click={crew(idle, route)}
+      class.primary={is_highlighted}
+      aria-label="Crew {crew.truck.name} for {route.name}"
+      on.click={press_crew(crew, route)}
     >
-      "Crew {idle.truck.name}"
+      "Crew {crew.truck.name}"
     </button>
   </li>
 }
@@ -109,7 +109,7 @@ view Effect(route: Route, service: Service) {
   </p>
 }
 
-fn send(offer: Offer, route: Route) {
+fn press_send(offer: Offer, route: Route) {
   was_sent = board_store.change_unless_stale(board => {
     claim is_just_sent(offer, route, old board, board)
 
@@ -119,14 +119,14 @@ fn send(offer: Offer, route: Route) {
   if was_sent { toasts.show("Sent {offer.truck.name} to {route.name}.") }
 }
 
-fn crew(idle: Relief, route: Route) {
+fn press_crew(crew: Crew, route: Route) {
   was_crewed = board_store.change_unless_stale(board => {
-    claim is_just_crewed(idle, route, old board, board)
+    claim is_just_crewed(crew, route, old board, board)
 
-    relief.accept(edit board, idle, route)
+    crewing.accept(edit board, crew, route)
   })
 
   if was_crewed {
-    toasts.show("{idle.driver.name} is driving {idle.truck.name} on {route.name}.")
+    toasts.show("{crew.driver.name} is driving {crew.truck.name} on {route.name}.")
   }
 }

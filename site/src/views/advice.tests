@@ -36,13 +36,13 @@ test "higher routes aren't asked for a truck that they need, and the page says s
   tab = open_tab("/")
   tab.click("Mark 107 broken")
   expect tab.texts(css(".offer")) == ["109 from Mill Creek Road", "110 from Orchard Road"]
-  expect tab.texts(css(".protected"))[0].ends_with("targets: Interstate 41, Summit Pass.")
+  expect tab.texts(css(".not-asked"))[0].ends_with("targets: Interstate 41, Summit Pass.")
 }
 
 test "the driver of a broken truck can take the empty one from the yard" {
   tab = open_tab("/")
   tab.click("Mark 107 broken")
-  expect tab.texts(css(".relief")) == ["112 has no driver, and Gus Tran is free"]
+  expect tab.texts(css(".crewing")) == ["112 has no driver, and Gus Tran is free"]
   expect tab.texts(css(".effect")).last()
     == "Lakeshore Expressway → 12 min late, every 112 min, 2.8 in deep"
   tab.click("Crew 112 for Lakeshore Expressway")
@@ -98,7 +98,7 @@ test "once a team has been begun, the row that completes it is highlighted" {
   expect tab.texts(css(".advice .primary")) == ["Crew 112"]
 }
 
-test "an idle truck that restores the target comes before taking one from another route" {
+test "an empty truck that restores the target comes before taking one from another route" {
   tab = open_tab("/")
   tab.click("Remove Alma Reyes")
   expect tab.texts(css(".advice button"))[..2] == ["Crew 101", "Send 109"]
@@ -110,7 +110,7 @@ test "an empty truck on a lesser route comes before making another road late" {
   tab.click("Remove Ike Moreau")
   tab.click("Mark 103 broken")
   expect advice_highlights(tab) == ["Crew 109"]
-  expect tab.texts(css(".relief"))
+  expect tab.texts(css(".crewing"))
     == ["109 on Mill Creek Road has no driver, and Cal Novak is free"]
   tab.click("Crew 109 for Interstate 41")
   expect tab.texts(css(".gap")) == ["78 min", "52 min", "83 min", "121 min", "82 min"]
@@ -280,7 +280,7 @@ test "on a road that stays uncovered, a truck that has a driver goes before an e
 }
 
 fn first_row_for_orchard_road(tab: BrowserTab) -> List<Text> {
-  tab.texts(css("[aria-label='Orchard Road'] .advice li:first-child :is(.relief, .effect)"))
+  tab.texts(css("[aria-label='Orchard Road'] .advice li:first-child :is(.crewing, .effect)"))
 }
 
 test "a driver who has no truck is named before one whose truck is being repaired elsewhere" {

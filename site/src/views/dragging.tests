@@ -127,7 +127,7 @@ test "a truck that's let go on a route's name goes to that route, as one step to
 test "a truck that's let go on any part of an uncovered route's card covers it" {
   set_time_limit(120s)
   hand = each(Hand.all)
-  part = css(each("#route-1 h2", "#route-1 .buried", "#route-1 .protected"))
+  part = css(each("#route-1 h2", "#route-1 .buried", "#route-1 .not-asked"))
   tab = if hand == :mouse { open_tab("/") } else { open_phone() }
   tab.click("Mark 103 broken")
   bring_into_view(tab, card("109"))

@@ -20,5 +20,5 @@ test "a double click removes one driver, whose truck then stops" {
   tab.double_click("Remove Alma Reyes")
   expect tab.count(css("#drivers li")) == 11
   expect tab.texts(css(".verdict"))[0] == "Uncovered: 1 plow short"
-  expect tab.texts(css(".relief")) == ["101 has no driver, and Lou Pruitt is free"]
+  expect tab.texts(css(".crewing")) == ["101 has no driver, and Lou Pruitt is free"]
 }

@@ -33,7 +33,7 @@ pub view PlanPreview(selection: Selection, on.tick: (TruckId, Bool)) {
         <label>
           <input type="checkbox" checked={is_ticked} on.change={on.tick((change.was.id, checked))}/>
           <span>
-            <strong>{crew(change.now, @proposal.after)}</strong>
+            <strong>{truck_and_driver(change.now, @proposal.after)}</strong>
             " {journey(change, @proposal.before)}."
             if handover(change, @proposal) is some(text) {
               <span class="handover">" {text}."</span>
@@ -70,7 +70,7 @@ fn reason(objection: Objection) -> Text {
   }
 }
 
-fn crew(truck: Truck, board: Board) -> Text {
+fn truck_and_driver(truck: Truck, board: Board) -> Text {
   driver = board.driver(truck.driver) else return "{truck.name}, empty,"
   "{truck.name}, with {driver.name},"
 }

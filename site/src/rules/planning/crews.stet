@@ -1,7 +1,7 @@
 // Who drives the empty trucks that a draft puts to work.
 import ../board { Board }
 import ../model { DriverId, Route, Truck }
-import ../relief { free_driver }
+import ../crewing { free_driver }
 import ./district { District, Post }
 import ./draft { Draft }
 
@@ -15,7 +15,7 @@ pub fn drivers_short(draft: Draft, district: District) -> Int {
 
 // Every truck that's put to work gets a driver. Nobody leaves a sound truck while anyone is free,
 // or goes where the first limit forbids.
-pub fn can_be_crewed(draft: Draft, district: District) -> Bool {
+pub fn can_seat_drivers(draft: Draft, district: District) -> Bool {
   (leavers, short) = (vacated(draft, district), drivers_short(draft, district))
   if leavers.is_empty() { return short <= 0 }
   short == 0
@@ -24,7 +24,7 @@ pub fn can_be_crewed(draft: Draft, district: District) -> Bool {
 
 // Returns the board that the draft ends with.
 pub fn carried_out(draft: Draft, district: District, board: Board) -> Board {
-  require can_be_crewed(draft, district)
+  require can_seat_drivers(draft, district)
 
   var after = copy board
   for plow, post in draft.posts {

@@ -4,7 +4,7 @@ import ../samples { board_of, empty, farm_lane, main_street, road, spare, truck,
 fn drivers_after(moves: [(Int, Post)], board: Board) -> List<Text>? {
   shed = District(board)
   draft = Draft(shed).after(moves, shed)
-  if not can_be_crewed(draft, shed) { return none }
+  if not can_seat_drivers(draft, shed) { return none }
   after = carried_out(draft, shed, board)
   after.trucks.map(truck => "{after.driver(truck.driver)?.name else "nobody"}")
 }

@@ -1,6 +1,6 @@
 // The best plan of all for a small district. It gives each road a set of plows in turn, and gives
 // up on a branch once that breaks a limit, or couldn't win even if there were no more limits.
-import ./crews { can_be_crewed, drivers_short }
+import ./crews { can_seat_drivers, drivers_short }
 import ./district { District, Lateness }
 import ./draft { Draft, Score }
 
@@ -45,7 +45,7 @@ fn explore(
 ) {
   if road == district.roads.size {
     finished = with_idle(left, so_far, district)
-    if can_be_crewed(finished, district) { best = finished }
+    if can_seat_drivers(finished, district) { best = finished }
     return
   }
 

@@ -15,7 +15,7 @@ test "no way of placing the trucks and the drivers beats the plan" (seed: Int, r
 // Tries every post for every plow from this one on, and gives up on nothing.
 fn least_score(draft: Draft, plow: Int, shed: District) -> Score? {
   if plow == shed.plows.size {
-    is_allowed = draft.keeps_limits(shed) and can_be_crewed(draft, shed)
+    is_allowed = draft.keeps_limits(shed) and can_seat_drivers(draft, shed)
     return if is_allowed { draft.score(shed) } else { none }
   }
 

@@ -1,6 +1,6 @@
 // A good plan for a district of any size. Each road in turn takes the best step that would bring it
 // plows, until no step improves the plan. The limits are always judged from the board as it stands.
-import ./crews { can_be_crewed, drivers_short }
+import ./crews { can_seat_drivers, drivers_short }
 import ./district { District, Post, Road }
 import ./draft { Draft, Move, Score }
 
@@ -134,7 +134,7 @@ fn Search.consider(edit self, from: Draft, moves: [Move], district: District) ->
   next = from.after(moves, district)
   if @work_left is some(left) { @work_left = left - next.work }
   score = next.score(district)
-  if score < @score and next.keeps_limits(district) and can_be_crewed(next, district) {
+  if score < @score and next.keeps_limits(district) and can_seat_drivers(next, district) {
     (@best, @score) = (copy next, score)
   }
 

@@ -79,7 +79,7 @@ test "the driver of a broken truck is offered an empty one that works" {
     empty(5),
   ]
   routes = [route(1), route(2)]
-  found = find(routes[0], board_of(routes, fleet)) else panic("there's no relief")
+  found = find(routes[0], board_of(routes, fleet)) else panic("nothing is found")
   expect found.truck.name == "5" and found.driver.name == "Driver 2"
   expect find(routes[0], board_of(routes, fleet[..4])) is none
 }

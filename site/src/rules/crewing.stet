@@ -1,23 +1,23 @@
-// A truck that has no driver, with a driver who has nothing to drive, can help a route at no cost
-// to any other.
+// The page's Crew. A truck that has no driver, with a driver who has nothing to drive, can help a
+// route at no cost to any other.
 import ./board { Board }
 import ./model { Driver, Route, Truck }
-import ./offer { Cost, Offer, minutes_with }
+import ./offer { Cost, cost_from_yard, minutes_with }
 import ./promises {
   can_be_crewed, is_a_gain, is_at_hand, is_first_in_line, is_free, is_just_crewed, is_on_target,
   once_crewed, would_help_once_crewed,
 }
 import ./service { Service, ready_on, same_plows }
 
-pub data Relief { truck: Truck, driver: Driver, outcome: Service }
+pub data Crew { truck: Truck, driver: Driver, outcome: Service }
 
 // It counts as a truck from the yard, wherever it's parked.
-pub fn Relief.cost(self, needy: Route, board: Board) -> Cost {
-  Offer { truck: @truck, donor: none, outcome: @outcome, needs_partners: false }.cost(needy, board)
+pub fn Crew.cost(self, needy: Route, board: Board) -> Cost {
+  cost_from_yard(@truck, @outcome, needy, board)
 }
 
 // Looks on the route itself, in the yard and on lesser routes, for the best truck to crew.
-pub fn find(needy: Route, board: Board) -> Relief? {
+pub fn find(needy: Route, board: Board) -> Crew? {
   // The truck is sound, and neither it nor the driver is taken from any work.
   claim if result is some(found) {
     can_be_crewed(found.truck, needy, board) and is_free(found.driver, board)
@@ -63,11 +63,11 @@ pub fn find(needy: Route, board: Board) -> Relief? {
   now = Service(needy, board.trucks, board.storm)
   if now.status(needy) == :on_target { return none }
   driver = try free_driver(needy, board)
-  helpful = board.trucks.filter_map(truck => relief_by(truck, driver, needy, now, board))
-  helpful.min_by(relief => Rank(relief, needy, board))
+  helpful = board.trucks.filter_map(truck => crew_for(truck, driver, needy, now, board))
+  helpful.min_by(crew => Rank(crew, needy, board))
 }
 
-fn relief_by(truck: Truck, driver: Driver, needy: Route, now: Service, board: Board) -> Relief? {
+fn crew_for(truck: Truck, driver: Driver, needy: Route, now: Service, board: Board) -> Crew? {
   require board.trucks.has(truck)
   spec crewed = Service(needy, once_crewed(board.trucks, truck, driver, needy), board.storm)
   claim (result is not none) == (can_be_crewed(truck, needy, board) and is_a_gain(now, crewed))
@@ -81,7 +81,7 @@ fn relief_by(truck: Truck, driver: Driver, needy: Route, now: Service, board: Bo
   prove ready_on(needy, plows) == plows
   outcome = Service(needy, plows, board.storm)
   if not outcome.is_better_than(now) { return none }
-  Relief { truck, driver, outcome }
+  Crew { truck, driver, outcome }
 }
 
 // Returns the route that would give up the truck, or none if it's in the yard or there already.
@@ -100,14 +100,14 @@ type Rank {
 
 Rank is Ordered
 
-fn Rank.new(relief: Relief, needy: Route, board: Board) -> Rank {
+fn Rank.new(crew: Crew, needy: Route, board: Board) -> Rank {
   at_hand = Rank {
-    leaves_needy_short: relief.outcome.status(needy) != :on_target,
-    missing_plows: if relief.outcome is :uncovered(missing) { missing } else { 0 },
-    minutes: minutes_with(relief.truck, relief.outcome, needy, board),
+    leaves_needy_short: crew.outcome.status(needy) != :on_target,
+    missing_plows: if crew.outcome is :uncovered(missing) { missing } else { 0 },
+    minutes: minutes_with(crew.truck, crew.outcome, needy, board),
   }
 
-  donor = donor_of(relief.truck, needy, board) else return at_hand
+  donor = donor_of(crew.truck, needy, board) else return at_hand
   Rank {
     ..at_hand,
     leaves_donor_short: Service(donor, board.trucks, board.storm).status(donor) != :on_target,
@@ -132,43 +132,43 @@ fn plows_once_crewed(fleet: [Truck], empty: Truck, driver: Driver, needy: Route)
 }
 
 // Makes the change only if it's still suggested, since another tab may have changed the board.
-pub fn accept(edit board: Board, relief: Relief, needy: Route) {
+pub fn accept(edit board: Board, crew: Crew, needy: Route) {
   // It makes that change and no other, and a suggestion that has gone stale changes nothing.
-  claim is_just_crewed(relief, needy, old board, board)
+  claim is_just_crewed(crew, needy, old board, board)
 
   // However old the suggestion is, if it changes anything, the route gets just what it promised,
   // and every other route keeps the plows that it had.
   claim if board != old board {
     every route in board.routes {
       if route.id == needy.id {
-        Service(route, board.trucks, board.storm) == relief.outcome
+        Service(route, board.trucks, board.storm) == crew.outcome
       } else {
         ready_on(route, board.trucks) == ready_on(route, old board.trucks)
       }
     }
   }
 
-  if not board.routes.has(needy) or find(needy, board) != relief { return }
-  board.seat(relief.truck.id, relief.driver.id)
-  board.assign(relief.truck.id, needy.id)
-  prove board.trucks == once_crewed(old board.trucks, relief.truck, relief.driver, needy)
+  if not board.routes.has(needy) or find(needy, board) != crew { return }
+  board.seat(crew.truck.id, crew.driver.id)
+  board.assign(crew.truck.id, needy.id)
+  prove board.trucks == once_crewed(old board.trucks, crew.truck, crew.driver, needy)
   prove every route in board.routes {
     if route.id != needy.id {
       ready_on(route, board.trucks) == ready_on(route, old board.trucks)
     }
   } by {
-    others_keep_their_plows(relief, needy, route, old board)
+    others_keep_their_plows(crew, needy, route, old board)
   }
 }
 
 // Neither the truck nor its new driver was plowing.
-proof fn others_keep_their_plows(relief: Relief, needy: Route, other: Route, board: Board) {
-  require can_be_crewed(relief.truck, needy, board) and is_free(relief.driver, board)
+proof fn others_keep_their_plows(crew: Crew, needy: Route, other: Route, board: Board) {
+  require can_be_crewed(crew.truck, needy, board) and is_free(crew.driver, board)
   require other.id != needy.id
-  claim ready_on(other, once_crewed(board.trucks, relief.truck, relief.driver, needy))
+  claim ready_on(other, once_crewed(board.trucks, crew.truck, crew.driver, needy))
     == ready_on(other, board.trucks)
 
-  same_plows(other, board.trucks, once_crewed(board.trucks, relief.truck, relief.driver, needy))
+  same_plows(other, board.trucks, once_crewed(board.trucks, crew.truck, crew.driver, needy))
 }
 
 // A driver whose truck broke down on this route comes first, and then one who has no truck.
