@@ -264,5 +264,5 @@ It uses the starter's look, sortable, data_table, undo, uploads, icons, and the 
 toast, tooltip and shortcut widgets. It leaves out combobox, since a shed's drivers fit in a menu that
 finds one by its first letters. It leaves out panes, since the yard is one card wide and goes below the
 routes on a phone, and zoomable, since the road pictures have no finer detail. There's no part for
-charts here, so that's plain SVG. Sortable goes by the nearest row of trucks, so views/aiming.stet steers
+charts here, so that's plain SVG. Sortable goes by the nearest row of trucks, so views/dragging.stet steers
 it to the card that's under the pointer.

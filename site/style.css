@@ -34,9 +34,6 @@ body { background: var(--page) }
   background: var(--card);
 }
 
-/* That list's box is far larger than the page (truck_card.css). */
-.panel:has(.aimed) { overflow: clip }
-
 aside .panel > header { display: flex; align-items: center; justify-content: space-between }
 aside .panel h2 { margin: 0; font-size: 1rem }
 

@@ -1,10 +1,9 @@
 // The routes and the yard, between which trucks are dragged.
 import icons { Icon }
-import extra/sortable
 import ../board_store
-import ../rules/model { RouteId, Truck, TruckId }
-import ./aiming { aiming }
+import ../rules/model { Truck }
 import ./district_plan { PlanDistrict }
+import ./dragging { dragging }
 import ./drivers { Drivers }
 import ./route_card { RouteCard }
 import ./route_form { RouteForm }
@@ -15,27 +14,7 @@ import ./truck_form { TruckForm }
 pub view BoardView() {
   // A truck's form is kept here, since another tab may remove the route that it was opened from.
   var edited: Truck? = none
-
-  // The yard's list comes first, and then each route's.
-  live places: List<RouteId?> = [none] + board_store.reports.map(report => some(report.route.id))
-  live trucks = @places.map(place => board_store.board.trucks.filter(truck => truck.route == place))
-  live lists = sortable.board(
-    @trucks,
-    truck => Int(truck.id),
-    truck => "truck {truck.name}",
-    flow: :across,
-    on.move: drop(value),
-  )
-  live aim = aiming(@lists)
-
-  fn drop(move: sortable.Move<Int>) {
-    if @aim.is_astray { return }
-    place = @places[move.to.list]
-    board_store.change(board => {
-      board.assign(TruckId(move.id), place)
-      board.list_before(TruckId(move.id), move.before.map(id => TruckId(id)))
-    })
-  }
+  live drag = dragging()
 
   <div class="board">
     <div class="stack">
@@ -53,13 +32,11 @@ pub view BoardView() {
           "There are no routes yet. Add one, and then give it trucks and drivers."
         </p>
       }
-      for index, report in board_store.reports key report.route.id {
-        <RouteCard report={report} data-list={index + 1}>
-          // allow(old-index): A drop is worked out from the lists as they are at that moment.
+      for report in board_store.reports key report.route.id {
+        <RouteCard report={report}>
           <TruckList
-            lists={@lists}
-            aim={@aim}
-            index={index + 1}
+            drag={@drag}
+            place={report.route.id}
             label="Trucks on {report.route.name}"
             on.open={@edited = value}
           />
@@ -67,15 +44,9 @@ pub view BoardView() {
       }
     </div>
     <aside class="stack">
-      <section class="panel stack" id="yard" data-list="0">
+      <section class="panel stack" id="yard">
         <header><h2>"Yard"</h2><AddTruck/></header>
-        <TruckList
-          lists={@lists}
-          aim={@aim}
-          index={0}
-          label="Trucks in the yard"
-          on.open={@edited = value}
-        />
+        <TruckList drag={@drag} place={none} label="Trucks in the yard" on.open={@edited = value}/>
       </section>
       <Drivers/>
     </aside>

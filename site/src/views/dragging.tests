@@ -124,6 +124,22 @@ test "a truck that's let go on a route's name goes to that route, as one step to
   expect trucks_on(tab, "Orchard Road") == ["110", "111"] and tab.is_disabled("Undo")
 }
 
+test "a card takes its truck after the routes have been reordered, and the page keeps its size" {
+  tab = open_tab("/")
+  tab.click("Edit Interstate 41")
+  tab.type("Priority", "major")
+  tab.click("Save")
+  expect tab.texts(css(".route h2"))[..2] == ["Summit Pass", "Interstate 41"]
+
+  Hand.mouse.lift(tab, "101")
+  Hand.mouse.move(tab, css("h2", text: "Summit Pass"))
+  wait(100ms)
+  expect tab.count(css(".aimed")) == 1 and not tab.overflows_horizontally(css("html"))
+  Hand.mouse.let_go(tab)
+  expect trucks_on(tab, "Summit Pass").sorted() == ["101", "104", "105"]
+  expect trucks_on(tab, "Interstate 41") == ["102", "103"]
+}
+
 test "a truck that's let go on any part of an uncovered route's card covers it" {
   set_time_limit(120s)
   hand = each(Hand.all)

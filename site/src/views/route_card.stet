@@ -8,7 +8,7 @@ import ./route_form { RouteForm }
 import ./words { amount }
 import ./working { Working }
 
-pub view RouteCard(report: RouteReport, children: view(), ...section) {
+pub view RouteCard(report: RouteReport, children: view()) {
   var shows_working = false
   var edited: Route? = none
   live route = report.route
@@ -19,7 +19,6 @@ pub view RouteCard(report: RouteReport, children: view(), ...section) {
     aria-label={@route.name}
     data-status={report.status}
     tabindex="-1"
-    ...
   >
     <header>
       <div class="shield" data-priority={@route.priority} aria-hidden="true">

@@ -11,16 +11,6 @@
   background: repeating-linear-gradient(135deg, #d9303014 0 8px, transparent 0 16px), var(--card);
 }
 
-/* A list that has to be given the gap (aiming.stet) is made the nearest, by a box that reaches past
-   any window. Its trucks don't move, and .truck-row keeps the box that it had. */
-.truck-row { display: grid; grid-template-columns: minmax(0, 1fr) }
-.aimed { box-sizing: content-box; margin: -1000000px; padding: 1000000px }
-
-/* A truck that's astray has its gap drawn just where it was lifted from, and nowhere else. */
-.astray.aimed > :global(.sortable-gap) { order: 1 }
-.astray.aimed > :global(.lifted ~ .sortable-row) { order: 2 }
-.astray:not(.aimed) > :global(.sortable-gap) { visibility: hidden }
-
 .trucks:not(:has(:global(li)))::before {
   content: "Drag a truck here";
   display: grid;

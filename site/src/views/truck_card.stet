@@ -1,33 +1,18 @@
 // The trucks on a route or in the yard, each as a card that can be dragged to another.
 import calls
 import icons { Icon }
-import extra/sortable
 import widgets/menus
 import ../board_store
 import ../rules/duty { Duty }
 import ../rules/model { DriverId, RouteId, Truck }
-import ./aiming { aiming }
+import ./dragging { DragList, dragging }
 import ./words { amount }
 
-pub view TruckList(
-  lists: sortable.board<Truck, Int>,
-  aim: aiming,
-  index: Size,
-  label: Str,
-  on.open: Truck,
-) {
-  <div class="truck-row">
-    <sortable.Column
-      board={lists}
-      index={index}
-      label={label}
-      class="trucks"
-      class.aimed={aim.list == index}
-      class.astray={aim.is_astray}
-    >
-      view row(truck) { <TruckCard truck={truck} on.open={on.open(truck)}/> }
-    </sortable.Column>
-  </div>
+// The place is a route, or none for the yard.
+pub view TruckList(drag: dragging, place: RouteId?, label: Str, on.open: Truck) {
+  <DragList drag={drag} place={place} label={label} class="trucks">
+    view card(truck) { <TruckCard truck={truck} on.open={on.open(truck)}/> }
+  </DragList>
 }
 
 view TruckCard(truck: Truck, on.open) {
