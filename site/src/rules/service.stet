@@ -27,11 +27,7 @@ pub fn Service.is_better_than(self, other: Service) -> Bool {
 }
 
 // The cases go from best to worst.
-pub table Status | label: Str {
-  on_target      | "On target"
-  late           | "Late"
-  uncovered      | "Uncovered"
-}
+pub type Status = on_target | late | uncovered
 
 pub fn Service.status(self, route: Route) -> Status {
   claim (result == :on_target)

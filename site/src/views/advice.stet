@@ -1,7 +1,6 @@
 // What could be done for a route that's late or uncovered.
 import widgets/toasts
 import ../board_store
-import ../rules/forecast { deepest_snow }
 import ../rules/model { Route }
 import ../rules/offer { Offer }
 import ../rules/promises { is_just_crewed, is_just_sent }
@@ -103,8 +102,8 @@ view Effect(route: Route, service: Service) {
     "{route.name} → " <b>{words.verdict(service, route)}</b>
     ", "
     <span>
-      if service.gap_minutes() is some(gap) { "every {gap} min, " }
-      "{deepest_snow(service, board_store.board.storm)} in deep"
+      if service is :covered(_) { "{words.passes(service)}, " }
+      {words.depth(service, board_store.board.storm)}
     </span>
   </p>
 }

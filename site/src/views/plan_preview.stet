@@ -3,7 +3,6 @@
 import fields
 import extra/data_table { column }
 import ../rules/board { Board }
-import ../rules/forecast { deepest_snow }
 import ../rules/model { Route, Storm, Truck, TruckId }
 import ../rules/planning/outlook { Outlook }
 import ../rules/planning/preview { Change }
@@ -141,10 +140,8 @@ view Figures(route: Route, service: Service, storm: Storm) {
   <div class="outlook" data-status={service.status(route)}>
     <b>{words.verdict(service, route)}</b>
     " "
-    <span>
-      if service.gap_minutes() is some(gap) { "every {gap} min," } else { "never cleared," }
-    </span>
+    <span>"{words.passes(service)},"</span>
     " "
-    <span>"{deepest_snow(service, storm)} in deep"</span>
+    <span>{words.depth(service, storm)}</span>
   </div>
 }

@@ -1,5 +1,6 @@
 // How the page words its figures.
-import ../rules/model { Route, Tenths }
+import ../rules/forecast { deepest_snow }
+import ../rules/model { Route, Storm, Tenths }
 import ../rules/service { Service }
 
 // Leaves off a ".0".
@@ -15,3 +16,10 @@ pub fn verdict(service: Service, route: Route) -> Text {
     :covered(_) => "On target"
   }
 }
+
+pub fn passes(service: Service) -> Text {
+  gap = service.gap_minutes() else return "never cleared"
+  "every {gap} min"
+}
+
+pub fn depth(service: Service, storm: Storm) -> Text { "{deepest_snow(service, storm)} in deep" }
