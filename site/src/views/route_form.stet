@@ -1,7 +1,9 @@
 // The form that adds, changes or removes a route.
 import widgets/toasts
 import ../board_store
-import ../rules/model { Priority, Route }
+import ../rules/model {
+  Lanes, Name, Priority, Route, RouteMiles, SaltRate, ShedMiles, TargetMinutes,
+}
 import ../rules/promises { keeps_other_routes }
 import ./form_parts { Fields, FormButtons, FormDialog, NumberField, unused_name }
 import ./words { amount }
@@ -23,7 +25,6 @@ pub view RouteForm(opened: Route?, on.close) {
         on.close()
       }
     >
-      <input type="hidden" name="id" value="{opened.map(it => Int(it.id)) else 0}"/>
       <label>"Name" <input name="name" autocomplete="off" value={@route?.name}/></label>
       <Fields>
         <label>
@@ -67,21 +68,42 @@ pub view RouteForm(opened: Route?, on.close) {
       </Fields>
       <FormButtons
         can_remove={opened is not none}
-        on.remove={if opened is some(existing) { remove(existing) }}
+        on.remove={
+          if opened is some(existing) { remove(existing) }
+          on.close()
+        }
         on.cancel={on.close()}
       />
     </form>
   </FormDialog>
 }
 
-fn save(opened: Route?, entered: Route) {
+fn save(
+  opened: Route?,
+  name: Name,
+  priority: Priority,
+  target_minutes: TargetMinutes,
+  miles: RouteMiles,
+  lanes: Lanes,
+  salt_rate: SaltRate,
+  shed_miles: ShedMiles,
+) {
   others = board_store.board.routes.filter(other => opened?.id != other.id).map(other => other.name)
-  name = unused_name(entered.name, others)
+  entered = Route {
+    name: unused_name(name, others),
+    priority,
+    target_minutes,
+    miles,
+    lanes,
+    salt_rate,
+    shed_miles,
+  }
+
   if opened is some(route) {
-    update(route, Route { ..entered, name })
+    update(route, entered)
   } else {
-    board_store.change(board => { board.add_route(Route { ..entered, name }) })
-    toasts.show("Added {name}. It needs trucks.")
+    board_store.change(board => { board.add_route(entered) })
+    toasts.show("Added {entered.name}. It needs trucks.")
   }
 }
 
