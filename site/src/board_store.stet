@@ -13,6 +13,7 @@ import calls
 import storage
 import extra/undo as history
 import ./rules/board { Board }
+import ./rules/board_file
 import ./rules/example
 import ./rules/model { Storm }
 import ./rules/report
@@ -24,7 +25,7 @@ pub const most_undo_steps = 200
 live store = storage.slot(
   "storm-board",
   example.district(),
-  from_text: Board.parse,
+  from_text: board_file.parse,
   on.outside_change: forget_history(),
 )
 

@@ -45,23 +45,6 @@ pub Board is Json
 
 pub fn Board.new(storm: Storm) -> Board { Board { storm } }
 
-// These fields have defaults, so by itself a Board would fill in one that's missing. The page
-// always writes them.
-data BoardKeys is Json {
-  routes: List<Route>,
-  trucks: List<TruckKeys>,
-  drivers: List<Driver>,
-  next_id: Int,
-}
-
-data TruckKeys is Json { is_broken: Bool }
-
-// Reads a file or a saved board, and returns none if it's damaged.
-pub fn Board.parse(text: Str) -> Board? {
-  if json.try_decode<BoardKeys>(text) is none { return none }
-  json.decode_strict<Board>(text) catch _ { none }
-}
-
 // Returns an id that nothing on the board has. At the limit it's one that has fallen free, so that
 // a board which opened can always be added to, and still opens.
 fn Board.new_id(edit self) -> Int {

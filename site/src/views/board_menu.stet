@@ -8,6 +8,7 @@ import widgets/menus
 import widgets/toasts
 import ../board_store
 import ../rules/board { Board }
+import ../rules/board_file
 import ../rules/example
 
 pub view BoardMenu() {
@@ -49,7 +50,7 @@ fn download() {
 action open(file: File) {
   queue if running
 
-  if await Files.read_text(file) is some(text) and Board.parse(text) is some(opened) {
+  if await Files.read_text(file) is some(text) and board_file.parse(text) is some(opened) {
     offer_to_replace(opened, "the one in that file")
   } else {
     toasts.show("That file isn't a storm board.", kind: :error)
