@@ -1,268 +1,284 @@
 # Storm Board
 
-A web page on which a highway supervisor assigns snowplows and drivers to routes. It shows how often
-each lane gets cleared once salt refills are counted, how deep the snow gets between passes, and who
-could best spare a truck when one breaks down. It has no server, and saves its board in the browser.
-It's written in Stet, whose pages are experimental and have been tried mostly in Chromium.
+Storm Board is a web page on which a highway supervisor assigns snowplows and drivers to routes before a
+storm. It shows how often each lane gets cleared once salt refills are counted, how deep the snow gets
+between passes, and which road could best spare a truck when one breaks down. It has no server, and saves
+its board in the browser.
 
-    stet run --watch    # serves it at http://127.0.0.1:8080, and needs Node 22.15 or later
-    stet test           # runs the tests, many of them in Chromium
-    stet prove          # proves the claims
+## Try it
 
-## Using it
+The page is written in Stet, and serving it needs Node 22.15 or later. Run this, and open
+http://127.0.0.1:8080.
 
-It opens on a made-up district. **Start over** gives you an empty one.
+    stet run --watch
 
-- **Drag trucks** between the routes and the yard. Let go anywhere on a route's card or the Yard's panel.
-  Anywhere else, the truck stays where it was, and the gap that opens during the drag always shows where
-  it will be. A truck's ⋯ menu moves it too, and sets its driver.
-- **Press a truck's wrench** to mark it broken. A route that's late or uncovered lists the three best
-  places to get a truck, and what each move would do to both roads. It also lists an empty truck that
-  a free driver could take, from the yard, the route itself or a lesser route, if one would help. The
-  first row's button is highlighted, and that row says "Best to spare" if it sends a truck. But a row
-  that "Helps once more trucks join it" is never highlighted. Nor is one that uncovers a road for a route
-  that's only late, however much it gains. Those rows keep their places and still work, and the highlight
-  doesn't pass to another, so a list may have none. Every row that uncovers a road warns of it.
-- **Plan the district** previews a plan for the whole board: each change, and each route before and after.
-  Untick a change to leave it out. Apply makes the ticked ones, as one step to undo. Beside the button
-  are the routes that are uncovered or late, by priority, and pressing one goes to its card.
-- **Set the storm** with the sliders, and press a route's calculator to check its math. A finger's tap or
-  sideways slide is saved when it lifts. A swipe that scrolls, or a touch that's interrupted, changes nothing.
-- **Print the crew sheet,** or save the board as a file for the next shift. Ctrl+Z undoes a change.
+The first visit opens on a made-up district, whose five routes are all on target. Here is a breakdown,
+and how to make it good.
 
-It has these limits:
+1. Find Interstate 41. It has three lanes each way, so it needs three plows side by side. It has trucks
+   101, 102 and 103, and is cleared every 64 minutes, against a target of 80.
+2. Press the wrench on 103 to mark it broken. The card now says "Uncovered: 1 plow short". A route is
+   *uncovered* when it has fewer plows than lanes. Nobody plows it, so it gets all 15.0 inches of the storm.
+3. Read the suggestions on the card, under "Who can spare a truck?". A **Send** button moves a truck that
+   has a driver. A **Crew** button puts a free driver in an empty truck. The first row says:
 
-- **The first plan needs the site to be in reach,** since the planner is fetched when it's first used. If
-  it can't be, the page says so.
-- **The crew sheet's search matches each word in any column.** So "Route 1" also finds the other routes'
-  rows that have a 1 in them.
-- **A saved board that can't be read isn't offered back.** The page warns of it and shows the example, and
-  the warning goes at the first change.
-- **A toast can cover Apply for a few seconds,** and takes the click while it does.
-- **A finger on a truck's dotted handle drags at once,** so a swipe from there doesn't scroll the page.
+       109 from Mill Creek Road   Best to spare
+       Interstate 41 → On target, every 78 min, 2.0 in deep
+       Mill Creek Road → On target, every 121 min, 3.1 in deep
 
-## How it works things out
+4. Press **Send 109**. All five routes are on target again. Ctrl+Z takes that back.
 
-These are the rules for what the brief leaves open.
+You can also drag trucks between the routes and the yard, or use a truck's ⋯ menu to move it and set its
+driver. **Plan the district** proposes moves for the whole board at once. The sliders set the storm, and a
+route's calculator shows its math. **Start over** gives you an empty board for your own district. When
+you're done, print the crew sheet, or save the board as a file for the next shift.
 
-- A **circuit** goes out and back. A **team** has one plow for each lane in one direction.
-- All of a route's teams keep one pace and stay evenly spaced, so the time between passes is the
-  circuit divided by the teams. A truck stands by if it has no team, or would make that time longer.
-- The plows refill together, as often as the smallest hopper needs. Leftover salt isn't carried into
-  the next circuit, so a salted circuit has at least one trip. A trip is driven at plowing speed, and
-  is the same distance from anywhere on the route.
-- Snow falls at a steady rate. An uncovered route isn't plowed at all, and gets the whole storm.
-- The deepest snow is what falls between passes. It doesn't count the wait for the first pass.
+## What's proved and what's only tested
+
+`stet prove` proves these for every board:
+
+- Plows side by side move at the slowest one's speed, refill trips are whole, and a route that has too few
+  plows is uncovered.
+- No driver is in two trucks.
+- A suggestion never takes a truck from a route of higher or equal priority that would then miss its target.
+- Send, Crew and Apply make just the change that was worked out for them, or none.
+
+The search for a plan isn't proved, but a proved check has to pass each plan before it's shown.
+
+The rest is only tested, by `stet test`, which runs many of its tests in Chromium. That includes how good a
+plan is, most of the suggestions' order, and the page around the rules: what it draws, that a button acts
+on the row, ticks or form on the screen, dragging, Undo, tabs, saving and printing. That the rules never
+panic isn't proved. Touch is tested only on a simulated phone, and printing only in print styles at the width
+of A4, so no test sees the print dialog or where the sheets break.
+
+Each subject below lists what's proved of it, with the files in site/src/rules that have the claims. A rule
+that isn't said to be proved is only tested.
+
+## Limits
+
+- Stet's pages are experimental, and have been tried mostly in Chromium.
+- The first plan needs the site to be in reach, since the planner is fetched when it's first used. If it
+  can't be fetched, the page says so.
+- The crew sheet's search matches each word in any column. So "Route 1" also finds other routes' rows that
+  have a 1 in them.
+- A saved board that can't be read isn't offered back. The page warns of it and shows the example, and the
+  warning goes at the first change.
+- A toast can cover Apply for a few seconds.
+- A finger on a truck's dotted handle drags at once, so a swipe from there doesn't scroll the page.
+
+## The rules
+
+A truck is *sound* if it isn't broken, and *empty* if it has no driver. A *plow* is a sound truck that has
+a driver, and a driver who isn't in a sound truck is *free*. A route is *late* if the time between its
+passes is over its target. The priorities are critical, major and local, and one route is *greater* or
+*lesser* than another by its priority. To *uncover* a road is to leave it too few plows when it had enough,
+so taking a truck from a road that's already uncovered doesn't count.
+
+### Times and snow
+
+A *circuit* goes out and back, and a *team* has one plow for each lane in one direction.
+
+- A route's teams keep one pace and stay evenly spaced, so the time between passes is the circuit divided
+  by the teams. A truck stands by if it has no team, or would make that time longer.
+- The plows refill together, as often as the smallest hopper needs. Leftover salt isn't carried into the
+  next circuit, so a salted circuit has at least one trip. A trip is driven at plowing speed, and is the
+  same distance from anywhere on the route.
+- Snow falls at a steady rate, and the wait for the first pass isn't counted.
 - Times are rounded up to a minute, and depths to a tenth of an inch. Units are American.
-- A route of the *same* priority is protected from suggestions, just as a higher one is.
-- To **uncover** a road is to leave it too few plows, when it had enough. Taking a truck from a road
-  that's already uncovered doesn't count.
-- The best offer is one that uncovers no road, then one that restores the target, then one that helps
-  at once, then one that doesn't hurt its donor. After that come the yard, the lowest priority, and
-  the donor that's left with the most slack. Then comes the shortest time between passes, and last the
+- The salt for the storm is an estimate.
+
+These are proved (circuit.stet, service.stet, shortest_gap.stet, duty.stet, forecast.stet):
+
+- A circuit's time is its miles at the slowest plow's speed, plus its trips to the shed.
+- The trips are whole. There are enough for every plow's salt, and one fewer would leave a plow short.
+- A route is uncovered exactly when it has fewer plows than lanes, and only full teams shorten the time
+  between passes.
+- No truck is counted in two lanes or two teams. The truck that's counted in a lane is told to drive there,
+  and no other truck is.
+- No other choice of full teams that keep one pace gives a shorter time between passes, so another truck
+  never makes it longer. Which trucks stand by, when two choices tie, isn't promised.
+- The deepest snow is what falls between passes, and never more than the whole storm. An uncovered route
+  gets the whole storm.
+
+### Suggestions
+
+A route that's late or uncovered lists the three best places to get a truck, and what each Send would do to
+both roads. It also lists one Crew, if that would help. A truck *helps* a route if it leaves it fewer plows
+short, or gets it cleared more often, so a route that's been helped may still be late or uncovered. Each
+route's list stands alone, and two routes may be offered the same truck.
+
+- The best Send is one that uncovers no road, then one that restores the target, then one that helps at
+  once, then one that doesn't hurt the road that gives the truck. After that come the yard, the lowest
+  priority, the road that's left with the most slack, the shortest time between passes, and last the
   board's order.
-- Crewing an empty truck comes before everything if it restores the target. Otherwise it ranks among
-  the offers in that same order, as a truck from the yard, wherever it's parked. Where it ties with a
-  yard truck that has a driver, the truck with the driver goes first.
-- The best empty truck is one that restores the target, and then one in the yard or on the route itself.
-  After that come a route that's on target, the lowest priority, and the shortest time between passes.
-- A road that would still be uncovered has no time between passes. So those three orders go instead by
-  the shortest circuit that its plows, with the new one, would drive.
-- Crew names a driver whose truck broke down on the route in need, then one who has no truck, and then
-  one whose broken truck is anywhere else. Ties go by the list of drivers.
-- A route's own suggestions don't move a driver out of a sound truck, or take an empty truck from a route
-  that matters as much or more. They stand alone, so two routes may be offered the same truck.
-- Tabs share one board, and Undo never takes back another tab's work. A tab that has missed another's
-  change refuses the next one, says so and catches up, and an open form keeps what was typed. That goes for
-  Undo, Redo and a stale suggestion too. A slider goes ahead, with its own setting alone, and so does a
-  suggestion that isn't stale.
-- If another tab gives a form's route or truck a name other than the one that the form opened with, by
-  renaming it or by replacing the board, the form closes for good, saves nothing and says why. It goes
-  by the name alone. So if the new board has the same name in that place, the form stays open with what
-  was typed, and Save changes that route or truck.
-- A suggestion is stale if another tab has changed the board so that it wouldn't be made now, with the
-  same route, truck and times. One that uncovers a road is also stale once the route in need has gone
-  from uncovered to plowed, or back.
-- A file is refused if it has a key that the page never writes, has one twice, or lacks one that the page
-  always writes. A list may be empty, and a truck's "route" and "driver" may be left out or null. It's also
-  refused if its "next_id" is over 1,000,000,000,000,000. A board that reaches that limit goes on with ids
-  that are free, so it can still be added to, and still opens. The board that's saved in the browser is
-  held to the same rules.
-- Only the forms check that names differ, so a file that was edited by hand may repeat a name.
-- The crew sheet prints the rows that it shows, so a search prints only those that match, and says so.
+- A Crew comes before everything if it restores the target. Otherwise it ranks as a Send from the yard
+  would, wherever its truck is parked, and loses a tie with one.
+- Crew's best truck is one that restores the target, and then one in the yard or on the route itself. After
+  that come a route that's on target, the lowest priority, and the shortest time between passes.
+- A road that would still be uncovered has no time between passes. So those three orders go instead by the
+  shortest circuit that its plows, with the new one, would drive.
+- A highlighted Send says "Best to spare". Rows that aren't highlighted keep their places and still work.
 
-## How it plans the district
+These are proved (spares.stet, crewing.stet and shortlist.stet, in the words of promises.stet):
 
-A plan may move sound trucks between routes and from the yard, and crew empty ones. Free drivers are
-named in Crew's order. Once they all have trucks, a driver may leave a sound truck for another, and the
-old truck stays where it is, empty. Broken trucks stay put. A plan has two limits, which compare the
-board that it starts from with the one that it ends with:
+- A suggestion never takes a truck from a route of higher or equal priority that would then miss its
+  target, and following one never puts such a route off its target.
+- "Not asked" names exactly the other routes of higher or equal priority that have plows, and would miss
+  their targets if any one were taken. No suggestion takes a truck from those routes.
+- Send names a plow, and its times for both roads are the ones that the move gives. It helps at once,
+  unless it says "Helps once more trucks join it".
+- Crew names a free driver and a sound, empty truck from the yard, the route itself or a lesser route. It
+  helps, its times are the ones that following it gives, and every other route keeps its plows.
+- Crew's truck restores the target if any of those trucks would with that driver. No empty truck in the
+  yard or on the route would help more.
+- Crew names a driver whose truck broke down on the route in need, then one who has no truck, and only then
+  one whose broken truck is anywhere else. (That ties go by the list of drivers is only tested.)
+- A late or uncovered route gets at least one suggestion if one plow from the yard or a lesser route would
+  cover it or make it less late. It also gets one if a driver is free and a truck that Crew may name would help.
+- The first row never uncovers a road when another listed one uncovers none. A row warns of an unplowed
+  road exactly when it uncovers one.
+- The first row is highlighted unless it wouldn't help at once, or would uncover a road for one that's
+  being plowed, however much that gains. No other row is, so a list may have no highlight. Even in a tab
+  that's behind, no highlighted button uncovers a road for one that's being plowed.
+- Send and Crew make their move and no other, and a stale one (see Tabs) changes nothing.
+
+Which suggestions make the list is only tested, including that Crew is listed beside a Send. So are
+suggestions that need more than one move, and the order of "Not asked". The orders are compared on random
+boards with trying each move by hand.
+
+### Plans for the district
+
+**Plan the district** previews each change, and each route before and after. Beside that button are the
+routes that are uncovered or late, by priority, and pressing one goes to its card.
+
+A plan may move sound trucks between routes and from the yard, and crew empty ones. It never sends a truck
+to the yard. Free drivers are named in Crew's order, and where a plan crews several trucks, drivers whose
+trucks broke down on those routes are named first. A plan has two limits, which compare the board that it
+starts from with the one that it ends with:
 
 1. A route that ends late or uncovered gives a sound truck, or its driver, to another route only if that
-   route outranks it and becomes covered or less late. Swaps count, and so do empty trucks. But a road
+   route is greater and becomes covered or less late. Swaps count, and so do empty trucks. But a road
    that's already uncovered may give to an uncovered road of its own priority that ends covered.
-2. A plowed road ends uncovered only if an uncovered road that outranks it ends covered.
+2. A plowed road ends uncovered only if a greater road that was uncovered ends covered.
 
 The better plan has the fewest uncovered critical routes, then major, then local. After that come the
-fewest minutes late on covered routes, in the same order, and then the fewest sound trucks whose route
-or driver changes. The same board always gets the same plan. If nothing beats the board, there's no Apply.
+fewest minutes late on covered routes, in the same order, and then the fewest sound trucks whose route or
+driver changes. The same board always gets the same plan. If nothing beats the board, there's no Apply.
 
 | The board | Its plan |
 |-|-|
 | Up to 5 routes and 9 sound trucks | No plan within the limits is better. |
 | Up to 20 routes and 50 sound trucks | No further move of one truck or driver, swap of two trucks, or whole team from the yard would improve it within the limits. The preview says that a better plan may exist, unless every route ends on target. It takes three seconds at most. |
-| Larger | The same, but it may stop early, and then says so. It never hangs the page. |
+| Larger | The same holds, but the search may stop early, and then says so. It never hangs the page, and Cancel always works. |
 
-- A further move is held to the limits from the board that the plan started with. So on a larger board,
-  planning again after Apply may find more.
-- A whole team's empty trucks may take any drivers who are free, in the yard or on that route. Teams that
-  borrow trucks or drivers from other routes are tried too, but not every such team.
-- No plan sends a truck to the yard, since another truck never makes a route worse.
-- Where a plan crews several trucks, drivers whose trucks broke down on those routes are named first.
-- A route **gets worse** if it waits longer between passes, even within its target, or is more plows short.
-- A preview keeps to the board that it was made for. If that has changed since then, in any tab, Apply
-  changes nothing, says so and shows a fresh plan.
+A further move is held to the limits from the board that the plan started with, so on a larger board,
+planning again after Apply may find more. A whole team's empty trucks may take any drivers who are free, in
+the yard or on that route. Teams that borrow trucks or drivers from other routes are tried too, but not
+every such team.
 
-### Leaving changes out
+Every plan is checked before it's shown, and one that failed would be an error. The check is proved to pass
+exactly the plans that meet these rules (planning/proposal.stet, in the words of planning/terms.stet):
 
-- Every new plan starts with all of its changes ticked. A truck whose change is unticked keeps its route
-  and its driver, and the driver who was named for it stays put, even in a broken truck.
-- The heading, the "After" figures, the marks and the warnings follow the ticks. Nothing is planned afresh,
-  so a driver may still leave a sound truck when an unticked change has left another driver free.
-- A driver who leaves one sound truck for another has two lines, which are ticked and unticked together.
-  Either one alone would put the driver in two trucks, or in none.
-- Apply can't be pressed with none ticked, or while the ticked changes break a limit or don't beat the
-  board, even if no road would get worse. Those moves can still be made by hand. The preview gives the
-  first reason. That and the warnings are beside Apply, in sight however long the plan is.
-
-## What's proved
-
-These hold for every board. The files are in site/src/rules and site/src/views.
-
-The proofs cover the answers that the rules give, and the changes that Send, Crew, Apply and the forms ask
-to have saved. The page around them is only tested: what it draws, that a button acts on the row, the ticks
-or the form that's on the screen, and the saving itself. That the rules never panic isn't proved.
-
-**Routes**
-
-- **Plows move at the slowest one's speed.** A circuit's time is its miles at that speed, plus its trips
-  to the shed (circuit.stet).
-- **Refill trips are whole.** There are enough for every plow's salt, and one fewer would leave a plow
-  short (circuit.stet).
-- **A route is uncovered exactly when it has fewer plows than lanes.** Only sound trucks that have
-  drivers count, and only full teams shorten the time between passes (service.stet).
-- **No truck is counted in two lanes or two teams.** The truck that's counted in a lane is told to drive
-  there, and no other truck is (service.stet, duty.stet).
-- **The time between passes is the best that the route's trucks allow,** however many there are. No
-  other choice of full teams that keep one pace gives a shorter one, so another truck never makes it
-  longer. Which trucks stand by, when two choices tie, isn't promised (shortest_gap.stet).
-- **The deepest snow is what falls between passes,** and never more than the whole storm. An uncovered
-  route gets the whole storm (forecast.stet).
-- **No driver is in two trucks,** and no truck has a route or a driver that has been removed (board.stet).
-  A saved board or a file is checked as it's read, and refused if it breaks one of those rules or has a
-  figure out of range. No change to a board takes its "next_id" past the limit.
-- **Marking a truck broken changes nothing else** (board.stet).
-
-**Suggestions** (promises.stet has their wording)
-
-A truck *helps* a route if it leaves it fewer plows short, or gets it cleared more often. So a route that's
-been helped may still be late or uncovered.
-
-- **A suggestion never takes a truck from a route of higher or equal priority that would then miss its
-  target,** and following one never puts such a route off its target (spares.stet).
-- **Send names a sound truck that has a driver,** and its times for both roads are the ones that the move
-  gives. It helps at once, unless it says that it needs more trucks (spares.stet).
-- **Crew names a sound, empty truck,** from the yard, the route itself or a lesser route, and a driver who
-  isn't in a sound truck. It helps, its times are the ones that following it gives, and every other route
-  keeps its plows (crewing.stet).
-- **Crew's truck restores the target if any of those empty trucks would** with that driver. No empty truck
-  in the yard or on the route would help more (crewing.stet).
-- **Crew names a driver whose truck broke down on that route, if there is one.** If not, it never takes
-  a driver from a truck while another has none (crewing.stet).
-- **A late or uncovered route gets at least one suggestion** if one truck with a driver, from the yard or a
-  lesser route, would cover it or make it less late. It also gets one if a driver is free and an empty
-  truck that Crew may name would help (spares.stet, crewing.stet, shortlist.stet). Which suggestions make
-  the list is only tested, and that includes Crew being listed when there's also a truck to send.
-- **The first suggestion never uncovers a road when another listed one uncovers none** (shortlist.stet).
-- **A highlighted suggestion helps its road at once** (shortlist.stet).
-- **No highlighted button uncovers a road for one that's being plowed,** even in a tab that has missed
-  another's change. The first row is highlighted unless it would do that, or wouldn't help at once, and no
-  other row is. A row warns of an unplowed road exactly when it uncovers one (shortlist.stet).
-- **Send and Crew make their move and no other, and a stale one changes nothing** (spares.stet, crewing.stet,
-  views/advice.stet).
-- **"Not asked" names exactly** the other routes of higher or equal priority that have plows, and would
-  miss their targets if any one were taken. No suggestion takes a truck from those routes (spares.stet).
-
-**Plans for the district** (planning/terms.stet has their wording)
-
-The search for a plan isn't proved. Instead, every plan that it finds is checked before it's shown, and
-the check is proved to pass exactly the plans that meet the next three rules. A plan that failed would be
-an error, and would never be shown (planning/proposal.stet).
-
-- **A plan beats the board that it starts from, and keeps both limits.**
-- **A route that ends late or uncovered never gives a sound truck, or its driver, straight to a lesser
-  route.** It may give one to a greater route, which may give a different truck to a lesser one. A plan
-  never uncovers a critical road.
-- **A plan changes only the trucks' routes and drivers.** Broken trucks stay put. A driver leaves a truck
+- The plan beats the board, and keeps both limits. So it never uncovers a critical road, and a route that
+  ends late or uncovered never gives a sound truck, or its driver, straight to a lesser route. It may give
+  one to a greater route, which may give a different truck to a lesser one.
+- The plan changes only the trucks' routes and drivers, and broken trucks stay put. A driver leaves a truck
   only for another, and leaves a sound one only if nobody is left free. The old truck stays, empty.
 
-**The preview and Apply** (planning/selection.stet, planning/preview.stet, views/district_plan.stet)
+That a plan is found, how good it is, and the order of its drivers are tested on random boards. With up to
+three routes and six sound trucks, a plan is compared with a search that skips nothing, and on larger
+boards with every further move, swap and team from the yard. The three seconds were only measured by hand.
+In Chromium, 20 routes and 50 trucks usually take under half a second, and the hardest boards found take one.
 
-- **A truck whose change is left out keeps its route and its driver,** and a ticked one is just as the plan
-  has it. Whatever is ticked, a driver who had a truck ends with one, and a broken truck stays put. That a
-  tick changes no other line, but for the other end of its driver's move, is only tested.
-- **The preview has every sound truck that changes, and every route,** with its time between passes or its
-  missing plows, before and after the ticked changes. The marks on routes that get worse, the warnings and
-  the reason for a refusal are only tested.
-- **Apply gives just the board that was previewed with those ticks, or changes nothing.** It goes ahead
-  exactly when the board hasn't changed since the plan was made, and the ticked changes beat it and keep
-  both limits. A whole plan always beats it and keeps them.
-- **No ticks let Apply uncover a critical road,** or have a route that ends late or uncovered give a sound
-  truck, or its driver, straight to a lesser route.
+### The preview and Apply
 
-**Forms** (views/route_form.stet, views/truck_form.stet)
+Every new plan starts with all of its changes ticked. Untick a change to leave it out, and press **Apply**
+to make the ticked ones, as one step to undo.
 
-- **A route's form never changes or removes a route whose name isn't the one that it opened with.** The
-  same goes for a truck's form. That a form saves what was typed, and closes when it should, is only tested.
+- The heading, the "After" figures, the marks and the warnings follow the ticks. A route is marked "Gets
+  worse" if it waits longer between passes, even within its target, or is more plows short.
+- Nothing is planned afresh for a tick. So a driver may still leave a sound truck when an unticked change
+  has left another driver free.
+- A driver who leaves one sound truck for another has two lines, which are ticked and unticked together.
+  Either one alone would put the driver in two trucks, or in none. A tick changes no other line.
+- Apply can't be pressed with none ticked, or while the ticked changes break a limit or don't beat the
+  board, even if no road would get worse. Those moves can still be made by hand. The first reason and the
+  warnings are beside Apply, in sight however long the plan is.
+- A preview keeps to the board that it was made for. If that has changed since then, in any tab, Apply says
+  so and shows a fresh plan.
 
-## What's only tested
+These are proved (planning/selection.stet, planning/preview.stet):
 
-- The rest of the suggestions' order, which is compared on random boards with what following each one
-  does. The first is also compared with sending each truck that the priorities allow, including those
-  that a route of higher or equal priority can spare.
-- Suggestions that need more than one move, and ties between drivers. The choice of an empty truck is
-  compared on random boards with trying each free driver in each one.
-- The order of the "Not asked" list.
-- That a plan is found, and how good it is. On random boards of up to three routes and four sound trucks,
-  it's compared with every way of placing the trucks and drivers, and with six, with a search that skips
-  nothing. On larger ones it's compared with every further move, swap and team from the yard. The order in
-  which it names drivers is tested on random boards too.
-- A plan's three seconds were measured by hand, and no test times them. Twenty routes and fifty trucks
-  usually take under half a second in Chromium, and the hardest boards found take about one. The search
-  runs as Wasm in a worker, so Cancel always works.
-- The tick boxes, by mouse, keyboard and touch, and that each new plan starts with all of them ticked.
-  Random ticks on random boards are compared with making the ticked changes by hand.
-- The salt total, which is an estimate, and the district's other totals.
-- That a board with any one key misspelled, missing or extra is refused, that one at the limit of "next_id"
-  can be added to, and that whatever the page saves reads back.
-- The crew sheet's lines, which are compared on random boards with the routes' figures.
-- All that's on the screen: the figures as they're drawn, the moving plows, the chart, the crew sheet,
-  the preview, dragging, forms, undo, saving and files. That includes each control in a tab that has
-  missed another's changes.
-- Where a dragged truck and its gap go, which is compared with what's under the mouse or the finger at
-  random points of the page.
-- Printing, in Chromium's print styles at the width of A4: the crew sheet keeps every row and column,
-  even with the longest names, and has no controls. If a search has left trucks out, it says so.
-- Touch, on Chromium's simulated phone: taps, menus, the sliders, dragging a truck, and that a swipe or an
-  interrupted touch changes nothing.
+- A truck whose change is left out keeps its route and its driver, and a ticked one is just as the plan has
+  it. Whatever is ticked, a driver who had a truck ends with one, and a broken truck stays put. So a driver
+  who was named for a truck that's left out stays put too, even in a broken truck.
+- The preview has every sound truck that changes, and every route, with its time between passes or its
+  missing plows, before and after the ticked changes.
+- Apply gives just the board that was previewed with those ticks, or changes nothing. It goes ahead exactly
+  when the board hasn't changed, and the ticked changes beat it and keep both limits, as a whole plan
+  always does. So no ticks can uncover a critical road, or have a route that ends late or uncovered give a
+  sound truck, or its driver, straight to a lesser route.
 
-No test can see the browser's print dialog or where the sheets break, and none uses a real phone.
+### Changing the board by hand
 
-## Stet's parts
+- A dragged truck goes to the route's card or the Yard's panel that it's let go on. Anywhere else, it stays
+  where it was. The gap that opens during the drag always shows where it will be.
+- A finger's tap or sideways slide on a slider is saved when it lifts. A swipe that scrolls, or a touch
+  that's interrupted, changes nothing.
+- Undo goes back up to 200 changes.
+- The forms refuse a name that's already taken.
 
-It uses the starter's look, sortable, data_table, undo, uploads, icons, and the dialog, menu, tab,
-toast, tooltip and shortcut widgets. It leaves out combobox, since a shed's drivers fit in a menu that
-finds one by its first letters. It leaves out panes, since the yard is one card wide and goes below the
-routes on a phone, and zoomable, since the road pictures have no finer detail. There's no part for
-charts here, so that's plain SVG. Sortable goes by the nearest row of trucks, so views/dragging.stet steers
-it to the card that's under the pointer.
+These are proved (board.stet):
+
+- No driver is in two trucks, and no truck has a route or a driver that has been removed.
+- Marking a truck broken changes nothing else.
+
+### Tabs
+
+Tabs share one board, and Undo never takes back another tab's work. A tab is *behind* if it has missed
+another's change, as it may while it's frozen.
+
+- A tab that's behind refuses the next change, says so and catches up, and an open form keeps what was
+  typed. That goes for Undo, Redo and a stale suggestion too. A slider goes ahead, with its own setting
+  alone, and so does a suggestion that isn't stale.
+- A suggestion is *stale* if another tab has changed the board so that it wouldn't be made now, with the
+  same route, truck and times. One that uncovers a road is also stale once the route in need has gone from
+  uncovered to plowed, or back.
+- If another tab gives a form's route or truck a different name, by renaming it or by replacing the board,
+  the form closes for good, saves nothing and says why. It goes by the name alone. So if the new board has
+  the same name in that place, the form stays open with what was typed, and Save changes that route or truck.
+
+It's proved that a form never changes or removes a route or a truck whose name isn't the one that it opened
+with (promises.stet). That it saves what was typed, and closes when it should, is only tested.
+
+### Files and the saved board
+
+A file and the board that's saved in the browser are held to the same rules.
+
+- A board is refused if it has a key that the page never writes, has one twice, or lacks one that the page
+  always writes. A list may be empty, and a truck's "route" and "driver" may be left out or null.
+- It's refused if a figure is out of range, a driver is in two trucks, or a truck has a route or a driver
+  that isn't on the board.
+- It's refused if its "next_id" is over 1,000,000,000,000,000. A board that reaches that limit goes on with
+  ids that are free, so it can still be added to, and still opens.
+- Its names aren't compared, so a file that was edited by hand may repeat one.
+
+It's proved that no change takes "next_id" past the limit (board.stet). The other rules are checked as a
+board is read.
+
+### The crew sheet
+
+The crew sheet prints the rows that it shows, so a search prints only those that match, and says so. On
+paper it keeps every column, even with the longest names, and has no controls.
+
+## The code
+
+In site/src, rules/ has the rules and their claims, views/ draws the page, and every change to the board
+goes through board_store.stet. The tests share page_helpers.tests and rules/samples.tests. Spec functions
+and slow models repeat the rules on purpose, so keep them apart from the code that they check.
+
+The page uses Stet's starter look, sortable, data_table, undo, uploads, icons, and the dialog, menu, tab,
+toast, tooltip and shortcut widgets. views/dragging.stet says how it steers sortable. It leaves out
+combobox, since a shed's drivers fit in a menu that finds one by its first letters. It leaves out panes,
+since the yard is one card wide and goes below the routes on a phone, and zoomable, since the road pictures
+have no finer detail. Stet has no part for charts, so the chart is plain SVG.

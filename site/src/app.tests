@@ -20,6 +20,26 @@ test "the example district shows each route's figures, and their totals" {
     == ["5 of 5", "11 of 12", "282 tons", "2.1 in, on Lakeshore Expressway"]
 }
 
+test "README.md's example runs as it's shown" {
+  tab = open_tab("/")
+  expect tab.texts(css("#route-1 .number")) == ["101", "102", "103"]
+  expect tab.texts(css(".gap"))[0] == "64 min" and tab.texts(css(".summary dd"))[0] == "5 of 5"
+  tab.click("Mark 103 broken")
+  expect tab.texts(css(".verdict"))[0] == "Uncovered: 1 plow short"
+  expect tab.texts(css(".depth"))[0] == "15.0 in" and tab.is_visible("Who can spare a truck?")
+  expect tab.texts(css(".advice li:first-child :is(.offer, .badge, .effect, button)")) == [
+    "109 from Mill Creek Road",
+    "Best to spare",
+    "Interstate 41 → On target, every 78 min, 2.0 in deep",
+    "Mill Creek Road → On target, every 121 min, 3.1 in deep",
+    "Send 109",
+  ]
+  tab.click("Send 109 to Interstate 41")
+  expect tab.texts(css(".summary dd"))[0] == "5 of 5"
+  tab.press("ctrl+z")
+  expect tab.texts(css(".verdict"))[0] == "Uncovered: 1 plow short"
+}
+
 test "on a short page, the background reaches the window's foot and no further" {
   tab = open_board(Board(samples.storm))
   tab.resize(1280, 900)
