@@ -51,8 +51,8 @@ on the row, ticks or form on the screen, dragging, Undo, tabs, saving and printi
 panic isn't proved. Touch is tested only on a simulated phone, and printing only in print styles at the width
 of A4, so no test sees the print dialog or where the sheets break.
 
-Each subject below lists what's proved of it, with the files in site/src/rules that have the claims. A rule
-that isn't said to be proved is only tested.
+Each subject below lists what's proved of it, and names the files that have the claims, most of which are in
+site/src/rules. A rule that isn't said to be proved is only tested.
 
 ## Limits
 
@@ -188,7 +188,8 @@ exactly the plans that meet these rules (planning/proposal.stet, in the words of
 That a plan is found, how good it is, and the order of its drivers are tested on random boards. With up to
 three routes and six sound trucks, a plan is compared with a search that skips nothing, and on larger
 boards with every further move, swap and team from the yard. The three seconds were only measured by hand.
-In Chromium, 20 routes and 50 trucks usually take under half a second, and the hardest boards found take one.
+In Chromium, 20 routes and 50 trucks usually take under half a second, and the hardest boards found take
+about one second.
 
 ### The preview and Apply
 
@@ -249,7 +250,8 @@ another's change, as it may while it's frozen.
   the same name in that place, the form stays open with what was typed, and Save changes that route or truck.
 
 It's proved that a form never changes or removes a route or a truck whose name isn't the one that it opened
-with (promises.stet). That it saves what was typed, and closes when it should, is only tested.
+with (views/route_form.stet, views/truck_form.stet). That it saves what was typed, and closes when it
+should, is only tested.
 
 ### Files and the saved board
 
